@@ -1,0 +1,49 @@
+// Paths inside a site, such as "blog/2027/index.html". Names are joined by single slashes, with
+// none at either end, and the site's top folder is "".
+
+// Returns the path that a person means by `text`, which may have spare slashes. A path can't have
+// "." or ".." in it, so each file has one spelling.
+pub fn parse(text: Str) -> Text? {
+  names = text.split('/').filter(name => not name.is_empty())
+  if names.any(name => name == "." or name == "..") { return none }
+  names.join("/")
+}
+
+// Whether `path` is somewhere beneath `folder`, which isn't the top folder.
+pub spec fn is_beneath(path: Str, folder: Str) -> Bool {
+  opaque
+  folder.size < path.size and path[folder.size] == '/' and path.bytes[..folder.size] == folder.bytes
+}
+
+pub proof fn beneath_is_transitive() {
+  claim every path: Str, inner: Str, outer: Str {
+    if is_beneath(path, inner) and is_beneath(inner, outer) { is_beneath(path, outer) }
+  }
+}
+
+// Returns the folders that lead to `path`, without the top one.
+pub fn ancestors(path: Str) -> List<Str> {
+  claim every folder: Str { result.has(folder) == is_beneath(path, folder) }
+
+  var folders = List<Str>()
+  for at, byte in path.bytes {
+    invariant every folder: Str {
+      folders.has(folder) == (is_beneath(path, folder) and folder.size < at)
+    }
+
+    if byte == '/' { folders.push(path[..at]) }
+  }
+
+  folders
+}
+
+// Returns the folder that holds `path`, and its name there.
+pub fn split_name(path: Str) -> (Str, Str) {
+  (folder, some(name)) = path.cut_last('/') else return ("", path)
+  (folder, name)
+}
+
+expect parse("/blog//2027/") == "blog/2027" and parse("/") == ""
+expect parse("a/../b") is none and parse("./a") is none and parse("..a/.b") == "..a/.b"
+expect ancestors("a/bc/d") == ["a", "a/bc"] and ancestors("a").is_empty()
+expect split_name("a/bc/d") == ("a/bc", "d") and split_name("a") == ("", "a")
