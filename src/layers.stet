@@ -79,3 +79,49 @@ pub fn Layer.look_up(self, path: Str) -> Answer {
   if @entries.get(path) is some(entry) { return entry.answer() }
   if @covers(path) { :hidden } else { :unmentioned }
 }
+
+// What two layers say together.
+pub spec fn over(upper: Answer, lower: Answer) -> Answer {
+  if upper == :unmentioned { lower } else { upper }
+}
+
+// The entry that a path has once two layers are merged. A plain folder over something that hid its
+// children, such as a deletion marker, has to go on hiding them.
+spec fn merged_entry(upper: Layer, lower: Layer, path: Str) -> Entry? {
+  match upper.entries.get(path) {
+    none => if covered(upper, path) { none } else { lower.entries.get(path) }
+    some(:folder) if lower.entries.get(path) is some(entry) and entry != :folder => :opaque_folder
+    some(entry) => entry
+  }
+}
+
+// Returns one layer that can stand for both in any stack. Its time goes by the size of `lower`.
+pub fn Layer.merged_over(take self, lower: Layer) -> Layer {
+  claim every path: Str {
+    layer_answer(result, path) == over(layer_answer(old self, path), layer_answer(lower, path))
+  }
+
+  spec upper = self
+  var inherited = Entries()
+  for path, entry in lower.entries {
+    invariant every other: Str {
+      if inherited.get(other) is some(kept) {
+        merged_entry(upper, lower, other) == kept
+      } else {
+        _rest.has(other) or merged_entry(upper, lower, other) == upper.entries.get(other)
+      }
+    }
+
+    match @entries.get(path) {
+      none => if not @covers(path) { inherited[path] = entry }
+      some(above) => if above == :folder and entry != :folder { inherited[path] = :opaque_folder }
+    }
+  }
+
+  var entries = take @entries
+  for path, entry in inherited { entries[path] = entry }
+
+  prove every path: Str { entries.get(path) == merged_entry(upper, lower, path) }
+  proof site_paths.beneath_is_transitive()
+  Layer { entries }
+}

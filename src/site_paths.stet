@@ -37,13 +37,13 @@ pub fn ancestors(path: Str) -> List<Str> {
   folders
 }
 
-// Returns the folder that holds `path`, and its name there.
-pub fn split_name(path: Str) -> (Str, Str) {
-  (folder, some(name)) = path.cut_last('/') else return ("", path)
-  (folder, name)
+// Whether `path` is a child of `folder`, or with `at_any_depth`, anywhere beneath it.
+pub fn is_in(path: Str, folder: Str, at_any_depth: Bool) -> Bool {
+  folders = ancestors(path)
+  if folder.is_empty() { return at_any_depth or folders.is_empty() }
+  if at_any_depth { folders.has(folder) } else { folders.last() == folder }
 }
 
 expect parse("/blog//2027/") == "blog/2027" and parse("/") == ""
 expect parse("a/../b") is none and parse("./a") is none and parse("..a/.b") == "..a/.b"
 expect ancestors("a/bc/d") == ["a", "a/bc"] and ancestors("a").is_empty()
-expect split_name("a/bc/d") == ("a/bc", "d") and split_name("a") == ("", "a")

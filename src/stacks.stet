@@ -1,5 +1,5 @@
 // A stack of layers, with the bottom one first, and the site that it shows.
-import ./layers { Answer, Layer, Node, layer_answer }
+import ./layers { Answer, Layer, Node, layer_answer, over }
 import ./site_paths { is_beneath }
 
 pub type Stack = List<Frozen<Layer>>
@@ -7,8 +7,7 @@ pub type Stack = List<Frozen<Layer>>
 // The topmost layer that mentions a path decides.
 pub spec fn stack_answer(stack: [Frozen<Layer>], path: Str) -> Answer {
   top = stack.last() else return :unmentioned
-  answer = layer_answer(top, path)
-  if answer == :unmentioned { stack_answer(stack[..stack.size - 1], path) } else { answer }
+  over(layer_answer(top, path), stack_answer(stack[..stack.size - 1], path))
 }
 
 pub spec fn shown(stack: [Frozen<Layer>], path: Str) -> Node? {
@@ -31,13 +30,48 @@ pub fn resolve(stack: [Frozen<Layer>], path: Str) -> Node? {
   none
 }
 
+// Returns one layer that can stand for all of `stack`, whatever is above or below it.
+pub fn flatten(stack: [Frozen<Layer>]) -> Layer {
+  claim every path: Str { layer_answer(result, path) == stack_answer(stack, path) }
+
+  var merged = Layer.empty()
+  for at, layer in reverse stack {
+    invariant every path: Str {
+      stack_answer(stack, path) == over(layer_answer(merged, path), stack_answer(stack[..at], path))
+    }
+
+    merged = merged.merged_over(layer)
+  }
+
+  merged
+}
+
+// Returns all that the site shows, by its path.
+pub fn view(stack: [Frozen<Layer>]) -> Map<Text, Node> {
+  claim every path: Str { result.get(path) == shown(stack, path) }
+
+  var nodes = Map<Text, Node>()
+  flat = flatten(stack)
+  for path, entry in flat.entries {
+    if entry.answer() is :found(node) { nodes[path] = node }
+  }
+
+  nodes
+}
+
+// Returns what the site shows in `folder`, and with `is_recursive` in the folders beneath it too.
+pub fn list(stack: [Frozen<Layer>], folder: Str, is_recursive: Bool) -> Map<Text, Node> {
+  claim every path: Str {
+    result.get(path)
+      == if site_paths.is_in(path, folder, is_recursive) { shown(stack, path) } else { none }
+  }
+
+  view(stack).filter((path, _) => site_paths.is_in(path, folder, is_recursive))
+}
+
 pub proof fn upper_layers_decide(lower: [Frozen<Layer>], upper: [Frozen<Layer>], path: Str) {
   claim stack_answer(lower + upper, path)
-    == if stack_answer(upper, path) == :unmentioned {
-      stack_answer(lower, path)
-    } else {
-      stack_answer(upper, path)
-    }
+    == over(stack_answer(upper, path), stack_answer(lower, path))
 }
 
 // Whatever a site shows is in a folder that it shows.

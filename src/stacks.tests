@@ -1,4 +1,4 @@
-import ./samples { Place, Sketch, content, sketched_stack, stack, unpack }
+import ./samples { Place, Sketch, content, layer, sketched_stack, stack, unpack }
 
 test "the topmost layer that has a file decides what it holds" {
   site = stack("a/ a/x=old a/y=kept | a/ a/x=new")
@@ -22,4 +22,26 @@ test "resolving a path agrees with unpacking the layers" (sketches: List<Sketch>
   site = sketched_stack(sketches)
   unpacked = unpack(site)
   for place in Place.all { expect resolve(site, place.path) == unpacked.get(place.path) }
+}
+
+test "a flattened layer keeps hiding what its layers hid" {
+  expect flatten(stack("-a | a/ a/new=1")) == layer("a! a/new=1")
+  expect flatten(stack("a=file | a/")) == layer("a!")
+  expect flatten(stack("a! a/x=1 | a/ a/y=2")) == layer("a! a/x=1 a/y=2")
+  expect flatten(stack("a/ a/x=1 | -a")) == layer("-a")
+}
+
+test "a listing merges a folder's layers" {
+  site = stack("a/ a/x=1 a/y=2 ab=3 | a/ -a/x a/z/ a/z/deep=4")
+  expect list(site, "", false).keys().sorted() == ["a", "ab"]
+  expect list(site, "a", false).keys().sorted() == ["a/y", "a/z"]
+  expect list(site, "a", true).keys().sorted() == ["a/y", "a/z", "a/z/deep"]
+}
+
+test "listings agree with unpacking the layers" (sketches: List<Sketch>, folder: Place) {
+  site = sketched_stack(sketches)
+  beneath = unpack(site).filter((path, _) => path.starts_with("{folder.path}/"))
+  children = beneath.filter((path, _) => path.count("/") == folder.path.count("/") + 1)
+  expect list(site, "", true) == unpack(site)
+  expect list(site, folder.path, true) == beneath and list(site, folder.path, false) == children
 }
