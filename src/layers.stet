@@ -19,6 +19,10 @@ pub type Node = file(Content) | folder
 // What a layer says about a path. If it's `unmentioned`, the layers below decide.
 pub type Answer = found(Node) | hidden | unmentioned
 
+pub fn Answer.node(self) -> Node? {
+  if self is :found(node) { node } else { none }
+}
+
 pub table Entry.answer(self) -> Answer {
   :file(content)            => :found(:file(content))
   :folder or :opaque_folder => :found(:folder)
@@ -123,5 +127,39 @@ pub fn Layer.merged_over(take self, lower: Layer) -> Layer {
 
   prove every path: Str { entries.get(path) == merged_entry(upper, lower, path) }
   proof site_paths.beneath_is_transitive()
+  Layer { entries }
+}
+
+// Returns a layer with just the entries at `paths`, and the folders that they're in.
+pub fn Layer.portion(self, paths: Set<Text>) -> Layer {
+  claim every path: Str {
+    result.entries.get(path) == @entries.get(path)
+      or (not paths.has(path) and not result.entries.has(path))
+  }
+
+  var entries = Entries()
+  for path, entry in @entries {
+    invariant is_tree(entries)
+    invariant every other: Str {
+      entries.get(other) == @entries.get(other)
+        or (not entries.has(other) and (_rest.has(other) or not paths.has(other)))
+    }
+
+    if not paths.has(path) { continue }
+    spec before = entries
+    folders = ancestors(path)
+    for at, folder in folders {
+      invariant every other: Str {
+        entries.get(other)
+          == if folders[..at].has(other) { @entries.get(other) } else { before.get(other) }
+      }
+
+      entries[folder] = @entries[folder]
+    }
+
+    entries[path] = entry
+    proof site_paths.beneath_is_transitive()
+  }
+
   Layer { entries }
 }

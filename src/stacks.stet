@@ -1,5 +1,5 @@
 // A stack of layers, with the bottom one first, and the site that it shows.
-import ./layers { Answer, Layer, Node, layer_answer, over }
+import ./layers { Answer, Entry, Layer, Node, covered, layer_answer, over }
 import ./site_paths { is_beneath }
 
 pub type Stack = List<Frozen<Layer>>
@@ -10,8 +10,11 @@ pub spec fn stack_answer(stack: [Frozen<Layer>], path: Str) -> Answer {
   over(layer_answer(top, path), stack_answer(stack[..stack.size - 1], path))
 }
 
-pub spec fn shown(stack: [Frozen<Layer>], path: Str) -> Node? {
-  if stack_answer(stack, path) is :found(node) { node } else { none }
+pub spec fn shown(stack: [Frozen<Layer>], path: Str) -> Node? { stack_answer(stack, path).node() }
+
+// What the site shows once `layer` is put on top of `stack`.
+pub spec fn shown_with(stack: [Frozen<Layer>], layer: Layer, path: Str) -> Node? {
+  over(layer_answer(layer, path), stack_answer(stack, path)).node()
 }
 
 pub fn resolve(stack: [Frozen<Layer>], path: Str) -> Node? {
@@ -53,7 +56,7 @@ pub fn view(stack: [Frozen<Layer>]) -> Map<Text, Node> {
   var nodes = Map<Text, Node>()
   flat = flatten(stack)
   for path, entry in flat.entries {
-    if entry.answer() is :found(node) { nodes[path] = node }
+    if entry.answer().node() is some(node) { nodes[path] = node }
   }
 
   nodes
@@ -67,6 +70,57 @@ pub fn list(stack: [Frozen<Layer>], folder: Str, is_recursive: Bool) -> Map<Text
   }
 
   view(stack).filter((path, _) => site_paths.is_in(path, folder, is_recursive))
+}
+
+// Whether the site would look the same without this entry of `layer`, once its children are gone.
+spec fn is_redundant(layer: Layer, below: [Frozen<Layer>], path: Str, entry: Entry) -> Bool {
+  entry != :opaque_folder
+    and entry.answer().node() == if covered(layer, path) { none } else { shown(below, path) }
+}
+
+// Leaves out the entries that make no difference on top of `below`: markers with nothing to delete,
+// and files and folders that the site has already.
+pub fn trim(layer: Layer, below: [Frozen<Layer>]) -> Layer {
+  claim every path: Str {
+    shown_with(below, result, path) == shown_with(below, layer, path)
+  }
+
+  var needed = Set<Text>()
+  for path, entry in layer.entries {
+    invariant every other, done in layer.entries {
+      _rest.has(other) or needed.has(other) or is_redundant(layer, below, other, done)
+    }
+
+    beneath = if layer.covers(path) { none } else { resolve(below, path) }
+    if entry == :opaque_folder or entry.answer().node() != beneath { needed.add(path) }
+  }
+
+  trimmed = layer.portion(needed)
+  prove every path: Str {
+    shown_with(below, trimmed, path) == shown_with(below, layer, path)
+  } by {
+    trimming_changes_nothing(layer, trimmed, below, path)
+  }
+
+  trimmed
+}
+
+proof fn trimming_changes_nothing(layer: Layer, trimmed: Layer, below: [Frozen<Layer>], path: Str) {
+  require every other, entry in trimmed.entries { layer.entries.get(other) == entry }
+  require every other, entry in layer.entries {
+    trimmed.entries.has(other) or is_redundant(layer, below, other, entry)
+  }
+
+  claim shown_with(below, trimmed, path) == shown_with(below, layer, path)
+
+  site_paths.beneath_is_transitive()
+  prove every folder: Str {
+    if is_beneath(path, folder) and shown(below, path) is not none {
+      shown(below, folder) == :folder
+    }
+  } by {
+    shows_a_tree(below, path, folder)
+  }
 }
 
 pub proof fn upper_layers_decide(lower: [Frozen<Layer>], upper: [Frozen<Layer>], path: Str) {
