@@ -59,6 +59,24 @@ pub fn Layer.of(take entries: Entries) -> Layer? {
   Layer { entries }
 }
 
+// Returns a layer with `leaves`, and a plain folder at each other path that leads to one. None of
+// them may be beneath a file or a marker.
+pub fn Layer.holding(leaves: Entries) -> Layer {
+  claim every path, entry in leaves { result.entries.get(path) == entry }
+  claim every path, entry in result.entries {
+    leaves.has(path) or (entry == :folder and any leaf, _ in leaves { is_beneath(leaf, path) })
+  }
+
+  var entries = copy leaves
+  for path, _ in leaves {
+    for folder in ancestors(path) {
+      if not entries.has(folder) { entries[folder] = :folder }
+    }
+  }
+
+  Layer.of(entries) else panic("a leaf is beneath a file or a marker")
+}
+
 // A file, a deletion marker or an opaque folder covers all that's beneath it in the layers below.
 pub spec fn covered(layer: Layer, path: Str) -> Bool {
   any folder: Str {

@@ -1,0 +1,81 @@
+// Turns a customer's changes into the layer that goes on top of their site.
+import ./layers { Entries, Layer, Node, layer_answer }
+import ./site_paths { ancestors, is_beneath }
+import ./stacks { shown, shown_with }
+
+// The deletions come first, so a folder that's in both is replaced, and not merged.
+pub data Changes { deletions: Set<Text>, additions: Layer }
+
+pub type Conflict =
+  | nothing_to_delete(Text)
+  | wrong_kind(Text)  // A file would replace a folder that wasn't deleted, or the other way around.
+
+pub spec fn is_deleted(deletions: Set<Text>, path: Str) -> Bool {
+  any target in deletions { path == target or is_beneath(path, target) }
+}
+
+// What the site shows after the deletions.
+pub spec fn remaining(stack: [Frozen<Layer>], deletions: Set<Text>, path: Str) -> Node? {
+  if is_deleted(deletions, path) { none } else { shown(stack, path) }
+}
+
+// Returns an empty layer if the site already looks like that.
+pub fn Changes.layer_for(self, stack: [Frozen<Layer>]) -> Layer {
+  // The site gets what was added, loses what was deleted, and keeps everything else.
+  claim if succeeds {
+    every path: Str {
+      shown_with(stack, result, path) == match layer_answer(@additions, path) {
+        :found(node) => node
+        :hidden => none
+        :unmentioned => remaining(stack, @deletions, path)
+      }
+    }
+  }
+
+  markers = deletion_markers(stack, @deletions)
+  after_deletions = stack + [Frozen.of(markers)]
+  for path, entry in @additions.entries {
+    if stacks.resolve(after_deletions, path) is some(node)
+        and (node == :folder) != entry.is_folder() {
+      fail Conflict.wrong_kind(path)
+    }
+  }
+
+  stacks.trim(@additions.merged_over(markers), stack)
+}
+
+fn deletion_markers(stack: [Frozen<Layer>], deletions: Set<Text>) -> Layer {
+  claim if succeeds {
+    every path: Str {
+      shown_with(stack, result, path) == remaining(stack, deletions, path)
+    }
+  }
+
+  var markers = Entries()
+  for path in deletions {
+    invariant every marked, entry in markers { entry == :deleted and deletions.has(marked) }
+    invariant every target in deletions {
+      _rest.has(target)
+        or (shown(stack, target) is not none
+          and any marked, _ in markers { target == marked or is_beneath(target, marked) })
+    }
+
+    if stacks.resolve(stack, path) is none { fail Conflict.nothing_to_delete(path) }
+    outermost = ancestors(path).first_where(folder => deletions.has(folder)) else path
+    markers[outermost] = :deleted
+  }
+
+  layer = Layer.holding(markers)
+  prove every path: Str {
+    shown_with(stack, layer, path) == remaining(stack, deletions, path)
+  } by {
+    site_paths.beneath_is_transitive()
+    prove every target in deletions {
+      if is_beneath(target, path) { shown(stack, path) == :folder }
+    } by {
+      stacks.shows_a_tree(stack, target, path)
+    }
+  }
+
+  layer
+}

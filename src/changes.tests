@@ -1,0 +1,52 @@
+import ./samples { Place, Sketch, layer, sketched_layer, sketched_stack, stack, unpack }
+
+fn sealed(deletions: Str, additions: Str) -> Layer {
+  Changes {
+    deletions: Set.of(deletions.words().map(word => copy word)),
+    additions: layer(additions),
+  }.layer_for(stack("a/ a/b/ a/b/c=1 a/d=2 e=3"))
+}
+
+test "a layer has only what changed" {
+  expect sealed("a/d", "e=3 f=4") == layer("a/ -a/d f=4")
+  expect sealed("a/b/c a a/d", "") == layer("-a")
+  expect sealed("e", "a/ a/d=2 e=3") == Layer.empty()
+}
+
+test "a folder that's deleted and added in one change is opaque" {
+  expect sealed("a", "a/ a/d=2") == layer("a! a/d=2")
+}
+
+test "a file and a folder replace each other only after a deletion" {
+  expect sealed("", "a=1") fails Conflict.wrong_kind("a")
+  expect sealed("", "e/") fails Conflict.wrong_kind("e")
+  expect sealed("a e", "a=1 e/") == layer("a=1 e!")
+}
+
+test "what isn't there can't be deleted" {
+  expect sealed("e/f", "") fails Conflict.nothing_to_delete("e/f")
+}
+
+test "changes act as they would on a plain folder" (
+  sketches: List<Sketch>,
+  targets: List<Place>,
+  upload: Sketch,
+) {
+  site = sketched_stack(sketches)
+  var expected = unpack(site)
+  deletions = Set.of(targets.map(place => copy place.path).filter(path => expected.has(path)))
+  for target in deletions {
+    expected.retain((path, _) => path != target and not path.starts_with("{target}/"))
+  }
+
+  additions = sketched_layer(upload.filter(((_, kind)) => kind is :short | :long | :folder))
+  changes = Changes { deletions, additions }
+  for path, node in unpack([Frozen.of(additions)]) {
+    if expected.put(path, node) is some(was) and (was == :folder) != (node == :folder) {
+      expect changes.layer_for(site) fails Conflict.wrong_kind(_)
+      return
+    }
+  }
+
+  expect unpack(site + [Frozen.of(changes.layer_for(site))]) == expected
+}
