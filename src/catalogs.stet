@@ -1,0 +1,83 @@
+// Which layers each site and each restore point is made of.
+import bytes { Bytes }
+import ./layers { Digest }
+
+pub type LayerId = Digest  // The digest of the layer's index, so equal layers have the same id.
+
+// A site's name, such as "shop", or a restore point's, such as "shop@monday".
+pub type Name = Text where is_site(it) or is_point(it), "must be SITE or SITE@POINT, with no spaces"
+pub type Site = Text where is_site(it), "must be a site's name, with no spaces or @"
+pub type Point = Text where is_point(it), "must be SITE@POINT, with no spaces"
+
+pub fn is_site(name: Str) -> Bool {
+  not name.is_empty() and name.bytes.all(byte => byte > ' ' and byte != '@' and byte != 0x7f)
+}
+
+fn is_point(name: Str) -> Bool {
+  name.cut('@') is (site, some(label)) and is_site(site) and is_site(label)
+}
+
+pub fn site_of(name: Str) -> Str { name.cut('@').0 }
+
+// Each stack has its bottom layer first.
+pub data Catalog { stacks: Map<Text, List<LayerId>> = Map() }
+pub Catalog is Bytes { is_saved = true }
+
+pub type NameError = unknown(Text) | taken(Text) | has_points(Text)
+
+pub fn Catalog.stack(self, name: Str) -> [LayerId] {
+  @stacks.get(name) else fail NameError.unknown(name)
+}
+
+// Whether `name` now has `stack`, and every other site and restore point is as it was.
+spec fn only_sets(was: Catalog, now: Catalog, name: Str, stack: List<LayerId>?) -> Bool {
+  every other: Str {
+    now.stacks.get(other) == if other == name { stack } else { was.stacks.get(other) }
+  }
+}
+
+// Starts a site that's empty, or that has what `template` has now.
+pub fn Catalog.create(edit self, site: Site, template: Name?) {
+  claim if succeeds {
+    not (old @stacks).has(site) and only_sets(old self, self, site, @stacks[site])
+  }
+
+  if @stacks.has(site) { fail NameError.taken(site) }
+
+  // Otherwise a new customer would inherit the restore points of one who had left.
+  if @stacks.any((name, _) => site_of(name) == site) { fail NameError.has_points(site) }
+  @stacks[site] = if template is some(name) { copy @stack(name) } else { [] }
+}
+
+pub fn Catalog.push(edit self, site: Site, layer: LayerId) {
+  claim if succeeds {
+    only_sets(old self, self, site, (old @stacks)[site] + [layer])
+  }
+
+  edit stack = @stacks.get(site) else fail NameError.unknown(site)
+  stack.push(layer)
+}
+
+pub fn Catalog.save_point(edit self, point: Point) {
+  claim if succeeds {
+    not (old @stacks).has(point) and only_sets(old self, self, point, (old @stacks)[site_of(point)])
+  }
+
+  if @stacks.has(point) { fail NameError.taken(point) }
+  @stacks[point] = copy @stack(site_of(point))
+}
+
+// This also brings back a site that was dropped.
+pub fn Catalog.restore(edit self, point: Point) {
+  claim if succeeds {
+    only_sets(old self, self, site_of(point), (old @stacks)[point])
+  }
+
+  @stacks[site_of(point)] = copy @stack(point)
+}
+
+pub fn Catalog.drop(edit self, name: Name) {
+  claim if succeeds { only_sets(old self, self, name, none) }
+
+  if @stacks.swap_remove(name) is none { fail NameError.unknown(name) }
+}
