@@ -77,6 +77,16 @@ pub fn Layer.holding(leaves: Entries) -> Layer {
   Layer.of(entries) else panic("a leaf is beneath a file or a marker")
 }
 
+// The size of all its files.
+pub fn Layer.file_bytes(self) -> Int {
+  var total = 0
+  for _, entry in @entries {
+    if entry is :file(content) { total += content.size }
+  }
+
+  total
+}
+
 // A file, a deletion marker or an opaque folder covers all that's beneath it in the layers below.
 pub spec fn covered(layer: Layer, path: Str) -> Bool {
   any folder: Str {

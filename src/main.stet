@@ -1,37 +1,93 @@
 // The sitestore command: its arguments, what it prints and its exit codes.
 import cli
+import codec
 import io
 import printf
 import ./catalogs { Name, NameError, Point, Site }
-import ./stores { StoreError }
+import ./changes { Conflict }
+import ./layers { Layer }
+import ./site_paths
+import ./sites { PathError }
+import ./stores { Store, StoreError }
+import ./uploads { UploadError }
 
 // Keeps hosted sites as stacks of immutable layers. A NAME is a SITE or a SITE@POINT.
 data Arguments { store: cli.File, command: Command }
 
 type Command =
-  | init                        // make an empty store
+  | init  // make an empty store
   | create(site: Site, Create)  // start a site
-  | save(point: Point)          // save a restore point, named SITE@POINT
-  | restore(point: Point)       // put a site back as it was at SITE@POINT
-  | drop(name: Name)            // forget a site or a restore point
-  | sites                       // list the sites and restore points, each with its depth
+  | seal(site: Site, folder: cli.File?, Seal)  // add FOLDER's files to a site, as a new layer
+  | ls(name: Name, path: SitePath?, Ls)  // list a folder
+  | cat(name: Name, path: SitePath)  // print a file
+  | save(point: Point)  // save a restore point, named SITE@POINT
+  | restore(point: Point)  // put a site back as it was at SITE@POINT
+  | drop(name: Name)  // forget a site or a restore point
+  | sites  // list the sites and restore points, each with its depth
 
 data Create {
   from: Name?,  // start with the layers of this site or restore point
 }
 
+data Seal {
+  delete: List<SitePath>,  // first delete this file or folder, or with / everything
+}
+
+data Ls {
+  recursive: Bool,  // list the folders beneath it too
+}
+
+type SitePath = Text where site_paths.parse(it) is not none, "can't have . or .. in it"
+
 Arguments is cli.Cli { store as "STORE", command as "COMMAND" }
 Create is cli.Cli { from as "--from NAME" }
+Seal is cli.Cli { delete as "--delete PATH" }
+Ls is cli.Cli { recursive as "-R --recursive" }
+
+fn canonical(path: SitePath) -> Text {
+  site_paths.parse(path) else panic("its type says it parses")
+}
 
 fn run(path: Path, command: Command) {
   match command {
     :init => stores.init(path)
     :create(site, options) =>
       stores.change(path, (edit store) => store.catalog.create(site, options.from))
+    :seal(site, folder, options) => seal(path, site, options.delete, folder?.path())
+    :ls(name, folder, options) => stores.read(path, (edit store) => {
+      print_listing(sites.list(edit store, name, canonical(folder else "/"), options.recursive))
+    })
+    :cat(name, file) => stores.read(path, (edit store) => {
+      io.with_stdout(add => sites.read_file(edit store, name, canonical(file), add))
+    })
     :save(point) => stores.change(path, (edit store) => store.catalog.save_point(point))
     :restore(point) => stores.change(path, (edit store) => store.catalog.restore(point))
     :drop(name) => stores.change(path, (edit store) => store.catalog.drop(name))
     :sites => stores.read(path, (edit store) => print_sites(store.catalog))
+  }
+}
+
+fn seal(path: Path, site: Site, deletions: [SitePath], folder: Path?) {
+  upload = folder.map(found => io.Folder.open_to_read(found))
+  sealed = stores.change(path, (edit store) => {
+    sites.seal(edit store, site, deletions.map(canonical), upload)
+  })
+
+  print(if sealed is some(layer) { "sealed {summary(layer)}" } else { "nothing changed" })
+}
+
+fn summary(layer: Layer) -> Text {
+  "{layer.entries.size.with_noun("entry", "entries")}, {byte_count(layer.file_bytes())}"
+}
+
+fn byte_count(count: Int) -> Text { count.with_noun("byte", "bytes") }
+
+fn print_listing(nodes: Map<Text, layers.Node>) {
+  for path in nodes.keys().sorted() {
+    match nodes[path] {
+      :file(content) => print("{content.size} {path}")
+      :folder => print("- {path}/")
+    }
   }
 }
 
@@ -56,9 +112,18 @@ fn main() -> u8 {
       NameError(:taken(name)) => report(refused, "the name {name} is taken")
       NameError(:has_points(site)) =>
         report(refused, "a dropped site named {site} still has restore points")
+      PathError(:missing(path)) => report(refused, "no such file or folder: {path}")
+      PathError(:is_folder(path)) => report(refused, "not a file, but a folder: {path}")
+      Conflict(:nothing_to_delete(path)) => report(refused, "nothing to delete at {path}")
+      Conflict(:wrong_kind(path)) =>
+        report(refused, "to change {path} between a file and a folder, --delete it too")
+      UploadError(:special_file(path)) => report(refused, "not a regular file or a folder: {path}")
+      UploadError(:changed(path)) => report(refused, "changed while it was being read: {path}")
       StoreError(:not_a_store) => report(refused, "that folder has no catalog, so isn't a store")
       StoreError(:not_empty) => report(refused, "a new store needs an empty folder")
       StoreError(:damaged_catalog) => report(disk_trouble, "the catalog is damaged")
+      StoreError(:damaged_layer(id)) =>
+        report(disk_trouble, "layer {codec.hex(id)} is damaged or missing")
       io.Error(failure) => report(disk_trouble, "{failure}")
     }
   }

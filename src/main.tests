@@ -14,9 +14,18 @@ fn failure(exit_code: u8, message: Str) -> CommandResult {
   CommandResult { exit_code, stderr: "sitestore: {message}\n" }
 }
 
+const sample_files: List<(Str, Str)> = [
+  ("theme/index.html", "welcome"),
+  ("theme/css/main.css", "body"),
+  ("theme/css/print.css", "page"),
+  ("edit/index.html", "my shop"),
+  ("restyle/css/dark.css", "black"),
+]
+
 // Runs `scene` on a store that has been through `commands`, which have semicolons between them.
 fn with_store(commands: Str, scene: fn()) {
   scenarios.run(main, autostart: false, () => {
+    for (path, text) in sample_files { write_file(path, text) }
     for command in "init; {commands}".split(';') { _ = ok(command) }
     scene()
   })
@@ -72,5 +81,65 @@ test "whatever fails, a change is made whole or not at all" with scenarios {
 test "two commands at once act as if one ran after the other" with scenarios {
   with_store("create shop", () => {
     check_concurrent("s save shop@one", each("s drop shop", "s sites"), reads: ["s sites"])
+  })
+}
+
+const shop = "create theme; seal theme theme; create shop --from theme"
+
+test "a site shows its own changes over its template, which stays as it was" with scenarios {
+  with_store(shop, () => {
+    expect ok("seal shop edit --delete /css/print.css") == "sealed 3 entries, 7 bytes\n"
+    expect ok("ls shop") == "- css/\n7 index.html\n"
+    expect ok("ls shop -R") == "- css/\n4 css/main.css\n7 index.html\n"
+    expect ok("ls shop /css/") == "4 css/main.css\n"
+      and ok("ls shop index.html") == "7 index.html\n"
+    expect ok("cat shop index.html") == "my shop" and ok("cat shop css/main.css") == "body"
+    expect ok("cat theme index.html") == "welcome" and ok("cat theme css/print.css") == "page"
+    expect ok("seal shop edit") == "nothing changed\n" and ok("sites") == "shop 2\ntheme 1\n"
+  })
+}
+
+test "a folder that's deleted and created again has only its new children" with scenarios {
+  steps = each(
+    "seal shop restyle --delete css",
+    "seal shop restyle --delete /",
+    "seal shop --delete css; seal shop restyle",
+  )
+
+  with_store("{shop}; {steps}", () => {
+    expect ok("ls shop css") == "5 css/dark.css\n"
+    expect run_command("s cat shop css/main.css")
+      == failure(1, "no such file or folder: css/main.css")
+  })
+}
+
+test "a change that's refused does nothing" with scenarios {
+  with_store(shop, () => {
+    write_file("clash/css", "not a folder")
+    expect run_command("s seal shop clash --delete index.html")
+      == failure(1, "to change css between a file and a folder, --delete it too")
+    expect run_command("s seal shop edit --delete js") == failure(1, "nothing to delete at js")
+    expect run_command("s cat shop css") == failure(1, "not a file, but a folder: css")
+    expect run_command("s seal shop --delete css/..").exit_code == 2
+    expect run_command("s seal shop@point edit").exit_code == 2
+    expect ok("sites") == "shop 1\ntheme 1\n"
+  })
+}
+
+test "whatever fails, a seal is made whole or not at all" with scenarios {
+  with_store(shop, () => {
+    check_all_or_nothing("s seal shop edit", reads: ["s ls shop -R", "s cat shop index.html"])
+  })
+}
+
+test "writing a layer that's in use again can't harm it" with scenarios {
+  with_store("{shop}; create blog", () => {
+    check_all_or_nothing("s seal blog theme", reads: ["s ls blog", "s cat shop index.html"])
+  })
+}
+
+test "two seals at once are both kept" with scenarios {
+  with_store(shop, () => {
+    check_concurrent("s seal shop edit", "s seal shop restyle", reads: ["s ls shop -R", "s sites"])
   })
 }

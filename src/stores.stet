@@ -1,19 +1,31 @@
 // A store on disk. It's a folder with two things in it:
 //
 //     catalog   the stack of each site and restore point, and a checksum
-//     layers/   a file for each layer
+//     layers/   a file for each layer, named by its id
 //
-// A change takes effect when the catalog is replaced, which is atomic. Writers take turns by a lock
-// on the folder.
+// A change writes its new layers first, and takes effect when the catalog is replaced, which is
+// atomic. Writers take turns by a lock on the folder.
 import bytes
+import codec
 import file_trees
 import io
 import sha256
-import ./catalogs { Catalog }
+import ./catalogs { Catalog, LayerId }
+import ./layer_files
+import ./layers { Content, Layer }
+import ./stacks { Stack }
 
-pub type StoreError = not_a_store | not_empty | damaged_catalog
+pub type StoreError = not_a_store | not_empty | damaged_catalog | damaged_layer(LayerId)
 
-pub type Store { folder: io.Folder, pub catalog: Catalog }
+data Location { layer: LayerId, offset: Size }
+
+pub type Store {
+  folder: io.Folder,
+  pub catalog: Catalog,
+  loaded: Map<LayerId, Frozen<Layer>> = Map(),
+  locations: Map<Content, Location> = Map(),  // of the files in the loaded layers
+  unsynced: List<Text> = [],                  // the paths of new layers
+}
 
 // Does nothing to a store that's there already.
 pub fn init(path: Path) {
@@ -45,12 +57,64 @@ pub fn read<E>(path: Path, look: fn(edit Store) fails E) {
 }
 
 // Saves all that `make` does to the store, or none of it.
-pub fn change<E>(path: Path, make: fn(edit Store) fails E) {
+pub fn change<T: Owned, E>(path: Path, make: fn(edit Store) -> T fails E) -> T {
   folder = io.Folder.open_to_edit(path)
   _lock = folder.lock()
   var store = Store { catalog: load_catalog(folder), folder }
-  make(edit store)
+  outcome = make(edit store)
+  store.folder.sync_all(store.unsynced + ["layers"])
   save_catalog(store.folder, store.catalog)
+  outcome
+}
+
+fn layer_path(id: LayerId) -> Text { "layers/{codec.hex(id)}" }
+
+pub fn Store.layer(edit self, id: LayerId) -> Frozen<Layer> {
+  if @loaded.get(id) is some(layer) { return layer }
+  found = layer_files.read_index(@open_layer(id), id) else fail StoreError.damaged_layer(id)
+  for (content, offset) in found.offsets { @locations[content] = Location { layer: id, offset } }
+  @loaded[id] = Frozen.of(take found.layer)
+  @loaded[id]
+}
+
+// Returns the layers of a site or a restore point.
+pub fn Store.stack(edit self, name: Str) -> Stack {
+  ids = copy @catalog.stack(name)
+  ids.map(id => @layer(id))
+}
+
+fn Store.open_layer(self, id: LayerId) -> io.File {
+  @folder.open(layer_path(id)) catch io.Error { reason: :missing, .. } {
+    fail StoreError.damaged_layer(id)
+  }
+}
+
+// Passes on the bytes of a file in a layer that has been loaded, and then fails if they were wrong.
+pub fn Store.pass_on<E>(self, content: Content, add: fn([u8]) fails E | io.Error) {
+  location = @locations.get(content) else panic("a file is only known from a loaded layer")
+  file = @open_layer(location.layer)
+  if layer_files.pass_on(file, location.offset, content.size, add) != content {
+    fail StoreError.damaged_layer(location.layer)
+  }
+}
+
+// Writes a layer's file, so that the catalog may use it. `source` passes on each file's bytes.
+pub fn Store.write_layer<E>(
+  edit self,
+  layer: Layer,
+  source: fn(Str, Content, fn([u8]) fails io.Error) fails E | io.Error,
+) -> LayerId {
+  id = layer_files.id_of(layer)
+  path = layer_path(id)
+
+  // A file of that name may be damaged, or torn by a crash, so it's written again. But it may also
+  // be in use, and then its replacement can't wait to be synced with the others.
+  @folder.save_with(path, durable: @folder.exists(path), fill: add => {
+    layer_files.write(layer, add, (file_path, content) => source(file_path, content, add))
+  })
+
+  @unsynced.push(path)
+  id
 }
 
 const checksum_size = 32

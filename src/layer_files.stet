@@ -1,0 +1,83 @@
+// How a layer is kept in its file:
+//
+//     the size of the index, in 8 bytes
+//     the index, which has the entries in order of their paths
+//     the bytes of each file, in the same order
+//
+// The layer's id is the digest of the index, and the index has the digest of each file, so the id
+// vouches for every byte.
+import bytes { Bytes }
+import io
+import sha256
+import ./catalogs { LayerId }
+import ./layers { Content, Entries, Entry, Layer }
+
+data Row { path: Text, entry: Entry }
+data Index { rows: List<Row> }
+Index is Bytes { is_saved = true }
+
+const header_size = 8
+
+fn index_of(layer: Layer) -> Index {
+  var rows = layer.entries.map((path, entry) => Row { path, entry })
+  rows.sort_by(row => row.path[..])
+  Index { rows }
+}
+
+pub fn id_of(layer: Layer) -> LayerId { sha256.sha256(bytes.encode(index_of(layer))) }
+
+// Passes the layer's file to `add`. `add_file` has to do that with each file that it's asked for.
+pub fn write<E>(
+  layer: Layer,
+  add: fn([u8]) fails io.Error,
+  add_file: fn(Str, Content) fails E | io.Error,
+) {
+  index = index_of(layer)
+  encoded = bytes.encode(index)
+  add(u64(encoded.size).le_bytes())
+  add(encoded)
+  for row in index.rows {
+    if row.entry is :file(content) { add_file(row.path, content) }
+  }
+}
+
+// A layer that was read from its file, and the offset there of each file's bytes.
+pub data Loaded { layer: Layer, offsets: List<(Content, Size)> }
+
+// Returns none if the index is damaged.
+pub fn read_index(file: io.File, id: LayerId) -> Loaded? {
+  header = try file.read_exact(0, header_size)
+  index_size = try Size.of(try header.le64(0))
+  if index_size > file.size() - header_size { return none }
+  encoded = try file.read_exact(header_size, index_size)
+  if sha256.sha256(encoded) != id { return none }
+
+  index = try bytes.try_decode<Index>(encoded)
+  var entries = Entries(), offsets = List<(Content, Size)>(), offset = header_size + index_size
+  for row in take index.rows {
+    if row.entry is :file(content) {
+      offsets.push((content, offset))
+      offset += content.size
+    }
+
+    entries.put(row.path, row.entry)
+  }
+
+  Loaded { layer: try Layer.of(entries), offsets }
+}
+
+// Passes up to `max_bytes` of the file to `add`, and returns what they were.
+pub fn pass_on<E>(
+  file: io.File,
+  offset: Size,
+  max_bytes: Size,
+  add: fn([u8]) fails E | io.Error,
+) -> Content {
+  var hash = sha256.Sha256.new()
+  file.read_with(offset, max_bytes, chunk => {
+    hash.add(chunk)
+    add(chunk)
+  })
+
+  Content { digest: hash.digest(), size: hash.size() }
+}

@@ -1,0 +1,29 @@
+// A folder of files that a customer wants added to their site.
+import io
+import ./layer_files
+import ./layers { Content, Entries, Layer }
+
+pub type UploadError =
+  | special_file(Text)  // A link could lead anywhere on the host, so none is followed.
+  | changed(Text)
+
+// Reads all the files, to learn their digests.
+pub fn scan(upload: io.Folder) -> Layer {
+  var entries = Entries()
+  for found in upload.walk(enter: _ => true) {
+    entries[found.name] = match found.stat.kind {
+      :folder => :folder
+      :file => :file(layer_files.pass_on(upload.open(found.name), 0, Size.largest(), _ => {}))
+      else => fail UploadError.special_file(found.name)
+    }
+  }
+
+  Layer.of(entries) else panic("a walk lists each folder that it enters")
+}
+
+// Passes a file's bytes to `add`, and fails if they aren't the ones that `scan` saw.
+pub fn pass_on(upload: io.Folder, path: Str, content: Content, add: fn([u8]) fails io.Error) {
+  if layer_files.pass_on(upload.open(path), 0, Size.largest(), add) != content {
+    fail UploadError.changed(path)
+  }
+}
