@@ -29,6 +29,23 @@ pub fn Catalog.stack(self, name: Str) -> [LayerId] {
   @stacks.get(name) else fail NameError.unknown(name)
 }
 
+pub spec fn is_in_use(catalog: Catalog, id: LayerId) -> Bool {
+  any _, stack in catalog.stacks { stack.has(id) }
+}
+
+pub fn Catalog.layers_in_use(self) -> Set<LayerId> {
+  claim every id: LayerId { result.has(id) == is_in_use(self, id) }
+
+  var ids = Set<LayerId>()
+  for _, stack in @stacks { ids.extend(stack) }
+  ids
+}
+
+// Returns the sites and restore points that use a layer.
+pub fn Catalog.users(self, id: LayerId) -> List<Text> {
+  @stacks.filter_map((name, stack) => if stack.has(id) { copy name } else { none }).sorted()
+}
+
 // Whether `name` now has `stack`, and every other site and restore point is as it was.
 spec fn only_sets(was: Catalog, now: Catalog, name: Str, stack: List<LayerId>?) -> Bool {
   every other: Str {

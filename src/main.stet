@@ -3,6 +3,7 @@ import cli
 import codec
 import io
 import printf
+import system
 import ./catalogs { Name, NameError, Point, Site }
 import ./changes { Conflict }
 import ./layers { Layer }
@@ -24,6 +25,8 @@ type Command =
   | restore(point: Point)  // put a site back as it was at SITE@POINT
   | drop(name: Name)  // forget a site or a restore point
   | sites  // list the sites and restore points, each with its depth
+  | layers(name: Name)  // list a stack's layers, from the top down
+  | check  // read every layer that's in use, and list the damaged ones
 
 data Create {
   from: Name?,  // start with the layers of this site or restore point
@@ -64,6 +67,8 @@ fn run(path: Path, command: Command) {
     :restore(point) => stores.change(path, (edit store) => store.catalog.restore(point))
     :drop(name) => stores.change(path, (edit store) => store.catalog.drop(name))
     :sites => stores.read(path, (edit store) => print_sites(store.catalog))
+    :layers(name) => stores.read(path, (edit store) => print_layers(edit store, name))
+    :check => stores.read(path, (edit store) => check_layers(store))
   }
 }
 
@@ -95,6 +100,25 @@ fn print_sites(catalog: catalogs.Catalog) {
   for name in catalog.stacks.keys().sorted() { print("{name} {catalog.stacks[name].size}") }
 }
 
+fn print_layers(edit store: Store, name: Str) {
+  for id in store.catalog.stack(name).reversed() {
+    print("{codec.hex(id)} {summary(store.layer(id))}")
+  }
+}
+
+type CheckFailed {}
+
+fn check_layers(store: Store) {
+  ids = store.catalog.layers_in_use().keys()
+  damaged = ids.filter(id => not store.is_intact(id))
+  for id in damaged {
+    print("{codec.hex(id)} is damaged, and used by {store.catalog.users(id).join(" ")}")
+  }
+
+  if not damaged.is_empty() { fail CheckFailed {} }
+  print("checked {ids.size.with_noun("layer", "layers")}")
+}
+
 // Customers choose the names of their files, and a name mustn't pass for two lines.
 fn print(line: Str) { Console.print(printf.replace_control_chars(line)) }
 
@@ -123,7 +147,8 @@ fn main() -> u8 {
       StoreError(:not_empty) => report(refused, "a new store needs an empty folder")
       StoreError(:damaged_catalog) => report(disk_trouble, "the catalog is damaged")
       StoreError(:damaged_layer(id)) =>
-        report(disk_trouble, "layer {codec.hex(id)} is damaged or missing")
+        report(disk_trouble, "layer {system.unquoted_line(codec.hex(id))} is damaged or missing")
+      CheckFailed(_) => report(disk_trouble, "the store is damaged")
       io.Error(failure) => report(disk_trouble, "{failure}")
     }
   }

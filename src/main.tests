@@ -1,6 +1,7 @@
 // These tests run the real main on a simulated machine.
 import server/scenarios {
-  CommandResult, check_all_or_nothing, check_concurrent, read_file_bytes, run_command, write_file,
+  CommandResult, check_all_or_nothing, check_concurrent, read_file_bytes, remove_file, run_command,
+  write_file,
 }
 
 // Runs a command that has to succeed, on the store "s", and returns what it prints.
@@ -141,5 +142,35 @@ test "writing a layer that's in use again can't harm it" with scenarios {
 test "two seals at once are both kept" with scenarios {
   with_store(shop, () => {
     check_concurrent("s seal shop edit", "s seal shop restyle", reads: ["s ls shop -R", "s sites"])
+  })
+}
+
+fn top_layer(name: Str) -> Text { ok("layers {name}").cut(' ').0 }
+
+test "damage anywhere in a layer is reported, and never served" (position: u16, is_cut: Bool)
+    with scenarios {
+  with_store("{shop}; seal shop edit; save shop@one", () => {
+    expect ok("check") == "checked 2 layers\n"
+    id = top_layer("shop")
+    damage("s/layers/{id}", position, is_cut)
+    expect run_command("s cat shop index.html") == failure(3, "layer {id} is damaged or missing")
+    expect run_command("s check") == CommandResult {
+      ..failure(3, "the store is damaged"),
+      stdout: "{id} is damaged, and used by shop shop@one\n",
+    }
+
+    expect ok("cat theme index.html") == "welcome"
+  })
+}
+
+test "a lost layer is reported, and sealing the same files again mends it" with scenarios {
+  with_store(shop, () => {
+    id = top_layer("shop")
+    expect ok("layers shop") == "{id} 4 entries, 15 bytes\n"
+    remove_file("s/layers/{id}")
+    expect run_command("s ls shop") == failure(3, "layer {id} is damaged or missing")
+    expect run_command("s check").stdout == "{id} is damaged, and used by shop theme\n"
+    for command in ["create spare", "seal spare theme"] { _ = ok(command) }
+    expect ok("check") == "checked 1 layer\n"
   })
 }

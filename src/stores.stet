@@ -98,6 +98,15 @@ pub fn Store.pass_on<E>(self, content: Content, add: fn([u8]) fails E | io.Error
   }
 }
 
+// Reads all of a layer's file, and returns whether it's there and undamaged.
+pub fn Store.is_intact(self, id: LayerId) -> Bool {
+  file = @open_layer(id) catch StoreError(_) { return false }
+  found = layer_files.read_index(file, id) else return false
+  found.offsets.all(((content, offset)) => {
+    layer_files.pass_on(file, offset, content.size, _ => {}) == content
+  })
+}
+
 // Writes a layer's file, so that the catalog may use it. `source` passes on each file's bytes.
 pub fn Store.write_layer<E>(
   edit self,
