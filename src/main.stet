@@ -12,6 +12,10 @@ import ./sites { PathError }
 import ./stores { Store, StoreError }
 import ./uploads { UploadError }
 
+// No command removes a file but by `collect_garbage`, whose claim says when it may.
+claim never uses io.Folder.remove except [stores.remove_layer]
+claim never uses stores.remove_layer except [stores.collect_garbage]
+
 // Keeps hosted sites as stacks of immutable layers. A NAME is a SITE or a SITE@POINT.
 data Arguments { store: cli.File, command: Command }
 
@@ -27,6 +31,7 @@ type Command =
   | sites  // list the sites and restore points, each with its depth
   | layers(name: Name)  // list a stack's layers, from the top down
   | check  // read every layer that's in use, and list the damaged ones
+  | gc  // remove the layers that no site or restore point uses
 
 data Create {
   from: Name?,  // start with the layers of this site or restore point
@@ -69,6 +74,7 @@ fn run(path: Path, command: Command) {
     :sites => stores.read(path, (edit store) => print_sites(store.catalog))
     :layers(name) => stores.read(path, (edit store) => print_layers(edit store, name))
     :check => stores.read(path, (edit store) => check_layers(store))
+    :gc => collect_garbage(path)
   }
 }
 
@@ -79,6 +85,11 @@ fn seal(path: Path, site: Site, deletions: [SitePath], folder: Path?) {
   })
 
   print(if sealed is some(layer) { "sealed {summary(layer)}" } else { "nothing changed" })
+}
+
+fn collect_garbage(path: Path) {
+  removed = stores.collect_garbage(path)
+  print("removed {removed.layers.with_noun("layer", "layers")}, {byte_count(removed.bytes)}")
 }
 
 fn summary(layer: Layer) -> Text {
@@ -143,7 +154,7 @@ fn main() -> u8 {
         report(refused, "to change {path} between a file and a folder, --delete it too")
       UploadError(:special_file(path)) => report(refused, "not a regular file or a folder: {path}")
       UploadError(:changed(path)) => report(refused, "changed while it was being read: {path}")
-      StoreError(:not_a_store) => report(refused, "that folder has no catalog, so isn't a store")
+      StoreError(:not_a_store) => report(refused, "that folder isn't a store")
       StoreError(:not_empty) => report(refused, "a new store needs an empty folder")
       StoreError(:damaged_catalog) => report(disk_trouble, "the catalog is damaged")
       StoreError(:damaged_layer(id)) =>

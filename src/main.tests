@@ -49,7 +49,7 @@ test "only an empty folder becomes a store" with scenarios {
   with_store("sites", () => {
     write_file(each("other/notes", "other/layers/orphan"), "")
     expect run_command("other init") == failure(1, "a new store needs an empty folder")
-    expect run_command("other sites") == failure(1, "that folder has no catalog, so isn't a store")
+    expect run_command("other sites") == failure(1, "that folder isn't a store")
   })
 }
 
@@ -172,5 +172,43 @@ test "a lost layer is reported, and sealing the same files again mends it" with 
     expect run_command("s check").stdout == "{id} is damaged, and used by shop theme\n"
     for command in ["create spare", "seal spare theme"] { _ = ok(command) }
     expect ok("check") == "checked 1 layer\n"
+  })
+}
+
+fn has_layer(id: Str) -> Bool { read_file_bytes("s/layers/{id}") is not none }
+
+test "a layer stays until the last site or restore point that uses it is gone" with scenarios {
+  with_store("{shop}; seal shop edit; save shop@one; create blog --from shop", () => {
+    id = top_layer("shop")
+    write_file("s/layers/notes", "not a layer")
+    for name in each(["shop", "blog", "shop@one"], ["shop@one", "shop", "blog"]) {
+      expect ok("gc") == "removed 0 layers, 0 bytes\n" and has_layer(id)
+      _ = ok("drop {name}")
+    }
+
+    expect ok("gc").starts_with("removed 1 layer, ") and not has_layer(id)
+    expect ok("cat theme index.html") == "welcome" and has_layer("notes")
+  })
+}
+
+test "nothing is removed if the catalog is damaged or lost" (is_lost: Bool) with scenarios {
+  with_store(shop, () => {
+    id = top_layer("shop")
+    if is_lost { remove_file("s/catalog") } else { damage("s/catalog", 50, false) }
+    expect run_command("s gc").exit_code == if is_lost { 1 } else { 3 }
+    expect has_layer(id)
+  })
+}
+
+test "whatever fails, gc spares the layers in use" with scenarios {
+  with_store("{shop}; seal shop edit; save shop@one; seal shop restyle; drop shop", () => {
+    check_all_or_nothing("s gc", reads: ["s sites", "s check"])
+  })
+}
+
+test "gc can't remove a layer that a seal has just written" with scenarios {
+  with_store(shop, () => {
+    (first, second) = each(("s seal shop edit", "s gc"), ("s gc", "s seal shop edit"))
+    check_concurrent(first, second, reads: ["s cat shop index.html", "s check"])
   })
 }

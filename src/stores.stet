@@ -4,13 +4,15 @@
 //     layers/   a file for each layer, named by its id
 //
 // A change writes its new layers first, and takes effect when the catalog is replaced, which is
-// atomic. Writers take turns by a lock on the folder.
+// atomic. Writers take turns by a lock on the folder. Readers don't wait for them, but share a lock
+// on layers/, which keeps the layers that they're reading from being removed.
 import bytes
 import codec
+import file_changes
 import file_trees
 import io
 import sha256
-import ./catalogs { Catalog, LayerId }
+import ./catalogs { Catalog, LayerId, is_in_use }
 import ./layer_files
 import ./layers { Content, Layer }
 import ./stacks { Stack }
@@ -52,6 +54,7 @@ pub fn init(path: Path) {
 // Lets `look` read the store as it is now. Changes that others make meanwhile don't show.
 pub fn read<E>(path: Path, look: fn(edit Store) fails E) {
   folder = io.Folder.open_to_read(path)
+  _readers = layers_folder(folder).lock(shared: true)
   var store = Store { catalog: load_catalog(folder), folder }
   look(edit store)
 }
@@ -65,6 +68,55 @@ pub fn change<T: Owned, E>(path: Path, make: fn(edit Store) -> T fails E) -> T {
   store.folder.sync_all(store.unsynced + ["layers"])
   save_catalog(store.folder, store.catalog)
   outcome
+}
+
+pub data Removed { layers: Int = 0, bytes: Int = 0 }
+
+// Removes the layers that no site or restore point uses, and whatever a crash left behind.
+pub fn collect_garbage(path: Path) -> Removed {
+  // A layer is removed only if the catalog that's safely on disk doesn't use it.
+  claim before remove_layer(_, id) {
+    last save_catalog(_, catalog) returned _ and not is_in_use(catalog, id)
+  }
+
+  // In this order, a slow reader holds up only this run, and not the writers behind it.
+  folder = io.Folder.open_to_edit(path)
+  _readers = layers_folder(folder).lock()
+  _writers = folder.lock()
+
+  // A writer that was killed may have left a catalog that isn't durable. A power cut would then
+  // bring back the one before it, without its layers.
+  catalog = load_catalog(folder)
+  save_catalog(folder, catalog)
+
+  in_use = catalog.layers_in_use()
+  var removed = Removed {}
+  for found in folder.list("layers") {
+    if parse_id(found.name) is some(id) and not in_use.has(id) {
+      remove_layer(folder, id)
+      removed.layers += 1
+      removed.bytes += found.stat.size
+    }
+  }
+
+  _ = file_changes.remove_temps("{path}/layers")
+  folder.sync("layers")
+  removed
+}
+
+fn remove_layer(folder: io.Folder, id: LayerId) { folder.remove(layer_path(id), durable: false) }
+
+fn layers_folder(folder: io.Folder) -> io.Folder {
+  folder.subfolder("layers") catch io.Error { reason: :missing, .. } { fail StoreError.not_a_store }
+}
+
+// Returns none for a file that isn't named like a layer.
+fn parse_id(name: Str) -> LayerId? {
+  digest = try codec.from_hex(name)
+  if digest.size != 32 or codec.hex(digest) != name { return none }
+  var id: LayerId = [0; 32]
+  for at, byte in digest { id[at] = byte }
+  id
 }
 
 fn layer_path(id: LayerId) -> Text { "layers/{codec.hex(id)}" }
