@@ -1,6 +1,7 @@
 // The sitestore command: its arguments, what it prints and its exit codes.
 import cli
 import codec
+import error
 import io
 import printf
 import system
@@ -25,6 +26,7 @@ type Command =
   | seal(site: Site, folder: cli.File?, Seal)  // add FOLDER's files to a site, as a new layer
   | ls(name: Name, path: SitePath?, Ls)  // list a folder
   | cat(name: Name, path: SitePath)  // print a file
+  | export(name: Name, folder: cli.File)  // write all of a site's files to a new folder
   | save(point: Point)  // save a restore point, named SITE@POINT
   | restore(point: Point)  // put a site back as it was at SITE@POINT
   | drop(name: Name)  // forget a site or a restore point
@@ -68,6 +70,8 @@ fn run(path: Path, command: Command) {
     :cat(name, file) => stores.read(path, (edit store) => {
       io.with_stdout(add => sites.read_file(edit store, name, canonical(file), add))
     })
+    :export(name, folder) =>
+      stores.read(path, (edit store) => sites.export(edit store, name, folder.path()))
     :save(point) => stores.change(path, (edit store) => store.catalog.save_point(point))
     :restore(point) => stores.change(path, (edit store) => store.catalog.restore(point))
     :drop(name) => stores.change(path, (edit store) => store.catalog.drop(name))
@@ -160,6 +164,7 @@ fn main() -> u8 {
       StoreError(:damaged_layer(id)) =>
         report(disk_trouble, "layer {system.unquoted_line(codec.hex(id))} is damaged or missing")
       CheckFailed(_) => report(disk_trouble, "the store is damaged")
+      error.Error(failure) => report(disk_trouble, "can't export: {failure}")
       io.Error(failure) => report(disk_trouble, "{failure}")
     }
   }

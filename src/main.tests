@@ -1,7 +1,7 @@
 // These tests run the real main on a simulated machine.
 import server/scenarios {
-  CommandResult, check_all_or_nothing, check_concurrent, read_file_bytes, remove_file, run_command,
-  write_file,
+  CommandResult, check_all_or_nothing, check_concurrent, read_file, read_file_bytes, remove_file,
+  run_command, write_file,
 }
 
 // Runs a command that has to succeed, on the store "s", and returns what it prints.
@@ -210,5 +210,23 @@ test "gc can't remove a layer that a seal has just written" with scenarios {
   with_store(shop, () => {
     (first, second) = each(("s seal shop edit", "s gc"), ("s gc", "s seal shop edit"))
     check_concurrent(first, second, reads: ["s cat shop index.html", "s check"])
+  })
+}
+
+test "an export has what the site shows, and never replaces a folder" with scenarios {
+  with_store("{shop}; seal shop edit --delete css/print.css; export shop site", () => {
+    expect read_file("site/index.html") == "my shop" and read_file("site/css/main.css") == "body"
+    expect read_file("site/css/print.css") is none
+    expect run_command("s export theme site").exit_code == 3
+    expect read_file("site/index.html") == "my shop"
+  })
+}
+
+test "a damaged site isn't exported, even in part" with scenarios {
+  with_store("{shop}; seal shop edit", () => {
+    path = "s/layers/{top_layer("shop")}"
+    damage(path, (read_file_bytes(path) else []).size - 1, false)
+    expect run_command("s export shop site").exit_code == 3
+    expect read_file("site/css/main.css") is none
   })
 }

@@ -1,5 +1,7 @@
 // What can be done with one site's files.
+import file_trees
 import io
+import system
 import ./catalogs { Site }
 import ./changes { Changes }
 import ./layers { Layer, Node }
@@ -44,6 +46,30 @@ pub fn read_file(edit store: Store, name: Str, path: Str, add: fn([u8]) fails io
   // What has been passed on can't be taken back, so the whole file is checked first.
   store.pass_on(content, _ => {})
   store.pass_on(content, add)
+}
+
+// Whatever a site can hold may be exported, so the limits that are meant for archives are lifted.
+const export_options = system.TreeOptions {
+  max_total_bytes: Size.largest(),
+  max_entries: Size.largest(),
+  max_name_bytes: Size.largest(),
+  max_depth: Size.largest(),
+  allow_control_chars: true,
+  allow_git: true,
+  mode: 0o666,
+}
+
+// Writes all that a site shows to a new folder, which appears whole or not at all.
+pub fn export(edit store: Store, name: Str, to: Path) {
+  nodes = stacks.view(store.stack(name))
+  file_trees.save_tree_with(to, export_options, (edit tree) => {
+    for path in nodes.keys().sorted() {
+      match nodes[path] {
+        :folder => tree.add_folder(path)
+        :file(content) => tree.add_file(path, fill: add => store.pass_on(content, add))
+      }
+    }
+  })
 }
 
 fn node_at(stack: [Frozen<Layer>], path: Str) -> Node {

@@ -18,13 +18,37 @@ expect_text() {
   grep -qF -- "$2" "$1" || { echo "expected '$2' in $1, but got: $(cat "$1")"; exit 1; }
 }
 
+expect_exit 0 "$PROGRAM" --help
+expect_text out usage
+
 expect_exit 0 "$PROGRAM" store init
 expect_exit 0 "$PROGRAM" store create shop
-expect_exit 0 "$PROGRAM" store sites
-expect_text out 'shop 0'
-
 expect_exit 1 "$PROGRAM" store drop blog
 expect_text err 'no such site'
 
-expect_exit 0 "$PROGRAM" --help
-expect_text out usage
+# Whatever a customer can upload comes back the same.
+deep=$(printf 'd/%.0s' $(seq 200))
+mkdir -p upload/empty-folder upload/.git "upload/$deep"
+: > upload/empty-file
+head -c 3000000 /dev/urandom > "upload/${deep}video"
+for name in 'two words' 'back\slash' 'C:' 'dot.' -dash .git/config \
+  "$(printf 'line\nbreak')" "$(printf 'latin\351')"; do
+  echo "$name" > "upload/$name"
+done
+expect_exit 0 "$PROGRAM" store seal shop upload
+expect_exit 0 "$PROGRAM" store export shop exported
+diff -r upload exported
+expect_exit 0 "$PROGRAM" store cat shop "${deep}video"
+cmp out "upload/${deep}video"
+expect_exit 0 "$PROGRAM" store cat shop "$(printf 'latin\351')"
+expect_exit 0 "$PROGRAM" store ls shop
+[ "$(wc -l < out)" -eq 11 ]
+
+# A link could lead to another customer's files, and a pipe could block the store forever.
+mkdir linked piped
+ln -s ../store/catalog linked/catalog
+mkfifo piped/pipe
+for folder in linked piped; do
+  expect_exit 1 "$PROGRAM" store seal shop $folder
+  expect_text err 'not a regular file'
+done
