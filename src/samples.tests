@@ -1,7 +1,10 @@
 // Layers for the tests, written by hand or generated, and a plain model of what a stack shows.
 import sha256
+import ./catalogs { Catalog, LayerId }
+import ./layer_files
 import ./layers { Content, Entries, Entry, Layer, Node }
 import ./stacks { Stack }
+import ./workspaces { Workspace }
 
 pub fn content(text: Str) -> Content { Content { digest: sha256.sha256(text), size: text.size } }
 
@@ -84,4 +87,19 @@ pub fn unpack(layers: [Frozen<Layer>]) -> Map<Text, Node> {
   }
 
   site
+}
+
+// A workspace with a site for each stack, named "site0", "site1" and so on.
+pub fn workspace_of(sites: [Stack]) -> Workspace {
+  var catalog = Catalog {}, known = Map<LayerId, Frozen<Layer>>()
+  for number, site in sites {
+    for each_layer in site { known[layer_files.id_of(each_layer)] = each_layer }
+    catalog.stacks["site{number}"] = site.map(each_layer => layer_files.id_of(each_layer))
+  }
+
+  Workspace.new(catalog, known)
+}
+
+pub fn stacks_in(workspace: Workspace) -> List<Stack> {
+  workspace.stacks.map((_, ids) => ids.map(id => copy workspace.layers[id]))
 }

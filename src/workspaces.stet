@@ -1,0 +1,127 @@
+// The store's stacks and layer indexes, in memory, where maintenance rearranges them. Its fields
+// can only be changed here, so a mistake in planning can waste space but can't alter a site.
+import ./catalogs { Catalog, LayerId }
+import ./layer_files
+import ./layers { Answer, Layer, Node, layer_answer, over }
+import ./stacks { Stack, stack_answer }
+
+pub type Layers = Map<LayerId, Frozen<Layer>>
+
+pub type Workspace { pub readonly stacks: Map<Text, List<LayerId>>, pub readonly layers: Layers }
+  claim every _, ids in @stacks { has_all(@layers, ids) }
+
+  // No site or restore point comes or goes, and each shows what it did at every path.
+  claim every method { look_the_same(old self, self) }
+
+spec fn has_all(layers: Layers, ids: [LayerId]) -> Bool {
+  every id in ids { layers.has(id) }
+}
+
+// This is `stack_answer` for a stack of ids.
+spec fn answer(layers: Layers, ids: [LayerId], path: Str) -> Answer {
+  top = ids.last() else return :unmentioned
+  below = answer(layers, ids[..ids.size - 1], path)
+  if layers.get(top) is some(layer) { over(layer_answer(layer, path), below) } else { below }
+}
+
+spec fn look_the_same(was: Workspace, now: Workspace) -> Bool {
+  every name: Str, path: Str {
+    now.stacks.has(name) == was.stacks.has(name)
+      and answer(now.layers, now.stacks.get(name) else [], path).node()
+        == answer(was.layers, was.stacks.get(name) else [], path).node()
+  }
+}
+
+pub fn Workspace.new(catalog: Catalog, take layers: Layers) -> Workspace {
+  require every _, ids in catalog.stacks {
+    every id in ids { layers.has(id) }
+  }
+
+  Workspace { stacks: catalog.stacks, layers }
+}
+
+// Replaces the layers from `start` up to `end` in one stack with a single layer, or with none if
+// they cancel out.
+pub fn Workspace.squash(edit self, name: Str, start: Size, end: Size) {
+  require @stacks.has(name), start <= end <= @stacks[name].size
+
+  spec was = self
+  ids = copy @stacks[name]
+  below = stack_of(@layers, ids[..start])
+  squashed = stacks.trim(stacks.flatten(stack_of(@layers, ids[start..end])), below)
+  replacement = add(edit @layers, squashed)
+  @stacks[name] = ids[..start] + replacement[..] + ids[end..]
+
+  prove every path: Str {
+    answer(@layers, @stacks[name], path).node() == answer(was.layers, ids, path).node()
+  } by {
+    prove ids == ids[..start] + ids[start..end] + ids[end..]
+    joined(was.layers, ids[..start], ids[start..end], path)
+    joined(was.layers, ids[..start] + ids[start..end], ids[end..], path)
+    joined(@layers, ids[..start], replacement, path)
+    joined(@layers, ids[..start] + replacement, ids[end..], path)
+    more_layers_change_nothing(was.layers, @layers, ids[..start], path)
+    more_layers_change_nothing(was.layers, @layers, ids[end..], path)
+  }
+
+  prove every _, stack in was.stacks {
+    every path: Str {
+      answer(@layers, stack, path) == answer(was.layers, stack, path)
+    }
+  } by {
+    more_layers_change_no_path(was.layers, @layers, stack)
+  }
+}
+
+fn stack_of(layers: Layers, ids: [LayerId]) -> Stack {
+  proved require has_all(layers, ids)
+  claim every path: Str { stack_answer(result, path) == answer(layers, ids, path) }
+
+  var stack = Stack()
+  for at, id in ids {
+    invariant every path: Str { stack_answer(stack, path) == answer(layers, ids[..at], path) }
+
+    stack.push(layers[id])
+  }
+
+  stack
+}
+
+spec fn keeps_layers(was: Layers, now: Layers) -> Bool {
+  every id, layer in was { now.has(id) and identical(now[id], layer) }
+}
+
+// Returns a stack of just this layer, or an empty stack for an empty layer.
+fn add(edit layers: Layers, take layer: Layer) -> List<LayerId> {
+  claim keeps_layers(old layers, layers) and has_all(layers, result)
+  claim every path: Str {
+    answer(layers, result, path) == layer_answer(old layer, path)
+  }
+
+  if layer.entries.is_empty() { return [] }
+  id = layer_files.id_of(layer)
+  if layers.get(id) is some(known) {
+    if known.entries != layer.entries { panic("two indexes have the same SHA-256 digest") }
+  } else {
+    layers[id] = Frozen.of(layer)
+  }
+
+  [id]
+}
+
+proof fn joined(layers: Layers, lower: [LayerId], upper: [LayerId], path: Str) {
+  claim answer(layers, lower + upper, path)
+    == over(answer(layers, upper, path), answer(layers, lower, path))
+}
+
+proof fn more_layers_change_nothing(was: Layers, now: Layers, ids: [LayerId], path: Str) {
+  require keeps_layers(was, now), has_all(was, ids)
+  claim answer(now, ids, path) == answer(was, ids, path)
+}
+
+proof fn more_layers_change_no_path(was: Layers, now: Layers, ids: [LayerId]) {
+  require keeps_layers(was, now), has_all(was, ids)
+  claim every path: Str { answer(now, ids, path) == answer(was, ids, path) } by {
+    more_layers_change_nothing(was, now, ids, path)
+  }
+}

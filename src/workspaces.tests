@@ -1,0 +1,20 @@
+import ./samples { stack, stacks_in, workspace_of }
+
+test "squashing replaces a run of one site's layers" {
+  deep = stack("a/ a/old=1 | -a | a/ a/new=2 tmp=3 | -tmp | b=4")
+  var workspace = workspace_of([deep, deep])
+  workspace.squash("site0", 1, 4)
+  expect stacks_in(workspace) == [stack("a/ a/old=1 | a! a/new=2 | b=4"), deep]
+}
+
+test "layers that cancel out leave nothing" {
+  var workspace = workspace_of([stack("a=1 | b=2 | -b")])
+  workspace.squash("site0", 1, 3)
+  expect stacks_in(workspace) == [stack("a=1")]
+}
+
+test "sites that squash the same layers share the result" {
+  var workspace = workspace_of([stack("a=1 | b=2 | c=3"), stack("a=1 | b=2 | c=4")])
+  for name in ["site0", "site1"] { workspace.squash(name, 0, 2) }
+  expect workspace.stacks["site0"][0] == workspace.stacks["site1"][0]
+}
