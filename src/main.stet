@@ -10,6 +10,7 @@ import ./changes { Conflict }
 import ./layers { Layer }
 import ./site_paths
 import ./sites { PathError }
+import ./squashing { Depth }
 import ./stores { Store, StoreError }
 import ./uploads { UploadError }
 
@@ -33,6 +34,7 @@ type Command =
   | sites  // list the sites and restore points, each with its depth
   | layers(name: Name)  // list a stack's layers, from the top down
   | check  // read every layer that's in use, and list the damaged ones
+  | squash(Squash)  // squash the sites that have too many layers
   | gc  // remove the layers that no site or restore point uses
 
 data Create {
@@ -45,6 +47,12 @@ data Seal {
 
 data Ls {
   recursive: Bool,  // list the folders beneath it too
+}
+
+const default_max_depth = 8
+
+data Squash {
+  max_depth: Depth = default_max_depth,  // the most layers that a site should have
 }
 
 type SitePath = Text where site_paths.parse(it) is not none, "can't have . or .. in it"
@@ -78,6 +86,7 @@ fn run(path: Path, command: Command) {
     :sites => stores.read(path, (edit store) => print_sites(store.catalog))
     :layers(name) => stores.read(path, (edit store) => print_layers(edit store, name))
     :check => stores.read(path, (edit store) => check_layers(store))
+    :squash(options) => squash(path, options.max_depth)
     :gc => collect_garbage(path)
   }
 }
@@ -89,6 +98,14 @@ fn seal(path: Path, site: Site, deletions: [SitePath], folder: Path?) {
   })
 
   print(if sealed is some(layer) { "sealed {summary(layer)}" } else { "nothing changed" })
+}
+
+fn squash(path: Path, max_depth: Depth) {
+  count = stores.change(path, (edit store) => {
+    store.rearrange((edit workspace) => squashing.squash_deep_sites(edit workspace, max_depth))
+  })
+
+  print("squashed {count.with_noun("site", "sites")}")
 }
 
 fn collect_garbage(path: Path) {

@@ -230,3 +230,35 @@ test "a damaged site isn't exported, even in part" with scenarios {
     expect read_file("site/css/main.css") is none
   })
 }
+
+const deep_shop = "{shop}; seal shop edit; seal shop --delete css; seal shop restyle"
+
+test "a squashed site reads the same, and so does its restore point" with scenarios {
+  with_store("{deep_shop}; save shop@one", () => {
+    expect ok("squash") == "squashed 0 sites\n"
+    expect ok("squash --max-depth 2") == "squashed 1 site\n"
+    expect ok("gc") == "removed 0 layers, 0 bytes\n"
+    expect ok("sites") == "shop 2\nshop@one 4\ntheme 1\n"
+    for name in ["shop@one", "shop"] {
+      expect ok("ls {name} -R") == "- css/\n5 css/dark.css\n7 index.html\n"
+      expect ok("cat {name} index.html") == "my shop" and ok("cat {name} css/dark.css") == "black"
+      if name != "shop" { _ = ok("drop {name}") }
+      _ = ok("gc")
+    }
+
+    expect run_command("s squash --max-depth 0").exit_code == 2
+  })
+}
+
+test "whatever fails, a squash is made whole or not at all" with scenarios {
+  with_store(deep_shop, () => {
+    check_all_or_nothing("s squash --max-depth 2", reads: ["s sites", "s ls shop -R", "s check"])
+  })
+}
+
+test "a seal isn't lost to a squash at the same time" with scenarios {
+  with_store(deep_shop, () => {
+    reads: List<Text> = ["s sites", "s ls shop -R"]
+    check_concurrent("s squash --max-depth 2", "s seal shop theme", reads)
+  })
+}

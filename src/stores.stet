@@ -16,6 +16,7 @@ import ./catalogs { Catalog, LayerId, is_in_use }
 import ./layer_files
 import ./layers { Content, Layer }
 import ./stacks { Stack }
+import ./workspaces { Workspace }
 
 pub type StoreError = not_a_store | not_empty | damaged_catalog | damaged_layer(LayerId)
 
@@ -166,16 +167,49 @@ pub fn Store.write_layer<E>(
   source: fn(Str, Content, fn([u8]) fails io.Error) fails E | io.Error,
 ) -> LayerId {
   id = layer_files.id_of(layer)
-  path = layer_path(id)
+  @save_layer(id, layer, source)
+  @unsynced.push(layer_path(id))
+  id
+}
 
+fn Store.save_layer<E>(
+  self,
+  id: LayerId,
+  layer: Layer,
+  source: fn(Str, Content, fn([u8]) fails io.Error) fails E | io.Error,
+) {
   // A file of that name may be damaged, or torn by a crash, so it's written again. But it may also
   // be in use, and then its replacement can't wait to be synced with the others.
+  path = layer_path(id)
   @folder.save_with(path, durable: @folder.exists(path), fill: add => {
     layer_files.write(layer, add, (file_path, content) => source(file_path, content, add))
   })
+}
 
-  @unsynced.push(path)
-  id
+// Lets `work` rearrange all the stacks, and writes the new layers that they end up with.
+pub fn Store.rearrange<T: Owned>(edit self, work: fn(edit Workspace) -> T) -> T {
+  in_use = @catalog.layers_in_use()
+  layers = Map.of(in_use.keys(), id => (id, @layer(id)))
+  var workspace = Workspace.new(@catalog, layers)
+  outcome = work(edit workspace)
+
+  var gained = Set<LayerId>()
+  for name, ids in workspace.stacks {
+    gained.add_all(Set.of(ids).difference(Set.of(@catalog.stacks[name])))
+  }
+
+  for id in gained {
+    if in_use.has(id) {
+      // A site mustn't trade its own good copy of a file for a damaged one.
+      if not @is_intact(id) { fail StoreError.damaged_layer(id) }
+    } else {
+      @save_layer(id, workspace.layers[id], (_, content, add) => @pass_on(content, add))
+      @unsynced.push(layer_path(id))
+    }
+  }
+
+  @catalog.stacks = workspace.stacks
+  outcome
 }
 
 const checksum_size = 32

@@ -1,0 +1,81 @@
+// Chooses which layers to squash in a site that has grown too deep.
+//
+// Squashing a layer that others use too leaves them the original, so it takes up more space. A
+// site's own layers are therefore squashed first, and shared ones only as far as they have to be.
+import ./catalogs { LayerId, is_site }
+import ./workspaces { Workspace }
+
+pub type Depth = Int where it >= 1, "must be at least 1"
+
+// Brings each site down to `max_depth` layers at most, and returns how many were deeper than that.
+// Restore points don't grow, and are left as they are.
+pub fn squash_deep_sites(edit workspace: Workspace, max_depth: Depth) -> Int {
+  usage = usage_of_layers(workspace)
+  deep = workspace.stacks.filter((name, ids) => is_site(name) and ids.size > max_depth)
+  for site, ids in deep {
+    // From the top down, so that the runs that are left keep their positions.
+    var end = ids.size
+    for run in reverse plan_runs(ids.map(id => usage[id]), max_depth) {
+      start = end - run.depth
+      if run.depth > 1 { workspace.squash(site, start, end) }
+      end = start
+    }
+  }
+
+  deep.size
+}
+
+// Adjacent layers that will become one.
+data Run {
+  depth: Size = 1,
+  users: Int,         // How many stacks would share the result.
+  shared_bytes: Int,  // The size of its layers that other stacks keep.
+}
+
+fn usage_of_layers(workspace: Workspace) -> Map<LayerId, Run> {
+  var users = Map<LayerId, Int>()
+  for _, ids in workspace.stacks {
+    for id in Set.of(ids) { users.increment(id) }
+  }
+
+  Map.of(users.into_list(), ((id, count)) => {
+    (
+      id,
+      Run {
+        users: count,
+        shared_bytes: if count > 1 { workspace.layers[id].file_bytes() } else { 0 },
+      },
+    )
+  })
+}
+
+// Neighbors with as many users as each other most likely have the same ones, such as all the sites
+// of a template, and those will squash them to the same layer.
+fn Run.joined(self, above: Run) -> Run {
+  Run {
+    depth: @depth + above.depth,
+    users: if @users == above.users { @users } else { 1 },
+    shared_bytes: @shared_bytes + above.shared_bytes,
+  }
+}
+
+// The new space that this site is to blame for.
+fn Run.cost(self) -> Int { @shared_bytes / @users }
+
+// Takes a run for each layer, and joins them until there are few enough.
+fn plan_runs(layers: [Run], max_depth: Depth) -> List<Run> {
+  claim result.size <= max_depth
+
+  var runs = layers.chunks_by(layer => layer.users == 1).flat_map(alike => {
+    if alike[0].users == 1 { [Run { ..alike[0], depth: alike.size }] } else { copy alike }
+  })
+
+  while runs.size > max_depth {
+    costs = List.filled_by(runs.size - 1, at => runs[at].joined(runs[at + 1]).cost())
+    at = costs.find_min_by(cost => cost) else panic("there are at least two runs")
+    above = runs.remove(at + 1)
+    runs[at] = runs[at].joined(above)
+  }
+
+  runs
+}

@@ -1,0 +1,40 @@
+import ./samples { Sketch, sketched_stack, stack, stacks_in, unpack, workspace_of }
+
+test "a site's own layers are squashed, and its template stays shared" {
+  template = stack("t=1 | u=2")
+  var workspace = workspace_of([template, template + stack("a=1 | b=2"), template + stack("c=3")])
+  expect squash_deep_sites(edit workspace, 3) == 1
+  expect stacks_in(workspace) == [template, template + stack("a=1 b=2"), template + stack("c=3")]
+}
+
+test "if shared layers have to be squashed, the smallest are" {
+  var workspace = workspace_of([
+    stack("big=1234567890 | own=1 | small=1 | mine=2"),
+    stack("big=1234567890"),
+    stack("small=1"),
+  ])
+
+  expect squash_deep_sites(edit workspace, 2) == 1
+  expect stacks_in(workspace)[0] == stack("big=1234567890 | own=1 small=1 mine=2")
+}
+
+test "the sites of a deep template still share it afterward" {
+  template = stack("a=12 | b=12 | c=12")
+  var workspace = workspace_of([template + stack("x=1"), template + stack("x=2"), template])
+  expect squash_deep_sites(edit workspace, 2) == 3
+  expect stacks_in(workspace)[..2] == [stack("a=12 b=12 c=12 | x=1"), stack("a=12 b=12 c=12 | x=2")]
+}
+
+test "every site ends up shallow enough, and looks the same" (
+  template: List<Sketch>,
+  sites: List<List<Sketch>>,
+) {
+  max_depth = each(1, 3)
+  before = sites.map(own => sketched_stack(template + own))
+  var workspace = workspace_of(before)
+  expect squash_deep_sites(edit workspace, max_depth) == before.count(site => site.size > max_depth)
+  for at, site in stacks_in(workspace) {
+    expect site.size <= max_depth and unpack(site) == unpack(before[at])
+    if before[at].size <= max_depth { expect site == before[at] }
+  }
+}
