@@ -191,3 +191,47 @@ pub fn Layer.portion(self, paths: Set<Text>) -> Layer {
 
   Layer { entries }
 }
+
+// Whether `shared` has only files that this layer adds, and plain folders where it has folders.
+pub fn Layer.includes(self, shared: Layer) -> Bool {
+  every path, entry in shared.entries {
+    match entry {
+      :file(_) => @entries.get(path) == entry
+      :folder => @entries.get(path) is some(own) and own.is_folder()
+      :opaque_folder | :deleted => false
+    }
+  }
+}
+
+// Returns what's left of this layer once `shared` is taken out and put on top. It can't go
+// underneath, where an opaque folder of this layer would hide it.
+pub fn Layer.remainder_under(self, shared: Layer) -> Layer {
+  require @includes(shared)
+  claim every path: Str {
+    over(layer_answer(shared, path), layer_answer(result, path)) == layer_answer(self, path)
+  }
+
+  var own = Set<Text>()
+  for path, entry in @entries {
+    invariant every other, done in @entries {
+      _rest.has(other) or own.has(other) or shared.entries.get(other) == done
+    }
+
+    if shared.entries.get(path) != entry { own.add(path) }
+  }
+
+  remainder = @portion(own)
+  prove every path: Str {
+    if shared.entries.has(path) { layer_answer(shared, path) == layer_answer(self, path) }
+  }
+
+  prove every path: Str {
+    if covered(shared, path) { covered(self, path) and not @entries.has(path) }
+  }
+
+  prove every path: Str {
+    covered(self, path) == (covered(shared, path) or covered(remainder, path))
+  }
+
+  remainder
+}

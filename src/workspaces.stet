@@ -73,6 +73,86 @@ pub fn Workspace.squash(edit self, name: Str, start: Size, end: Size) {
   }
 }
 
+// Splits each of the given layers, in every stack that uses it, into what's left of it and, on top
+// of that, the shared layer that it's given with.
+pub fn Workspace.share(edit self, splits: [(LayerId, Frozen<Layer>)]) {
+  spec was = self
+  var layers = copy @layers, replacements = Replacements()
+  for (id, shared) in splits {
+    invariant keeps_layers(was.layers, layers) and are_faithful(replacements, was.layers, layers)
+
+    spec before = layers
+    remainder = add(edit layers, @layers[id].remainder_under(shared))
+    spec between = layers
+    on_top = add(edit layers, copy shared.value)
+    prove every path: Str {
+      answer(layers, remainder + on_top, path) == layer_answer(was.layers[id], path)
+    } by {
+      joined(layers, remainder, on_top, path)
+      more_layers_change_nothing(between, layers, remainder, path)
+    }
+
+    prove every _, ids in replacements {
+      every path: Str { answer(layers, ids, path) == answer(before, ids, path) }
+    } by {
+      more_layers_change_no_path(before, layers, ids)
+    }
+
+    replacements[id] = remainder[..] + on_top[..]
+  }
+
+  var rewritten = Map<Text, List<LayerId>>()
+  for name, ids in @stacks {
+    invariant every other: Str {
+      rewritten.has(other) == (@stacks.has(other) and not _rest.has(other))
+    }
+
+    invariant every other, stack in rewritten {
+      has_all(layers, stack) and every path: Str {
+        answer(layers, stack, path) == answer(@layers, @stacks[other], path)
+      }
+    }
+
+    rewritten[name] = replaced(ids, replacements, @layers, layers)
+  }
+
+  self = Workspace { stacks: rewritten, layers }
+}
+
+type Replacements = Map<LayerId, List<LayerId>>
+
+// Each replacement answers as its layer did.
+spec fn are_faithful(replacements: Replacements, was: Layers, now: Layers) -> Bool {
+  every id, ids in replacements {
+    was.has(id)
+      and has_all(now, ids)
+      and every path: Str { answer(now, ids, path) == layer_answer(was[id], path) }
+  }
+}
+
+fn replaced(ids: [LayerId], replacements: Replacements, was: Layers, now: Layers) -> List<LayerId> {
+  proved require has_all(was, ids), keeps_layers(was, now), are_faithful(replacements, was, now)
+  claim has_all(now, result)
+  claim every path: Str { answer(now, result, path) == answer(was, ids, path) }
+
+  var stack = List<LayerId>()
+  for at, id in ids {
+    invariant has_all(now, stack)
+    invariant every path: Str { answer(now, stack, path) == answer(was, ids[..at], path) }
+
+    pieces: List<LayerId> = replacements.get(id) else [id]
+    prove every path: Str {
+      answer(now, stack + pieces, path) == answer(was, ids[..at + 1], path)
+    } by {
+      joined(now, stack, pieces, path)
+    }
+
+    stack.extend(pieces)
+  }
+
+  stack
+}
+
 fn stack_of(layers: Layers, ids: [LayerId]) -> Stack {
   proved require has_all(layers, ids)
   claim every path: Str { stack_answer(result, path) == answer(layers, ids, path) }

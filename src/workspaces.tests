@@ -18,3 +18,16 @@ test "sites that squash the same layers share the result" {
   for name in ["site0", "site1"] { workspace.squash(name, 0, 2) }
   expect workspace.stacks["site0"][0] == workspace.stacks["site1"][0]
 }
+
+test "shared files go on top, so an opaque folder hides only what it did" {
+  replaced_folder = stack("a/ a/old=1 | a! a/common=2 a/own=3")
+  only_common = stack("a/ a/common=2")
+  var workspace = workspace_of([replaced_folder, only_common, replaced_folder + stack("-a")])
+  workspace.share([
+    (workspace.stacks["site0"][1], only_common[0]),
+    (workspace.stacks["site1"][0], only_common[0]),
+  ])
+
+  split = stack("a/ a/old=1 | a! a/own=3 | a/ a/common=2")
+  expect stacks_in(workspace) == [split, only_common, split + stack("-a")]
+}
