@@ -8,6 +8,7 @@ import system
 import ./catalogs { Name, NameError, Point, Site }
 import ./changes { Conflict }
 import ./layers { Layer }
+import ./sharing { Policy, Saving }
 import ./site_paths
 import ./sites { PathError }
 import ./squashing { Depth }
@@ -35,6 +36,7 @@ type Command =
   | layers(name: Name)  // list a stack's layers, from the top down
   | check  // read every layer that's in use, and list the damaged ones
   | squash(Squash)  // squash the sites that have too many layers
+  | share(Share)  // move identical additions into shared layers
   | gc  // remove the layers that no site or restore point uses
 
 data Create {
@@ -53,6 +55,11 @@ const default_max_depth = 8
 
 data Squash {
   max_depth: Depth = default_max_depth,  // the most layers that a site should have
+}
+
+data Share {
+  max_depth: Depth = default_max_depth,  // the most layers that a site should have
+  min_saving: Saving = 1 << 20,          // the fewest bytes that a shared layer has to save
 }
 
 type SitePath = Text where site_paths.parse(it) is not none, "can't have . or .. in it"
@@ -87,6 +94,7 @@ fn run(path: Path, command: Command) {
     :layers(name) => stores.read(path, (edit store) => print_layers(edit store, name))
     :check => stores.read(path, (edit store) => check_layers(store))
     :squash(options) => squash(path, options.max_depth)
+    :share(options) => share(path, options)
     :gc => collect_garbage(path)
   }
 }
@@ -106,6 +114,15 @@ fn squash(path: Path, max_depth: Depth) {
   })
 
   print("squashed {count.with_noun("site", "sites")}")
+}
+
+fn share(path: Path, options: Share) {
+  policy = Policy { min_saving: options.min_saving, max_depth: options.max_depth }
+  saved = stores.change(path, (edit store) => {
+    store.rearrange((edit workspace) => sharing.share_additions(edit workspace, policy))
+  })
+
+  print("saved {byte_count(saved)} by sharing")
 }
 
 fn collect_garbage(path: Path) {

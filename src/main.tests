@@ -222,10 +222,15 @@ test "an export has what the site shows, and never replaces a folder" with scena
   })
 }
 
+// This leaves the layer's index intact.
+fn damage_last_byte(id: Str) {
+  contents = read_file_bytes("s/layers/{id}") else panic("there's no layer {id}")
+  damage("s/layers/{id}", contents.size - 1, false)
+}
+
 test "a damaged site isn't exported, even in part" with scenarios {
   with_store("{shop}; seal shop edit", () => {
-    path = "s/layers/{top_layer("shop")}"
-    damage(path, (read_file_bytes(path) else []).size - 1, false)
+    damage_last_byte(top_layer("shop"))
     expect run_command("s export shop site").exit_code == 3
     expect read_file("site/css/main.css") is none
   })
@@ -260,5 +265,37 @@ test "a seal isn't lost to a squash at the same time" with scenarios {
   with_store(deep_shop, () => {
     reads: List<Text> = ["s sites", "s ls shop -R"]
     check_concurrent("s squash --max-depth 2", "s seal shop theme", reads)
+  })
+}
+
+// Both sites add css/dark.css, one of them in place of the theme's folder.
+const twins = "{shop}; seal shop restyle --delete css; create blog --from theme; "
+  + "seal blog restyle --delete index.html"
+
+test "sites and restore points read the same after sharing" with scenarios {
+  with_store("{twins}; save shop@one", () => {
+    expect ok("share") == "saved 0 bytes by sharing\n"
+    expect ok("share --min-saving 5") == "saved 5 bytes by sharing\n"
+    expect ok("gc").starts_with("removed 2 layers") and top_layer("shop") == top_layer("blog")
+    expect ok("ls blog -R") == "- css/\n5 css/dark.css\n4 css/main.css\n4 css/print.css\n"
+    for name in ["shop", "shop@one"] {
+      expect ok("ls {name} -R") == "- css/\n5 css/dark.css\n7 index.html\n"
+      expect ok("cat {name} css/dark.css") == "black"
+    }
+  })
+}
+
+test "a site isn't moved onto a damaged shared layer" with scenarios {
+  with_store("{twins}; drop blog; create spare; seal spare restyle", () => {
+    id = top_layer("spare")
+    damage_last_byte(id)
+    expect run_command("s share --min-saving 1") == failure(3, "layer {id} is damaged or missing")
+    expect ok("cat shop css/dark.css") == "black"
+  })
+}
+
+test "whatever fails, sharing is done whole or not at all" with scenarios {
+  with_store(twins, () => {
+    check_all_or_nothing("s share --min-saving 1", reads: ["s sites", "s ls shop -R", "s check"])
   })
 }

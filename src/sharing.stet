@@ -1,0 +1,177 @@
+// Chooses which identical additions to move into shared layers.
+//
+// Finding the files and the layers that would save the most is NP-hard, so this is greedy. It works
+// in rounds, and splits a layer at most once in each. Every round frees some space, so they end.
+import ./catalogs { LayerId, is_site }
+import ./layers { Content, Entries, Layer }
+import ./squashing { Depth }
+import ./workspaces { Workspace }
+
+pub type Saving = Int where it >= 1, "must be at least 1"
+
+pub data Policy {
+  min_saving: Saving,  // The fewest bytes that a shared layer has to save.
+  max_depth: Depth,    // No site is taken past this, since squashing would only undo the work.
+}
+
+// Returns how many bytes of files the layers in use have lost.
+pub fn share_additions(edit workspace: Workspace, policy: Policy) -> Int {
+  bytes_before = bytes_in_use(workspace)
+  loop {
+    splits = plan_round(workspace, policy)
+    if splits.is_empty() { return bytes_before - bytes_in_use(workspace) }
+    workspace.share(splits)
+  }
+}
+
+fn ids_in_use(workspace: Workspace) -> List<LayerId> {
+  catalogs.Catalog { stacks: workspace.stacks }.layers_in_use().keys()
+}
+
+fn bytes_in_use(workspace: Workspace) -> Int {
+  ids_in_use(workspace).sum(id => workspace.layers[id].file_bytes())
+}
+
+// A layer in use, while a round is planned. Elsewhere it's known by its position among them.
+data Holder {
+  layer: Frozen<Layer>,
+  sites: List<Size> = [],   // The sites that use it, once for each time that they do.
+  groups: List<Size> = [],  // The groups that it has, with the one that saves most first.
+  has_room: Bool = true,    // Whether each of its sites could take another layer.
+  is_split: Bool = false,
+}
+
+// Files that all of some layers add, with the same paths and bytes.
+data Group { holders: List<Size>, files: List<(Text, Content)>, bytes: Int }
+
+fn saving(holder_count: Int, bytes: Int) -> Int { (holder_count - 1) * bytes }
+
+fn Group.saving(self) -> Int { saving(@holders.size, @bytes) }
+
+fn plan_round(workspace: Workspace, policy: Policy) -> List<(LayerId, Frozen<Layer>)> {
+  ids = Set.of(ids_in_use(workspace))
+  var holders = ids.map(id => Holder { layer: workspace.layers[id] })
+  var room = List<Int>()  // How many more layers each site can take.
+  for name, stack in workspace.stacks {
+    if not is_site(name) { continue }
+    for id in stack {
+      edit holder = holders[ids.position(id) else panic("a layer in a stack is in use")]
+      holder.sites.push(room.size)
+      if stack.size >= policy.max_depth { holder.has_room = false }
+    }
+
+    room.push(policy.max_depth - stack.size)
+  }
+
+  groups = find_groups(holders)
+  for number, group in groups {
+    for holder in group.holders { holders[holder].groups.push(number) }
+  }
+
+  // Each shared layer is built around an anchor, and those with the most to offer go first.
+  potential = holders.map(holder => holder.groups.sum(number => groups[number].saving()))
+  anchors = List
+    .filled_by(holders.size, number => number)
+    .filter(number => potential[number] >= policy.min_saving)
+    .sorted_by(number => -potential[number])
+
+  var splits = List<(LayerId, Frozen<Layer>)>()
+  for anchor in anchors {
+    if holders[anchor].is_split { continue }
+    proposal = propose(anchor, holders, groups)
+    if proposal.saving() < policy.min_saving { continue }
+
+    shared = Frozen.of(
+      Layer.holding(Map.of(proposal.files, ((path, content)) => (copy path, :file(content))))
+    )
+    (admitted, added_depth) = admit(proposal.holders, shared, holders, room)
+    if saving(admitted.size, proposal.bytes) < policy.min_saving { continue }
+
+    for site, added in added_depth { room[site] -= added }
+    for number in admitted {
+      holders[number].is_split = true
+      splits.push((ids.key_at(number), shared))
+    }
+  }
+
+  splits
+}
+
+// Groups the files that several layers add by exactly which layers those are. The groups that would
+// save most come first.
+fn find_groups(holders: [Holder]) -> List<Group> {
+  var holders_of = Map<(Str, Content), List<Size>>()
+  for number, holder in holders {
+    for path, entry in holder.layer.entries {
+      if entry is :file(content) { holders_of.get_or_insert((path, content), []).push(number) }
+    }
+  }
+
+  var groups = Map<List<Size>, Group>()
+  for (path, content), numbers in holders_of {
+    if numbers.size < 2 { continue }
+    edit group =
+      groups.get_or_insert_by(numbers, () => Group { holders: numbers, files: [], bytes: 0 })
+    group.files.push((copy path, content))
+    group.bytes += content.size
+  }
+
+  groups.values().sorted_by(group => -group.saving())
+}
+
+// Gathers the anchor's groups, leaving out each that would cost more in holders than it adds in
+// bytes. An anchor with no room can't be split, but others can share the whole of it. That's how a
+// new site joins a shared layer that a deep site uses.
+fn propose(anchor: Size, holders: [Holder], groups: [Group]) -> Group {
+  is_whole = not holders[anchor].has_room
+  var best = Group { holders: [], files: [], bytes: 0 }
+  for number in holders[anchor].groups {
+    group = groups[number]
+    common = if best.files.is_empty() {
+      group.holders.filter(other => {
+        other == anchor or (holders[other].has_room and not holders[other].is_split)
+      })
+    } else {
+      intersection(best.holders, group.holders)
+    }
+
+    // Empty files add nothing, but leaving them behind might take a layer just for them.
+    if is_whole or saving(common.size, best.bytes + group.bytes) >= best.saving() {
+      best.holders = common
+      best.files.extend(group.files)
+      best.bytes += group.bytes
+    }
+  }
+
+  best
+}
+
+// Both lists are sorted.
+fn intersection(few: [Size], many: [Size]) -> List<Size> {
+  few.filter(number => many.get(many.partition_point(other => other < number)) == number)
+}
+
+// Returns the candidates whose sites all have room for the shared layer, and how much deeper that
+// makes each of those sites. One site may use several of the candidates.
+fn admit(
+  candidates: [Size],
+  shared: Layer,
+  holders: [Holder],
+  room: [Int],
+) -> (List<Size>, Map<Size, Int>) {
+  var admitted = List<Size>(), added_depth = Map<Size, Int>()
+  for number in candidates {
+    holder = holders[number]
+    if holder.layer.entries != shared.entries {
+      for site in holder.sites { added_depth.increment(site) }
+      if holder.sites.any(site => added_depth[site] > room[site]) {
+        for site in holder.sites { added_depth[site] -= 1 }
+        continue
+      }
+    }
+
+    admitted.push(number)
+  }
+
+  (admitted, added_depth)
+}

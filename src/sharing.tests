@@ -1,0 +1,66 @@
+import ./samples { Sketch, sketched_stack, stack, stacks_in, unpack, workspace_of }
+import ./stacks { Stack }
+
+// Returns the bytes that were saved, and the new stacks.
+fn shared(sites: [Str], min_saving: Saving = 1, max_depth: Depth = 8) -> (Int, List<Stack>) {
+  var workspace = workspace_of(sites.map(stack))
+  saved = share_additions(edit workspace, Policy { min_saving, max_depth })
+  (saved, stacks_in(workspace))
+}
+
+test "identical additions are shared only if that saves enough" {
+  sites = ["lib=12345 a=1", "lib=12345 a=2", "lib=12345 b=1"]
+  expect shared(sites, min_saving: 10)
+    == (10, ["a=1 | lib=12345", "a=2 | lib=12345", "b=1 | lib=12345"].map(stack))
+  expect shared(sites, min_saving: 11) == (0, sites.map(stack))
+}
+
+test "a layer that sites already share counts once" {
+  sites = ["lib=12345 | a=1", "lib=12345 | a=2"]
+  expect shared(sites) == (0, sites.map(stack))
+}
+
+test "files are gathered even if they don't have quite the same holders" {
+  expect shared(
+    ["x=123 y=123 a=1", "x=123 y=123 a=2", "x=123 y=123 a=3", "x=123 a=4"],
+    min_saving: 12,
+  ) == (12, ["a=1 | x=123 y=123", "a=2 | x=123 y=123", "a=3 | x=123 y=123", "x=123 a=4"].map(stack))
+}
+
+test "a site with no room is left out" {
+  expect shared(["lib=123 a=1", "lib=123 a=2", "b=1 | lib=123 a=3"], max_depth: 2)
+    == (3, ["a=1 | lib=123", "a=2 | lib=123", "b=1 | lib=123 a=3"].map(stack))
+}
+
+test "a new site joins a shared layer, even if its other users have no room" {
+  expect shared(["a=1 | lib=123 empty=", "lib=123 empty= a=2"], max_depth: 2)
+    == (3, ["a=1 | lib=123 empty=", "a=2 | lib=123 empty="].map(stack))
+}
+
+test "sharing keeps each site's looks and its depth limit, and saves what it says" (
+  template: List<Sketch>,
+  sites: List<List<Sketch>>,
+) {
+  policy = Policy { min_saving: each(1, 300), max_depth: each(2, 5) }
+  before = sites.map(own => sketched_stack(template.first_items(1) + own))
+  var workspace = workspace_of(before)
+  saved = share_additions(edit workspace, policy)
+  after = stacks_in(workspace)
+  for at, site in after {
+    expect unpack(site) == unpack(before[at])
+      and site.size <= max(before[at].size, policy.max_depth)
+  }
+
+  expect saved == stored_bytes(before) - stored_bytes(after)
+  expect saved >= policy.min_saving or after == before
+  expect share_additions(edit workspace, policy) == 0
+}
+
+fn stored_bytes(sites: [Stack]) -> Int {
+  var distinct = Stack()
+  for site in sites {
+    for layer in site { distinct.push_unique(layer) }
+  }
+
+  distinct.sum(layer => layer.file_bytes())
+}
