@@ -38,6 +38,7 @@ type Command =
   | squash(Squash)  // squash the sites that have too many layers
   | share(Share)  // move identical additions into shared layers
   | gc  // remove the layers that no site or restore point uses
+  | maintain(Share)  // squash, share and gc
 
 data Create {
   from: Name?,  // start with the layers of this site or restore point
@@ -96,6 +97,11 @@ fn run(path: Path, command: Command) {
     :squash(options) => squash(path, options.max_depth)
     :share(options) => share(path, options)
     :gc => collect_garbage(path)
+    :maintain(options) => {
+      squash(path, options.max_depth)
+      share(path, options)
+      collect_garbage(path)
+    }
   }
 }
 

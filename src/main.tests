@@ -3,6 +3,7 @@ import server/scenarios {
   CommandResult, check_all_or_nothing, check_concurrent, read_file, read_file_bytes, remove_file,
   run_command, write_file,
 }
+import ./samples { Place }
 
 // Runs a command that has to succeed, on the store "s", and returns what it prints.
 fn ok(command: Str) -> Text {
@@ -297,5 +298,123 @@ test "a site isn't moved onto a damaged shared layer" with scenarios {
 test "whatever fails, sharing is done whole or not at all" with scenarios {
   with_store(twins, () => {
     check_all_or_nothing("s share --min-saving 1", reads: ["s sites", "s ls shop -R", "s check"])
+  })
+}
+
+test "maintenance doesn't pull layers out from under a reader" with scenarios {
+  with_store(deep_shop, () => {
+    reader = each("s cat shop index.html", "s ls shop -R")
+    check_concurrent(reader, "s maintain --max-depth 2", reads: ["s sites", "s check"])
+  })
+}
+
+test "whatever fails during maintenance, every site reads the same" with scenarios {
+  with_store("{twins}; seal shop edit; save blog@one", () => {
+    reads: List<Text> = ["s ls shop -R", "s ls blog@one -R", "s cat shop css/dark.css"]
+    check_all_or_nothing("s maintain --max-depth 2 --min-saving 1", reads: reads)
+  })
+}
+
+// The model keeps a full copy of each site and restore point, with none for a folder.
+type Tree = Map<Text, Text?>
+
+table Customer | site: Str {
+  ann          | "ann"
+  bob          | "bob"
+}
+
+type Step =
+  | seal(Customer, deletion: Place?, upload: Place, is_long: Bool)
+  | delete(Customer, Place)
+  | copy_other(Customer)
+  | save(Customer)
+  | restore(Customer)
+  | maintain(is_shallow: Bool)
+
+// Returns none if the change should be refused.
+fn changed(tree: Tree, deletion: Place?, upload: (Place, Str)?) -> Tree? {
+  var next = copy tree
+  if deletion is some(place) {
+    if not tree.has(place.path) { return none }
+    next.retain((path, _) => path != place.path and not path.starts_with("{place.path}/"))
+  }
+
+  (file, text) = upload else return next
+  for folder in Place.all.filter(place => file.path.starts_with("{place.path}/")) {
+    if next.put(folder.path, none) is some(some(_)) { return none }
+  }
+
+  if next.put(file.path, some(copy text)) is some(none) { return none }
+  next
+}
+
+fn expect_sealed(edit tree: Tree, arguments: Str, expected: Tree?) {
+  expect run_command("s seal {arguments}").exit_code == if expected is none { 1 } else { 0 }
+  if expected is some(next) { tree = next }
+}
+
+fn expect_same(name: Str, tree: Tree) {
+  var listing = ""
+  for path in tree.keys().sorted() {
+    listing += if tree[path] is some(text) { "{text.size} {path}\n" } else { "- {path}/\n" }
+    if tree[path] is some(text) { expect ok("cat {name} {path}") == text }
+  }
+
+  expect ok("ls {name} -R") == listing
+}
+
+test "any run of commands agrees with keeping full copies" (steps: List<Step>) with scenarios {
+  set_time_limit(120s)
+  with_store("create ann; create bob", () => {
+    var model = Map.of(Customer.all, customer => (copy customer.site, Tree()))
+    for number, step in steps {
+      match step {
+        :seal(customer, deletion, file, is_long) => {
+          text = if is_long { "a longer text" } else { "short" }
+          write_file("upload{number}/{file.path}", text)
+          option = if deletion is some(place) { "--delete {place.path}" } else { "" }
+          expected = changed(model[customer.site], deletion, (file, text))
+          expect_sealed(
+            edit model[customer.site],
+            "{customer.site} upload{number} {option}",
+            expected,
+          )
+        }
+        :delete(customer, place) => {
+          expected = changed(model[customer.site], place, none)
+          expect_sealed(
+            edit model[customer.site],
+            "{customer.site} --delete {place.path}",
+            expected,
+          )
+        }
+        :copy_other(customer) => {
+          other = if customer == :ann { "bob" } else { "ann" }
+          if model.swap_remove("{customer.site}@point") is not none {
+            _ = ok("drop {customer.site}@point")
+          }
+
+          _ = ok("drop {customer.site}")
+          _ = ok("create {customer.site} --from {other}")
+          model[customer.site] = copy model[other]
+        }
+        :save(customer) => {
+          point = "{customer.site}@point"
+          if model.has(point) { _ = ok("drop {point}") }
+          _ = ok("save {point}")
+          model[point] = copy model[customer.site]
+        }
+        :restore(customer) => if model.get("{customer.site}@point") is some(saved) {
+          _ = ok("restore {customer.site}@point")
+          model[customer.site] = copy saved
+        }
+        :maintain(is_shallow) => {
+          _ = ok("maintain --min-saving 1 --max-depth {if is_shallow { 2 } else { 4 }}")
+          for name, tree in model { expect_same(name, tree) }
+        }
+      }
+    }
+
+    for name, tree in model { expect_same(name, tree) }
   })
 }
