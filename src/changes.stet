@@ -1,7 +1,7 @@
 // Turns a customer's changes into the layer that goes on top of their site.
 import ./layers { Entries, Layer, Node, layer_answer }
 import ./site_paths { ancestors, is_beneath }
-import ./stacks { shown, shown_with }
+import ./stacks { Stack, shown, shown_with, stack_answer }
 
 // The deletions come first, so a folder that's in both is replaced, and not merged.
 pub data Changes { deletions: Set<Text>, additions: Layer }
@@ -32,8 +32,12 @@ pub fn Changes.layer_for(self, stack: [Frozen<Layer>]) -> Layer {
     }
   }
 
-  markers = deletion_markers(stack, @deletions)
-  after_deletions = stack + [Frozen.of(markers)]
+  // Each path is then looked up in one layer, however deep the site has grown.
+  site: Stack = [Frozen.of(stacks.flatten(stack))]
+  prove every path: Str { stack_answer(site, path) == stack_answer(stack, path) }
+
+  markers = deletion_markers(site, @deletions)
+  after_deletions = site + [Frozen.of(markers)]
   for path, entry in @additions.entries {
     if stacks.resolve(after_deletions, path) is some(node)
         and (node == :folder) != entry.is_folder() {
@@ -41,7 +45,7 @@ pub fn Changes.layer_for(self, stack: [Frozen<Layer>]) -> Layer {
     }
   }
 
-  stacks.trim(@additions.merged_over(markers), stack)
+  stacks.trim(@additions.merged_over(markers), site)
 }
 
 fn deletion_markers(stack: [Frozen<Layer>], deletions: Set<Text>) -> Layer {
