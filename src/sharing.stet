@@ -5,7 +5,7 @@
 import ./catalogs { LayerId, is_site }
 import ./layers { Content, Entries, Layer }
 import ./squashing { Depth }
-import ./workspaces { Workspace }
+import ./workspaces { Workspace, look_the_same }
 
 pub type Saving = Int where it >= 1, "must be at least 1"
 
@@ -16,8 +16,12 @@ pub data Policy {
 
 // Returns how many bytes of files the layers in use have lost.
 pub fn share_additions(edit workspace: Workspace, policy: Policy) -> Int {
+  claim look_the_same(old workspace, workspace)
+
   bytes_before = bytes_in_use(workspace)
   loop {
+    invariant look_the_same(old workspace, workspace)
+
     splits = plan_round(workspace, policy)
     if splits.is_empty() { return bytes_before - bytes_in_use(workspace) }
     workspace.share(splits)

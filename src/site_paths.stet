@@ -39,9 +39,14 @@ pub fn ancestors(path: Str) -> List<Str> {
 
 // Whether `path` is a child of `folder`, or with `at_any_depth`, anywhere beneath it.
 pub fn is_in(path: Str, folder: Str, at_any_depth: Bool) -> Bool {
+  claim result
+    == ((folder.is_empty() or is_beneath(path, folder))
+      and (at_any_depth
+        or not any inner: Str { is_beneath(path, inner) and inner.size > folder.size }))
+
   folders = ancestors(path)
-  if folder.is_empty() { return at_any_depth or folders.is_empty() }
-  if at_any_depth { folders.has(folder) } else { folders.last() == folder }
+  (folder.is_empty() or folders.has(folder))
+    and (at_any_depth or folders.all(above => above.size <= folder.size))
 }
 
 expect parse("/blog//2027/") == "blog/2027" and parse("/") == ""

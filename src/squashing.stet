@@ -3,19 +3,25 @@
 // Squashing a layer that others use too leaves them the original, so it takes up more space. A
 // site's own layers are therefore squashed first, and shared ones only as far as they have to be.
 import ./catalogs { LayerId, is_site }
-import ./workspaces { Workspace }
+import ./workspaces { Workspace, look_the_same }
 
 pub type Depth = Int where it >= 1, "must be at least 1"
 
 // Brings each site down to `max_depth` layers at most, and returns how many were deeper than that.
 // Restore points don't grow, and are left as they are.
 pub fn squash_deep_sites(edit workspace: Workspace, max_depth: Depth) -> Int {
+  claim look_the_same(old workspace, workspace)
+
   usage = usage_of_layers(workspace)
   deep = workspace.stacks.filter((name, ids) => is_site(name) and ids.size > max_depth)
   for site, ids in deep {
+    invariant look_the_same(old workspace, workspace)
+
     // From the top down, so that the runs that are left keep their positions.
     var end = ids.size
     for run in reverse plan_runs(ids.map(id => usage[id]), max_depth) {
+      invariant look_the_same(old workspace, workspace)
+
       start = end - run.depth
       if run.depth > 1 { workspace.squash(site, start, end) }
       end = start

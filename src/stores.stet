@@ -75,7 +75,11 @@ pub data Removed { layers: Int = 0, bytes: Int = 0 }
 
 // Removes the layers that no site or restore point uses, and whatever a crash left behind.
 pub fn collect_garbage(path: Path) -> Removed {
-  // A layer is removed only if the catalog that's safely on disk doesn't use it.
+  // A layer is removed only if the store's catalog doesn't use it, and that's safely on disk.
+  claim before remove_layer(_, id) {
+    last load_catalog returned catalog and not is_in_use(catalog, id)
+  }
+
   claim before remove_layer(_, id) {
     last save_catalog(_, catalog) returned _ and not is_in_use(catalog, id)
   }

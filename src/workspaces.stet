@@ -24,7 +24,7 @@ spec fn answer(layers: Layers, ids: [LayerId], path: Str) -> Answer {
   if layers.get(top) is some(layer) { over(layer_answer(layer, path), below) } else { below }
 }
 
-spec fn look_the_same(was: Workspace, now: Workspace) -> Bool {
+pub spec fn look_the_same(was: Workspace, now: Workspace) -> Bool {
   every name: Str, path: Str {
     now.stacks.has(name) == was.stacks.has(name)
       and answer(now.layers, now.stacks.get(name) else [], path).node()
