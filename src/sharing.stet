@@ -20,8 +20,6 @@ pub fn share_additions(edit workspace: Workspace, policy: Policy) -> Int {
 
   bytes_before = bytes_in_use(workspace)
   loop {
-    invariant look_the_same(old workspace, workspace)
-
     splits = plan_round(workspace, policy)
     if splits.is_empty() { return bytes_before - bytes_in_use(workspace) }
     workspace.share(splits)

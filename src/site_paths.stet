@@ -27,10 +27,6 @@ pub fn ancestors(path: Str) -> List<Str> {
 
   var folders = List<Str>()
   for at, byte in path.bytes {
-    invariant every folder: Str {
-      folders.has(folder) == (is_beneath(path, folder) and folder.size < at)
-    }
-
     if byte == '/' { folders.push(path[..at]) }
   }
 

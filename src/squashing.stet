@@ -15,13 +15,9 @@ pub fn squash_deep_sites(edit workspace: Workspace, max_depth: Depth) -> Int {
   usage = usage_of_layers(workspace)
   deep = workspace.stacks.filter((name, ids) => is_site(name) and ids.size > max_depth)
   for site, ids in deep {
-    invariant look_the_same(old workspace, workspace)
-
     // From the top down, so that the runs that are left keep their positions.
     var end = ids.size
     for run in reverse plan_runs(ids.map(id => usage[id]), max_depth) {
-      invariant look_the_same(old workspace, workspace)
-
       start = end - run.depth
       if run.depth > 1 { workspace.squash(site, start, end) }
       end = start

@@ -113,7 +113,6 @@ proof fn trimming_changes_nothing(layer: Layer, trimmed: Layer, below: [Frozen<L
 
   claim shown_with(below, trimmed, path) == shown_with(below, layer, path)
 
-  site_paths.beneath_is_transitive()
   prove every folder: Str {
     if is_beneath(path, folder) and shown(below, path) is not none {
       shown(below, folder) == :folder
@@ -149,5 +148,7 @@ pub proof fn old_children_stay_gone(
   claim shown(stack + later, child) == shown(later, child)
 
   shows_a_tree(stack, child, folder)
+
+  // The old stack shows nothing at `child`, so only the later layers can.
   upper_layers_decide(stack, later, child)
 }

@@ -158,11 +158,7 @@ fn stack_of(layers: Layers, ids: [LayerId]) -> Stack {
   claim every path: Str { stack_answer(result, path) == answer(layers, ids, path) }
 
   var stack = Stack()
-  for at, id in ids {
-    invariant every path: Str { stack_answer(stack, path) == answer(layers, ids[..at], path) }
-
-    stack.push(layers[id])
-  }
+  for id in ids { stack.push(layers[id]) }
 
   stack
 }
@@ -201,7 +197,5 @@ proof fn more_layers_change_nothing(was: Layers, now: Layers, ids: [LayerId], pa
 
 proof fn more_layers_change_no_path(was: Layers, now: Layers, ids: [LayerId]) {
   require keeps_layers(was, now), has_all(was, ids)
-  claim every path: Str { answer(now, ids, path) == answer(was, ids, path) } by {
-    more_layers_change_nothing(was, now, ids, path)
-  }
+  claim every path: Str { answer(now, ids, path) == answer(was, ids, path) }
 }
