@@ -19,3 +19,23 @@ SPEC.md is a short brief, so these were decided here. The owner may want them ot
 5. A change happens whole or not at all, whatever crashes and whoever else is using the store, and
    once I'm told that it's done it stays done.
 6. If the disk damages a file I'm told so, and I'm never given the wrong bytes.
+
+## Other rules that a user would notice
+- Names are case-sensitive, and have no spaces, ASCII control characters or `@` of their own.
+- A path in a site may have spare slashes, but not `.` or `..`. `ls` prints a control character or
+  an invalid byte in a name as U+FFFD, and `export` keeps the name as it was.
+- A seal is refused if a path to delete isn't there, or if it would turn a file into a folder or a
+  folder into a file without deleting it.
+- A seal leaves out the files that the site has already, and adds no layer if nothing is left. So to
+  replace a damaged file with the same bytes, delete it in one seal and add it in the next.
+- A restore point can't be overwritten. Restoring one discards the site's later changes, unless
+  another point has them.
+- A dropped site's name can't be given to a new site while it has restore points.
+- A seal is never refused for depth. A site stays deep until the next `squash`.
+- Restore points aren't squashed, so the layers that they use stay. Sharing does split their layers,
+  and may take them past the depth limit, though never a site.
+- If maintenance meets a damaged layer, that step fails and changes nothing. Each of `maintain`'s
+  three steps is saved by itself.
+- Writers take turns, and readers don't wait for them. `gc` waits until nobody is reading, and then
+  keeps readers out until it has had its turn.
+- `init` does nothing to a store, and refuses any other folder that isn't empty.
