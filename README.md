@@ -49,7 +49,7 @@ Each command begins with the store's folder. A NAME is a SITE, or a restore poin
 It exits with 1 if it refuses a request, 2 for a wrong command line, and 3 if a file is damaged or
 can't be read or written. Commands may run at the same time.
 
-On a 4-core machine, with 4,000 sites in 9,600 layers that list 1.7 million files, `cat` took 10 ms.
+On a 4-core machine, with 4,000 sites in 9,600 layers that list 1.6 million files, `cat` took 10 ms.
 Maintenance took 7 s and 330 MB of memory, and shrank the store from 1,676 MB to 118 MB.
 
 ## What's proved
