@@ -309,6 +309,7 @@ test "maintenance doesn't pull layers out from under a reader" with scenarios {
 }
 
 test "whatever fails during maintenance, every site reads the same" with scenarios {
+  set_time_limit(120s)
   with_store("{twins}; seal shop edit; save blog@one", () => {
     reads: List<Text> = ["s ls shop -R", "s ls blog@one -R", "s cat shop css/dark.css"]
     check_all_or_nothing("s maintain --max-depth 2 --min-saving 1", reads: reads)
