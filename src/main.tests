@@ -115,6 +115,33 @@ test "a folder that's deleted and created again has only its new children" with 
   })
 }
 
+// Writes two versions of a site, in the folders v1 and v2.
+fn write_versions() {
+  for version in ["v1", "v2"] {
+    write_file("{version}/index.html", "welcome\n")
+    write_file("{version}/css/light.css", "light\n")
+    write_file("{version}/img/logo.svg", "<svg/>\n")
+  }
+
+  write_file("v1/css/print.css", "print\n")
+  write_file("v2/css/dark.css", "dark\n")
+}
+
+test "a redeploy stores only what changed" with scenarios {
+  with_store("create shop", () => {
+    write_versions()
+    expect ok("seal shop v1") == "sealed 6 entries, 27 bytes\n"
+    expect ok("seal shop v1 --delete /") == "nothing changed\n"
+    expect ok("seal shop v2 --delete {each("/", "css")}") == "sealed 3 entries, 5 bytes\n"
+    expect ok("seal shop v2 --delete css") == "nothing changed\n" and ok("sites") == "shop 2\n"
+
+    listing = "- css/\n5 css/dark.css\n6 css/light.css\n- img/\n7 img/logo.svg\n8 index.html\n"
+    expect ok("ls shop -R") == listing
+    _ = ok("maintain --max-depth 1")
+    expect ok("ls shop -R") == listing and ok("cat shop css/light.css") == "light\n"
+  })
+}
+
 test "a change that's refused does nothing" with scenarios {
   with_store(shop, () => {
     write_file("clash/css", "not a folder")
