@@ -1,7 +1,7 @@
 // Turns a customer's changes into the layer that goes on top of their site.
 import ./layers { Entries, Layer, Node, layer_answer }
 import ./site_paths { ancestors, is_beneath }
-import ./stacks { Stack, shown, shown_with, stack_answer }
+import ./stacks { Stack, changes_nothing, repeats_no_file, shown, shown_with, stack_answer }
 
 // The deletions come first, so a folder that's in both is replaced, and not merged.
 pub data Changes { deletions: Set<Text>, additions: Layer }
@@ -31,6 +31,10 @@ pub fn Changes.layer_for(self, stack: [Frozen<Layer>]) -> Layer {
       }
     }
   }
+
+  // Only what changed takes up space, whatever was deleted.
+  claim if succeeds { repeats_no_file(result, stack) }
+  claim if succeeds and changes_nothing(result, stack) { result.entries.is_empty() }
 
   // Each path is then looked up in one layer, however deep the site has grown.
   site: Stack = [Frozen.of(stacks.flatten(stack))]

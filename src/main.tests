@@ -354,6 +354,7 @@ table Customer | site: Str {
 type Step =
   | seal(Customer, deletion: Place?, upload: Place, is_long: Bool)
   | delete(Customer, Place)
+  | redeploy(Customer, without_file: Place)
   | copy_other(Customer)
   | save(Customer)
   | restore(Customer)
@@ -376,9 +377,27 @@ fn changed(tree: Tree, deletion: Place?, upload: (Place, Str)?) -> Tree? {
   next
 }
 
+// The size of the files that `next` has, and that `tree` doesn't have with the same path and bytes.
+fn new_bytes(tree: Tree, next: Tree) -> Int {
+  var total = 0
+  for path, node in next {
+    if node is some(text) and tree.get(path) != some(node) { total += text.size }
+  }
+
+  total
+}
+
 fn expect_sealed(edit tree: Tree, arguments: Str, expected: Tree?) {
-  expect run_command("s seal {arguments}").exit_code == if expected is none { 1 } else { 0 }
-  if expected is some(next) { tree = next }
+  outcome = run_command("s seal {arguments}")
+  expect outcome.exit_code == if expected is none { 1 } else { 0 }
+  next = expected else return
+  if next == tree {
+    expect outcome.stdout == "nothing changed\n"
+  } else {
+    expect outcome.stdout.ends_with(", {new_bytes(tree, next)} bytes\n")
+  }
+
+  tree = next
 }
 
 fn expect_same(name: Str, tree: Tree) {
@@ -415,6 +434,17 @@ test "any run of commands agrees with keeping full copies" (steps: List<Step>) w
             "{customer.site} --delete {place.path}",
             expected,
           )
+        }
+        :redeploy(customer, file) => {
+          _ = ok("export {customer.site} upload{number}")
+          var expected = copy model[customer.site]
+          if expected.get(file.path) is some(some(_)) {
+            remove_file("upload{number}/{file.path}")
+            _ = expected.swap_remove(file.path)
+          }
+
+          arguments = "{customer.site} upload{number} --delete /"
+          expect_sealed(edit model[customer.site], arguments, expected)
         }
         :copy_other(customer) => {
           other = if customer == :ann { "bob" } else { "ann" }

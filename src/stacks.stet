@@ -72,6 +72,18 @@ pub fn list(stack: [Frozen<Layer>], folder: Str, is_recursive: Bool) -> Map<Text
   view(stack).filter((path, _) => site_paths.is_in(path, folder, is_recursive))
 }
 
+// Whether `layer` has no file that the site shows already, at the same path and with the same
+// bytes.
+pub spec fn repeats_no_file(layer: Layer, below: [Frozen<Layer>]) -> Bool {
+  every path, entry in layer.entries {
+    if entry is :file(content) { shown(below, path) != :file(content) }
+  }
+}
+
+pub spec fn changes_nothing(layer: Layer, below: [Frozen<Layer>]) -> Bool {
+  every path: Str { shown_with(below, layer, path) == shown(below, path) }
+}
+
 // Whether the site would look the same without this entry of `layer`, once its children are gone.
 spec fn is_redundant(layer: Layer, below: [Frozen<Layer>], path: Str, entry: Entry) -> Bool {
   entry != :opaque_folder
@@ -84,6 +96,9 @@ pub fn trim(layer: Layer, below: [Frozen<Layer>]) -> Layer {
   claim every path: Str {
     shown_with(below, result, path) == shown_with(below, layer, path)
   }
+
+  claim repeats_no_file(result, below)
+  claim if changes_nothing(result, below) { result.entries.is_empty() }
 
   var needed = Set<Text>()
   for path, entry in layer.entries {
