@@ -13,12 +13,14 @@ SPEC.md is a short brief, so these were decided here. The owner may want them ot
 
 ## Rules that must always hold
 1. Squashing or sharing never changes the listings or the files of any site or restore point.
-2. A folder that I delete and create again never shows its old children.
+2. A folder that I delete and create again shows only what I put in it again.
 3. A layer is removed only when no site or restore point uses it.
 4. Sealing my changes does just what I asked, to my site alone. A restore point stays as I saved it.
 5. A change happens whole or not at all, whatever crashes and whoever else is using the store, and
    once I'm told that it's done it stays done.
 6. If the disk damages a file I'm told so, and I'm never given the wrong bytes.
+7. A seal never stores a file that the site already has at that path, and adds no layer when the site
+   would look the same.
 
 ## Other rules that a user would notice
 - Names are case-sensitive, and have no spaces, ASCII control characters or `@` of their own.
@@ -26,8 +28,10 @@ SPEC.md is a short brief, so these were decided here. The owner may want them ot
   an invalid byte in a name as U+FFFD, and `export` keeps the name as it was.
 - A seal is refused if a path to delete isn't there, or if it would turn a file into a folder or a
   folder into a file without deleting it.
-- A seal leaves out the files that the site has already, and adds no layer if nothing is left. So to
-  replace a damaged file with the same bytes, delete it in one seal and add it in the next.
+- By rule 7, a redeploy doesn't mend a damaged file. To replace one with the same bytes, delete it in
+  one seal and add it in the next.
+- The entries that a seal counts are its new files and folders, its deletions, and the folders that
+  lead to them. What a replaced folder loses is counted only if that folder keeps a file.
 - A restore point can't be overwritten. Restoring one discards the site's later changes, unless
   another point has them.
 - A dropped site's name can't be given to a new site while it has restore points.

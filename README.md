@@ -33,7 +33,7 @@ Each command begins with the store's folder. A NAME is a SITE, or a restore poin
 |-|-|
 | `init` | Makes an empty store |
 | `create SITE [--from NAME]` | Starts a site, empty or with NAME's layers |
-| `seal SITE [FOLDER] [--delete PATH]...` | Deletes each PATH and then adds what's in FOLDER, as one layer. `--delete /` deletes everything |
+| `seal SITE [FOLDER] [--delete PATH]...` | Deletes each PATH and then adds what's in FOLDER, as one layer that holds only what changed. `--delete /` deletes everything, so with a FOLDER it makes the site match that |
 | `ls NAME [PATH] [-R]` | Lists a folder, as `SIZE PATH` for a file and `- PATH/` for a folder |
 | `cat NAME PATH` | Prints a file |
 | `export NAME FOLDER` | Writes the whole site to a new folder |
@@ -58,12 +58,15 @@ The proofs are about layer indexes in memory, where a file is its size and SHA-2
 - Squashing and sharing leave every site and restore point showing the same thing at every path.
 - Once a folder is gone, all that shows beneath it later comes from the layers added since.
 - If a change is accepted, its layer adds and deletes what was asked, and leaves the rest alone.
+- That layer has no file that the site showed already with the same path and bytes, and it's empty if
+  the site would look the same.
 - In the catalog, adding a layer or creating, saving, restoring or dropping one name changes no other.
 - `gc` removes a layer only if the catalog that it read, and saved again, doesn't use it.
 
 ## What's only tested
 - Writing layers and the catalog to disk, reading them back, and the command line. Generated runs of
-  commands are compared with a model that keeps a full copy of each site.
+  commands are compared with a model that keeps a full copy of each site. That covers `--delete /`,
+  the bytes that a seal prints, and that it doesn't save an empty layer.
 - That changes are atomic and durable, under simulated kills, power cuts and disk failures, and that
   the locks keep concurrent commands apart.
 - Which changes are refused, and which layers maintenance picks: that sites end up within the depth

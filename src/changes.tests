@@ -13,14 +13,23 @@ test "a layer has only what changed" {
   expect sealed("e", "a/ a/d=2 e=3") == Layer.empty()
 }
 
-test "a folder that's deleted and added in one change is opaque" {
-  expect sealed("a", "a/ a/d=2") == layer("a! a/d=2")
+test "a folder that's deleted and added in one change is opaque if it keeps no file" {
+  expect sealed("a", "a/ a/b/ a/d=5") == layer("a! a/b/ a/d=5")
+  expect sealed("a", "a/") == layer("a!")
+}
+
+test "a folder that keeps a file has a marker for each thing that it loses" {
+  expect sealed("a", "a/ a/d=2") == layer("a/ -a/b")
+  expect sealed("a", "a/ a/b/ a/d=2") == layer("a/ a/b/ -a/b/c")
+  expect sealed("a", "a/ a/b=4 a/d=2") == layer("a/ a/b=4")
+  expect sealed("a", "a/ a/b/ a/b/c=1 a/d/") == layer("a/ a/d/")
+  expect sealed("a", "a/ a/b/ a/b/c=1 a/d=2") == Layer.empty()
 }
 
 test "a file and a folder replace each other only after a deletion" {
   expect sealed("", "a=1") fails Conflict.wrong_kind("a")
   expect sealed("", "e/") fails Conflict.wrong_kind("e")
-  expect sealed("a e", "a=1 e/") == layer("a=1 e!")
+  expect sealed("a e", "a=1 e/") == layer("a=1 e/")
 }
 
 test "what isn't there can't be deleted" {
@@ -33,7 +42,8 @@ test "changes act as they would on a plain folder" (
   upload: Sketch,
 ) {
   site = sketched_stack(sketches)
-  var expected = unpack(site)
+  before = unpack(site)
+  var expected = copy before
   deletions = Set.of(targets.map(place => copy place.path).filter(path => expected.has(path)))
   for target in deletions {
     expected.retain((path, _) => path != target and not path.starts_with("{target}/"))
@@ -48,5 +58,9 @@ test "changes act as they would on a plain folder" (
     }
   }
 
-  expect unpack(site + [Frozen.of(changes.layer_for(site))]) == expected
+  top = changes.layer_for(site)
+  expect unpack(site + [Frozen.of(top)]) == expected
+  expect top.entries.is_empty() == (expected == before)
+  expect Set.of(top.entries.filter((_, entry) => entry is :file(_)).keys())
+    == Set.of(expected.filter((path, node) => node != :folder and before.get(path) != node).keys())
 }

@@ -158,6 +158,11 @@ pub fn Layer.merged_over(take self, lower: Layer) -> Layer {
   Layer { entries }
 }
 
+// Whether `path` is one of `paths`, or a folder that one of them is in.
+spec fn leads_to(path: Str, paths: Set<Text>) -> Bool {
+  paths.has(path) or any leaf in paths { is_beneath(leaf, path) }
+}
+
 // Returns a layer with just the entries at `paths`, and the folders that they're in.
 pub fn Layer.portion(self, paths: Set<Text>) -> Layer {
   claim every path: Str {
@@ -165,9 +170,12 @@ pub fn Layer.portion(self, paths: Set<Text>) -> Layer {
       or (not paths.has(path) and not result.entries.has(path))
   }
 
+  claim every path, _ in result.entries { leads_to(path, paths) }
+
   var entries = Entries()
   for path, entry in @entries {
     invariant is_tree(entries)
+    invariant every other, _ in entries { leads_to(other, paths) }
     invariant every other: Str {
       entries.get(other) == @entries.get(other)
         or (not entries.has(other) and (_rest.has(other) or not paths.has(other)))

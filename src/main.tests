@@ -388,11 +388,12 @@ fn new_bytes(tree: Tree, next: Tree) -> Int {
 }
 
 fn expect_sealed(edit tree: Tree, arguments: Str, expected: Tree?) {
+  depths = ok("sites")
   outcome = run_command("s seal {arguments}")
   expect outcome.exit_code == if expected is none { 1 } else { 0 }
   next = expected else return
   if next == tree {
-    expect outcome.stdout == "nothing changed\n"
+    expect outcome.stdout == "nothing changed\n" and ok("sites") == depths
   } else {
     expect outcome.stdout.ends_with(", {new_bytes(tree, next)} bytes\n")
   }

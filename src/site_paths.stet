@@ -21,6 +21,11 @@ pub proof fn beneath_is_transitive() {
   }
 }
 
+pub proof fn ancestors_are_nested(path: Str, one: Str, other: Str) {
+  require is_beneath(path, one), is_beneath(path, other)
+  claim one == other or is_beneath(one, other) or is_beneath(other, one)
+}
+
 // Returns the folders that lead to `path`, without the top one.
 pub fn ancestors(path: Str) -> List<Str> {
   claim every folder: Str { result.has(folder) == is_beneath(path, folder) }
@@ -28,6 +33,32 @@ pub fn ancestors(path: Str) -> List<Str> {
   var folders = List<Str>()
   for at, byte in path.bytes {
     if byte == '/' { folders.push(path[..at]) }
+  }
+
+  folders
+}
+
+// Returns the folders that lead to any of `paths`, without the top one.
+pub fn folders_of(paths: Set<Text>) -> Set<Text> {
+  claim every folder: Str {
+    result.has(folder) == any path in paths { is_beneath(path, folder) }
+  }
+
+  var folders = Set<Text>()
+  for path in paths {
+    invariant every folder: Str {
+      folders.has(folder) == any done in paths { not _rest.has(done) and is_beneath(done, folder) }
+    }
+
+    spec before = folders
+    above = ancestors(path)
+    for at, folder in above {
+      invariant every other: Str {
+        folders.has(other) == (before.has(other) or above[..at].has(other))
+      }
+
+      folders.add(folder)
+    }
   }
 
   folders

@@ -1,6 +1,6 @@
 // A stack of layers, with the bottom one first, and the site that it shows.
 import ./layers { Answer, Entry, Layer, Node, covered, layer_answer, over }
-import ./site_paths { is_beneath }
+import ./site_paths { ancestors, is_beneath }
 
 pub type Stack = List<Frozen<Layer>>
 
@@ -84,6 +84,184 @@ pub spec fn changes_nothing(layer: Layer, below: [Frozen<Layer>]) -> Bool {
   every path: Str { shown_with(below, layer, path) == shown(below, path) }
 }
 
+// Whether `layer` takes `path` out of the site just by covering it.
+spec fn is_lost(layer: Layer, below: [Frozen<Layer>], path: Str) -> Bool {
+  shown(below, path) is not none and covered(layer, path) and not layer.entries.has(path)
+}
+
+fn lost_paths(layer: Layer, below: [Frozen<Layer>]) -> Set<Text> {
+  claim every path: Str { result.has(path) == is_lost(layer, below, path) }
+
+  var lost = Set<Text>()
+  for at, lower in below {
+    invariant every path: Str {
+      if lost.has(path) {
+        is_lost(layer, below, path)
+      } else {
+        not is_lost(layer, below, path) or shown(below[..at], path) is none
+      }
+    }
+
+    for path, _ in lower.entries {
+      if layer.covers(path) and not layer.entries.has(path) and resolve(below, path) is not none {
+        lost.add(path)
+      }
+    }
+  }
+
+  lost
+}
+
+// Whether `path` is a file that `layer` has just as the site does.
+spec fn is_kept(layer: Layer, below: [Frozen<Layer>], path: Str) -> Bool {
+  layer.entries.get(path) is some(:file(content)) and shown(below, path) == :file(content)
+}
+
+// Whether `folder` loses something, and keeps none of its files.
+spec fn is_replaced(layer: Layer, below: [Frozen<Layer>], folder: Str) -> Bool {
+  (any path: Str { is_beneath(path, folder) and is_lost(layer, below, path) })
+    and not any path: Str { is_beneath(path, folder) and is_kept(layer, below, path) }
+}
+
+fn replaced_folders(layer: Layer, below: [Frozen<Layer>], lost: Set<Text>) -> Set<Text> {
+  proved require every path: Str { lost.has(path) == is_lost(layer, below, path) }
+  claim every folder: Str { result.has(folder) == is_replaced(layer, below, folder) }
+
+  var kept = Set<Text>()
+  for path, entry in layer.entries {
+    invariant every other: Str {
+      kept.has(other) == (not _rest.has(other) and is_kept(layer, below, other))
+    }
+
+    if entry is :file(content) and resolve(below, path) == :file(content) { kept.add(path) }
+  }
+
+  site_paths.folders_of(lost).difference(site_paths.folders_of(kept))
+}
+
+// An opaque folder has to hold its own copy of each file that it keeps. So unless it's replaced
+// outright, this makes it a plain folder, with a marker for each thing that it loses.
+fn open_folders(layer: Layer, below: [Frozen<Layer>]) -> Layer {
+  claim every path: Str {
+    shown_with(below, result, path) == shown_with(below, layer, path)
+  }
+
+  claim every folder, entry in result.entries {
+    if entry == :opaque_folder { is_replaced(result, below, folder) }
+  }
+
+  if not layer.entries.any((_, entry) => entry == :opaque_folder) { return layer }
+  lost = lost_paths(layer, below)
+  replaced = replaced_folders(layer, below, lost)
+
+  var entries = copy layer.entries
+  for path, entry in layer.entries {
+    invariant every other: Str {
+      entries.get(other)
+        == if _rest.has(other) {
+          layer.entries.get(other)
+        } else {
+          opened_entry(layer, below, other)
+        }
+    }
+
+    if entry == :opaque_folder and not replaced.has(path) { entries[path] = :folder }
+  }
+
+  for path in lost {
+    invariant every other: Str {
+      entries.get(other)
+        == if is_marked(layer, below, other) and not _rest.has(other) {
+          :deleted
+        } else {
+          opened_entry(layer, below, other)
+        }
+    }
+
+    if ancestors(path).all(folder => entries.get(folder) == :folder) { entries[path] = :deleted }
+  }
+
+  opened = Layer.of(entries) else panic("a marker only goes in a folder")
+  prove is_opened(layer, below, opened)
+  prove every path: Str {
+    shown_with(below, opened, path) == shown_with(below, layer, path)
+  } by {
+    opening_changes_nothing(layer, below, opened, path)
+  }
+
+  prove every folder, entry in opened.entries {
+    if entry == :opaque_folder { is_replaced(opened, below, folder) }
+  } by {
+    stays_replaced(layer, below, opened, folder)
+  }
+
+  opened
+}
+
+spec fn opened_entry(layer: Layer, below: [Frozen<Layer>], path: Str) -> Entry? {
+  entry = layer.entries.get(path)
+  if entry == :opaque_folder and not is_replaced(layer, below, path) { :folder } else { entry }
+}
+
+// Whether `path` is lost, and nothing above it will say so.
+spec fn is_marked(layer: Layer, below: [Frozen<Layer>], path: Str) -> Bool {
+  is_lost(layer, below, path) and every folder: Str {
+    if is_beneath(path, folder) { opened_entry(layer, below, folder) == :folder }
+  }
+}
+
+spec fn is_opened(layer: Layer, below: [Frozen<Layer>], opened: Layer) -> Bool {
+  every path: Str {
+    opened.entries.get(path)
+      == if is_marked(layer, below, path) { :deleted } else { opened_entry(layer, below, path) }
+  }
+}
+
+proof fn opening_changes_nothing(layer: Layer, below: [Frozen<Layer>], opened: Layer, path: Str) {
+  require is_opened(layer, below, opened)
+  claim shown_with(below, opened, path) == shown_with(below, layer, path)
+
+  site_paths.beneath_is_transitive()
+  prove if covered(opened, path) { covered(layer, path) }
+  if is_lost(layer, below, path) { stays_lost(layer, below, opened, path) }
+}
+
+proof fn stays_lost(layer: Layer, below: [Frozen<Layer>], opened: Layer, path: Str) {
+  require is_opened(layer, below, opened), is_lost(layer, below, path)
+  claim is_marked(layer, below, path) or covered(opened, path)
+  decreases path.size
+
+  site_paths.beneath_is_transitive()
+  prove every folder: Str {
+    if is_beneath(path, folder) and not layer.entries.has(folder) { covered(opened, path) }
+  } by {
+    shows_a_tree(below, path, folder)
+    prove every outer: Str {
+      if is_beneath(path, outer) and layer.entries.has(outer) { is_beneath(folder, outer) }
+    } by {
+      site_paths.ancestors_are_nested(path, folder, outer)
+    }
+
+    stays_lost(layer, below, opened, folder)
+  }
+}
+
+proof fn stays_replaced(layer: Layer, below: [Frozen<Layer>], opened: Layer, folder: Str) {
+  require is_opened(layer, below, opened)
+  claim if opened.entries.get(folder) == :opaque_folder { is_replaced(opened, below, folder) }
+
+  if opened.entries.get(folder) == :opaque_folder {
+    prove is_replaced(layer, below, folder) and opened_entry(layer, below, folder) == :opaque_folder
+    prove every path: Str {
+      if is_beneath(path, folder) and is_lost(layer, below, path) { is_lost(opened, below, path) }
+    }
+
+    prove every path: Str {
+      if is_kept(opened, below, path) { is_kept(layer, below, path) }
+    }
+  }
+}
+
 // Whether the site would look the same without this entry of `layer`, once its children are gone.
 spec fn is_redundant(layer: Layer, below: [Frozen<Layer>], path: Str, entry: Entry) -> Bool {
   entry != :opaque_folder
@@ -100,21 +278,35 @@ pub fn trim(layer: Layer, below: [Frozen<Layer>]) -> Layer {
   claim repeats_no_file(result, below)
   claim if changes_nothing(result, below) { result.entries.is_empty() }
 
+  opened = open_folders(layer, below)
   var needed = Set<Text>()
-  for path, entry in layer.entries {
-    invariant every other, done in layer.entries {
-      _rest.has(other) or needed.has(other) or is_redundant(layer, below, other, done)
+  for path, entry in opened.entries {
+    invariant every other, done in opened.entries {
+      _rest.has(other) or needed.has(other) or is_redundant(opened, below, other, done)
     }
 
-    beneath = if layer.covers(path) { none } else { resolve(below, path) }
+    invariant every other in needed {
+      opened.entries.get(other) is some(done) and not is_redundant(opened, below, other, done)
+    }
+
+    beneath = if opened.covers(path) { none } else { resolve(below, path) }
     if entry == :opaque_folder or entry.answer().node() != beneath { needed.add(path) }
   }
 
-  trimmed = layer.portion(needed)
+  trimmed = opened.portion(needed)
   prove every path: Str {
-    shown_with(below, trimmed, path) == shown_with(below, layer, path)
+    shown_with(below, trimmed, path) == shown_with(below, opened, path)
   } by {
-    trimming_changes_nothing(layer, trimmed, below, path)
+    trimming_changes_nothing(opened, trimmed, below, path)
+  }
+
+  prove every path in needed { not is_kept(opened, below, path) }
+  prove if changes_nothing(opened, below) {
+    every _, entry in opened.entries { entry != :opaque_folder }
+  }
+
+  prove if changes_nothing(opened, below) {
+    every path: Str { not needed.has(path) }
   }
 
   trimmed

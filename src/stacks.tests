@@ -51,7 +51,10 @@ test "trimming drops what the layers below make needless, and nothing else" {
   expect trim(layer("a/ a/same=1 -a/never -never"), below) == Layer.empty()
   expect trim(layer("a/ a/same=1 a/edited=5 -gone new/"), below)
     == layer("a/ a/edited=5 -gone new/")
-  expect trim(layer("b! b/same=3 -b/other"), below) == layer("b! b/same=3")
+  expect trim(layer("b! b/same=3 -b/other"), below) == Layer.empty()
+  expect trim(layer("a! a/same=1"), below) == layer("a/ -a/edited")
+  expect trim(layer("a! a/edited=5"), below) == layer("a! a/edited=5")
+  expect trim(layer("a! a/b/"), stack("a/ a/b/")) == Layer.empty()
 }
 
 test "a run of layers can be flattened and trimmed" (

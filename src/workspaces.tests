@@ -7,6 +7,12 @@ test "squashing replaces a run of one site's layers" {
   expect stacks_in(workspace) == [stack("a/ a/old=1 | a! a/new=2 | b=4"), deep]
 }
 
+test "a squash doesn't copy the files that a folder got back" {
+  var workspace = workspace_of([stack("a/ a/kept=1 a/old=2 | -a | a/ a/kept=1 a/new=3")])
+  workspace.squash("site0", 1, 3)
+  expect stacks_in(workspace) == [stack("a/ a/kept=1 a/old=2 | a/ -a/old a/new=3")]
+}
+
 test "layers that cancel out leave nothing" {
   var workspace = workspace_of([stack("a=1 | b=2 | -b")])
   workspace.squash("site0", 1, 3)

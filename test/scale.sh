@@ -28,6 +28,12 @@ for n in $(seq 200); do
   if [ "$n" -eq 100 ]; then store save site1@halfway; fi
 done
 
+# Making a site match what it has already costs nothing.
+store export site2 same
+[ "$(store seal site2 same --delete /)" = 'nothing changed' ]
+rm same/core/1.php
+[ "$(store seal site2 same --delete /)" = 'sealed 2 entries, 0 bytes' ]
+
 names='site1 site1@halfway site2 site1000'
 mkdir before after
 for name in $names; do store export "$name" "before/$name"; done
