@@ -155,6 +155,17 @@ test "a change that's refused does nothing" with scenarios {
   })
 }
 
+test "an empty path to delete is a wrong command line" with scenarios {
+  with_store(shop, () => {
+    arguments = each("--delete ''", "--delete=", "edit --delete ''", "--delete / --delete ''")
+    expect run_command("s seal shop {arguments}")
+      == failure(2, "--delete: the path is empty (see --help)")
+    expect ok("sites") == "shop 1\ntheme 1\n"
+    expect ok("ls shop ''") == "- css/\n7 index.html\n"
+    expect run_command("s cat shop ''") == failure(1, "not a file, but a folder: \"\"")
+  })
+}
+
 test "whatever fails, a seal is made whole or not at all" with scenarios {
   with_store(shop, () => {
     check_all_or_nothing("s seal shop edit", reads: ["s ls shop -R", "s cat shop index.html"])
