@@ -166,6 +166,22 @@ test "an empty path to delete is a wrong command line" with scenarios {
   })
 }
 
+// A script may build a path from any of these, and an unset variable gives the first.
+fn path_piece() -> Str { each("", "/", " ", ".", "css") }
+
+test "however a path is spelled, only slashes delete the whole site" with scenarios {
+  path = "{path_piece()}{path_piece()}{path_piece()}"
+  with_store(shop, () => {
+    before = ok("ls shop -R")
+    has_succeeded = run_command("s seal shop --delete '{path}'").exit_code == 0
+    expect (has_succeeded, ok("ls shop -R")) == match path.trim_chars("/") {
+      "" if path.has('/') => (true, "")
+      "css" => (true, "7 index.html\n")
+      else => (false, before)
+    }
+  })
+}
+
 test "whatever fails, a seal is made whole or not at all" with scenarios {
   with_store(shop, () => {
     check_all_or_nothing("s seal shop edit", reads: ["s ls shop -R", "s cat shop index.html"])
