@@ -26,6 +26,8 @@ SPEC.md is a short brief, so these were decided here. The owner may want them ot
 - Names are case-sensitive, and have no spaces, ASCII control characters or `@` of their own.
 - A path in a site may have spare slashes, but not `.` or `..`. `ls` prints a control character or
   an invalid byte in a name as U+FFFD, and `export` keeps the name as it was.
+- An empty `--delete` is a wrong command line, and only slashes delete the whole site. For `ls` and
+  `cat`, an empty path is the top folder.
 - A seal is refused if a path to delete isn't there, or if it would turn a file into a folder or a
   folder into a file without deleting it.
 - By rule 7, a redeploy doesn't mend a damaged file. To replace one with the same bytes, delete it in

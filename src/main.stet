@@ -45,7 +45,7 @@ data Create {
 }
 
 data Seal {
-  delete: List<SitePath>,  // first delete this file or folder, or with / everything
+  delete: List<Deletion>,  // first delete this file or folder, or with / everything
 }
 
 data Ls {
@@ -64,6 +64,9 @@ data Share {
 }
 
 type SitePath = Text where site_paths.parse(it) is not none, "can't have . or .. in it"
+
+// An empty path would mean the whole site, and it's what a script's unset variable gives.
+type Deletion = SitePath where not it.is_empty(), "the path is empty"
 
 Arguments is cli.Cli { store as "STORE", command as "COMMAND" }
 Create is cli.Cli { from as "--from NAME" }
@@ -105,7 +108,7 @@ fn run(path: Path, command: Command) {
   }
 }
 
-fn seal(path: Path, site: Site, deletions: [SitePath], folder: Path?) {
+fn seal(path: Path, site: Site, deletions: [Deletion], folder: Path?) {
   upload = folder.map(found => io.Folder.open_to_read(found))
   sealed = stores.change(path, (edit store) => {
     sites.seal(edit store, site, deletions.map(canonical), upload)
