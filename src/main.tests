@@ -310,6 +310,18 @@ test "a squashed site reads the same, and so does its restore point" with scenar
   })
 }
 
+test "a squash doesn't trade a mended file for the damaged copy beneath it" with scenarios {
+  with_store(shop, () => {
+    id = top_layer("shop")
+    damage_last_byte(id)
+    write_file("mend/index.html", "welcome")
+    for command in ["seal shop --delete index.html", "seal shop mend"] { _ = ok(command) }
+    outcome = run_command("s maintain --max-depth 2")
+    expect ok("cat shop index.html") == "welcome"
+    expect outcome == failure(3, "layer {id} is damaged or missing")
+  })
+}
+
 test "whatever fails, a squash is made whole or not at all" with scenarios {
   with_store(deep_shop, () => {
     check_all_or_nothing("s squash --max-depth 2", reads: ["s sites", "s ls shop -R", "s check"])
