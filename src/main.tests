@@ -382,6 +382,40 @@ test "whatever fails during maintenance, every site reads the same" with scenari
   })
 }
 
+table Seals       | commands: Str {
+  readded_file    | "seal shop --delete index.html; seal shop theme"
+  readded_folder  | "seal shop --delete css; seal shop theme"
+  reverted_file   | "seal shop edit; seal shop theme"
+  reverted_folder | "seal shop restyle --delete css; seal shop theme"
+  redeployed      | "seal shop restyle; seal shop theme --delete /"
+  copied_by_blog  | "seal shop restyle; seal blog restyle --delete index.html; seal blog theme"
+}
+
+test "whatever is damaged, maintenance takes no readable file from a site" (
+  history: List<Seals>,
+  layer_number: u8,
+  from_end: u8,
+  is_shallow: Bool,
+) with scenarios {
+  commands = history.first_items(3).map(seals => "; {seals.commands}").join("")
+  with_store("{shop}; create blog --from theme{commands}", () => {
+    rows = ok("layers shop").lines().map(row => copy row).reversed()
+    id = rows[layer_number % rows.size].cut(' ').0
+    contents = read_file_bytes("s/layers/{id}") else panic("there's no layer {id}")
+    damage("s/layers/{id}", contents.size - 1 - from_end % 16, false)
+
+    reads = ["shop", "blog"].flat_map(site => {
+      sample_files.map(((path, _)) => "s cat {site} {path.cut('/').1 else path}")
+    })
+
+    before = reads.map(command => run_command(command))
+    _ = run_command("s maintain --min-saving 1 --max-depth {if is_shallow { 2 } else { 4 }}")
+    for at, command in reads {
+      if before[at].exit_code == 0 { expect run_command(command) == before[at] }
+    }
+  })
+}
+
 // The model keeps a full copy of each site and restore point, with none for a folder.
 type Tree = Map<Text, Text?>
 
