@@ -42,6 +42,8 @@ SPEC.md is a short brief, so these were decided here. The owner may want them ot
   and may take them past the depth limit, though never a site.
 - If maintenance meets a damaged layer, that step fails and changes nothing. Each of `maintain`'s
   three steps is saved by itself.
+- A squash meets a lower layer when it would leave out a file because that layer has it too. So if
+  that layer is damaged, `squash` fails and the site keeps its good copy.
 - Writers take turns, and readers don't wait for them. `gc` waits until nobody is reading, and then
   keeps readers out until it has had its turn.
 - `init` does nothing to a store, and refuses any other folder that isn't empty.

@@ -71,6 +71,7 @@ The proofs are about layer indexes in memory, where a file is its size and SHA-2
   the locks keep concurrent commands apart.
 - Which changes are refused, and which layers maintenance picks: that sites end up within the depth
   limit, and that sharing saves what it says. Sharing is greedy, so it may not find the best saving.
+- That maintenance doesn't trade a site's good copy of a file for a damaged one at the same path.
 
 Damage is checked at run time: the catalog, each index and each file are compared with their digests
 when they're read.

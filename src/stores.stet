@@ -197,7 +197,8 @@ pub fn Store.rearrange<T: Owned>(edit self, work: fn(edit Workspace) -> T) -> T 
   var workspace = Workspace.new(@catalog, layers)
   outcome = work(edit workspace)
 
-  var gained = Set<LayerId>()
+  // The layers that a site depends on for a file that it didn't take from them before.
+  var gained = copy workspace.uncovered
   for name, ids in workspace.stacks {
     gained.add_all(Set.of(ids).difference(Set.of(@catalog.stacks[name])))
   }

@@ -7,7 +7,13 @@ import ./stacks { Stack, stack_answer }
 
 pub type Layers = Map<LayerId, Frozen<Layer>>
 
-pub type Workspace { pub readonly stacks: Map<Text, List<LayerId>>, pub readonly layers: Layers }
+pub type Workspace {
+  pub readonly stacks: Map<Text, List<LayerId>>,
+  pub readonly layers: Layers,
+
+  // The layers whose copy of a file a site now depends on, since a squash left out its own.
+  pub readonly uncovered: Set<LayerId> = Set(),
+}
   claim every _, ids in @stacks { has_all(@layers, ids) }
 
   // No site or restore point comes or goes, and each shows what it did at every path.
@@ -48,7 +54,9 @@ pub fn Workspace.squash(edit self, name: Str, start: Size, end: Size) {
   spec was = self
   ids = copy @stacks[name]
   below = stack_of(@layers, ids[..start])
-  squashed = stacks.trim(stacks.flatten(stack_of(@layers, ids[start..end])), below)
+  flat = stacks.flatten(stack_of(@layers, ids[start..end]))
+  squashed = stacks.trim(flat, below)
+  @uncovered.add_all(holders_of_trimmed_files(@layers, ids[..start], flat, squashed))
   replacement = add(edit @layers, squashed)
   @stacks[name] = ids[..start] + replacement[..] + ids[end..]
 
@@ -71,6 +79,24 @@ pub fn Workspace.squash(edit self, name: Str, start: Size, end: Size) {
   } by {
     more_layers_change_no_path(was.layers, @layers, stack)
   }
+}
+
+// Returns the layers of `below` that show the files that `whole` has and `trimmed` doesn't.
+fn holders_of_trimmed_files(
+  layers: Layers,
+  below: [LayerId],
+  whole: Layer,
+  trimmed: Layer,
+) -> Set<LayerId> {
+  var holders = Set<LayerId>()
+  for path, entry in whole.entries {
+    if entry is :file(_) and not trimmed.entries.has(path) {
+      holder = below.last_where(id => layers[id].entries.has(path))
+      holders.add(holder else panic("a file is trimmed only if a layer below has it"))
+    }
+  }
+
+  holders
 }
 
 // Splits each of the given layers, in every stack that uses it, into what's left of it and, on top
@@ -116,7 +142,7 @@ pub fn Workspace.share(edit self, splits: [(LayerId, Frozen<Layer>)]) {
     rewritten[name] = replaced(ids, replacements, @layers, layers)
   }
 
-  self = Workspace { stacks: rewritten, layers }
+  self = Workspace { stacks: rewritten, layers, uncovered: @uncovered }
 }
 
 type Replacements = Map<LayerId, List<LayerId>>
