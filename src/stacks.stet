@@ -198,6 +198,7 @@ fn open_folders(layer: Layer, below: [Frozen<Layer>]) -> Layer {
   opened
 }
 
+// The entry that `open_folders` gives a path, before it adds the markers.
 spec fn opened_entry(layer: Layer, below: [Frozen<Layer>], path: Str) -> Entry? {
   entry = layer.entries.get(path)
   if entry == :opaque_folder and not is_replaced(layer, below, path) { :folder } else { entry }
@@ -222,26 +223,19 @@ proof fn opening_changes_nothing(layer: Layer, below: [Frozen<Layer>], opened: L
   claim shown_with(below, opened, path) == shown_with(below, layer, path)
 
   site_paths.beneath_is_transitive()
-  prove if covered(opened, path) { covered(layer, path) }
   if is_lost(layer, below, path) { stays_lost(layer, below, opened, path) }
 }
 
+// The outermost lost path above it gets a marker, unless something covers that one too.
 proof fn stays_lost(layer: Layer, below: [Frozen<Layer>], opened: Layer, path: Str) {
   require is_opened(layer, below, opened), is_lost(layer, below, path)
   claim is_marked(layer, below, path) or covered(opened, path)
   decreases path.size
 
-  site_paths.beneath_is_transitive()
   prove every folder: Str {
     if is_beneath(path, folder) and not layer.entries.has(folder) { covered(opened, path) }
   } by {
     shows_a_tree(below, path, folder)
-    prove every outer: Str {
-      if is_beneath(path, outer) and layer.entries.has(outer) { is_beneath(folder, outer) }
-    } by {
-      site_paths.ancestors_are_nested(path, folder, outer)
-    }
-
     stays_lost(layer, below, opened, folder)
   }
 }
@@ -249,17 +243,6 @@ proof fn stays_lost(layer: Layer, below: [Frozen<Layer>], opened: Layer, path: S
 proof fn stays_replaced(layer: Layer, below: [Frozen<Layer>], opened: Layer, folder: Str) {
   require is_opened(layer, below, opened)
   claim if opened.entries.get(folder) == :opaque_folder { is_replaced(opened, below, folder) }
-
-  if opened.entries.get(folder) == :opaque_folder {
-    prove is_replaced(layer, below, folder) and opened_entry(layer, below, folder) == :opaque_folder
-    prove every path: Str {
-      if is_beneath(path, folder) and is_lost(layer, below, path) { is_lost(opened, below, path) }
-    }
-
-    prove every path: Str {
-      if is_kept(opened, below, path) { is_kept(layer, below, path) }
-    }
-  }
 }
 
 // Whether the site would look the same without this entry of `layer`, once its children are gone.
@@ -300,6 +283,8 @@ pub fn trim(layer: Layer, below: [Frozen<Layer>]) -> Layer {
     trimming_changes_nothing(opened, trimmed, below, path)
   }
 
+  // A kept file isn't in an opaque folder, so it's redundant. And an opaque folder loses something,
+  // so if the site looks the same there's none, and every entry is redundant.
   prove every path in needed { not is_kept(opened, below, path) }
   prove if changes_nothing(opened, below) {
     every _, entry in opened.entries { entry != :opaque_folder }
