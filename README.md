@@ -77,6 +77,6 @@ Damage is checked at run time: the catalog, each index and each file are compare
 when they're read.
 
 ## The code
-In src/, layers, stacks, changes and catalogs are the rules, and use no files. workspaces makes the
-rearrangements that squashing and sharing choose. stores and layer_files keep the data on disk,
-uploads and sites move a site's files in and out, and main is the command.
+In src/, layers, stacks, trimming, changes and catalogs are the rules, and use no files. workspaces
+makes the rearrangements that squashing and sharing choose. stores and layer_files keep the data on
+disk, uploads and sites move a site's files in and out, and main is the command.

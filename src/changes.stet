@@ -1,7 +1,8 @@
 // Turns a customer's changes into the layer that goes on top of their site.
 import ./layers { Entries, Layer, Node, layer_answer }
 import ./site_paths { ancestors, is_beneath }
-import ./stacks { Stack, changes_nothing, repeats_no_file, shown, shown_with, stack_answer }
+import ./stacks { Stack, shown, shown_with, stack_answer }
+import ./trimming { changes_nothing, repeats_no_file }
 
 // The deletions come first, so a folder that's in both is replaced, and not merged.
 pub data Changes { deletions: Set<Text>, additions: Layer }
@@ -49,7 +50,7 @@ pub fn Changes.layer_for(self, stack: [Frozen<Layer>]) -> Layer {
     }
   }
 
-  stacks.trim(@additions.merged_over(markers), site)
+  trimming.trim(@additions.merged_over(markers), site)
 }
 
 fn deletion_markers(stack: [Frozen<Layer>], deletions: Set<Text>) -> Layer {

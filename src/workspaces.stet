@@ -4,6 +4,7 @@ import ./catalogs { Catalog, LayerId }
 import ./layer_files
 import ./layers { Answer, Layer, Node, layer_answer, over }
 import ./stacks { Stack, stack_answer }
+import ./trimming
 
 pub type Layers = Map<LayerId, Frozen<Layer>>
 
@@ -55,7 +56,7 @@ pub fn Workspace.squash(edit self, name: Str, start: Size, end: Size) {
   ids = copy @stacks[name]
   below = stack_of(@layers, ids[..start])
   flat = stacks.flatten(stack_of(@layers, ids[start..end]))
-  squashed = stacks.trim(flat, below)
+  squashed = trimming.trim(flat, below)
   @uncovered.add_all(holders_of_trimmed_files(@layers, ids[..start], flat, squashed))
   replacement = add(edit @layers, squashed)
   @stacks[name] = ids[..start] + replacement[..] + ids[end..]
