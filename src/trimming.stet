@@ -222,7 +222,9 @@ proof fn opening_changes_nothing(layer: Layer, below: [Frozen<Layer>], opened: L
   require is_opened(layer, below, opened)
   claim shown_with(below, opened, path) == shown_with(below, layer, path)
 
+  // Opening hides nothing new, and all that was lost stays lost.
   site_paths.beneath_is_transitive()
+  prove if covered(opened, path) { covered(layer, path) }
   if is_lost(layer, below, path) { stays_lost(layer, below, opened, path) }
 }
 
