@@ -1,15 +1,7 @@
 # Notes
 
 ## Open questions
-SPEC.md is a short brief, so these were decided here. The owner may want them otherwise.
-- **How deep is too deep, and how much space is enough?** More than 8 layers, and 1 MiB for each
-  shared layer. Both are options of the maintenance commands.
-- **Does a restore point outlive its site?** Yes, so that a site dropped by mistake can be brought
-  back. Its layers take up space until the point is dropped too.
-- **What makes two additions identical?** The same bytes at the same path. The same bytes at two
-  different paths are stored twice.
-- **What does a site hold?** Regular files and folders. Modes, owners and times aren't kept, and an
-  upload with a symbolic link or a device in it is refused.
+None.
 
 ## Rules that must always hold
 1. Squashing or sharing never changes the listings or the files of any site or restore point.
@@ -23,6 +15,14 @@ SPEC.md is a short brief, so these were decided here. The owner may want them ot
    would look the same.
 
 ## Other rules that a user would notice
+- A site is too deep with more than 8 layers, and a shared layer has to save 1 MiB. Both are options
+  of the maintenance commands.
+- A restore point outlives its site, so that a site dropped by mistake can be brought back. Its
+  layers take up space until the point is dropped too.
+- Two additions are identical if they have the same bytes at the same path. The same bytes at two
+  different paths are stored twice.
+- A site holds regular files and folders. Modes, owners and times aren't kept, and an upload with a
+  symbolic link or a device in it is refused.
 - Names are case-sensitive, and have no spaces, ASCII control characters or `@` of their own.
 - A path in a site may have spare slashes, but not `.` or `..`. `ls` prints a control character or
   an invalid byte in a name as U+FFFD, and `export` keeps the name as it was.
