@@ -361,6 +361,19 @@ test "a site isn't moved onto a damaged shared layer" with scenarios {
   })
 }
 
+test "a site isn't moved back onto a damaged layer that's hidden in its own stack" with scenarios {
+  with_store("{shop}; seal shop restyle", () => {
+    id = top_layer("shop")
+    damage_last_byte(id)
+    _ = ok("seal shop --delete css/dark.css")
+    _ = ok("seal shop restyle --delete index.html")
+    _ = ok("seal shop theme")
+    outcome = run_command(each("s squash --max-depth 2", "s share --min-saving 1"))
+    expect ok("cat shop css/dark.css") == "black"
+    expect outcome == failure(3, "layer {id} is damaged or missing")
+  })
+}
+
 test "whatever fails, sharing is done whole or not at all" with scenarios {
   with_store(twins, () => {
     check_all_or_nothing("s share --min-saving 1", reads: ["s sites", "s ls shop -R", "s check"])
