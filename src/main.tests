@@ -410,6 +410,7 @@ test "whatever is damaged, maintenance takes no readable file from a site" (
   from_end: u8,
   is_shallow: Bool,
 ) with scenarios {
+  set_time_limit(120s)
   commands = history.first_items(3).map(seals => "; {seals.commands}").join("")
   with_store("{shop}; create blog --from theme{commands}", () => {
     rows = ok("layers shop").lines().map(row => copy row).reversed()

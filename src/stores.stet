@@ -197,8 +197,8 @@ pub fn Store.rearrange<T: Owned>(edit self, work: fn(edit Workspace) -> T) -> T 
   var workspace = Workspace.new(@catalog, layers)
   outcome = work(edit workspace)
 
-  // The layers that a site depends on for a file that it didn't take from them before.
-  var gained = copy workspace.uncovered
+  // The layers that a site may now read a file from, and didn't before.
+  var gained = workspace.relied_on.intersection(in_use)
   for name, ids in workspace.stacks {
     gained.add_all(Set.of(ids).difference(Set.of(@catalog.stacks[name])))
   }

@@ -12,8 +12,8 @@ pub type Workspace {
   pub readonly stacks: Map<Text, List<LayerId>>,
   pub readonly layers: Layers,
 
-  // The layers whose copy of a file a site now depends on, since a squash left out its own.
-  pub readonly uncovered: Set<LayerId> = Set(),
+  // The layers that have taken over files from others, even if a stack had them already.
+  pub readonly relied_on: Set<LayerId> = Set(),
 }
   claim every _, ids in @stacks { has_all(@layers, ids) }
 
@@ -57,8 +57,9 @@ pub fn Workspace.squash(edit self, name: Str, start: Size, end: Size) {
   below = stack_of(@layers, ids[..start])
   flat = stacks.flatten(stack_of(@layers, ids[start..end]))
   squashed = trimming.trim(flat, below)
-  @uncovered.add_all(holders_of_trimmed_files(@layers, ids[..start], flat, squashed))
+  @relied_on.add_all(holders_of_trimmed_files(@layers, ids[..start], flat, squashed))
   replacement = add(edit @layers, squashed)
+  @relied_on.extend(replacement)
   @stacks[name] = ids[..start] + replacement[..] + ids[end..]
 
   prove every path: Str {
@@ -143,7 +144,8 @@ pub fn Workspace.share(edit self, splits: [(LayerId, Frozen<Layer>)]) {
     rewritten[name] = replaced(ids, replacements, @layers, layers)
   }
 
-  self = Workspace { stacks: rewritten, layers, uncovered: @uncovered }
+  for _, ids in replacements { @relied_on.extend(ids) }
+  self = Workspace { stacks: rewritten, layers, relied_on: @relied_on }
 }
 
 type Replacements = Map<LayerId, List<LayerId>>
