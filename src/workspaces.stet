@@ -1,12 +1,14 @@
 // The store's stacks and layer indexes, in memory, where maintenance rearranges them. Its fields
 // can only be changed here, so a mistake in planning can waste space but can't alter a site.
 import ./catalogs { Catalog, LayerId }
+import ./indexes {
+  Layers, answer, has_all, joined, keeps_layers, more_layers_change_no_path,
+  more_layers_change_nothing, stack_of,
+}
 import ./layer_files
-import ./layers { Answer, Layer, Node, layer_answer, over }
-import ./stacks { Stack, stack_answer }
+import ./layers { Layer, layer_answer }
+import ./stacks
 import ./trimming
-
-pub type Layers = Map<LayerId, Frozen<Layer>>
 
 pub type Workspace {
   pub readonly stacks: Map<Text, List<LayerId>>,
@@ -19,17 +21,6 @@ pub type Workspace {
 
   // No site or restore point comes or goes, and each shows what it did at every path.
   claim every method { look_the_same(old self, self) }
-
-spec fn has_all(layers: Layers, ids: [LayerId]) -> Bool {
-  every id in ids { layers.has(id) }
-}
-
-// This is `stack_answer` for a stack of ids.
-spec fn answer(layers: Layers, ids: [LayerId], path: Str) -> Answer {
-  top = ids.last() else return :unmentioned
-  below = answer(layers, ids[..ids.size - 1], path)
-  if layers.get(top) is some(layer) { over(layer_answer(layer, path), below) } else { below }
-}
 
 pub spec fn look_the_same(was: Workspace, now: Workspace) -> Bool {
   every name: Str, path: Str {
@@ -182,20 +173,6 @@ fn replaced(ids: [LayerId], replacements: Replacements, was: Layers, now: Layers
   stack
 }
 
-fn stack_of(layers: Layers, ids: [LayerId]) -> Stack {
-  proved require has_all(layers, ids)
-  claim every path: Str { stack_answer(result, path) == answer(layers, ids, path) }
-
-  var stack = Stack()
-  for id in ids { stack.push(layers[id]) }
-
-  stack
-}
-
-spec fn keeps_layers(was: Layers, now: Layers) -> Bool {
-  every id, layer in was { now.has(id) and identical(now[id], layer) }
-}
-
 // Returns a stack of just this layer, or an empty stack for an empty layer.
 fn add(edit layers: Layers, take layer: Layer) -> List<LayerId> {
   claim keeps_layers(old layers, layers) and has_all(layers, result)
@@ -212,19 +189,4 @@ fn add(edit layers: Layers, take layer: Layer) -> List<LayerId> {
   }
 
   [id]
-}
-
-proof fn joined(layers: Layers, lower: [LayerId], upper: [LayerId], path: Str) {
-  claim answer(layers, lower + upper, path)
-    == over(answer(layers, upper, path), answer(layers, lower, path))
-}
-
-proof fn more_layers_change_nothing(was: Layers, now: Layers, ids: [LayerId], path: Str) {
-  require keeps_layers(was, now), has_all(was, ids)
-  claim answer(now, ids, path) == answer(was, ids, path)
-}
-
-proof fn more_layers_change_no_path(was: Layers, now: Layers, ids: [LayerId]) {
-  require keeps_layers(was, now), has_all(was, ids)
-  claim every path: Str { answer(now, ids, path) == answer(was, ids, path) }
 }
