@@ -26,6 +26,12 @@ pub fn stack_of(layers: Layers, ids: [LayerId]) -> Stack {
   stack
 }
 
+// Returns the topmost layer with an entry at `path`. If the stack shows a file there, that's where
+// its bytes are.
+pub fn holder(layers: Layers, ids: [LayerId], path: Str) -> LayerId? {
+  ids.last_where(id => layers[id].entries.has(path))
+}
+
 pub spec fn keeps_layers(was: Layers, now: Layers) -> Bool {
   every id, layer in was { now.has(id) and identical(now[id], layer) }
 }

@@ -41,8 +41,18 @@ pub fn write<E>(
   }
 }
 
-// A layer that was read from its file, and the offset there of each file's bytes.
-pub data Loaded { layer: Layer, offsets: List<(Content, Size)> }
+// A layer that was read from its file, and for each entry in turn, where its bytes begin there.
+pub data Loaded { layer: Layer, offsets: List<Size> }
+
+// Returns each of a loaded layer's files, with its offset.
+pub fn files(layer: Layer, offsets: [Size]) -> List<(Content, Size)> {
+  var found = List<(Content, Size)>()
+  for at, offset in offsets {
+    if layer.entries.value_at(at) is :file(content) { found.push((content, offset)) }
+  }
+
+  found
+}
 
 // Returns none if the index is damaged.
 pub fn read_index(file: io.File, id: LayerId) -> Loaded? {
@@ -53,14 +63,11 @@ pub fn read_index(file: io.File, id: LayerId) -> Loaded? {
   if sha256.sha256(encoded) != id { return none }
 
   index = try bytes.try_decode<Index>(encoded)
-  var entries = Entries(), offsets = List<(Content, Size)>(), offset = header_size + index_size
+  var entries = Entries(), offsets = List<Size>(), offset = header_size + index_size
   for row in take index.rows {
-    if row.entry is :file(content) {
-      offsets.push((content, offset))
-      offset += content.size
-    }
-
-    entries.put(row.path, row.entry)
+    offsets.push(offset)
+    if row.entry is :file(content) { offset += content.size }
+    if entries.put(row.path, row.entry) is not none { return none }
   }
 
   Loaded { layer: try Layer.of(entries), offsets }

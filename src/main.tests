@@ -22,6 +22,7 @@ const sample_files: List<(Str, Str)> = [
   ("theme/css/print.css", "page"),
   ("edit/index.html", "my shop"),
   ("restyle/css/dark.css", "black"),
+  ("copy/copy.html", "welcome"),
 ]
 
 // Runs `scene` on a store that has been through `commands`, which have semicolons between them.
@@ -322,6 +323,31 @@ test "a squash doesn't trade a mended file for the damaged copy beneath it" with
   })
 }
 
+// The theme's index.html is the last file in its layer, and copy.html has the same bytes.
+const copied_page = "{shop}; seal shop copy"
+
+test "a squash changes no read of a damaged file that has a deleted copy" with scenarios {
+  with_store("{copied_page}; seal shop --delete copy.html", () => {
+    id = top_layer("theme")
+    damage_last_byte(id)
+    before = run_command("s cat shop index.html")
+    expect ok("maintain --max-depth 2").starts_with("squashed 1 site\n")
+    expect run_command("s cat shop index.html") == before
+    expect before == failure(3, "layer {id} is damaged or missing")
+  })
+}
+
+test "damage to a copy at another path doesn't make a file unreadable" with scenarios {
+  with_store(copied_page, () => {
+    id = top_layer("shop")
+    damage_last_byte(id)
+    expect run_command("s cat shop copy.html") == failure(3, "layer {id} is damaged or missing")
+    expect ok("cat shop index.html") == "welcome"
+    for command in ["seal shop --delete copy.html", "export shop site"] { _ = ok(command) }
+    expect read_file("site/index.html") == "welcome"
+  })
+}
+
 test "whatever fails, a squash is made whole or not at all" with scenarios {
   with_store(deep_shop, () => {
     check_all_or_nothing("s squash --max-depth 2", reads: ["s sites", "s ls shop -R", "s check"])
@@ -402,6 +428,8 @@ table Seals       | commands: Str {
   reverted_folder | "seal shop restyle --delete css; seal shop theme"
   redeployed      | "seal shop restyle; seal shop theme --delete /"
   copied_by_blog  | "seal shop restyle; seal blog restyle --delete index.html; seal blog theme"
+  copied_page     | "seal shop copy"
+  deleted_copy    | "seal shop copy; seal shop --delete copy.html"
 }
 
 test "whatever is damaged, maintenance takes no readable file from a site" (

@@ -41,11 +41,11 @@ pub fn list(edit store: Store, name: Str, path: Str, is_recursive: Bool) -> Map<
 
 // Passes a file's bytes to `add`.
 pub fn read_file(edit store: Store, name: Str, path: Str, add: fn([u8]) fails io.Error) {
-  :file(content) = node_at(store.stack(name), path) else fail PathError.is_folder(path)
+  if node_at(store.stack(name), path) is :folder { fail PathError.is_folder(path) }
 
   // What has been passed on can't be taken back, so the whole file is checked first.
-  store.pass_on(content, _ => {})
-  store.pass_on(content, add)
+  store.pass_on(name, path, _ => {})
+  store.pass_on(name, path, add)
 }
 
 // Whatever a site can hold may be exported, so the limits that are meant for archives are lifted.
@@ -66,7 +66,7 @@ pub fn export(edit store: Store, name: Str, to: Path) {
     for path in nodes.keys().sorted() {
       match nodes[path] {
         :folder => tree.add_folder(path)
-        :file(content) => tree.add_file(path, fill: add => store.pass_on(content, add))
+        :file(_) => tree.add_file(path, fill: add => store.pass_on(name, path, add))
       }
     }
   })

@@ -13,6 +13,7 @@ import file_trees
 import io
 import sha256
 import ./catalogs { Catalog, LayerId, is_in_use }
+import ./indexes { Layers }
 import ./layer_files
 import ./layers { Content, Layer }
 import ./stacks { Stack }
@@ -25,8 +26,8 @@ data Location { layer: LayerId, offset: Size }
 pub type Store {
   folder: io.Folder,
   pub catalog: Catalog,
-  loaded: Map<LayerId, Frozen<Layer>> = Map(),
-  locations: Map<Content, Location> = Map(),  // of the files in the loaded layers
+  loaded: Layers = Map(),
+  offsets: Map<LayerId, List<Size>> = Map(),  // of each entry in the loaded layers
   unsynced: List<Text> = [],                  // the paths of new layers
 }
 
@@ -129,7 +130,7 @@ fn layer_path(id: LayerId) -> Text { "layers/{codec.hex(id)}" }
 pub fn Store.layer(edit self, id: LayerId) -> Frozen<Layer> {
   if @loaded.get(id) is some(layer) { return layer }
   found = layer_files.read_index(@open_layer(id), id) else fail StoreError.damaged_layer(id)
-  for (content, offset) in found.offsets { @locations[content] = Location { layer: id, offset } }
+  @offsets[id] = take found.offsets
   @loaded[id] = Frozen.of(take found.layer)
   @loaded[id]
 }
@@ -146,20 +147,45 @@ fn Store.open_layer(self, id: LayerId) -> io.File {
   }
 }
 
-// Passes on the bytes of a file in a layer that has been loaded, and then fails if they were wrong.
-pub fn Store.pass_on<E>(self, content: Content, add: fn([u8]) fails E | io.Error) {
-  location = @locations.get(content) else panic("a file is only known from a loaded layer")
+// Passes on the bytes of a file that a loaded stack shows, and then fails if they were wrong. They
+// come from the layer that has it at that path, and never from a copy that a squash could drop.
+pub fn Store.pass_on<E>(self, name: Str, path: Str, add: fn([u8]) fails E | io.Error) {
+  id = indexes.holder(@loaded, @catalog.stack(name), path) else panic("a layer has the file")
+  entries = @loaded[id].entries
+  at = entries.position(path) else panic("the holder has that path")
+  :file(content) = entries.value_at(at) else panic("the stack shows a file there")
+  @pass_on_from(Location { layer: id, offset: @offsets[id][at] }, content, add)
+}
+
+fn Store.pass_on_from<E>(
+  self,
+  location: Location,
+  content: Content,
+  add: fn([u8]) fails E | io.Error,
+) {
   file = @open_layer(location.layer)
   if layer_files.pass_on(file, location.offset, content.size, add) != content {
     fail StoreError.damaged_layer(location.layer)
   }
 }
 
+// Returns a place in the loaded layers to copy each file's bytes from, whatever its path is there.
+fn Store.sources(self) -> Map<Content, Location> {
+  var sources = Map<Content, Location>()
+  for id, layer in @loaded {
+    for (content, offset) in layer_files.files(layer, @offsets[id]) {
+      sources[content] = Location { layer: id, offset }
+    }
+  }
+
+  sources
+}
+
 // Reads all of a layer's file, and returns whether it's there and undamaged.
 pub fn Store.is_intact(self, id: LayerId) -> Bool {
   file = @open_layer(id) catch StoreError(_) { return false }
   found = layer_files.read_index(file, id) else return false
-  found.offsets.all(((content, offset)) => {
+  layer_files.files(found.layer, found.offsets).all(((content, offset)) => {
     layer_files.pass_on(file, offset, content.size, _ => {}) == content
   })
 }
@@ -203,12 +229,16 @@ pub fn Store.rearrange<T: Owned>(edit self, work: fn(edit Workspace) -> T) -> T 
     gained.add_all(Set.of(ids).difference(Set.of(@catalog.stacks[name])))
   }
 
+  sources = @sources()
   for id in gained {
     if in_use.has(id) {
       // A site mustn't trade its own good copy of a file for a damaged one.
       if not @is_intact(id) { fail StoreError.damaged_layer(id) }
     } else {
-      @save_layer(id, workspace.layers[id], (_, content, add) => @pass_on(content, add))
+      @save_layer(id, workspace.layers[id], (_, content, add) => {
+        @pass_on_from(sources[content], content, add)
+      })
+
       @unsynced.push(layer_path(id))
     }
   }

@@ -84,7 +84,7 @@ fn holders_of_trimmed_files(
   var holders = Set<LayerId>()
   for path, entry in whole.entries {
     if entry is :file(_) and not trimmed.entries.has(path) {
-      holder = below.last_where(id => layers[id].entries.has(path))
+      holder = indexes.holder(layers, below, path)
       holders.add(holder else panic("a file is trimmed only if a layer below has it"))
     }
   }
