@@ -17,11 +17,27 @@ fn is_point(name: Str) -> Bool {
   name.cut('@') is (site, some(label)) and is_site(site) and is_site(label)
 }
 
-pub fn site_of(name: Str) -> Str { name.cut('@').0 }
+pub fn site_of(name: Str) -> Str {
+  claim not result.has('@')
+  claim result == name or name.starts_with("{result}@")
+
+  name.cut('@').0
+}
 
 // Each stack has its bottom layer first.
-pub data Catalog { stacks: Map<Text, List<LayerId>> = Map() }
+pub type Stacks = Map<Text, List<LayerId>>
+
+pub type Catalog { pub readonly stacks: Stacks = Map() }
+  // A restore point stays as it was saved, until it's dropped.
+  claim every method except [drop] {
+    every name, stack in old @stacks {
+      if name.has('@') { @stacks.get(name) == stack }
+    }
+  }
+
 pub Catalog is Bytes { is_saved = true }
+
+pub fn Catalog.of(take stacks: Stacks) -> Catalog { Catalog { stacks } }
 
 pub type NameError = unknown(Text) | taken(Text) | has_points(Text)
 
@@ -47,7 +63,7 @@ pub fn Catalog.users(self, id: LayerId) -> List<Text> {
 }
 
 // Whether `name` now has `stack`, and every other site and restore point is as it was.
-spec fn only_sets(was: Catalog, now: Catalog, name: Str, stack: List<LayerId>?) -> Bool {
+pub spec fn only_sets(was: Catalog, now: Catalog, name: Str, stack: List<LayerId>?) -> Bool {
   every other: Str {
     now.stacks.get(other) == if other == name { stack } else { was.stacks.get(other) }
   }
@@ -55,8 +71,12 @@ spec fn only_sets(was: Catalog, now: Catalog, name: Str, stack: List<LayerId>?) 
 
 // Starts a site that's empty, or that has what `template` has now.
 pub fn Catalog.create(edit self, site: Site, template: Name?) {
+  claim fails
+    == ((old @stacks).has(site)
+      or (any name, _ in old @stacks { site_of(name) == site })
+      or (template is some(name) and not (old @stacks).has(name)))
   claim if succeeds {
-    not (old @stacks).has(site) and only_sets(old self, self, site, @stacks[site])
+    only_sets(old self, self, site, if template is some(name) { (old @stacks)[name] } else { [] })
   }
 
   if @stacks.has(site) { fail NameError.taken(site) }
@@ -67,6 +87,7 @@ pub fn Catalog.create(edit self, site: Site, template: Name?) {
 }
 
 pub fn Catalog.push(edit self, site: Site, layer: LayerId) {
+  claim succeeds == (old @stacks).has(site)
   claim if succeeds {
     only_sets(old self, self, site, (old @stacks)[site] + [layer])
   }
@@ -76,8 +97,9 @@ pub fn Catalog.push(edit self, site: Site, layer: LayerId) {
 }
 
 pub fn Catalog.save_point(edit self, point: Point) {
+  claim succeeds == ((old @stacks).has(site_of(point)) and not (old @stacks).has(point))
   claim if succeeds {
-    not (old @stacks).has(point) and only_sets(old self, self, point, (old @stacks)[site_of(point)])
+    only_sets(old self, self, point, (old @stacks)[site_of(point)])
   }
 
   if @stacks.has(point) { fail NameError.taken(point) }
@@ -86,6 +108,7 @@ pub fn Catalog.save_point(edit self, point: Point) {
 
 // This also brings back a site that was dropped.
 pub fn Catalog.restore(edit self, point: Point) {
+  claim succeeds == (old @stacks).has(point)
   claim if succeeds {
     only_sets(old self, self, site_of(point), (old @stacks)[point])
   }
@@ -94,6 +117,7 @@ pub fn Catalog.restore(edit self, point: Point) {
 }
 
 pub fn Catalog.drop(edit self, name: Name) {
+  claim succeeds == (old @stacks).has(name)
   claim if succeeds { only_sets(old self, self, name, none) }
 
   if @stacks.swap_remove(name) is none { fail NameError.unknown(name) }

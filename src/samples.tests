@@ -91,13 +91,13 @@ pub fn unpack(layers: [Frozen<Layer>]) -> Map<Text, Node> {
 
 // A workspace with a site for each stack, named "site0", "site1" and so on.
 pub fn workspace_of(sites: [Stack]) -> Workspace {
-  var catalog = Catalog {}, known = Map<LayerId, Frozen<Layer>>()
+  var by_name = catalogs.Stacks(), known = Map<LayerId, Frozen<Layer>>()
   for number, site in sites {
     for each_layer in site { known[layer_files.id_of(each_layer)] = each_layer }
-    catalog.stacks["site{number}"] = site.map(each_layer => layer_files.id_of(each_layer))
+    by_name["site{number}"] = site.map(each_layer => layer_files.id_of(each_layer))
   }
 
-  Workspace.new(catalog, known)
+  Workspace.new(Catalog.of(by_name), known)
 }
 
 pub fn stacks_in(workspace: Workspace) -> List<Stack> {

@@ -27,7 +27,7 @@ pub fn share_additions(edit workspace: Workspace, policy: Policy) -> Int {
 }
 
 fn ids_in_use(workspace: Workspace) -> List<LayerId> {
-  catalogs.Catalog { stacks: workspace.stacks }.layers_in_use().keys()
+  catalogs.Catalog.of(workspace.stacks).layers_in_use().keys()
 }
 
 fn bytes_in_use(workspace: Workspace) -> Int {

@@ -50,7 +50,7 @@ pub fn init(path: Path) {
   }
 
   folder.make_folders("layers")
-  save_catalog(folder, Catalog {})
+  save_catalog(folder, Catalog.of(Map()))
 }
 
 // Lets `look` read the store as it is now. Changes that others make meanwhile don't show.
@@ -243,7 +243,7 @@ pub fn Store.rearrange<T: Owned>(edit self, work: fn(edit Workspace) -> T) -> T 
     }
   }
 
-  @catalog.stacks = workspace.stacks
+  @catalog = Catalog.of(workspace.stacks)
   outcome
 }
 
