@@ -20,8 +20,22 @@ pub spec fn remaining(stack: [Frozen<Layer>], deletions: Set<Text>, path: Str) -
   if is_deleted(deletions, path) { none } else { shown(stack, path) }
 }
 
+// Whether an addition would turn a file that remains into a folder, or a folder into a file.
+pub spec fn is_wrong_kind(changes: Changes, stack: [Frozen<Layer>], path: Str) -> Bool {
+  changes.additions.entries.get(path) is some(entry)
+    and remaining(stack, changes.deletions, path) is some(node)
+    and (node == :folder) != entry.is_folder()
+}
+
+pub spec fn has_conflict(changes: Changes, stack: [Frozen<Layer>]) -> Bool {
+  (any target in changes.deletions { shown(stack, target) is none })
+    or any path, _ in changes.additions.entries { is_wrong_kind(changes, stack, path) }
+}
+
 // Returns an empty layer if the site already looks like that.
 pub fn Changes.layer_for(self, stack: [Frozen<Layer>]) -> Layer {
+  claim fails == has_conflict(self, stack)
+
   // The site gets what was added, loses what was deleted, and keeps everything else.
   claim if succeeds {
     every path: Str {
@@ -43,7 +57,15 @@ pub fn Changes.layer_for(self, stack: [Frozen<Layer>]) -> Layer {
 
   markers = deletion_markers(site, @deletions)
   after_deletions = site + [Frozen.of(markers)]
+  prove every path: Str {
+    shown(after_deletions, path) == remaining(stack, @deletions, path)
+  }
+
   for path, entry in @additions.entries {
+    invariant every other, _ in @additions.entries {
+      _rest.has(other) or not is_wrong_kind(self, stack, other)
+    }
+
     if stacks.resolve(after_deletions, path) is some(node)
         and (node == :folder) != entry.is_folder() {
       fail Conflict.wrong_kind(path)
@@ -54,6 +76,7 @@ pub fn Changes.layer_for(self, stack: [Frozen<Layer>]) -> Layer {
 }
 
 fn deletion_markers(stack: [Frozen<Layer>], deletions: Set<Text>) -> Layer {
+  claim fails == any target in deletions { shown(stack, target) is none }
   claim if succeeds {
     every path: Str {
       shown_with(stack, result, path) == remaining(stack, deletions, path)
