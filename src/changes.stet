@@ -4,20 +4,30 @@ import ./site_paths { ancestors, is_beneath }
 import ./stacks { Stack, shown, shown_with, stack_answer }
 import ./trimming { changes_nothing, repeats_no_file }
 
-// The deletions come first, so a folder that's in both is replaced, and not merged.
+// The deletions come first, so a folder that's in both is replaced, and not merged. Deleting "",
+// the top folder, empties the site.
 pub data Changes { deletions: Set<Text>, additions: Layer }
 
 pub type Conflict =
   | nothing_to_delete(Text)
   | wrong_kind(Text)  // A file would replace a folder that wasn't deleted, or the other way around.
 
+spec fn is_within(path: Str, targets: Set<Text>) -> Bool {
+  any target in targets { path == target or is_beneath(path, target) }
+}
+
 pub spec fn is_deleted(deletions: Set<Text>, path: Str) -> Bool {
-  any target in deletions { path == target or is_beneath(path, target) }
+  deletions.has("") or is_within(path, deletions)
 }
 
 // What the site shows after the deletions.
 pub spec fn remaining(stack: [Frozen<Layer>], deletions: Set<Text>, path: Str) -> Node? {
   if is_deleted(deletions, path) { none } else { shown(stack, path) }
+}
+
+// The top folder is always there, even in an empty site.
+pub spec fn deletes_missing(deletions: Set<Text>, stack: [Frozen<Layer>]) -> Bool {
+  any target in deletions { target != "" and shown(stack, target) is none }
 }
 
 // Whether an addition would turn a file that remains into a folder, or a folder into a file.
@@ -28,7 +38,7 @@ pub spec fn is_wrong_kind(changes: Changes, stack: [Frozen<Layer>], path: Str) -
 }
 
 pub spec fn has_conflict(changes: Changes, stack: [Frozen<Layer>]) -> Bool {
-  (any target in changes.deletions { shown(stack, target) is none })
+  deletes_missing(changes.deletions, stack)
     or any path, _ in changes.additions.entries { is_wrong_kind(changes, stack, path) }
 }
 
@@ -55,7 +65,7 @@ pub fn Changes.layer_for(self, stack: [Frozen<Layer>]) -> Layer {
   site: Stack = [Frozen.of(stacks.flatten(stack))]
   prove every path: Str { stack_answer(site, path) == stack_answer(stack, path) }
 
-  markers = deletion_markers(site, @deletions)
+  markers = deletion_markers(site, deletion_targets(site, @deletions))
   after_deletions = site + [Frozen.of(markers)]
   prove every path: Str {
     shown(after_deletions, path) == remaining(stack, @deletions, path)
@@ -75,34 +85,77 @@ pub fn Changes.layer_for(self, stack: [Frozen<Layer>]) -> Layer {
   trimming.trim(@additions.merged_over(markers), site)
 }
 
-fn deletion_markers(stack: [Frozen<Layer>], deletions: Set<Text>) -> Layer {
-  claim fails == any target in deletions { shown(stack, target) is none }
+// No layer has an entry for the top folder, so this puts its children in its place.
+fn deletion_targets(stack: [Frozen<Layer>], deletions: Set<Text>) -> Set<Text> {
+  claim (any target in result { shown(stack, target) is none }) == deletes_missing(deletions, stack)
+  claim every path: Str {
+    if shown(stack, path) is not none { is_within(path, result) == is_deleted(deletions, path) }
+  }
+
+  if not deletions.has("") { return deletions }
+  var targets = copy deletions
+  _ = targets.swap_remove("")
+  targets.extend(stacks.list(stack, "", false).keys())
+
+  prove every path: Str {
+    if shown(stack, path) is not none { is_within(path, targets) }
+  } by {
+    children_hold_everything(stack, targets, path)
+  }
+
+  targets
+}
+
+proof fn children_hold_everything(stack: [Frozen<Layer>], children: Set<Text>, path: Str) {
+  require every child: Str {
+    if shown(stack, child) is not none and site_paths.is_in(child, "", false) {
+      children.has(child)
+    }
+  }
+
+  require shown(stack, path) is not none
+  claim is_within(path, children)
+  decreases path.size
+
+  site_paths.beneath_is_transitive()
+  prove every folder: Str {
+    if is_beneath(path, folder) { is_within(path, children) }
+  } by {
+    stacks.shows_a_tree(stack, path, folder)
+    children_hold_everything(stack, children, folder)
+  }
+}
+
+fn deletion_markers(stack: [Frozen<Layer>], targets: Set<Text>) -> Layer {
+  claim fails == any target in targets { shown(stack, target) is none }
   claim if succeeds {
     every path: Str {
-      shown_with(stack, result, path) == remaining(stack, deletions, path)
+      shown_with(stack, result, path)
+        == if is_within(path, targets) { none } else { shown(stack, path) }
     }
   }
 
   var markers = Entries()
-  for path in deletions {
-    invariant every marked, entry in markers { entry == :deleted and deletions.has(marked) }
-    invariant every target in deletions {
+  for path in targets {
+    invariant every marked, entry in markers { entry == :deleted and targets.has(marked) }
+    invariant every target in targets {
       _rest.has(target)
         or (shown(stack, target) is not none
           and any marked, _ in markers { target == marked or is_beneath(target, marked) })
     }
 
     if stacks.resolve(stack, path) is none { fail Conflict.nothing_to_delete(path) }
-    outermost = ancestors(path).first_where(folder => deletions.has(folder)) else path
+    outermost = ancestors(path).first_where(folder => targets.has(folder)) else path
     markers[outermost] = :deleted
   }
 
   layer = Layer.holding(markers)
   prove every path: Str {
-    shown_with(stack, layer, path) == remaining(stack, deletions, path)
+    shown_with(stack, layer, path)
+      == if is_within(path, targets) { none } else { shown(stack, path) }
   } by {
     site_paths.beneath_is_transitive()
-    prove every target in deletions {
+    prove every target in targets {
       if is_beneath(target, path) { shown(stack, path) == :folder }
     } by {
       stacks.shows_a_tree(stack, target, path)

@@ -2,7 +2,7 @@ import ./samples { Place, Sketch, layer, sketched_layer, sketched_stack, stack, 
 
 fn sealed(deletions: Str, additions: Str) -> Layer {
   Changes {
-    deletions: Set.of(deletions.words().map(word => copy word)),
+    deletions: Set.of(deletions.words().map(word => copy word.trim_chars("/"))),
     additions: layer(additions),
   }.layer_for(stack("a/ a/b/ a/b/c=1 a/d=2 e=3"))
 }
@@ -34,6 +34,14 @@ test "a file and a folder replace each other only after a deletion" {
 
 test "what isn't there can't be deleted" {
   expect sealed("e/f", "") fails Conflict.nothing_to_delete("e/f")
+}
+
+test "deleting the top folder leaves just the additions" {
+  expect sealed("/", "") == layer("-a -e")
+  expect sealed("/ a/d", "a=1 e=3") == layer("a=1")
+  expect sealed("/ f", "") fails Conflict.nothing_to_delete("f")
+  expect Changes { deletions: Set.of([""]), additions: Layer.empty() }.layer_for([])
+    == Layer.empty()
 }
 
 test "changes act as they would on a plain folder" (

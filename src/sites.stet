@@ -15,11 +15,9 @@ pub type PathError = missing(Text) | is_folder(Text)
 // Deleting "" empties the site. Returns the layer, or none if the site already looked like that.
 pub fn seal(edit store: Store, site: Site, deletions: [Text], upload: io.Folder?) -> Layer? {
   stack = store.stack(site)
-  var targets = Set.of(deletions)
-  if targets.swap_remove("") { targets.extend(stacks.list(stack, "", false).keys()) }
   additions = if upload is some(folder) { uploads.scan(folder) } else { Layer.empty() }
 
-  layer = Changes { deletions: targets, additions }.layer_for(stack)
+  layer = Changes { deletions: Set.of(deletions), additions }.layer_for(stack)
   if layer.entries.is_empty() { return none }
 
   id = store.write_layer(layer, (path, content, add) => {
