@@ -42,20 +42,22 @@ pub spec fn has_conflict(changes: Changes, stack: [Frozen<Layer>]) -> Bool {
     or any path, _ in changes.additions.entries { is_wrong_kind(changes, stack, path) }
 }
 
+// The site gets what was added, loses what was deleted, and keeps everything else.
+pub spec fn carries_out(layer: Layer, changes: Changes, stack: [Frozen<Layer>]) -> Bool {
+  every path: Str {
+    shown_with(stack, layer, path) == match layer_answer(changes.additions, path) {
+      :found(node) => node
+      :hidden => none
+      :unmentioned => remaining(stack, changes.deletions, path)
+    }
+  }
+}
+
 // Returns an empty layer if the site already looks like that.
 pub fn Changes.layer_for(self, stack: [Frozen<Layer>]) -> Layer {
   claim fails == has_conflict(self, stack)
 
-  // The site gets what was added, loses what was deleted, and keeps everything else.
-  claim if succeeds {
-    every path: Str {
-      shown_with(stack, result, path) == match layer_answer(@additions, path) {
-        :found(node) => node
-        :hidden => none
-        :unmentioned => remaining(stack, @deletions, path)
-      }
-    }
-  }
+  claim if succeeds { carries_out(result, self, stack) }
 
   // Only what changed takes up space, whatever was deleted.
   claim if succeeds { repeats_no_file(result, stack) }
@@ -83,6 +85,34 @@ pub fn Changes.layer_for(self, stack: [Frozen<Layer>]) -> Layer {
   }
 
   trimming.trim(@additions.merged_over(markers), site)
+}
+
+// An upload has no markers, so it can't delete anything by itself.
+pub spec fn only_adds(layer: Layer) -> Bool {
+  every _, entry in layer.entries { entry is :file(_) | :folder }
+}
+
+// Nothing that wasn't deleted goes missing, and nothing that was deleted shows unless it was added
+// again, even in a folder that's back.
+pub proof fn a_seal_does_no_harm(
+  layer: Layer,
+  changes: Changes,
+  stack: [Frozen<Layer>],
+  path: Str,
+) {
+  require carries_out(layer, changes, stack), not has_conflict(changes, stack)
+  require only_adds(changes.additions), not changes.additions.entries.has(path)
+  claim shown_with(stack, layer, path)
+    == if is_deleted(changes.deletions, path) { none } else { shown(stack, path) }
+
+  site_paths.beneath_is_transitive()
+  prove every folder: Str {
+    if is_beneath(path, folder) and remaining(stack, changes.deletions, path) is not none {
+      remaining(stack, changes.deletions, folder) == :folder
+    }
+  } by {
+    stacks.shows_a_tree(stack, path, folder)
+  }
 }
 
 // No layer has an entry for the top folder, so this puts its children in its place.

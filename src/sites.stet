@@ -2,11 +2,13 @@
 import file_trees
 import io
 import system
-import ./catalogs { Site }
-import ./changes { Changes }
+import ./catalogs { Site, only_sets }
+import ./changes { Changes, carries_out, has_conflict, only_adds }
+import ./layer_files
 import ./layers { Layer, Node }
 import ./stacks
 import ./stores { Store }
+import ./trimming { changes_nothing, repeats_no_file }
 import ./uploads
 
 pub type PathError = missing(Text) | is_folder(Text)
@@ -14,10 +16,37 @@ pub type PathError = missing(Text) | is_folder(Text)
 // Deletes `deletions` from the site, and then adds all that's in `upload`, as one new layer.
 // Deleting "" empties the site. Returns the layer, or none if the site already looked like that.
 pub fn seal(edit store: Store, site: Site, deletions: [Text], upload: io.Folder?) -> Layer? {
-  stack = store.stack(site)
-  additions = if upload is some(folder) { uploads.scan(folder) } else { Layer.empty() }
+  // The site gains the layer, once that's written, and no other site or restore point changes.
+  claim before catalogs.Catalog.push(_, _, id) {
+    any Store.write_layer returned written { written == id }
+  }
 
-  layer = Changes { deletions: Set.of(deletions), additions }.layer_for(stack)
+  claim if succeeds {
+    if result is some(layer) {
+      only_sets(
+        old store.catalog,
+        store.catalog,
+        site,
+        (old store.catalog).stacks[site] + [layer_files.id_of(layer)],
+      )
+    } else {
+      identical(store.catalog, old store.catalog)
+    }
+  }
+
+  // The layer does what was asked to the site's own stack, and holds only what changed.
+  claim if succeeds {
+    last Store.stack(_, site) returned stack
+      and last changes_for(deletions, _) returned asked
+      and not has_conflict(asked, stack)
+      and carries_out(result else Layer.empty(), asked, stack)
+      and if result is some(layer) {
+        repeats_no_file(layer, stack) and not changes_nothing(layer, stack)
+      }
+  }
+
+  stack = store.stack(site)
+  layer = changes_for(deletions, upload).layer_for(stack)
   if layer.entries.is_empty() { return none }
 
   id = store.write_layer(layer, (path, content, add) => {
@@ -26,6 +55,16 @@ pub fn seal(edit store: Store, site: Site, deletions: [Text], upload: io.Folder?
 
   store.catalog.push(site, id)
   layer
+}
+
+fn changes_for(deletions: [Text], upload: io.Folder?) -> Changes {
+  claim if succeeds { only_adds(result.additions) }
+  claim if succeeds {
+    every path: Text { result.deletions.has(path) == deletions.has(path) }
+  }
+
+  additions = if upload is some(folder) { uploads.scan(folder) } else { Layer.empty() }
+  Changes { deletions: Set.of(deletions), additions }
 }
 
 // Lists a folder. A file is listed by itself.

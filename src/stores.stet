@@ -13,10 +13,10 @@ import file_trees
 import io
 import sha256
 import ./catalogs { Catalog, LayerId, is_in_use }
-import ./indexes { Layers }
+import ./indexes { Layers, answer, has_all, keeps_layers }
 import ./layer_files
 import ./layers { Content, Layer }
-import ./stacks { Stack }
+import ./stacks { Stack, stack_answer }
 import ./workspaces { Workspace }
 
 pub type StoreError = not_a_store | not_empty | damaged_catalog | damaged_layer(LayerId)
@@ -26,7 +26,7 @@ data Location { layer: LayerId, offset: Size }
 pub type Store {
   folder: io.Folder,
   pub catalog: Catalog,
-  loaded: Layers = Map(),
+  pub readonly loaded: Layers = Map(),
   offsets: Map<LayerId, List<Size>> = Map(),  // of each entry in the loaded layers
   unsynced: List<Text> = [],                  // the paths of new layers
 }
@@ -128,6 +128,9 @@ fn parse_id(name: Str) -> LayerId? {
 fn layer_path(id: LayerId) -> Text { "layers/{codec.hex(id)}" }
 
 pub fn Store.layer(edit self, id: LayerId) -> Frozen<Layer> {
+  claim identical(@catalog, old @catalog) and keeps_layers(old @loaded, @loaded)
+  claim if succeeds { @loaded.has(id) and identical(result, @loaded[id]) }
+
   if @loaded.get(id) is some(layer) { return layer }
   found = layer_files.read_index(@open_layer(id), id) else fail StoreError.damaged_layer(id)
   @offsets[id] = take found.offsets
@@ -135,10 +138,25 @@ pub fn Store.layer(edit self, id: LayerId) -> Frozen<Layer> {
   @loaded[id]
 }
 
+fn Store.load(edit self, ids: [LayerId]) {
+  claim identical(@catalog, old @catalog)
+  claim if succeeds { has_all(@loaded, ids) }
+
+  for id in ids { _ = @layer(id) }
+}
+
 // Returns the layers of a site or a restore point.
 pub fn Store.stack(edit self, name: Str) -> Stack {
+  claim identical(@catalog, old @catalog)
+  claim if succeeds {
+    every path: Str {
+      stack_answer(result, path) == answer(@loaded, @catalog.stacks[name], path)
+    }
+  }
+
   ids = copy @catalog.stack(name)
-  ids.map(id => @layer(id))
+  @load(ids)
+  indexes.stack_of(@loaded, ids)
 }
 
 fn Store.open_layer(self, id: LayerId) -> io.File {
@@ -196,6 +214,9 @@ pub fn Store.write_layer<E>(
   layer: Layer,
   source: fn(Str, Content, fn([u8]) fails io.Error) fails E | io.Error,
 ) -> LayerId {
+  claim identical(@catalog, old @catalog)
+  claim if succeeds { result == layer_files.id_of(layer) }
+
   id = layer_files.id_of(layer)
   @save_layer(id, layer, source)
   @unsynced.push(layer_path(id))

@@ -1,5 +1,6 @@
 // A folder of files that a customer wants added to their site.
 import io
+import ./changes { only_adds }
 import ./layer_files
 import ./layers { Content, Entries, Layer }
 
@@ -9,6 +10,8 @@ pub type UploadError =
 
 // Reads all the files, to learn their digests.
 pub fn scan(upload: io.Folder) -> Layer {
+  claim if succeeds { only_adds(result) }
+
   var entries = Entries()
   for found in upload.walk(enter: _ => true) {
     entries[found.name] = match found.stat.kind {
