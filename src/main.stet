@@ -19,6 +19,9 @@ import ./uploads { UploadError }
 claim never uses io.Folder.remove except [stores.remove_layer]
 claim never uses stores.remove_layer except [stores.collect_garbage]
 
+// A catalog is changed only by its own methods, or by adopting a workspace that looks the same.
+claim never uses catalogs.Catalog.of except [stores.init, Store.adopt, sharing.ids_in_use]
+
 // Keeps hosted sites as stacks of immutable layers. A NAME is a SITE or a SITE@POINT.
 data Arguments { store: cli.File, command: Command }
 

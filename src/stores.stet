@@ -17,7 +17,7 @@ import ./indexes { Layers, answer, has_all, keeps_layers }
 import ./layer_files
 import ./layers { Content, Layer }
 import ./stacks { Stack, stack_answer }
-import ./workspaces { Workspace }
+import ./workspaces { Workspace, looks_like }
 
 pub type StoreError = not_a_store | not_empty | damaged_catalog | damaged_layer(LayerId)
 
@@ -239,10 +239,23 @@ fn Store.save_layer<E>(
 
 // Lets `work` rearrange all the stacks, and writes the new layers that they end up with.
 pub fn Store.rearrange<T: Owned>(edit self, work: fn(edit Workspace) -> T) -> T {
-  in_use = @catalog.layers_in_use()
-  layers = Map.of(in_use.keys(), id => (id, @layer(id)))
-  var workspace = Workspace.new(@catalog, layers)
+  claim if succeeds {
+    last Store.adopt(_, workspace) returned _ and identical(@catalog.stacks, workspace.stacks)
+  }
+
+  @load(@catalog.layers_in_use().keys())
+  var workspace = Workspace.new(@catalog, @loaded)
   outcome = work(edit workspace)
+  @adopt(workspace)
+  outcome
+}
+
+fn Store.adopt(edit self, workspace: Workspace) {
+  // So whatever `work` does, every site and restore point shows what it did in this catalog.
+  proved require looks_like(workspace, @catalog.stacks, @loaded)
+  claim if succeeds { identical(@catalog.stacks, workspace.stacks) }
+
+  in_use = @catalog.layers_in_use()
 
   // The layers that a site may now read a file from, and didn't before.
   var gained = workspace.relied_on.intersection(in_use)
@@ -265,7 +278,6 @@ pub fn Store.rearrange<T: Owned>(edit self, work: fn(edit Workspace) -> T) -> T 
   }
 
   @catalog = Catalog.of(workspace.stacks)
-  outcome
 }
 
 const checksum_size = 32

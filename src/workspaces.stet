@@ -1,6 +1,6 @@
 // The store's stacks and layer indexes, in memory, where maintenance rearranges them. Its fields
 // can only be changed here, so a mistake in planning can waste space but can't alter a site.
-import ./catalogs { Catalog, LayerId }
+import ./catalogs { Catalog, LayerId, Stacks }
 import ./indexes {
   Layers, answer, has_all, joined, keeps_layers, more_layers_change_no_path,
   more_layers_change_nothing, stack_of,
@@ -11,7 +11,7 @@ import ./stacks
 import ./trimming
 
 pub type Workspace {
-  pub readonly stacks: Map<Text, List<LayerId>>,
+  pub readonly stacks: Stacks,
   pub readonly layers: Layers,
 
   // The layers that have taken over files from others, even if a stack had them already.
@@ -22,18 +22,24 @@ pub type Workspace {
   // No site or restore point comes or goes, and each shows what it did at every path.
   claim every method { look_the_same(old self, self) }
 
-pub spec fn look_the_same(was: Workspace, now: Workspace) -> Bool {
+pub spec fn looks_like(now: Workspace, stacks_before: Stacks, layers_before: Layers) -> Bool {
   every name: Str, path: Str {
-    now.stacks.has(name) == was.stacks.has(name)
+    now.stacks.has(name) == stacks_before.has(name)
       and answer(now.layers, now.stacks.get(name) else [], path).node()
-        == answer(was.layers, was.stacks.get(name) else [], path).node()
+        == answer(layers_before, stacks_before.get(name) else [], path).node()
   }
+}
+
+pub spec fn look_the_same(was: Workspace, now: Workspace) -> Bool {
+  looks_like(now, was.stacks, was.layers)
 }
 
 pub fn Workspace.new(catalog: Catalog, take layers: Layers) -> Workspace {
   require every _, ids in catalog.stacks {
     every id in ids { layers.has(id) }
   }
+
+  claim identical(result.stacks, catalog.stacks) and identical(result.layers, old layers)
 
   Workspace { stacks: catalog.stacks, layers }
 }
@@ -120,7 +126,7 @@ pub fn Workspace.share(edit self, splits: [(LayerId, Frozen<Layer>)]) {
     replacements[id] = remainder[..] + on_top[..]
   }
 
-  var rewritten = Map<Text, List<LayerId>>()
+  var rewritten = Stacks()
   for name, ids in @stacks {
     invariant every other: Str {
       rewritten.has(other) == (@stacks.has(other) and not _rest.has(other))
