@@ -5,7 +5,7 @@
 import ./catalogs { LayerId, is_site }
 import ./layers { Content, Entries, Layer }
 import ./squashing { Depth }
-import ./workspaces { Workspace, look_the_same }
+import ./workspaces { Workspace, look_the_same, records_moves }
 
 pub type Saving = Int where it >= 1, "must be at least 1"
 
@@ -17,6 +17,7 @@ pub data Policy {
 // Returns how many bytes of files the layers in use have lost.
 pub fn share_additions(edit workspace: Workspace, policy: Policy) -> Int {
   claim look_the_same(old workspace, workspace)
+  claim records_moves(old workspace, workspace)
 
   bytes_before = bytes_in_use(workspace)
   loop {

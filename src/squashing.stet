@@ -3,7 +3,7 @@
 // Squashing a layer that others use too leaves them the original, so it takes up more space. A
 // site's own layers are therefore squashed first, and shared ones only as far as they have to be.
 import ./catalogs { LayerId, is_site }
-import ./workspaces { Workspace, look_the_same }
+import ./workspaces { Workspace, look_the_same, records_moves }
 
 pub type Depth = Int where it >= 1, "must be at least 1"
 
@@ -11,13 +11,18 @@ pub type Depth = Int where it >= 1, "must be at least 1"
 // Restore points don't grow, and are left as they are.
 pub fn squash_deep_sites(edit workspace: Workspace, max_depth: Depth) -> Int {
   claim look_the_same(old workspace, workspace)
+  claim records_moves(old workspace, workspace)
 
   usage = usage_of_layers(workspace)
   deep = workspace.stacks.filter((name, ids) => is_site(name) and ids.size > max_depth)
   for site, ids in deep {
+    invariant look_the_same(old workspace, workspace) and records_moves(old workspace, workspace)
+
     // From the top down, so that the runs that are left keep their positions.
     var end = ids.size
     for run in reverse plan_runs(ids.map(id => usage[id]), max_depth) {
+      invariant look_the_same(old workspace, workspace) and records_moves(old workspace, workspace)
+
       start = end - run.depth
       if run.depth > 1 { workspace.squash(site, start, end) }
       end = start

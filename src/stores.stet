@@ -13,11 +13,11 @@ import file_trees
 import io
 import sha256
 import ./catalogs { Catalog, LayerId, is_in_use }
-import ./indexes { Layers, answer, has_all, keeps_layers }
+import ./indexes { Layers, answer, decider, has_all, keeps_layers, shows_file }
 import ./layer_files
 import ./layers { Content, Layer }
 import ./stacks { Stack, stack_answer }
-import ./workspaces { Workspace, looks_like }
+import ./workspaces { Workspace, looks_like, moves_are_known }
 
 pub type StoreError = not_a_store | not_empty | damaged_catalog | damaged_layer(LayerId)
 
@@ -253,20 +253,38 @@ pub fn Store.rearrange<T: Owned>(edit self, work: fn(edit Workspace) -> T) -> T 
 fn Store.adopt(edit self, workspace: Workspace) {
   // So whatever `work` does, every site and restore point shows what it did in this catalog.
   proved require looks_like(workspace, @catalog.stacks, @loaded)
+  proved require moves_are_known(workspace, @catalog.stacks, @loaded)
   claim if succeeds { identical(@catalog.stacks, workspace.stacks) }
 
-  in_use = @catalog.layers_in_use()
-
-  // The layers that a site may now read a file from, and didn't before.
-  var gained = workspace.relied_on.intersection(in_use)
-  for name, ids in workspace.stacks {
-    gained.add_all(Set.of(ids).difference(Set.of(@catalog.stacks[name])))
+  // The new catalog names no layer that isn't on disk.
+  claim if succeeds {
+    every _, ids in workspace.stacks {
+      every id in ids { is_in_use(old @catalog, id) or is_vouched_for(id) }
+    }
   }
 
+  // Nor does a site trade its own good copy of a file for a damaged one.
+  claim if succeeds {
+    every name, ids in workspace.stacks {
+      every path: Str {
+        if shows_file(workspace.layers, ids, path)
+            and decider(workspace.layers, ids, path) is some(id) {
+          decider(old @loaded, (old @catalog).stacks.get(name) else [], path) == id
+            or is_vouched_for(id)
+        }
+      }
+    }
+  }
+
+  claim before Store.save_layer(_, id, layer) { identical(layer, workspace.layers[id].value) }
+
+  in_use = @catalog.layers_in_use()
+  gained = gained_layers(@catalog, in_use, workspace)
   sources = @sources()
   for id in gained {
+    invariant every done in gained { _rest.has(done) or is_vouched_for(done) }
+
     if in_use.has(id) {
-      // A site mustn't trade its own good copy of a file for a damaged one.
       if not @is_intact(id) { fail StoreError.damaged_layer(id) }
     } else {
       @save_layer(id, workspace.layers[id], (_, content, add) => {
@@ -278,6 +296,28 @@ fn Store.adopt(edit self, workspace: Workspace) {
   }
 
   @catalog = Catalog.of(workspace.stacks)
+}
+
+// Whether the layer has just been written, or read and found undamaged.
+spec fn is_vouched_for(id: LayerId) -> Bool {
+  Store.save_layer(_, id) returned _ or Store.is_intact(_, id) returned true
+}
+
+// Returns the layers that a site may now read a file from, and didn't before.
+fn gained_layers(catalog: Catalog, in_use: Set<LayerId>, workspace: Workspace) -> Set<LayerId> {
+  claim every id in workspace.relied_on { result.has(id) or not in_use.has(id) }
+  claim every name, ids in workspace.stacks {
+    every id in ids {
+      result.has(id) or (catalog.stacks.get(name) is some(before) and before.has(id))
+    }
+  }
+
+  var gained = workspace.relied_on.intersection(in_use)
+  for name, ids in workspace.stacks {
+    gained.add_all(Set.of(ids).difference(Set.of(catalog.stacks[name])))
+  }
+
+  gained
 }
 
 const checksum_size = 32

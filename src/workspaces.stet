@@ -2,8 +2,8 @@
 // can only be changed here, so a mistake in planning can waste space but can't alter a site.
 import ./catalogs { Catalog, LayerId, Stacks }
 import ./indexes {
-  Layers, answer, has_all, joined, keeps_layers, more_layers_change_no_path,
-  more_layers_change_nothing, stack_of,
+  Layers, answer, decider, has_all, joined, keeps_layers, more_layers_change_no_path,
+  more_layers_change_nothing, shows_file, stack_of,
 }
 import ./layer_files
 import ./layers { Layer, layer_answer }
@@ -21,6 +21,7 @@ pub type Workspace {
 
   // No site or restore point comes or goes, and each shows what it did at every path.
   claim every method { look_the_same(old self, self) }
+  claim every method { records_moves(old self, self) }
 
 pub spec fn looks_like(now: Workspace, stacks_before: Stacks, layers_before: Layers) -> Bool {
   every name: Str, path: Str {
@@ -32,6 +33,22 @@ pub spec fn looks_like(now: Workspace, stacks_before: Stacks, layers_before: Lay
 
 pub spec fn look_the_same(was: Workspace, now: Workspace) -> Bool {
   looks_like(now, was.stacks, was.layers)
+}
+
+// Each file is in the layer that it was in, or else in one that's `relied_on`.
+pub spec fn moves_are_known(now: Workspace, stacks_before: Stacks, layers_before: Layers) -> Bool {
+  keeps_layers(layers_before, now.layers) and every name, ids in now.stacks {
+    every path: Str {
+      if shows_file(now.layers, ids, path) and decider(now.layers, ids, path) is some(id) {
+        now.relied_on.has(id) or decider(layers_before, stacks_before.get(name) else [], path) == id
+      }
+    }
+  }
+}
+
+pub spec fn records_moves(was: Workspace, now: Workspace) -> Bool {
+  moves_are_known(now, was.stacks, was.layers)
+    and every id in was.relied_on { now.relied_on.has(id) }
 }
 
 pub fn Workspace.new(catalog: Catalog, take layers: Layers) -> Workspace {
@@ -61,6 +78,10 @@ pub fn Workspace.squash(edit self, name: Str, start: Size, end: Size) {
 
   prove every path: Str {
     answer(@layers, @stacks[name], path).node() == answer(was.layers, ids, path).node()
+      and if shows_file(was.layers, ids, path)
+          and decider(@layers, @stacks[name], path) is some(id) {
+            @relied_on.has(id) or decider(was.layers, ids, path) == id
+          }
   } by {
     prove ids == ids[..start] + ids[start..end] + ids[end..]
     joined(was.layers, ids[..start], ids[start..end], path)
@@ -74,6 +95,7 @@ pub fn Workspace.squash(edit self, name: Str, start: Size, end: Size) {
   prove every _, stack in was.stacks {
     every path: Str {
       answer(@layers, stack, path) == answer(was.layers, stack, path)
+        and decider(@layers, stack, path) == decider(was.layers, stack, path)
     }
   } by {
     more_layers_change_no_path(was.layers, @layers, stack)
@@ -87,6 +109,12 @@ fn holders_of_trimmed_files(
   whole: Layer,
   trimmed: Layer,
 ) -> Set<LayerId> {
+  claim every path, entry in whole.entries {
+    if entry is :file(_) and not trimmed.entries.has(path) and shows_file(layers, below, path) {
+      decider(layers, below, path) is some(id) and result.has(id)
+    }
+  }
+
   var holders = Set<LayerId>()
   for path, entry in whole.entries {
     if entry is :file(_) and not trimmed.entries.has(path) {
@@ -135,17 +163,32 @@ pub fn Workspace.share(edit self, splits: [(LayerId, Frozen<Layer>)]) {
     invariant every other, stack in rewritten {
       has_all(layers, stack) and every path: Str {
         answer(layers, stack, path) == answer(@layers, @stacks[other], path)
+          and is_kept_or_replaced(
+            decider(layers, stack, path),
+            decider(@layers, @stacks[other], path),
+            replacements,
+          )
       }
     }
 
     rewritten[name] = replaced(ids, replacements, @layers, layers)
   }
 
-  for _, ids in replacements { @relied_on.extend(ids) }
-  self = Workspace { stacks: rewritten, layers, relied_on: @relied_on }
+  relied_on = with_pieces(@relied_on, replacements)
+  self = Workspace { stacks: rewritten, layers, relied_on }
 }
 
 type Replacements = Map<LayerId, List<LayerId>>
+
+fn with_pieces(take ids: Set<LayerId>, replacements: Replacements) -> Set<LayerId> {
+  claim every id in old ids { result.has(id) }
+  claim every _, pieces in replacements {
+    every piece in pieces { result.has(piece) }
+  }
+
+  for _, pieces in replacements { ids.extend(pieces) }
+  ids
+}
 
 // Each replacement answers as its layer did.
 spec fn are_faithful(replacements: Replacements, was: Layers, now: Layers) -> Bool {
@@ -156,19 +199,38 @@ spec fn are_faithful(replacements: Replacements, was: Layers, now: Layers) -> Bo
   }
 }
 
+spec fn is_kept_or_replaced(now: LayerId?, was: LayerId?, replacements: Replacements) -> Bool {
+  now == was
+    or (now is some(piece)
+      and was is some(id)
+      and replacements.get(id) is some(pieces)
+      and pieces.has(piece))
+}
+
 fn replaced(ids: [LayerId], replacements: Replacements, was: Layers, now: Layers) -> List<LayerId> {
   proved require has_all(was, ids), keeps_layers(was, now), are_faithful(replacements, was, now)
   claim has_all(now, result)
   claim every path: Str { answer(now, result, path) == answer(was, ids, path) }
+  claim every path: Str {
+    is_kept_or_replaced(decider(now, result, path), decider(was, ids, path), replacements)
+  }
 
   var stack = List<LayerId>()
   for at, id in ids {
     invariant has_all(now, stack)
     invariant every path: Str { answer(now, stack, path) == answer(was, ids[..at], path) }
+    invariant every path: Str {
+      is_kept_or_replaced(decider(now, stack, path), decider(was, ids[..at], path), replacements)
+    }
 
     pieces: List<LayerId> = replacements.get(id) else [id]
     prove every path: Str {
       answer(now, stack + pieces, path) == answer(was, ids[..at + 1], path)
+        and is_kept_or_replaced(
+          decider(now, stack + pieces, path),
+          decider(was, ids[..at + 1], path),
+          replacements,
+        )
     } by {
       joined(now, stack, pieces, path)
     }
