@@ -55,6 +55,8 @@ pub fn init(path: Path) {
 
 // Lets `look` read the store as it is now. Changes that others make meanwhile don't show.
 pub fn read<E>(path: Path, look: fn(edit Store) fails E) {
+  claim before load_catalog { io.Folder.lock returned _ }
+
   folder = io.Folder.open_to_read(path)
   _readers = layers_folder(folder).lock(shared: true)
   var store = Store { catalog: load_catalog(folder), folder }
@@ -63,6 +65,11 @@ pub fn read<E>(path: Path, look: fn(edit Store) fails E) {
 
 // Saves all that `make` does to the store, or none of it.
 pub fn change<T: Owned, E>(path: Path, make: fn(edit Store) -> T fails E) -> T {
+  // The catalog is read under the lock, and replaced once, after the new layers have been synced.
+  claim before load_catalog { io.Folder.lock(shared: false) returned _ }
+  claim before save_catalog { io.Folder.sync_all returned _ and save_catalog never called }
+  claim if succeeds { save_catalog returned _ }
+
   folder = io.Folder.open_to_edit(path)
   _lock = folder.lock()
   var store = Store { catalog: load_catalog(folder), folder }
@@ -216,6 +223,9 @@ pub fn Store.write_layer<E>(
 ) -> LayerId {
   claim identical(@catalog, old @catalog)
   claim if succeeds { result == layer_files.id_of(layer) }
+  claim if succeeds {
+    Store.save_layer(_, result) returned _ and @unsynced == old @unsynced + [layer_path(result)]
+  }
 
   id = layer_files.id_of(layer)
   @save_layer(id, layer, source)
@@ -229,6 +239,10 @@ fn Store.save_layer<E>(
   layer: Layer,
   source: fn(Str, Content, fn([u8]) fails io.Error) fails E | io.Error,
 ) {
+  claim before io.Folder.save_with(_, saved, durable: is_durable) {
+    is_durable or last io.Folder.exists(_, saved) returned false
+  }
+
   // A file of that name may be damaged, or torn by a crash, so it's written again. But it may also
   // be in use, and then its replacement can't wait to be synced with the others.
   path = layer_path(id)
@@ -277,12 +291,16 @@ fn Store.adopt(edit self, workspace: Workspace) {
   }
 
   claim before Store.save_layer(_, id, layer) { identical(layer, workspace.layers[id].value) }
+  claim if succeeds {
+    every Store.save_layer(_, id) returned _ { @unsynced.has(layer_path(id)) }
+  }
 
   in_use = @catalog.layers_in_use()
   gained = gained_layers(@catalog, in_use, workspace)
   sources = @sources()
   for id in gained {
     invariant every done in gained { _rest.has(done) or is_vouched_for(done) }
+    invariant every Store.save_layer(_, done) returned _ { @unsynced.has(layer_path(done)) }
 
     if in_use.has(id) {
       if not @is_intact(id) { fail StoreError.damaged_layer(id) }
@@ -333,6 +351,8 @@ fn load_catalog(folder: io.Folder) -> Catalog {
 }
 
 fn save_catalog(folder: io.Folder, catalog: Catalog) {
+  claim if succeeds { io.Folder.save(_, "catalog", durable: true) returned _ }
+
   body = bytes.encode(catalog)
   folder.save("catalog", concat([sha256.sha256(body), body]))
 }

@@ -1,0 +1,33 @@
+import system { FakeDisk }
+import ./sites
+
+with Fs, Disk, FileInfo, FileControl = FakeDisk.new()
+
+// Creates `site`, and seals the theme onto it.
+fn install_theme(site: catalogs.Site) {
+  theme: io.Folder? = io.Folder.open_to_read("theme")
+  change("s", (edit store) => {
+    store.catalog.create(site, none)
+    _ = sites.seal(edit store, site, [], theme)
+  })
+}
+
+fn expect_intact(site: Str) {
+  read("s", (edit store) => {
+    expect store.catalog.stack(site).size == 1 and store.is_intact(store.catalog.stack(site)[0])
+  })
+}
+
+// Unlike `check_all_or_nothing`, this also tries keeping a rename and losing the file's bytes.
+test "a power cut can't harm a layer in use that's being written again" {
+  io.make_folders("theme")
+  io.save("theme/index.html", "welcome")
+  init("s")
+  install_theme("shop")
+
+  changes = each(0..=20)
+  Disk.power_loss_after = changes
+  install_theme("blog") catch _ { expect changes < 20 }  // So every moment has been tried.
+  Disk.restart(each(0..20))
+  expect_intact("shop")
+}
