@@ -2,6 +2,7 @@
 import cli
 import codec
 import error
+import file_changes
 import io
 import printf
 import system
@@ -15,7 +16,25 @@ import ./squashing { Depth }
 import ./stores { Store, StoreError }
 import ./uploads { UploadError }
 
-// No command removes a file but by `collect_garbage`, whose claim says when it may.
+// These are the only ways in which a command writes, replaces or removes a file.
+claim never uses files except [
+  files.read,
+  stores.save_catalog,
+  Store.save_layer,
+  stores.remove_layer,
+  file_changes.remove_temps,
+  sites.export,
+  io.Folder.open_or_create,
+  io.Folder.open_to_edit,
+  io.Folder.make_folders,
+  io.Folder.lock,
+  io.Folder.sync,
+  io.Folder.sync_all,
+]
+
+// Each of these callers has a claim that says when it may.
+claim never uses stores.save_catalog except [stores.init, stores.change, stores.collect_garbage]
+claim never uses Store.save_layer except [Store.write_layer, Store.adopt]
 claim never uses io.Folder.remove except [stores.remove_layer]
 claim never uses stores.remove_layer except [stores.collect_garbage]
 

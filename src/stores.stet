@@ -33,6 +33,8 @@ pub type Store {
 
 // Does nothing to a store that's there already.
 pub fn init(path: Path) {
+  claim before save_catalog { last io.Folder.exists(_, "catalog") returned false }
+
   folder = io.Folder.open_or_create(path)
   _lock = folder.lock()
   if folder.exists("catalog") { return folder.sync() }
@@ -92,6 +94,9 @@ pub fn collect_garbage(path: Path) -> Removed {
     last save_catalog(_, catalog) returned _ and not is_in_use(catalog, id)
   }
 
+  // No reader or writer is at work, so that catalog is the only one in use.
+  claim before load_catalog { io.Folder.lock(shared: false).calls.size == 2 }
+
   // In this order, a slow reader holds up only this run, and not the writers behind it.
   folder = io.Folder.open_to_edit(path)
   _readers = layers_folder(folder).lock()
@@ -117,7 +122,11 @@ pub fn collect_garbage(path: Path) -> Removed {
   removed
 }
 
-fn remove_layer(folder: io.Folder, id: LayerId) { folder.remove(layer_path(id), durable: false) }
+fn remove_layer(folder: io.Folder, id: LayerId) {
+  claim before io.Folder.remove(_, path) { path == layer_path(id) }
+
+  folder.remove(layer_path(id), durable: false)
+}
 
 fn layers_folder(folder: io.Folder) -> io.Folder {
   folder.subfolder("layers") catch io.Error { reason: :missing, .. } { fail StoreError.not_a_store }
