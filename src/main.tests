@@ -1,4 +1,6 @@
 // These tests run the real main on a simulated machine.
+import sim
+import tasks
 import server/scenarios {
   CommandResult, check_all_or_nothing, check_concurrent, read_file, read_file_bytes, remove_file,
   run_command, write_file,
@@ -84,6 +86,22 @@ test "whatever fails, a change is made whole or not at all" with scenarios {
 test "two commands at once act as if one ran after the other" with scenarios {
   with_store("create shop", () => {
     check_concurrent("s save shop@one", each("s drop shop", "s sites"), reads: ["s sites"])
+  })
+}
+
+test "an init can't wipe a store that another has just made" with scenarios {
+  scenarios.run(main, autostart: false, files: [("in", "")], () => {
+    operation = each(1..=40)
+    (_, second) = sim.pause_at_file_operation(
+      operation,
+      500ms,
+      () => ok("init"),
+      _ => { ok("init") + ok("create shop") },
+    )
+
+    if second is none { return }
+    expect operation < 40  // So no operation was left out.
+    expect ok("sites") == "shop 0\n"
   })
 }
 
@@ -195,6 +213,26 @@ test "writing a layer that's in use again can't harm it" with scenarios {
   })
 }
 
+test "an upload that changes during a seal is sealed as it was read, or refused" with scenarios {
+  with_store(shop, () => {
+    operation = each(1..=80)
+    (outcome, rewrite) = sim.pause_at_file_operation(
+      operation,
+      1m,
+      () => run_command("s seal shop edit"),
+      _ => write_file("edit/index.html", "my blog"),
+    )
+
+    if operation == 80 { expect rewrite is none }  // So no operation was left out.
+    if outcome.exit_code == 0 {
+      expect ok("cat shop index.html") is "my shop" | "my blog"
+    } else {
+      expect outcome == failure(1, "changed while it was being read: index.html")
+      expect ok("sites") == "shop 1\ntheme 1\n"
+    }
+  })
+}
+
 test "two seals at once are both kept" with scenarios {
   with_store(shop, () => {
     check_concurrent("s seal shop edit", "s seal shop restyle", reads: ["s ls shop -R", "s sites"])
@@ -266,6 +304,17 @@ test "gc can't remove a layer that a seal has just written" with scenarios {
   with_store(shop, () => {
     (first, second) = each(("s seal shop edit", "s gc"), ("s gc", "s seal shop edit"))
     check_concurrent(first, second, reads: ["s cat shop index.html", "s check"])
+  })
+}
+
+test "gc spares what a reader is reading, even if its site is dropped meanwhile" with scenarios {
+  with_store("{shop}; seal shop edit", () => {
+    commands: List<Text> = ["s gc", "s cat shop index.html", "s drop shop"]
+    outcomes = simulate(only: [], () => tasks.map(commands, command => run_command(command)))
+    expect outcomes[0].exit_code == 0 and outcomes[2] == CommandResult {}
+    expect outcomes[1] == CommandResult { stdout: "my shop" }
+      or outcomes[1] == failure(1, "no such site or restore point: shop")
+    expect ok("sites") == "theme 1\n" and ok("check") == "checked 1 layer\n"
   })
 }
 
