@@ -2,8 +2,8 @@
 import sim
 import tasks
 import server/scenarios {
-  CommandResult, check_all_or_nothing, check_concurrent, read_file, read_file_bytes, remove_file,
-  run_command, write_file,
+  CommandResult, check_all_or_nothing, check_concurrent, main_host, read_file, read_file_bytes,
+  remove_file, run_command, write_file,
 }
 import ./samples { Place }
 
@@ -161,6 +161,14 @@ test "a redeploy stores only what changed" with scenarios {
   })
 }
 
+test "a seal deletes each path that it's given" with scenarios {
+  with_store("{shop}; seal shop --delete css/main.css --delete index.html", () => {
+    expect ok("ls shop -R") == "- css/\n4 css/print.css\n"
+    expect run_command("s seal shop --delete / --delete js")
+      == failure(1, "nothing to delete at js")
+  })
+}
+
 test "a change that's refused does nothing" with scenarios {
   with_store(shop, () => {
     write_file("clash/css", "not a folder")
@@ -257,6 +265,32 @@ test "damage anywhere in a layer is reported, and never served" (position: u16, 
   })
 }
 
+test "whichever byte of a layer is damaged, check finds it and no read is wrong" with scenarios {
+  with_store("create theme; seal theme theme", () => {
+    id = top_layer("theme")
+    size = read_file_bytes("s/layers/{id}")?.size else panic("there's no layer {id}")
+    at = each(0..size)
+    damage("s/layers/{id}", at, false)
+    expect run_command("s check").stdout == "{id} is damaged, and used by theme\n"
+
+    // The files' bytes come after the index, and end the layer.
+    start = size - "bodypagewelcome".size
+    for (path, text, from) in [
+      ("css/main.css", "body", 0),
+      ("css/print.css", "page", 4),
+      ("index.html", "welcome", 8),
+    ] {
+      is_hit = at < start or from <= at - start < from + text.size
+      expect run_command("s cat theme {path}")
+        == if is_hit {
+          failure(3, "layer {id} is damaged or missing")
+        } else {
+          CommandResult { stdout: text }
+        }
+    }
+  })
+}
+
 test "a lost layer is reported, and sealing the same files again mends it" with scenarios {
   with_store(shop, () => {
     id = top_layer("shop")
@@ -297,6 +331,16 @@ test "nothing is removed if the catalog is damaged or lost" (is_lost: Bool) with
 test "whatever fails, gc spares the layers in use" with scenarios {
   with_store("{shop}; seal shop edit; save shop@one; seal shop restyle; drop shop", () => {
     check_all_or_nothing("s gc", reads: ["s sites", "s check"])
+  })
+}
+
+test "gc clears away what a killed seal left" with scenarios {
+  with_store(shop, () => {
+    simulate(only: [:crash], () => { _ = run_command("s seal shop edit") })
+    _ = ok("gc")
+    files = main_host()
+      .edit_disk((edit disk) => disk.files.count((path, _) => path.starts_with("s/layers/")))
+    expect files == ok("layers shop").lines().size
   })
 }
 
@@ -394,6 +438,16 @@ test "damage to a copy at another path doesn't make a file unreadable" with scen
     expect ok("cat shop index.html") == "welcome"
     for command in ["seal shop --delete copy.html", "export shop site"] { _ = ok(command) }
     expect read_file("site/index.html") == "welcome"
+  })
+}
+
+test "maintenance doesn't copy damaged bytes into a new layer" with scenarios {
+  with_store("{shop}; seal shop edit; seal shop restyle", () => {
+    id = top_layer("shop")
+    damage_last_byte(id)
+    layers = ok("layers shop")
+    expect run_command("s maintain --max-depth 2") == failure(3, "layer {id} is damaged or missing")
+    expect ok("layers shop") == layers
   })
 }
 
