@@ -291,6 +291,24 @@ test "whichever byte of a layer is damaged, check finds it and no read is wrong"
   })
 }
 
+// An earlier version made this store, with an entry of each kind, by the commands below. Owners
+// have stores like it, so don't make it again to suit a change.
+const saved_store = embed "saved_store/"
+const saved_commands = "create shop; seal shop theme; save shop@one; seal shop restyle --delete /"
+
+test "a store from an earlier version reads the same, and its layers have the same ids"
+    with scenarios {
+  with_store(saved_commands, () => {
+    new_layers = ok("layers shop")
+    remove_file("s/catalog")
+    for (name, contents) in saved_store { write_file("s/{name}", contents) }
+
+    expect ok("sites") == "shop 2\nshop@one 1\n" and ok("check") == "checked 2 layers\n"
+    expect ok("ls shop -R") == "- css/\n5 css/dark.css\n" and ok("cat shop css/dark.css") == "black"
+    expect ok("cat shop@one css/print.css") == "page" and ok("layers shop") == new_layers
+  })
+}
+
 test "a lost layer is reported, and sealing the same files again mends it" with scenarios {
   with_store(shop, () => {
     id = top_layer("shop")
