@@ -4,6 +4,9 @@
 // Returns the path that a person means by `text`, which may have spare slashes. A path can't have
 // "." or ".." in it, so each file has one spelling.
 pub fn parse(text: Str) -> Text? {
+  // Only slashes lead to the top folder, so no other path can delete a whole site.
+  claim (result == "") == every name in text.split('/') { name.is_empty() }
+
   names = text.split('/').filter(name => not name.is_empty())
   if names.any(name => name == "." or name == "..") { return none }
   names.join("/")

@@ -184,6 +184,13 @@ fn Store.open_layer(self, id: LayerId) -> io.File {
 // Passes on the bytes of a file that a loaded stack shows, and then fails if they were wrong. They
 // come from the layer that has it at that path, and never from a copy that a squash could drop.
 pub fn Store.pass_on<E>(self, name: Str, path: Str, add: fn([u8]) fails E | io.Error) {
+  claim before Store.pass_on_from(_, location, content) {
+    ids = @catalog.stacks[name]
+    if answer(@loaded, ids, path) is :found(:file(shown)) {
+      content == shown and decider(@loaded, ids, path) == location.layer
+    }
+  }
+
   id = indexes.holder(@loaded, @catalog.stack(name), path) else panic("a layer has the file")
   entries = @loaded[id].entries
   at = entries.position(path) else panic("the holder has that path")
@@ -197,6 +204,10 @@ fn Store.pass_on_from<E>(
   content: Content,
   add: fn([u8]) fails E | io.Error,
 ) {
+  claim if succeeds {
+    last layer_files.pass_on returned passed and passed == content
+  }
+
   file = @open_layer(location.layer)
   if layer_files.pass_on(file, location.offset, content.size, add) != content {
     fail StoreError.damaged_layer(location.layer)
@@ -273,8 +284,9 @@ pub fn Store.rearrange<T: Owned>(edit self, work: fn(edit Workspace) -> T) -> T 
   outcome
 }
 
+// Makes the workspace's stacks the catalog's. Each caller has to prove that every site and restore
+// point will show what it does now.
 fn Store.adopt(edit self, workspace: Workspace) {
-  // So whatever `work` does, every site and restore point shows what it did in this catalog.
   proved require looks_like(workspace, @catalog.stacks, @loaded)
   proved require moves_are_known(workspace, @catalog.stacks, @loaded)
   claim if succeeds { identical(@catalog.stacks, workspace.stacks) }
