@@ -74,10 +74,6 @@ pub fn Changes.layer_for(self, stack: [Frozen<Layer>]) -> Layer {
   }
 
   for path, entry in @additions.entries {
-    invariant every other, _ in @additions.entries {
-      _rest.has(other) or not is_wrong_kind(self, stack, other)
-    }
-
     if stacks.resolve(after_deletions, path) is some(node)
         and (node == :folder) != entry.is_folder() {
       fail Conflict.wrong_kind(path)
@@ -105,7 +101,6 @@ pub proof fn a_seal_does_no_harm(
   claim shown_with(stack, layer, path)
     == if is_deleted(changes.deletions, path) { none } else { shown(stack, path) }
 
-  site_paths.beneath_is_transitive()
   prove every folder: Str {
     if is_beneath(path, folder) and remaining(stack, changes.deletions, path) is not none {
       remaining(stack, changes.deletions, folder) == :folder
@@ -147,7 +142,6 @@ proof fn children_hold_everything(stack: [Frozen<Layer>], children: Set<Text>, p
   claim is_within(path, children)
   decreases path.size
 
-  site_paths.beneath_is_transitive()
   prove every folder: Str {
     if is_beneath(path, folder) { is_within(path, children) }
   } by {

@@ -217,7 +217,6 @@ fn replaced(ids: [LayerId], replacements: Replacements, was: Layers, now: Layers
 
   var stack = List<LayerId>()
   for at, id in ids {
-    invariant has_all(now, stack)
     invariant every path: Str { answer(now, stack, path) == answer(was, ids[..at], path) }
     invariant every path: Str {
       is_kept_or_replaced(decider(now, stack, path), decider(was, ids[..at], path), replacements)
