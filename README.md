@@ -53,30 +53,64 @@ On a 4-core machine, with 4,000 sites in 9,600 layers that list 1.6 million file
 Maintenance took 7 s and 330 MB of memory, and shrank the store from 1,676 MB to 118 MB.
 
 ## What's proved
-The proofs are about layer indexes in memory, where a file is its size and SHA-256 digest.
-- A lookup or a listing gives just what the topmost layer that has or hides each path says.
-- Squashing and sharing leave every site and restore point showing the same thing at every path.
+The proofs are about layer indexes in memory, where a file is its size and SHA-256 digest, and about
+the order of the calls that reach the disk. They don't rule out a panic.
+
+**Reading**
+- A lookup or a listing gives just what the topmost layer that has or hides each path says, and a
+  file's bytes are read from that layer.
 - Once a folder is gone, all that shows beneath it later comes from the layers added since.
-- If a change is accepted, its layer adds and deletes what was asked, and leaves the rest alone.
-- That layer has no file that the site showed already with the same path and bytes, and it's empty if
-  the site would look the same.
-- In the catalog, adding a layer or creating, saving, restoring or dropping one name changes no other.
+
+**Sealing**
+- A seal adds and deletes what was asked, `--delete /` included, and leaves the rest alone. Reading
+  the upload is only tested.
+- Its changes conflict just when a path to delete isn't there, or when a file and a folder would
+  replace each other without a deletion. The other refusals, such as of a link, are only tested.
+- Its layer has no file that the site showed already with the same path and bytes, and no layer is
+  added if the site would look the same.
+- The layer is written before the site gets it, and no other site or restore point changes.
+- Only a path with nothing but slashes in it means the top folder.
+
+**Names**
+- A new site has just its template's layers, or none. A restore point has its site's, and a restored
+  site has its point's.
+- Creating, saving, restoring or dropping one name changes no other, and none of those changes a
+  restore point, except by dropping it.
+- The catalog refuses those only if a name is missing or taken, or if a new site's name still has
+  restore points.
+
+**Maintenance**
+- From the catalog that it read to the one that it hands back to be saved, a squash or a share leaves
+  every site and restore point showing the same thing at every path.
+- Each file is then read from the same layer as before, or from one that was just written or checked
+  for damage. Each layer in the new catalog was in the old one, or was just written or checked.
 - `gc` removes a layer only if the catalog that it read, and saved again, doesn't use it.
 
-## What's only tested
-- Writing layers and the catalog to disk, reading them back, and the command line. Generated runs of
-  commands are compared with a model that keeps a full copy of each site. That covers `--delete /`,
-  the bytes that a seal prints, and that it doesn't save an empty layer.
-- That changes are atomic and durable, under simulated kills, power cuts and disk failures, and that
-  the locks keep concurrent commands apart.
-- Which changes are refused, and which layers maintenance picks: that sites end up within the depth
-  limit, and that sharing saves what it says. Sharing is greedy, so it may not find the best saving.
-- That maintenance doesn't trade a site's good copy of a file for a damaged one at the same path.
+**Saving**
+- A change takes the lock before it reads the catalog. It replaces that once, after a sync, and
+  succeeds only if it has. That the sync covers its new layers is only tested.
+- A layer's file is replaced without an immediate sync only if it was just found not to exist.
+- `init` writes a catalog only if it has just found none.
+- The compiler checks that no other code writes or removes a file, apart from `export`, making
+  folders, and `gc` clearing away unfinished files.
 
-Damage is checked at run time: the catalog, each index and each file are compared with their digests
-when they're read.
+## What's only tested
+- The bytes of layers and the catalog on disk: that they read back as they were written, and that a
+  store from an earlier version (src/saved_store) still does.
+- The command line: that each command passes on its arguments, and what it prints and exports.
+  Generated runs of commands are compared with a model that keeps a full copy of each site.
+- That changes are atomic and durable, under simulated kills, power cuts and disk failures, and that
+  the locks are held for long enough to keep commands apart, both simulated and real.
+- Which layers maintenance picks: that sites end up within the depth limit, and that sharing saves
+  what it says. Sharing is greedy, so it may not find the best saving.
+- That `check` and the reads find damage, which is tried at each byte of a layer.
+
+## What's checked at run time
+The catalog, each index and each file are compared with their digests when they're read. `cat` reads
+a file twice, and prints nothing unless the first reading is right. If only the second is wrong, it
+exits with 3 after the bytes have gone out.
 
 ## The code
-In src/, layers, stacks, trimming, changes and catalogs are the rules, and use no files. workspaces
-makes the rearrangements that squashing and sharing choose. stores and layer_files keep the data on
-disk, uploads and sites move a site's files in and out, and main is the command.
+In src/, layers, stacks, indexes, trimming, changes and catalogs are the rules, and use no files.
+workspaces makes the rearrangements that squashing and sharing choose. stores and layer_files keep
+the data on disk, uploads and sites move a site's files in and out, and main is the command.
