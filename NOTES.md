@@ -31,7 +31,7 @@ None.
 - A seal is refused if a path to delete isn't there, or if it would turn a file into a folder or a
   folder into a file without deleting it.
 - A file is read from the topmost layer that has its path. If those bytes are damaged I'm told so,
-  even if there's a good copy at another path, and damage to another copy doesn't affect it.
+  even if there's a good copy at another path. Damage to another copy's bytes doesn't affect the read.
 - By rule 7, a redeploy doesn't mend a damaged file. To replace one with the same bytes, delete it in
   one seal and add it in the next.
 - The entries that a seal counts are its new files and folders, its deletions, and the folders that
