@@ -101,6 +101,8 @@ pub proof fn a_seal_does_no_harm(
   claim shown_with(stack, layer, path)
     == if is_deleted(changes.deletions, path) { none } else { shown(stack, path) }
 
+  // If a path remains, so do its folders, since deleting what's above them would delete it too.
+  site_paths.beneath_is_transitive()
   prove every folder: Str {
     if is_beneath(path, folder) and remaining(stack, changes.deletions, path) is not none {
       remaining(stack, changes.deletions, folder) == :folder
@@ -142,6 +144,8 @@ proof fn children_hold_everything(stack: [Frozen<Layer>], children: Set<Text>, p
   claim is_within(path, children)
   decreases path.size
 
+  // A path that isn't a child is in a shown folder, and so within whichever child that one is.
+  site_paths.beneath_is_transitive()
   prove every folder: Str {
     if is_beneath(path, folder) { is_within(path, children) }
   } by {
