@@ -403,6 +403,23 @@ test "a damaged site isn't exported, even in part" with scenarios {
   })
 }
 
+test "a file that's damaged while cat is reading it isn't printed" with scenarios {
+  with_store("{shop}; seal shop edit", () => {
+    id = top_layer("shop")
+    operation = each(1..=60)
+    (outcome, damaged) = sim.pause_at_file_operation(
+      operation,
+      1m,
+      () => run_command("s cat shop index.html"),
+      _ => damage_last_byte(id),
+    )
+
+    if operation == 60 { expect damaged is none }  // So no operation was left out.
+    expect outcome == CommandResult { stdout: "my shop" }
+      or (damaged is not none and outcome == failure(3, "layer {id} is damaged or missing"))
+  })
+}
+
 const deep_shop = "{shop}; seal shop edit; seal shop --delete css; seal shop restyle"
 
 test "a squashed site reads the same, and so does its restore point" with scenarios {
