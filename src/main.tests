@@ -420,6 +420,29 @@ test "a file that's damaged while cat is reading it isn't printed" with scenario
   })
 }
 
+test "wherever and whenever a large file is damaged, all that cat prints is right" with scenarios {
+  set_time_limit(120s)
+  text = "0123456789".repeat(15_000)
+  with_store("create shop", () => {
+    write_file("large/video", text)
+    _ = ok("seal shop large")
+    layer = "s/layers/{top_layer("shop")}"
+    size = read_file_bytes(layer)?.size else panic("there's no {layer}")
+    (operation, from_end, is_cut) = (each(1..=40), each(1, 75_000, 150_000), each(false, true))
+    (outcome, damaged) = sim.pause_at_file_operation(
+      operation,
+      1m,
+      () => run_command("s cat shop video"),
+      _ => damage(layer, size - from_end, is_cut),
+    )
+
+    if operation == 40 { expect damaged is none }  // So no operation was left out.
+    expect text.starts_with(outcome.stdout)
+    expect outcome.exit_code == if outcome.stdout == text { 0 } else { 3 }
+    expect outcome.exit_code == 0 or damaged is not none
+  })
+}
+
 const deep_shop = "{shop}; seal shop edit; seal shop --delete css; seal shop restyle"
 
 test "a squashed site reads the same, and so does its restore point" with scenarios {
