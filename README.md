@@ -107,8 +107,8 @@ the order of the calls that reach the disk. They don't rule out a panic.
 
 ## What's checked at run time
 The catalog, each index and each file are compared with their digests when they're read. `cat` reads
-a file twice, and prints nothing unless the first reading is right. If only the second is wrong, it
-exits with 3 after the bytes have gone out.
+a file twice, and prints nothing unless the first reading is right. It checks each block of the second
+before it prints that, so if the disk goes wrong in between, the output stops early and it exits with 3.
 
 ## The code
 In src/, layers, stacks, indexes, trimming, changes and catalogs are the rules, and use no files.

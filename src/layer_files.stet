@@ -10,7 +10,7 @@ import bytes { Bytes }
 import io
 import sha256
 import ./catalogs { LayerId }
-import ./layers { Content, Entries, Entry, Layer }
+import ./layers { Content, Digest, Entries, Entry, Layer }
 
 data Row { path: Text, entry: Entry }
 data Index { rows: List<Row> }
@@ -87,4 +87,40 @@ pub fn pass_on<E>(
   })
 
   Content { digest: hash.digest(), size: hash.size() }
+}
+
+const block_size = 1 << 16
+
+// Passes on a file of any size, but no byte that isn't `content`'s. Returns whether all of it was
+// right. Nothing is passed on unless the whole file was right just before.
+pub fn pass_on_checked(
+  file: io.File,
+  offset: Size,
+  content: Content,
+  add: fn([u8]) fails io.Error,
+) -> Bool {
+  // The first reading notes the digest of the bytes so far, at the end of each block.
+  var first = sha256.Sha256.new(), digests = List<Digest>()
+  while first.size() < content.size {
+    first.add(read_block(file, offset, content, first.size()) else return false)
+    digests.push(first.digest())
+  }
+
+  if first.digest() != content.digest { return false }
+
+  // The second may get other bytes from the disk.
+  var second = sha256.Sha256.new()
+  for digest in digests {
+    block = read_block(file, offset, content, second.size()) else return false
+    second.add(block)
+    if second.digest() != digest { return false }
+    add(block)
+  }
+
+  true
+}
+
+// Returns the block that follows the first `done` bytes of `content`, or none if it's cut short.
+fn read_block(file: io.File, offset: Size, content: Content, done: Int) -> List<u8>? {
+  file.read_exact(offset + done, min(block_size, content.size - done))
 }

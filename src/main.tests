@@ -443,6 +443,15 @@ test "wherever and whenever a large file is damaged, all that cat prints is righ
   })
 }
 
+test "cat prints all of a file, wherever its last block ends" with scenarios {
+  text = "x".repeat(each(0, 1, 65_535, 65_536, 65_537, 131_072))
+  with_store("create shop", () => {
+    for name in ["a", "b"] { write_file("pair/{name}", text) }
+    _ = ok("seal shop pair")
+    expect ok("cat shop a") == text and ok("cat shop b") == text
+  })
+}
+
 const deep_shop = "{shop}; seal shop edit; seal shop --delete css; seal shop restyle"
 
 test "a squashed site reads the same, and so does its restore point" with scenarios {

@@ -79,10 +79,7 @@ pub fn list(edit store: Store, name: Str, path: Str, is_recursive: Bool) -> Map<
 // Passes a file's bytes to `add`.
 pub fn read_file(edit store: Store, name: Str, path: Str, add: fn([u8]) fails io.Error) {
   if node_at(store.stack(name), path) is :folder { fail PathError.is_folder(path) }
-
-  // What has been passed on can't be taken back, so the whole file is checked first.
-  store.pass_on(name, path, _ => {})
-  store.pass_on(name, path, add)
+  store.pass_on_checked(name, path, add)
 }
 
 // Whatever a site can hold may be exported, so the limits that are meant for archives are lifted.
