@@ -352,6 +352,17 @@ test "whatever fails, gc spares the layers in use" with scenarios {
   })
 }
 
+fn leave_free(bytes: Int) {
+  main_host().edit_disk((edit disk) => { disk.free_bytes = bytes })
+}
+
+test "gc frees space on a full disk" with scenarios {
+  with_store("{shop}; seal shop edit; drop shop", () => {
+    leave_free(0)
+    expect ok("gc").starts_with("removed 1 layer, ")
+  })
+}
+
 test "gc clears away what a killed seal left" with scenarios {
   with_store(shop, () => {
     simulate(only: [:crash], () => { _ = run_command("s seal shop edit") })
