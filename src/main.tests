@@ -363,13 +363,35 @@ test "gc frees space on a full disk" with scenarios {
   })
 }
 
+fn layer_file_count() -> Int {
+  main_host().edit_disk((edit disk) => disk.files.count((path, _) => path.starts_with("s/layers/")))
+}
+
+test "wherever a change runs out of room, gc clears up after it" with scenarios {
+  set_time_limit(120s)
+  with_store("{twins}; seal shop edit; seal blog edit", () => {
+    leave_free(each(0..40) * 15)
+    _ = run_command(each("s seal shop copy", "s squash --max-depth 1", "s share --min-saving 1"))
+    _ = ok("gc")
+    expect ok("check") == "checked {layer_file_count().with_noun("layer", "layers")}\n"
+  })
+}
+
+test "a power cut after gc on a full disk brings back no site without its layers" with scenarios {
+  with_store("{shop}; seal shop edit", () => {
+    simulate(only: [:crash], () => { _ = run_command("s drop shop") })
+    leave_free(0)
+    _ = ok("gc")
+    main_host().edit_disk((edit disk) => disk.restart(each(0..8)))
+    _ = ok("check")
+  })
+}
+
 test "gc clears away what a killed seal left" with scenarios {
   with_store(shop, () => {
     simulate(only: [:crash], () => { _ = run_command("s seal shop edit") })
     _ = ok("gc")
-    files = main_host()
-      .edit_disk((edit disk) => disk.files.count((path, _) => path.starts_with("s/layers/")))
-    expect files == ok("layers shop").lines().size
+    expect layer_file_count() == ok("layers shop").lines().size
   })
 }
 
