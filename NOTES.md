@@ -48,4 +48,5 @@ None.
   that layer is damaged, `squash` fails and the site keeps its good copy.
 - Writers take turns, and readers don't wait for them. `gc` waits until nobody is reading, and then
   keeps readers out until it has had its turn.
+- `gc` works on a full disk. Every other change, even `drop`, needs room for a copy of the catalog.
 - `init` does nothing to a store, and refuses any other folder that isn't empty.

@@ -84,7 +84,8 @@ the order of the calls that reach the disk. They don't rule out a panic.
   every site and restore point showing the same thing at every path.
 - Each file is then read from the same layer as before, or from one that was just written or checked
   for damage. Each layer in the new catalog was in the old one, or was just written or checked.
-- `gc` removes a layer only if the catalog that it read, and saved again, doesn't use it.
+- `gc` removes a layer only if the catalog that it read doesn't use it, and only after it has saved
+  that again or synced its folder.
 
 **Saving**
 - A change takes the lock before it reads the catalog. It replaces that once, after a sync, and

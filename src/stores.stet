@@ -91,7 +91,8 @@ pub fn collect_garbage(path: Path) -> Removed {
   }
 
   claim before remove_layer(_, id) {
-    last save_catalog(_, catalog) returned _ and not is_in_use(catalog, id)
+    (last save_catalog(_, catalog) returned _ and not is_in_use(catalog, id))
+      or (save_catalog called and io.Folder.sync(_, "") returned _)
   }
 
   // No reader or writer is at work, so that catalog is the only one in use.
@@ -103,9 +104,10 @@ pub fn collect_garbage(path: Path) -> Removed {
   _writers = folder.lock()
 
   // A writer that was killed may have left a catalog that isn't durable. A power cut would then
-  // bring back the one before it, without its layers.
+  // bring back the one before it, without its layers. With no room to save it again, a sync has to
+  // do, since nothing else can make room.
   catalog = load_catalog(folder)
-  save_catalog(folder, catalog)
+  save_catalog(folder, catalog) catch io.Error { reason: :full, .. } { folder.sync("") }
 
   in_use = catalog.layers_in_use()
   var removed = Removed {}
