@@ -25,6 +25,16 @@ test "the sites of a deep template still share it afterward" {
   expect stacks_in(workspace)[..2] == [stack("a=12 b=12 c=12 | x=1"), stack("a=12 b=12 c=12 | x=2")]
 }
 
+test "sites still share a deep template, even if others began from its earlier versions" {
+  template = stack("a=12 | b=12 | c=12")
+  earlier = [stack("a=12"), stack("a=12 | b=12")]
+  later = List.filled_by(4, number => template + stack("x={number}"))
+  var workspace = workspace_of(later + earlier)
+  expect squash_deep_sites(edit workspace, 2) == 4
+  expect stacks_in(workspace)[..4]
+    == List.filled_by(4, number => stack("a=12 b=12 c=12 | x={number}"))
+}
+
 test "every site ends up shallow enough, and looks the same" (
   template: List<Sketch>,
   sites: List<List<Sketch>>,
