@@ -103,3 +103,13 @@ pub fn workspace_of(sites: [Stack]) -> Workspace {
 pub fn stacks_in(workspace: Workspace) -> List<Stack> {
   workspace.stacks.map((_, ids) => ids.map(id => copy workspace.layers[id]))
 }
+
+// The size of the files in all the layers, with each layer counted once.
+pub fn stored_bytes(sites: [Stack]) -> Int {
+  var distinct = Stack()
+  for site in sites {
+    for layer in site { distinct.push_unique(layer) }
+  }
+
+  distinct.sum(layer => layer.file_bytes())
+}

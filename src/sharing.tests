@@ -1,4 +1,4 @@
-import ./samples { Sketch, sketched_stack, stack, stacks_in, unpack, workspace_of }
+import ./samples { Sketch, sketched_stack, stack, stacks_in, stored_bytes, unpack, workspace_of }
 import ./stacks { Stack }
 
 // Returns the bytes that were saved, and the new stacks.
@@ -54,13 +54,4 @@ test "sharing keeps each site's looks and its depth limit, and saves what it say
   expect saved == stored_bytes(before) - stored_bytes(after)
   expect saved >= policy.min_saving or after == before
   expect share_additions(edit workspace, policy) == 0
-}
-
-fn stored_bytes(sites: [Stack]) -> Int {
-  var distinct = Stack()
-  for site in sites {
-    for layer in site { distinct.push_unique(layer) }
-  }
-
-  distinct.sum(layer => layer.file_bytes())
 }

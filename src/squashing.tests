@@ -1,4 +1,5 @@
-import ./samples { Sketch, sketched_stack, stack, stacks_in, unpack, workspace_of }
+import ./samples { Sketch, sketched_stack, stack, stacks_in, stored_bytes, unpack, workspace_of }
+import ./stacks
 
 test "a site's own layers are squashed, and its template stays shared" {
   template = stack("t=1 | u=2")
@@ -47,4 +48,24 @@ test "every site ends up shallow enough, and looks the same" (
     expect site.size <= max_depth and unpack(site) == unpack(before[at])
     if before[at].size <= max_depth { expect site == before[at] }
   }
+}
+
+// A version of a template adds a file of this size, and some sites begin from it.
+data Version { file_size: u8, site_count: u8 }
+
+test "a squash's cost goes by a template's versions, and not by how many sites have them" (
+  versions: List<Version>,
+) {
+  var template = stacks.Stack(), before = List<stacks.Stack>()
+  for number, version in versions.first_items(5) {
+    template += stack("v{number}={"x".repeat(version.file_size)}")
+    for _ in 0..2 + version.site_count % 60 { before.push(template + stack("own={before.size}")) }
+  }
+
+  var workspace = workspace_of(before)
+  _ = squash_deep_sites(edit workspace, each(2, 3, 4))
+
+  // Each version may need a squashed copy, and its sites may copy as much again between them.
+  allowance = 2 * template.size * stored_bytes([template])
+  expect stored_bytes(stacks_in(workspace)) <= stored_bytes(before) + allowance
 }
