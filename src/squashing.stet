@@ -2,7 +2,7 @@
 //
 // Squashing a layer that others use too leaves them the original, so it takes up more space. A
 // site's own layers are therefore squashed first, and shared ones only as far as they have to be.
-import ./catalogs { LayerId, is_site }
+import ./catalogs { LayerId, Stacks, is_site }
 import ./workspaces { Workspace, look_the_same, records_moves }
 
 pub type Depth = Int where it >= 1, "must be at least 1"
@@ -15,12 +15,13 @@ pub fn squash_deep_sites(edit workspace: Workspace, max_depth: Depth) -> Int {
 
   usage = usage_of_layers(workspace)
   deep = workspace.stacks.filter((name, ids) => is_site(name) and ids.size > max_depth)
+  pairs = count_pairs(deep)
   for site, ids in deep {
     invariant look_the_same(old workspace, workspace) and records_moves(old workspace, workspace)
 
     // From the top down, so that the runs that are left keep their positions.
     var end = ids.size
-    for run in reverse plan_runs(ids.map(id => usage[id]), max_depth) {
+    for run in reverse plan_runs(single_runs(ids, usage, pairs), max_depth) {
       invariant look_the_same(old workspace, workspace) and records_moves(old workspace, workspace)
 
       start = end - run.depth
@@ -37,6 +38,7 @@ data Run {
   depth: Size = 1,
   users: Int,         // How many stacks would share the result.
   shared_bytes: Int,  // The size of its layers that other stacks keep.
+  joiners: Int = 1,   // How many deep sites have its bottom layer on the same one as this site.
 }
 
 fn usage_of_layers(workspace: Workspace) -> Map<LayerId, Run> {
@@ -56,12 +58,33 @@ fn usage_of_layers(workspace: Workspace) -> Map<LayerId, Run> {
   })
 }
 
-// Neighbors with as many users as each other most likely have the same ones, such as all the sites
-// of a template, and those will squash them to the same layer.
+// How many of the deep sites have the second layer right on top of the first.
+type Pairs = Map<(LayerId, LayerId), Int>
+
+fn count_pairs(deep: Stacks) -> Pairs {
+  var pairs = Pairs()
+  for _, ids in deep {
+    neighbors = List.filled_by(ids.size - 1, at => (ids[at], ids[at + 1]))
+    for pair in Set.of(neighbors) { pairs.increment(pair) }
+  }
+
+  pairs
+}
+
+// Returns a run for each layer of a deep site.
+fn single_runs(ids: [LayerId], usage: Map<LayerId, Run>, pairs: Pairs) -> List<Run> {
+  var runs = ids.map(id => usage[id])
+  for at in 1..ids.size { runs[at].joiners = pairs[(ids[at - 1], ids[at])] }
+  runs
+}
+
+// The deep sites that have the same layers next to each other, as a template's do, will squash them
+// to the same layer.
 fn Run.joined(self, above: Run) -> Run {
   Run {
+    ..self,
     depth: @depth + above.depth,
-    users: if @users == above.users { @users } else { 1 },
+    users: min(min(@users, above.users), above.joiners),
     shared_bytes: @shared_bytes + above.shared_bytes,
   }
 }
