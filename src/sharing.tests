@@ -32,6 +32,13 @@ test "a site with no room is left out" {
     == (3, ["a=1 | lib=123", "a=2 | lib=123", "b=1 | lib=123 a=3"].map(stack))
 }
 
+test "a larger file in common with a full site doesn't keep others from sharing" {
+  full: List<Str> = ["c=1 | big=123456789 x=12 own=1", "d=1 | huge=123456789 y=12 own=2"]
+  with_room: List<Str> = ["big=123456789 x=12 y=12", "huge=123456789 x=12 y=12"]
+  after: List<Str> = ["big=123456789 | x=12 y=12", "huge=123456789 | x=12 y=12"]
+  expect shared(with_room + full, min_saving: 4, max_depth: 2) == (4, (after + full).map(stack))
+}
+
 test "a new site joins a shared layer, even if its other users have no room" {
   expect shared(["a=1 | lib=123 empty=", "lib=123 empty= a=2"], max_depth: 2)
     == (3, ["a=1 | lib=123 empty=", "a=2 | lib=123 empty="].map(stack))
