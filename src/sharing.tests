@@ -62,3 +62,43 @@ test "sharing keeps each site's looks and its depth limit, and saves what it say
   expect saved >= policy.min_saving or after == before
   expect share_additions(edit workspace, policy) == 0
 }
+
+table Plugin | size: Int {
+  tiny       | 2
+  small      | 3
+  medium     | 5
+  large      | 20
+  huge       | 30
+}
+
+// Each layer installs some plugins, and has a file of its own.
+fn with_plugins(site: Int, installs: [List<Plugin>]) -> Stack {
+  List.filled_by(installs.size, at => {
+    words = installs[at].first_items(3).map(plugin => "{plugin.name}={"x".repeat(plugin.size)}")
+    Frozen.of(samples.layer("own={site}.{at} {words.join(" ")}"))
+  })
+}
+
+// Counts the layers that add a file, and whose sites could all take a layer for each such copy.
+fn copies_with_room(sites: [Stack], path: Str, max_depth: Int) -> Int {
+  var copies = Stack(), stuck = Stack()
+  for site in sites {
+    own = site.filter(layer => layer.entries.has(path))
+    for layer in own { copies.push_unique(layer) }
+    if site.size + own.size > max_depth { stuck.extend(own) }
+  }
+
+  copies.count(layer => not stuck.has(layer))
+}
+
+test "no file is left unshared that would save enough, where there's room" (
+  sites: [List<List<Plugin>>; 5],
+) {
+  policy = Policy { min_saving: each(1, 5), max_depth: each(2, 3, 4) }
+  var workspace = workspace_of(List.filled_by(5, at => with_plugins(at, sites[at].first_items(3))))
+  _ = share_additions(edit workspace, policy)
+  for plugin in Plugin.all {
+    copies = copies_with_room(stacks_in(workspace), plugin.name, policy.max_depth)
+    expect (copies - 1) * plugin.size < policy.min_saving
+  }
+}
