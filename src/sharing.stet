@@ -51,6 +51,14 @@ fn saving(holder_count: Int, bytes: Int) -> Int { (holder_count - 1) * bytes }
 
 fn Group.saving(self) -> Int { saving(@holders.size, @bytes) }
 
+// No layer is split twice in a round.
+fn Group.without_split(self, holders: [Holder]) -> Group {
+  Group { ..self, holders: @holders.filter(number => not holders[number].is_split) }
+}
+
+// What a shared layer is built around.
+type Lead = anchor(Size) | group(Size)
+
 fn plan_round(workspace: Workspace, policy: Policy) -> List<(LayerId, Frozen<Layer>)> {
   ids = Set.of(ids_in_use(workspace))
   var holders = ids.map(id => Holder { layer: workspace.layers[id] })
@@ -71,17 +79,25 @@ fn plan_round(workspace: Workspace, policy: Policy) -> List<(LayerId, Frozen<Lay
     for holder in group.holders { holders[holder].groups.push(number) }
   }
 
-  // Each shared layer is built around an anchor, and those with the most to offer go first.
+  // The anchors with the most to offer go first.
   potential = holders.map(holder => holder.groups.sum(number => groups[number].saving()))
   anchors = List
     .filled_by(holders.size, number => number)
     .filter(number => potential[number] >= policy.min_saving)
     .sorted_by(number => -potential[number])
 
+  // An anchor's proposal may fall short for lack of room. So each group is then tried by itself.
+  leads = anchors.map(number => Lead.anchor(number))
+    + List.filled_by(groups.size, number => Lead.group(number))
+
   var splits = List<(LayerId, Frozen<Layer>)>()
-  for anchor in anchors {
-    if holders[anchor].is_split { continue }
-    proposal = propose(anchor, holders, groups)
+  for lead in leads {
+    proposal = match lead {
+      :anchor(number) if holders[number].is_split => continue
+      :anchor(number) => propose(number, holders, groups)
+      :group(number) => groups[number].without_split(holders)
+    }
+
     if proposal.saving() < policy.min_saving { continue }
 
     shared = Frozen.of(
@@ -122,9 +138,9 @@ fn find_groups(holders: [Holder]) -> List<Group> {
   groups.values().sorted_by(group => -group.saving())
 }
 
-// Gathers the anchor's groups, leaving out each that would cost more in holders than it adds in
-// bytes. An anchor with no room can't be split, but others can share the whole of it. That's how a
-// new site joins a shared layer that a deep site uses.
+// Gathers the anchor's groups, leaving out each that no other layer can share, or that would cost
+// more in holders than it adds in bytes. An anchor with no room can't be split, but others can
+// share the whole of it. That's how a new site joins a shared layer that a deep site uses.
 fn propose(anchor: Size, holders: [Holder], groups: [Group]) -> Group {
   is_whole = not holders[anchor].has_room
   var best = Group { holders: [], files: [], bytes: 0 }
@@ -137,6 +153,8 @@ fn propose(anchor: Size, holders: [Holder], groups: [Group]) -> Group {
     } else {
       intersection(best.holders, group.holders)
     }
+
+    if common.size < 2 and not is_whole { continue }
 
     // Empty files add nothing, but leaving them behind might take a layer just for them.
     if is_whole or saving(common.size, best.bytes + group.bytes) >= best.saving() {
