@@ -551,6 +551,14 @@ test "maintenance doesn't copy damaged bytes into a new layer" with scenarios {
   })
 }
 
+test "another site's damaged copy of a file doesn't stop a squash" with scenarios {
+  with_store("create shop; seal shop theme; seal shop restyle; create blog; seal blog copy", () => {
+    damage_last_byte(top_layer("blog"))
+    expect ok("squash --max-depth 1") == "squashed 1 site\n"
+    expect ok("cat shop index.html") == "welcome"
+  })
+}
+
 test "whatever fails, a squash is made whole or not at all" with scenarios {
   with_store(deep_shop, () => {
     check_all_or_nothing("s squash --max-depth 2", reads: ["s sites", "s ls shop -R", "s check"])
