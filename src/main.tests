@@ -559,6 +559,25 @@ test "another site's damaged copy of a file doesn't stop a squash" with scenario
   })
 }
 
+test "maintenance succeeds as long as one copy of each file is good" with scenarios {
+  sites = ["ann", "bob", "cy"]
+  with_store("create ann; create bob; create cy", () => {
+    for site in sites {
+      write_file("{site}/about.html", site)
+      write_file("{site}/index.html", "welcome")
+      for folder in ["restyle", site] { _ = ok("seal {site} {folder}") }
+    }
+
+    good = each(0..3)
+    for at, site in sites {
+      if at != good and each(false, true) { damage_last_byte(top_layer(site)) }
+    }
+
+    _ = ok(each("squash --max-depth 1", "share --min-saving 1"))
+    for site in sites { expect ok("cat {site} index.html") == "welcome" }
+  })
+}
+
 test "whatever fails, a squash is made whole or not at all" with scenarios {
   with_store(deep_shop, () => {
     check_all_or_nothing("s squash --max-depth 2", reads: ["s sites", "s ls shop -R", "s check"])
