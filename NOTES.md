@@ -44,6 +44,8 @@ None.
   and may take them past the depth limit, though never a site.
 - If maintenance meets a damaged layer, that step fails and changes nothing. Each of `maintain`'s
   three steps is saved by itself.
+- Maintenance fills a new layer from any good copy of each file, in any site. So a damaged copy
+  doesn't stop that while there's a good one, and the new layer mends it.
 - A squash meets a lower layer when it would leave out a file because that layer has it too. So if
   that layer is damaged, `squash` fails and the site keeps its good copy.
 - Writers take turns, and readers don't wait for them. `gc` waits until nobody is reading, and then

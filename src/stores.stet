@@ -245,16 +245,26 @@ fn Store.pass_on_from<E>(
   }
 }
 
-// Returns a place in the loaded layers to copy each file's bytes from, whatever its path is there.
-fn Store.sources(self) -> Map<Content, Location> {
-  var sources = Map<Content, Location>()
+// Returns the places in the loaded layers that have each file's bytes, whatever its path is there.
+fn Store.sources(self) -> Map<Content, List<Location>> {
+  var sources = Map<Content, List<Location>>()
   for id, layer in @loaded {
     for (content, offset) in layer_files.files(layer, @offsets[id]) {
-      sources[content] = Location { layer: id, offset }
+      sources.get_or_insert(content, []).push(Location { layer: id, offset })
     }
   }
 
   sources
+}
+
+// Returns the first good copy. The last isn't tried, since copying it will show what's wrong.
+fn Store.best_source(self, copies: [Location], content: Content) -> Location {
+  for location in copies[..copies.size - 1] {
+    @pass_on_from(location, content, _ => {}) catch _ { continue }
+    return location
+  }
+
+  copies[copies.size - 1]
 }
 
 // Reads all of a layer's file, and returns whether it's there and undamaged.
@@ -358,7 +368,7 @@ fn Store.adopt(edit self, workspace: Workspace) {
       if not @is_intact(id) { fail StoreError.damaged_layer(id) }
     } else {
       @save_layer(id, workspace.layers[id], (_, content, add) => {
-        @pass_on_from(sources[content], content, add)
+        @pass_on_from(@best_source(sources[content], content), content, add)
       })
 
       @unsynced.push(layer_path(id))
