@@ -321,6 +321,25 @@ test "a lost layer is reported, and sealing the same files again mends it" with 
   })
 }
 
+fn deny(id: Str) {
+  main_host().edit_disk((edit disk) => disk.denied.push("s/layers/{id}"))
+}
+
+test "check goes on past a layer that can't be read" with scenarios {
+  with_store("{shop}; seal shop edit", () => {
+    (lower, upper) = (top_layer("theme"), top_layer("shop"))
+    deny(lower)
+    damage_last_byte(upper)
+    expect run_command("s check") == CommandResult {
+      exit_code: 3,
+      stdout: "{lower} can't be read, and is used by shop theme\n"
+        + "{upper} is damaged, and used by shop\n",
+      stderr: "sitestore: \"s/layers/{lower}\": access is denied\n"
+        + "sitestore: the store is damaged\n",
+    }
+  })
+}
+
 fn has_layer(id: Str) -> Bool { read_file_bytes("s/layers/{id}") is not none }
 
 test "a layer stays until the last site or restore point that uses it is gone" with scenarios {
