@@ -340,6 +340,30 @@ test "check goes on past a layer that can't be read" with scenarios {
   })
 }
 
+type Fate = intact | flipped | lost | unreadable
+
+test "whatever happens to each layer, check lists just the bad ones" with scenarios {
+  with_store("{shop}; seal shop edit; seal shop restyle", () => {
+    var bad = List<Text>()
+    for row in ok("layers shop").lines().reversed() {
+      id = row.cut(' ').0
+      match each(Fate.all) {
+        :intact => continue
+        :flipped => damage_last_byte(id)
+        :lost => remove_file("s/layers/{id}")
+        :unreadable => deny(id)
+      }
+
+      bad.push(id)
+    }
+
+    outcome = run_command("s check")
+    listed = outcome.stdout.lines().filter(line => line.contains("used by shop"))
+    expect listed.map(line => copy line.cut(' ').0) == bad
+    expect outcome.exit_code == if bad.is_empty() { 0 } else { 3 }
+  })
+}
+
 fn has_layer(id: Str) -> Bool { read_file_bytes("s/layers/{id}") is not none }
 
 test "a layer stays until the last site or restore point that uses it is gone" with scenarios {
