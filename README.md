@@ -44,7 +44,7 @@ Each command begins with the store's folder. A NAME is a SITE, or a restore poin
 | `share [--max-depth 8] [--min-saving 1048576]` | Moves identical additions into shared layers that each save at least that many bytes |
 | `gc` | Removes the layers that no site or restore point uses. No other step frees space |
 | `maintain` | Runs `squash`, `share` and `gc`, and takes their options |
-| `check` | Reads every layer in use, and says which are damaged and who uses them |
+| `check` | Reads every layer in use, and says which are damaged or unreadable, and who uses them |
 
 It exits with 1 if it refuses a request, 2 for a wrong command line, and 3 if a file is damaged or
 can't be read or written. Commands may run at the same time.

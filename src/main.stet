@@ -6,7 +6,7 @@ import file_changes
 import io
 import printf
 import system
-import ./catalogs { Name, NameError, Point, Site }
+import ./catalogs { LayerId, Name, NameError, Point, Site }
 import ./changes { Conflict }
 import ./layers { Layer }
 import ./sharing { Policy, Saving }
@@ -190,13 +190,24 @@ type CheckFailed {}
 
 fn check_layers(store: Store) {
   ids = store.catalog.layers_in_use().keys()
-  damaged = ids.filter(id => not store.is_intact(id))
-  for id in damaged {
-    print("{codec.hex(id)} is damaged, and used by {store.catalog.users(id).join(" ")}")
+  var is_sound = true
+  for id in ids {
+    trouble = trouble_with(store, id) else continue
+    print("{codec.hex(id)} {trouble} used by {store.catalog.users(id).join(" ")}")
+    is_sound = false
   }
 
-  if not damaged.is_empty() { fail CheckFailed {} }
+  if not is_sound { fail CheckFailed {} }
   print("checked {ids.size.with_noun("layer", "layers")}")
+}
+
+fn trouble_with(store: Store, id: LayerId) -> Text? {
+  is_intact = store.is_intact(id) catch failure {
+    _ = report(disk_trouble, "{failure}")
+    return "can't be read, and is"
+  }
+
+  if is_intact { none } else { "is damaged, and" }
 }
 
 // Customers choose the names of their files, and a name mustn't pass for two lines.
