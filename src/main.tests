@@ -57,6 +57,13 @@ test "only an empty folder becomes a store" with scenarios {
   })
 }
 
+test "a website with a catalog isn't taken for a store" with scenarios {
+  with_store("sites", () => {
+    write_file("website/catalog/index.html", "our goods")
+    expect run_command("website init") == failure(1, "a new store needs an empty folder")
+  })
+}
+
 // Flips a bit of the file, or cuts the file short there.
 fn damage(path: Str, position: Int, is_cut: Bool) {
   var contents = read_file_bytes(path) else panic("there's no {path}")
