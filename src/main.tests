@@ -64,6 +64,18 @@ test "a website with a catalog isn't taken for a store" with scenarios {
   })
 }
 
+test "init refuses whatever has a store's names, but not its shape" with scenarios {
+  layers = each("notes", "layers", "layers/page")
+  catalog = each(layers, "catalog", "catalog/page")
+  if (catalog, layers) == ("catalog", "layers/page") { return }  // That's a damaged store.
+  with_store("sites", () => {
+    paths = Set.of([catalog, layers])
+    for path in paths { write_file("other/{path}", "mine") }
+    expect run_command("other init") == failure(1, "a new store needs an empty folder")
+    for path in paths { expect read_file("other/{path}") == "mine" }
+  })
+}
+
 // Flips a bit of the file, or cuts the file short there.
 fn damage(path: Str, position: Int, is_cut: Bool) {
   var contents = read_file_bytes(path) else panic("there's no {path}")
