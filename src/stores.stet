@@ -37,13 +37,17 @@ pub fn init(path: Path) {
 
   folder = io.Folder.open_or_create(path)
   _lock = folder.lock()
-  if folder.exists("catalog") { return folder.sync() }
+  has_layers = folder.stat("layers")?.kind == :folder
+  if folder.exists("catalog") {
+    if not has_layers or folder.stat("catalog")?.kind != :file { fail StoreError.not_empty }
+    return folder.sync()
+  }
 
   // An init that was cut short may have left these. But if there are layers, the catalog was lost,
   // and an empty one would have them all removed as unused.
   for name in folder.list_names() {
     is_ours = if name == "layers" {
-      folder.list_names("layers").is_empty()
+      has_layers and folder.list_names("layers").is_empty()
     } else {
       file_trees.is_unfinished(name)
     }
