@@ -52,3 +52,7 @@ for folder in linked piped; do
   expect_exit 1 "$PROGRAM" store seal shop $folder
   expect_text err 'not a regular file'
 done
+
+# Output that's lost is a file that can't be written.
+lose_output() { "$PROGRAM" store "$@" > /dev/full; }
+expect_exit 3 lose_output ls shop
