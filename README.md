@@ -47,7 +47,8 @@ Each command begins with the store's folder. A NAME is a SITE, or a restore poin
 | `check` | Reads every layer in use, and says which are damaged or unreadable, and who uses them |
 
 It exits with 1 if it refuses a request, 2 for a wrong command line, and 3 if a file is damaged or
-can't be read or written. Commands may run at the same time.
+can't be read or written. That includes its own output, though a change is made before that's
+printed. A closed pipe ends it with 141. Commands may run at the same time.
 
 On a 4-core machine, with 4,000 sites in 9,600 layers that list 1.6 million files, `cat` took 10 ms.
 Maintenance took 7 s and 330 MB of memory, and shrank the store from 1,676 MB to 118 MB.

@@ -128,6 +128,10 @@ fn run(path: Path, command: Command) {
       collect_garbage(path)
     }
   }
+
+  // This fails if any output was lost. It comes last, so that a full log can't keep gc from
+  // running.
+  io.with_stdout(_ => {})
 }
 
 fn seal(path: Path, site: Site, deletions: [Deletion], folder: Path?) {

@@ -55,4 +55,11 @@ done
 
 # Output that's lost is a file that can't be written.
 lose_output() { "$PROGRAM" store "$@" > /dev/full; }
-expect_exit 3 lose_output ls shop
+for command in 'ls shop' 'cat shop /-dash' sites 'layers shop' check squash share gc maintain \
+  'seal shop --delete empty-file'; do
+  expect_exit 3 lose_output $command
+  expect_text err 'the disk is full'
+done
+
+# The change is made all the same.
+expect_exit 1 "$PROGRAM" store cat shop empty-file
