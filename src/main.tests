@@ -484,6 +484,15 @@ test "an export has what the site shows, and never replaces a folder" with scena
   })
 }
 
+test "an upload is refused if it has a name that can't be exported" with scenarios {
+  with_store(shop, () => {
+    write_file("edit/.partial-tree-of-backup/page", "left by an export that was killed")
+    expect run_command("s seal shop edit")
+      == failure(1, "this name is kept for unfinished exports: .partial-tree-of-backup")
+    _ = ok("export shop site")
+  })
+}
+
 // This leaves the layer's index intact.
 fn damage_last_byte(id: Str) {
   contents = read_file_bytes("s/layers/{id}") else panic("there's no layer {id}")
