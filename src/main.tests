@@ -493,6 +493,20 @@ test "an upload is refused if it has a name that can't be exported" with scenari
   })
 }
 
+test "a name is sealed just if it can be exported" with scenarios {
+  stem = each(".partial-tree-of-", ".Partial-TREE-of-", ".partial-tree-", ".partial-", "a")
+  path = "{each("", "x", "x/")}{stem}{each("", "x", "x/page")}"
+  with_store("create shop", () => {
+    write_file("odd/{path}", "mine")
+    if run_command("s seal shop odd").exit_code == 0 {
+      _ = ok("export shop site")
+      expect read_file("site/{path}") == "mine"
+    } else {
+      expect stem.lower_ascii() == ".partial-tree-of-" and not path.starts_with("x.")
+    }
+  })
+}
+
 // This leaves the layer's index intact.
 fn damage_last_byte(id: Str) {
   contents = read_file_bytes("s/layers/{id}") else panic("there's no layer {id}")
