@@ -23,6 +23,8 @@ None.
   different paths are stored twice.
 - A site holds regular files and folders. Modes, owners and times aren't kept, and an upload with a
   symbolic link or a device in it is refused.
+- An upload is refused if a name in it begins with `.partial-tree-of-`, in either case, since `export`
+  can't write that. A site that has one from before can be exported once it's deleted.
 - Names are case-sensitive, and have no spaces, ASCII control characters or `@` of their own.
 - A path in a site may have spare slashes, but not `.` or `..`. `ls` prints a control character or
   an invalid byte in a name as U+FFFD, and `export` keeps the name as it was.

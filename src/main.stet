@@ -237,6 +237,8 @@ fn main() -> u8 {
       Conflict(:wrong_kind(path)) =>
         report(refused, "to change {path} between a file and a folder, --delete it too")
       UploadError(:special_file(path)) => report(refused, "not a regular file or a folder: {path}")
+      UploadError(:reserved_name(path)) =>
+        report(refused, "this name is kept for unfinished exports: {path}")
       UploadError(:changed(path)) => report(refused, "changed while it was being read: {path}")
       StoreError(:not_a_store) => report(refused, "that folder isn't a store")
       StoreError(:not_empty) => report(refused, "a new store needs an empty folder")

@@ -6,6 +6,7 @@ import ./layers { Content, Entries, Layer }
 
 pub type UploadError =
   | special_file(Text)  // A link could lead anywhere on the host, so none is followed.
+  | reserved_name(Text)
   | changed(Text)
 
 // Reads all the files, to learn their digests.
@@ -14,6 +15,7 @@ pub fn scan(upload: io.Folder) -> Layer {
 
   var entries = Entries()
   for found in upload.walk(enter: _ => true) {
+    if is_reserved(found.name) { fail UploadError.reserved_name(found.name) }
     entries[found.name] = match found.stat.kind {
       :folder => :folder
       :file => :file(layer_files.pass_on(upload.open(found.name), 0, Size.largest(), _ => {}))
@@ -23,6 +25,9 @@ pub fn scan(upload: io.Folder) -> Layer {
 
   Layer.of(entries) else panic("a walk lists each folder that it enters")
 }
+
+// An export is built under such a name, and so refuses to write one.
+fn is_reserved(path: Str) -> Bool { "/{path}".lower_ascii().contains("/.partial-tree-of-") }
 
 // Passes a file's bytes to `add`, and fails if they aren't the ones that `scan` saw.
 pub fn pass_on(upload: io.Folder, path: Str, content: Content, add: fn([u8]) fails io.Error) {
