@@ -38,6 +38,9 @@ claim never uses Store.save_layer except [Store.write_layer, Store.adopt]
 claim never uses io.Folder.remove except [stores.remove_layer]
 claim never uses stores.remove_layer except [stores.collect_garbage]
 
+// Only gc clears away unfinished files.
+claim never uses file_changes.remove_temps except [stores.collect_garbage]
+
 // A catalog is changed only by its own methods, or by adopting a workspace that looks the same.
 claim never uses catalogs.Catalog.of except [stores.init, Store.adopt, sharing.ids_in_use]
 

@@ -98,6 +98,15 @@ test "an init that was cut short can be run again" with scenarios {
   })
 }
 
+test "an init that has succeeded outlasts a power cut, even if it's a second try" with scenarios {
+  scenarios.run(main, autostart: false, files: [("in", "")], () => {
+    _ = simulate(() => run_command("s init"))
+    _ = ok("init")
+    main_host().edit_disk((edit disk) => disk.restart(each(0..4)))
+    expect ok("sites") == ""
+  })
+}
+
 test "whatever fails, a change is made whole or not at all" with scenarios {
   with_store("create shop", () => check_all_or_nothing("s save shop@one", reads: ["s sites"]))
 }
@@ -396,6 +405,14 @@ test "a layer stays until the last site or restore point that uses it is gone" w
 
     expect ok("gc").starts_with("removed 1 layer, ") and not has_layer(id)
     expect ok("cat theme index.html") == "welcome" and has_layer("notes")
+  })
+}
+
+test "gc doesn't take a name in capitals for a layer's" with scenarios {
+  with_store(shop, () => {
+    stranger = "AB".repeat(32)
+    write_file("s/layers/{stranger}", "not a layer")
+    expect ok("gc") == "removed 0 layers, 0 bytes\n" and has_layer(stranger)
   })
 }
 
