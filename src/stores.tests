@@ -31,3 +31,17 @@ test "a power cut can't harm a layer in use that's being written again" {
   Disk.restart(each(0..20))
   expect_intact("shop")
 }
+
+test "a damaged index size doesn't have a large layer read into memory" {
+  io.make_folders("theme")
+  io.save("theme/video", List.filled(5_000_000, u8(0)))
+  init("s")
+  install_theme("shop")
+
+  // The size is the layer's first 8 bytes.
+  path = "s/layers/{io.list_names("s/layers")[0]}"
+  bit = 22
+  Fs.files[path][bit / 8] ^= u8(1 << (bit % 8))
+  expect read("s", (edit store) => { _ = store.stack("shop") }) fails StoreError.damaged_layer(_)
+  expect Disk.read_at.calls.all(call => not (call.result is :ok(size) and size > 2_000_000))
+}
