@@ -40,7 +40,7 @@ test "a damaged index size doesn't have a large layer read into memory" {
 
   // The size is the layer's first 8 bytes.
   path = "s/layers/{io.list_names("s/layers")[0]}"
-  bit = 22
+  bit = each(0..64)
   Fs.files[path][bit / 8] ^= u8(1 << (bit % 8))
   expect read("s", (edit store) => { _ = store.stack("shop") }) fails StoreError.damaged_layer(_)
   expect Disk.read_at.calls.all(call => not (call.result is :ok(size) and size > 2_000_000))
