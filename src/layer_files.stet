@@ -58,7 +58,13 @@ pub fn files(layer: Layer, offsets: [Size]) -> List<(Content, Size)> {
 pub fn read_index(file: io.File, id: LayerId) -> Loaded? {
   header = try file.read_exact(0, header_size)
   index_size = try Size.of(try header.le64(0))
-  if index_size > file.size() - header_size { return none }
+
+  // A damaged size could take in the files' bytes too, so a large index is checked before it's
+  // held.
+  if index_size > 1 << 20 and pass_on(file, header_size, index_size, _ => {}).digest != id {
+    return none
+  }
+
   encoded = try file.read_exact(header_size, index_size)
   if sha256.sha256(encoded) != id { return none }
 

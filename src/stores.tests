@@ -45,3 +45,11 @@ test "a damaged index size doesn't have a large layer read into memory" {
   expect read("s", (edit store) => { _ = store.stack("shop") }) fails StoreError.damaged_layer(_)
   expect Disk.read_at.calls.all(call => not (call.result is :ok(size) and size > 2_000_000))
 }
+
+test "a layer with a large index reads back" {
+  init("s")
+  layer = Layer.holding(Map.of(List.filled_by(12_000, n => n), n => (n.zero_pad(100), :folder)))
+  id = change("s", (edit store) => store.write_layer(layer, (_, _, _) => {}))
+  expect io.read("s/layers/{codec.hex(id)}").size > 1 << 20
+  read("s", (edit store) => { expect store.layer(id).entries == layer.entries })
+}
