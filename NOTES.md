@@ -1,7 +1,16 @@
 # Notes
 
 ## Open questions
-None.
+1. Should one damaged site stop maintenance for all of them? As built, a missing layer or a damaged
+   index anywhere makes `squash` and `share` fail, until it's mended or its users are dropped.
+   `maintain` stops at the first step that fails, so it doesn't reach `gc` then, or on a full disk.
+   The alternative is to leave out the sites that are hit, do the rest, and still exit with 3.
+2. Should an upload's depth have a limit? As built it has none, and a seal's time grows faster than
+   the cube of the depth. 1,500 folders inside each other took 1 s, and 3,000 took 64 s, while all
+   other writers waited. The alternative is to refuse an upload that's more than, say, 256 deep.
+3. Should a seal refuse a folder that has the store in it? As built, `sitestore store seal shop .`
+   does as it's asked, and puts every customer's layers into that site. Refusing would also stop
+   someone who means to keep a copy of the store that way.
 
 ## Rules that must always hold
 1. Squashing or sharing never changes the listings or the files of any site or restore point.
@@ -23,8 +32,8 @@ None.
   different paths are stored twice.
 - A site holds regular files and folders. Modes, owners and times aren't kept, and an upload with a
   symbolic link or a device in it is refused.
-- An upload is refused if a name in it begins with `.partial-tree-of-`, in either case, since `export`
-  can't write that. A site that has one from before can be exported once it's deleted.
+- An upload is refused if a name in it begins with `.partial-tree-of-`, in either case, since
+  `export` can't write that. A site that has one from before can be exported once it's deleted.
 - Names are case-sensitive, and have no spaces, ASCII control characters or `@` of their own.
 - A path in a site may have spare slashes, but not `.` or `..`. `ls` prints a control character or
   an invalid byte in a name as U+FFFD, and `export` keeps the name as it was.

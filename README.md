@@ -51,7 +51,8 @@ can't be read or written. That includes its own output, though a change is made 
 printed. A closed pipe ends it with 141. Commands may run at the same time.
 
 On a 4-core machine, with 4,000 sites in 9,600 layers that list 1.6 million files, `cat` took 10 ms.
-Maintenance took 7 s and 330 MB of memory, and shrank the store from 1,676 MB to 118 MB.
+With 1,000 sites that had each installed a few plugins, maintenance took 4 s and 150 MB of memory,
+and shrank the store from 743 MB to 247 MB.
 
 ## What's proved
 The proofs are about layer indexes in memory, where a file is its size and SHA-256 digest, and about
@@ -103,14 +104,18 @@ the order of the calls that reach the disk. They don't rule out a panic.
   Generated runs of commands are compared with a model that keeps a full copy of each site.
 - That changes are atomic and durable, under simulated kills, power cuts and disk failures, and that
   the locks are held for long enough to keep commands apart, both simulated and real.
-- Which layers maintenance picks: that sites end up within the depth limit, and that sharing saves
-  what it says. Sharing is greedy, so it may not find the best saving.
-- That `check` and the reads find damage, which is tried at each byte of a layer.
+- Which layers maintenance picks: that sites end up within the depth limit and go on sharing their
+  template, that sharing saves what it says, and that it leaves no file that would save enough by
+  itself in sites with room. Sharing is greedy, so it may not find the best saving.
+- That `check` and the reads find damage, which is tried at each byte of a layer and at each moment
+  of a `cat`, and that maintenance finds a good copy of a file.
+- That `gc` works on a full disk.
 
 ## What's checked at run time
 The catalog, each index and each file are compared with their digests when they're read. `cat` reads
-a file twice, and prints nothing unless the first reading is right. It checks each block of the second
-before it prints that, so if the disk goes wrong in between, the output stops early and it exits with 3.
+a file twice, and prints nothing unless the first reading is right. It checks each block of the
+second before it prints that, so if the disk goes wrong in between, the output stops early and it
+exits with 3.
 
 ## The code
 In src/, layers, stacks, indexes, trimming, changes and catalogs are the rules, and use no files.
