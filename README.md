@@ -87,7 +87,7 @@ the order of the calls that reach the disk. They don't rule out a panic.
 - Each file is then read from the same layer as before, or from one that was just written or checked
   for damage. Each layer in the new catalog was in the old one, or was just written or checked.
 - `gc` removes a layer only if the catalog that it read doesn't use it, and only after it has saved
-  that again or synced its folder.
+  that again or, if the disk was too full for that, synced its folder.
 
 **Saving**
 - A change takes the lock before it reads the catalog. It replaces that once, after a sync, and
@@ -109,7 +109,10 @@ the order of the calls that reach the disk. They don't rule out a panic.
   itself in sites with room. Sharing is greedy, so it may not find the best saving.
 - That `check` and the reads find damage, which is tried at each byte of a layer and at each moment
   of a `cat`, and that maintenance finds a good copy of a file.
-- That `gc` works on a full disk.
+- That `gc` works on a full disk, and that a power cut then brings back no site without its layers,
+  even if the change before it was killed or its sync failed. This takes the disk's word that a sync
+  of a folder has saved its names. If a disk says so falsely after an earlier sync failed, a full
+  disk and a power cut can bring back the catalog from before that change, without its layers.
 
 ## What's checked at run time
 The catalog, each index and each file are compared with their digests when they're read. `cat` reads

@@ -456,12 +456,40 @@ test "wherever a change runs out of room, gc clears up after it" with scenarios 
   })
 }
 
+// Drops the shop, in a run that's killed at any moment, or in which any of its syncs fails.
+fn drop_shop_unsafely() {
+  if each(true, false) {
+    return simulate(only: [:crash], () => { _ = run_command("s drop shop") })
+  }
+
+  good_syncs = each(0..=3)
+  main_host().edit_disk((edit disk) => { disk.syncs_before_failure = good_syncs })
+  expect run_command("s drop shop").exit_code == if good_syncs < 3 { 3 } else { 0 }
+  main_host().edit_disk((edit disk) => { disk.syncs_before_failure = none })
+}
+
 test "a power cut after gc on a full disk brings back no site without its layers" with scenarios {
   with_store("{shop}; seal shop edit", () => {
-    simulate(only: [:crash], () => { _ = run_command("s drop shop") })
+    drop_shop_unsafely()
     leave_free(0)
     _ = ok("gc")
     main_host().edit_disk((edit disk) => disk.restart(each(0..8)))
+    _ = ok("check")
+  })
+}
+
+test "gc removes nothing if a disk error keeps it from saving the catalog" with scenarios {
+  with_store("{shop}; seal shop edit", () => {
+    id = top_layer("shop")
+    drop_shop_unsafely()
+    is_sync = each(true, false)
+    main_host().edit_disk((edit disk) => {
+      if is_sync { disk.failing_syncs = 1 } else { disk.failing_changes = [0] }
+    })
+
+    expect run_command("s gc") == failure(3, "\"s/catalog\": the system reported an error")
+    expect has_layer(id)
+    main_host().edit_disk((edit disk) => disk.restart(each(0..4)))
     _ = ok("check")
   })
 }

@@ -94,9 +94,10 @@ pub fn collect_garbage(path: Path) -> Removed {
     last load_catalog returned catalog and not is_in_use(catalog, id)
   }
 
+  // A sync stands in for saving it again only if the disk is full.
   claim before remove_layer(_, id) {
     (last save_catalog(_, catalog) returned _ and not is_in_use(catalog, id))
-      or (save_catalog called and io.Folder.sync(_, "") returned _)
+      or (save_catalog failed io.Error { reason: :full, .. } and io.Folder.sync(_, "") returned _)
   }
 
   // No reader or writer is at work, so that catalog is the only one in use.
