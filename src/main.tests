@@ -552,6 +552,21 @@ test "a name is sealed just if it can be exported" with scenarios {
   })
 }
 
+// Returns a path with this many names.
+fn nested(names: Int) -> Text { "d/".repeat(names - 1) + "f" }
+
+test "an upload may have 256 names in a path, and no more" with scenarios {
+  with_store("create shop", () => {
+    write_file("deep/{nested(256)}", "deep\n")
+    expect ok("seal shop deep") == "sealed 256 entries, 5 bytes\n"
+
+    write_file("deeper/{nested(257)}", "deep\n")
+    outcome = run_command("s seal shop deeper")
+    expect outcome.exit_code == 1 and outcome.stderr.contains("too deep")
+    expect ok("sites") == "shop 1\n" and layer_file_count() == 1
+  })
+}
+
 // This leaves the layer's index intact.
 fn damage_last_byte(id: Str) {
   contents = read_file_bytes("s/layers/{id}") else panic("there's no layer {id}")

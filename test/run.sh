@@ -53,6 +53,13 @@ for folder in linked piped; do
   expect_text err 'not a regular file'
 done
 
+# Other writers wait for a seal, so one that's too deep has to be refused at once.
+mkdir abyss
+(cd abyss && mkdir -p "$(printf 'd/%.0s' $(seq 3000))")
+expect_exit 1 timeout 1 "$PROGRAM" store seal shop abyss
+expect_text err 'too deep'
+rm -r abyss
+
 # Output that's lost is a file that can't be written.
 lose_output() { "$PROGRAM" store "$@" > /dev/full; }
 for command in 'ls shop' 'cat shop /-dash' sites 'layers shop' check squash share gc maintain \
