@@ -567,6 +567,21 @@ test "an upload may have 256 names in a path, and no more" with scenarios {
   })
 }
 
+test "depth is counted from the upload's folder, for a file or an empty folder" with scenarios {
+  set_time_limit(120s)
+  (folder, names, is_file) = (each("up", "a/b/up"), each(256, 257, 300), each(true, false))
+  with_store("create shop", () => {
+    path = "{folder}/{nested(names)}"
+    main_host().edit_disk((edit disk) => {
+      if is_file { disk.files[path] = [] } else { disk.folders[path] = true }
+    })
+
+    outcome = run_command("s seal shop {folder}")
+    expect (outcome.exit_code, outcome.stderr.contains("too deep"), ok("sites"))
+      == if names <= 256 { (0, false, "shop 1\n") } else { (1, true, "shop 0\n") }
+  })
+}
+
 // This leaves the layer's index intact.
 fn damage_last_byte(id: Str) {
   contents = read_file_bytes("s/layers/{id}") else panic("there's no layer {id}")

@@ -12,6 +12,9 @@ pub type UploadError =
 // Reads all the files, to learn their digests.
 pub fn scan(upload: io.Folder) -> Layer {
   claim if succeeds { only_adds(result) }
+  claim if succeeds {
+    every path, _ in result.entries { path.bytes.count(byte => byte == '/') + 1 <= 256 }
+  }
 
   var entries = Entries()
   for found in upload.walk(enter: _ => true) {
