@@ -5,10 +5,7 @@
    index anywhere makes `squash` and `share` fail, until it's mended or its users are dropped.
    `maintain` stops at the first step that fails, so it doesn't reach `gc` then, or on a full disk.
    The alternative is to leave out the sites that are hit, do the rest, and still exit with 3.
-2. Should an upload's depth have a limit? As built it has none, and a seal's time grows faster than
-   the cube of the depth. 1,500 folders inside each other took 1 s, and 3,000 took 64 s, while all
-   other writers waited. The alternative is to refuse an upload that's more than, say, 256 deep.
-3. Should a seal refuse a folder that has the store in it? As built, `sitestore store seal shop .`
+2. Should a seal refuse a folder that has the store in it? As built, `sitestore store seal shop .`
    does as it's asked, and puts every customer's layers into that site. Refusing would also stop
    someone who means to keep a copy of the store that way.
 
@@ -34,6 +31,8 @@
   symbolic link or a device in it is refused.
 - An upload is refused if a name in it begins with `.partial-tree-of-`, in either case, since
   `export` can't write that. A site that has one from before can be exported once it's deleted.
+- An upload is refused if a path in it has more than 256 names, counted from FOLDER. A site that's
+  deeper from before can still be read, maintained and deleted from.
 - Names are case-sensitive, and have no spaces, ASCII control characters or `@` of their own.
 - A path in a site may have spare slashes, but not `.` or `..`. `ls` prints a control character or
   an invalid byte in a name as U+FFFD, and `export` keeps the name as it was.
@@ -50,7 +49,7 @@
 - A restore point can't be overwritten. Restoring one discards the site's later changes, unless
   another point has them.
 - A dropped site's name can't be given to a new site while it has restore points.
-- A seal is never refused for depth. A site stays deep until the next `squash`.
+- A seal is never refused because the site has too many layers. It keeps them until the next `squash`.
 - Restore points aren't squashed, so the layers that they use stay. Sharing does split their layers,
   and may take them past the depth limit, though never a site.
 - If maintenance meets a damaged layer, that step fails and changes nothing. Each of `maintain`'s

@@ -70,6 +70,7 @@ the order of the calls that reach the disk. They don't rule out a panic.
   replace each other without a deletion. The other refusals, such as of a link, are only tested.
 - Its layer has no file that the site showed already with the same path and bytes, and no layer is
   added if the site would look the same.
+- An upload that's read without a refusal has no path of more than 256 names.
 - The layer is written before the site gets it, and no other site or restore point changes.
 - Only a path with nothing but slashes in it means the top folder.
 

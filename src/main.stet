@@ -242,6 +242,8 @@ fn main() -> u8 {
       UploadError(:special_file(path)) => report(refused, "not a regular file or a folder: {path}")
       UploadError(:reserved_name(path)) =>
         report(refused, "this name is kept for unfinished exports: {path}")
+      UploadError(:too_deep(path)) =>
+        report(refused, "too deep, with more than {uploads.max_names} names: {path}")
       UploadError(:changed(path)) => report(refused, "changed while it was being read: {path}")
       StoreError(:not_a_store) => report(refused, "that folder isn't a store")
       StoreError(:not_empty) => report(refused, "a new store needs an empty folder")

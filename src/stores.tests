@@ -1,5 +1,7 @@
 import system { FakeDisk }
+import ./samples
 import ./sites
+import ./squashing
 
 with Fs, Disk, FileInfo, FileControl = FakeDisk.new()
 
@@ -52,4 +54,27 @@ test "a layer with a large index reads back" {
   id = change("s", (edit store) => store.write_layer(layer, (_, _, _) => {}))
   expect io.read("s/layers/{codec.hex(id)}").size > 1 << 20
   read("s", (edit store) => { expect store.layer(id).entries == layer.entries })
+}
+
+test "a site that's deeper than an upload may be is still read, squashed and deleted from" {
+  init("s")
+  folder = "d/".repeat(300)
+  change("s", (edit store) => {
+    store.catalog.create("shop", none)
+    for name in ["a", "b"] {
+      layer = Layer.holding(samples.entries("{folder}{name}=deep"))
+      store.catalog.push("shop", store.write_layer(layer, (_, _, add) => add("deep")))
+    }
+
+    _ = sites.seal(edit store, "shop", ["{folder}a"], none)
+    _ = store.rearrange((edit workspace) => squashing.squash_deep_sites(edit workspace, 1))
+  })
+
+  expect_intact("shop")
+  read("s", (edit store) => {
+    expect sites.list(edit store, "shop", folder.trim_suffix("/"), false).keys() == ["{folder}b"]
+    var contents = List<u8>()
+    sites.read_file(edit store, "shop", "{folder}b", chunk => contents.extend(chunk))
+    expect contents == "deep".bytes
+  })
 }

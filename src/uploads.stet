@@ -7,7 +7,11 @@ import ./layers { Content, Entries, Layer }
 pub type UploadError =
   | special_file(Text)  // A link could lead anywhere on the host, so none is followed.
   | reserved_name(Text)
+  | too_deep(Text)
   | changed(Text)
+
+// The most names in a path. A seal's time grows steeply with that, and other writers wait for it.
+pub const max_names = 256
 
 // Reads all the files, to learn their digests.
 pub fn scan(upload: io.Folder) -> Layer {
@@ -17,7 +21,8 @@ pub fn scan(upload: io.Folder) -> Layer {
   }
 
   var entries = Entries()
-  for found in upload.walk(enter: _ => true) {
+  for found in upload.walk(enter: path => not is_too_deep(path)) {
+    if is_too_deep(found.name) { fail UploadError.too_deep(found.name) }
     if is_reserved(found.name) { fail UploadError.reserved_name(found.name) }
     entries[found.name] = match found.stat.kind {
       :folder => :folder
@@ -28,6 +33,8 @@ pub fn scan(upload: io.Folder) -> Layer {
 
   Layer.of(entries) else panic("a walk lists each folder that it enters")
 }
+
+fn is_too_deep(path: Str) -> Bool { path.bytes.count(byte => byte == '/') >= max_names }
 
 // An export is built under such a name, and so refuses to write one.
 fn is_reserved(path: Str) -> Bool { "/{path}".lower_ascii().contains("/.partial-tree-of-") }
