@@ -552,6 +552,14 @@ test "a name is sealed just if it can be exported" with scenarios {
   })
 }
 
+test "a seal can't publish the store" with scenarios {
+  with_store(shop, () => {
+    expect run_command("s seal shop {each(".", "edit/../s")}")
+      == failure(1, "that folder overlaps the store")
+    expect ok("sites") == "shop 1\ntheme 1\n" and layer_file_count() == 1
+  })
+}
+
 // Returns a path with this many names.
 fn nested(names: Int) -> Text { "d/".repeat(names - 1) + "f" }
 
