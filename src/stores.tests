@@ -56,6 +56,20 @@ test "a layer with a large index reads back" {
   read("s", (edit store) => { expect store.layer(id).entries == layer.entries })
 }
 
+// A second mount, or a link that's changed after its path was checked, could give a seal these.
+test "a seal doesn't read the store, however the upload came to be opened" {
+  init("top/s")
+  upload: io.Folder? = io.Folder.open_to_read(match each(0..4) {
+    0 => "."
+    1 => "top"
+    2 => "top/s"
+    else => "top/s/layers"
+  })
+
+  change("top/s", (edit store) => store.catalog.create("shop", none))
+  expect change("top/s", (edit store) => sites.seal(edit store, "shop", [], upload)) fails _
+}
+
 test "a site that's deeper than an upload may be is still read, squashed and deleted from" {
   init("s")
   folder = "d/".repeat(300)
