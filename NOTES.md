@@ -5,9 +5,6 @@
    index anywhere makes `squash` and `share` fail, until it's mended or its users are dropped.
    `maintain` stops at the first step that fails, so it doesn't reach `gc` then, or on a full disk.
    The alternative is to leave out the sites that are hit, do the rest, and still exit with 3.
-2. Should a seal refuse a folder that has the store in it? As built, `sitestore store seal shop .`
-   does as it's asked, and puts every customer's layers into that site. Refusing would also stop
-   someone who means to keep a copy of the store that way.
 
 ## Rules that must always hold
 1. Squashing or sharing never changes the listings or the files of any site or restore point.
@@ -19,6 +16,7 @@
 6. If the disk damages a file I'm told so, and I'm never given the wrong bytes.
 7. A seal never stores a file that the site already has at that path, and adds no layer when the site
    would look the same.
+8. A seal never reads its upload from the store that it's writing to.
 
 ## Other rules that a user would notice
 - A site is too deep with more than 8 layers, and a shared layer has to save 1 MiB. Both are options
@@ -33,6 +31,8 @@
   `export` can't write that. A site that has one from before can be exported once it's deleted.
 - An upload is refused if a path in it has more than 256 names, counted from FOLDER. A site that's
   deeper from before can still be read, maintained and deleted from.
+- An upload is refused if its folder is the store, has it beneath or lies inside it, however either
+  path is spelled. A folder beside the store is fine, even if it's another store.
 - Names are case-sensitive, and have no spaces, ASCII control characters or `@` of their own.
 - A path in a site may have spare slashes, but not `.` or `..`. `ls` prints a control character or
   an invalid byte in a name as U+FFFD, and `export` keeps the name as it was.

@@ -103,6 +103,7 @@ the order of the calls that reach the disk. They don't rule out a panic.
   store from an earlier version (src/saved_store) still does.
 - The command line: that each command passes on its arguments, and what it prints and exports.
   Generated runs of commands are compared with a model that keeps a full copy of each site.
+- That a seal refuses a folder that overlaps the store, by each kind of spelling and through links.
 - That changes are atomic and durable, under simulated kills, power cuts and disk failures, and that
   the locks are held for long enough to keep commands apart, both simulated and real.
 - Which layers maintenance picks: that sites end up within the depth limit and go on sharing their

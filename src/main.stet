@@ -138,7 +138,7 @@ fn run(path: Path, command: Command) {
 }
 
 fn seal(path: Path, site: Site, deletions: [Deletion], folder: Path?) {
-  upload = folder.map(found => io.Folder.open_to_read(found))
+  upload = folder.map(found => uploads.open(found, store: path))
   sealed = stores.change(path, (edit store) => {
     sites.seal(edit store, site, deletions.map(canonical), upload)
   })
@@ -244,6 +244,7 @@ fn main() -> u8 {
         report(refused, "this name is kept for unfinished exports: {path}")
       UploadError(:too_deep(path)) =>
         report(refused, "too deep, with more than {uploads.max_names} names: {path}")
+      UploadError(:overlaps_store) => report(refused, "that folder overlaps the store")
       UploadError(:changed(path)) => report(refused, "changed while it was being read: {path}")
       StoreError(:not_a_store) => report(refused, "that folder isn't a store")
       StoreError(:not_empty) => report(refused, "a new store needs an empty folder")

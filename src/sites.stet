@@ -46,7 +46,7 @@ pub fn seal(edit store: Store, site: Site, deletions: [Text], upload: io.Folder?
   }
 
   stack = store.stack(site)
-  layer = changes_for(deletions, upload).layer_for(stack)
+  layer = changes_for(deletions, upload, store.folders()).layer_for(stack)
   if layer.entries.is_empty() { return none }
 
   id = store.write_layer(layer, (path, content, add) => {
@@ -57,13 +57,18 @@ pub fn seal(edit store: Store, site: Site, deletions: [Text], upload: io.Folder?
   layer
 }
 
-fn changes_for(deletions: [Text], upload: io.Folder?) -> Changes {
+fn changes_for(deletions: [Text], upload: io.Folder?, store_folders: [io.Stat]) -> Changes {
   claim if succeeds { only_adds(result.additions) }
   claim if succeeds {
     every path: Text { result.deletions.has(path) == deletions.has(path) }
   }
 
-  additions = if upload is some(folder) { uploads.scan(folder) } else { Layer.empty() }
+  additions = if upload is some(folder) {
+    uploads.scan(folder, store_folders)
+  } else {
+    Layer.empty()
+  }
+
   Changes { deletions: Set.of(deletions), additions }
 }
 

@@ -150,6 +150,11 @@ fn parse_id(name: Str) -> LayerId? {
 
 fn layer_path(id: LayerId) -> Text { "layers/{codec.hex(id)}" }
 
+// Identifies the folders that the store's files are in.
+pub fn Store.folders(self) -> List<io.Stat> {
+  ["", "layers"].filter_map(path => @folder.stat(path))
+}
+
 pub fn Store.layer(edit self, id: LayerId) -> Frozen<Layer> {
   claim identical(@catalog, old @catalog) and keeps_layers(old @loaded, @loaded)
   claim if succeeds { @loaded.has(id) and identical(result, @loaded[id]) }

@@ -2,6 +2,7 @@ import system { FakeDisk }
 import ./samples
 import ./sites
 import ./squashing
+import ./uploads
 
 with Fs, Disk, FileInfo, FileControl = FakeDisk.new()
 
@@ -67,7 +68,10 @@ test "a seal doesn't read the store, however the upload came to be opened" {
   })
 
   change("top/s", (edit store) => store.catalog.create("shop", none))
-  expect change("top/s", (edit store) => sites.seal(edit store, "shop", [], upload)) fails _
+  expect change(
+    "top/s",
+    (edit store) => sites.seal(edit store, "shop", [], upload),
+  ) fails uploads.UploadError.overlaps_store
 }
 
 test "a site that's deeper than an upload may be is still read, squashed and deleted from" {

@@ -5,7 +5,7 @@ test "a file that changes after the scan isn't sealed"
   io.make_folders("upload")
   io.save("upload/page", "first")
   upload = io.Folder.open_to_read("upload")
-  :file(content) = scan(upload).entries["page"] else panic("it's a file")
+  :file(content) = scan(upload, []).entries["page"] else panic("it's a file")
   pass_on(upload, "page", content, _ => {})
 
   io.save("upload/page", each("other", "first and more", ""))
