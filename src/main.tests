@@ -408,6 +408,15 @@ test "a layer stays until the last site or restore point that uses it is gone" w
   })
 }
 
+test "a site's unreadable layer doesn't keep gc from removing another's" with scenarios {
+  with_store("{shop}; seal shop edit", () => {
+    id = top_layer("shop")
+    _ = ok("drop shop")
+    deny(top_layer("theme"))
+    expect ok("gc").starts_with("removed 1 layer, ") and not has_layer(id)
+  })
+}
+
 test "gc doesn't take a name in capitals for a layer's" with scenarios {
   with_store(shop, () => {
     stranger = "AB".repeat(32)
