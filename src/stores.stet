@@ -114,13 +114,15 @@ pub fn collect_garbage(path: Path) -> Removed {
   catalog = load_catalog(folder)
   save_catalog(folder, catalog) catch io.Error { reason: :full, .. } { folder.sync("") }
 
+  // A layer in use isn't even looked up, so its damage can't get in the way.
   in_use = catalog.layers_in_use()
   var removed = Removed {}
-  for found in folder.list("layers") {
-    if parse_id(found.name) is some(id) and not in_use.has(id) {
+  for name in folder.list_names("layers") {
+    if parse_id(name) is some(id) and not in_use.has(id) {
+      found = folder.stat(layer_path(id)) else continue
       remove_layer(folder, id)
       removed.layers += 1
-      removed.bytes += found.stat.size
+      removed.bytes += found.size
     }
   }
 
