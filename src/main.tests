@@ -451,6 +451,17 @@ test "gc frees space on a full disk" with scenarios {
   })
 }
 
+test "maintain reaches gc on a full disk" with scenarios {
+  with_store("{shop}; seal shop edit; drop shop", () => {
+    leave_free(0)
+    expect run_command("s maintain") == CommandResult {
+      exit_code: 3,
+      stdout: "removed 1 layer, 78 bytes\n",
+      stderr: "sitestore: \"s/catalog\": the disk is full\n".repeat(2),
+    }
+  })
+}
+
 fn layer_file_count() -> Int {
   main_host().edit_disk((edit disk) => disk.files.count((path, _) => path.starts_with("s/layers/")))
 }
