@@ -429,7 +429,13 @@ test "nothing is removed if the catalog is damaged or lost" (is_lost: Bool) with
   with_store(shop, () => {
     id = top_layer("shop")
     if is_lost { remove_file("s/catalog") } else { damage("s/catalog", 50, false) }
-    expect run_command("s gc").exit_code == if is_lost { 1 } else { 3 }
+    expect run_command(each("s gc", "s maintain"))
+      == if is_lost {
+        failure(1, "that folder isn't a store")
+      } else {
+        failure(3, "the catalog is damaged")
+      }
+
     expect has_layer(id)
   })
 }
@@ -472,6 +478,20 @@ test "wherever a change runs out of room, gc clears up after it" with scenarios 
     leave_free(each(0..40) * 15)
     _ = run_command(each("s seal shop copy", "s squash --max-depth 1", "s share --min-saving 1"))
     _ = ok("gc")
+    expect ok("check") == "checked {layer_file_count().with_noun("layer", "layers")}\n"
+  })
+}
+
+test "wherever maintain runs out of room, it tries each step and leaves no unused layer"
+    with scenarios {
+  set_time_limit(120s)
+  with_store("{twins}; seal shop edit; seal blog edit", () => {
+    leave_free(each(0..60) * 25)
+    outcome = run_command("s maintain --max-depth {each(2, 4)} --min-saving 1")
+    failures = outcome.stderr.lines()
+    expect failures.all(line => line.ends_with("the disk is full"))
+    expect outcome.stdout.lines().size + failures.size == 3
+    expect outcome.exit_code == if failures.is_empty() { 0 } else { 3 }
     expect ok("check") == "checked {layer_file_count().with_noun("layer", "layers")}\n"
   })
 }
