@@ -3,7 +3,7 @@
 ## Open questions
 1. Should one damaged site stop maintenance for all of them? As built, a missing layer or a damaged
    index anywhere makes `squash` and `share` fail, until it's mended or its users are dropped.
-   `maintain` stops at the first step that fails, so it doesn't reach `gc` then, or on a full disk.
+   `maintain` doesn't reach `gc` then.
    The alternative is to leave out the sites that are hit, do the rest, and still exit with 3.
 
 ## Rules that must always hold
@@ -54,6 +54,7 @@
   and may take them past the depth limit, though never a site.
 - If maintenance meets a damaged layer, that step fails and changes nothing. Each of `maintain`'s
   three steps is saved by itself.
+- `maintain` goes on after a step that fails on a full disk, and then exits with 3.
 - Maintenance fills a new layer from any good copy of each file, in any site. So a damaged copy
   doesn't stop that while there's a good one, and the new layer mends it.
 - A squash meets a lower layer when it would leave out a file because that layer has it too. So if

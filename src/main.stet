@@ -102,7 +102,9 @@ fn canonical(path: SitePath) -> Text {
   site_paths.parse(path) else panic("its type says it parses")
 }
 
-fn run(path: Path, command: Command) {
+// Returns the exit code of a command that ran to its end.
+fn run(path: Path, command: Command) -> u8 {
+  var exit_code: u8 = 0
   match command {
     :init => stores.init(path)
     :create(site, options) =>
@@ -125,16 +127,13 @@ fn run(path: Path, command: Command) {
     :squash(options) => squash(path, options.max_depth)
     :share(options) => share(path, options)
     :gc => collect_garbage(path)
-    :maintain(options) => {
-      squash(path, options.max_depth)
-      share(path, options)
-      collect_garbage(path)
-    }
+    :maintain(options) => exit_code = maintain(path, options)
   }
 
   // This fails if any output was lost. It comes last, so that a full log can't keep gc from
   // running.
   io.with_stdout(_ => {})
+  exit_code
 }
 
 fn seal(path: Path, site: Site, deletions: [Deletion], folder: Path?) {
@@ -144,6 +143,23 @@ fn seal(path: Path, site: Site, deletions: [Deletion], folder: Path?) {
   })
 
   print(if sealed is some(layer) { "sealed {summary(layer)}" } else { "nothing changed" })
+}
+
+fn maintain(path: Path, options: Share) -> u8 {
+  squash_code = tolerate_full_disk(() => squash(path, options.max_depth))
+  share_code = tolerate_full_disk(() => share(path, options))
+  collect_garbage(path)
+  max(squash_code, share_code)
+}
+
+// A full disk mustn't stop `maintain` before gc, which is the only step that makes room.
+fn tolerate_full_disk<E>(step: fn() fails E | io.Error) -> u8 {
+  step() catch io.Error(failure) {
+    if failure.reason != :full { fail failure }
+    return report(disk_trouble, "{failure}")
+  }
+
+  0
 }
 
 fn squash(path: Path, max_depth: Depth) {
@@ -229,7 +245,7 @@ fn report(code: u8, message: LogLine) -> u8 { io.report(code, "sitestore: {messa
 fn main() -> u8 {
   arguments = cli.read<Arguments>("sitestore") catch e { return cli.report(e) }
   run(arguments.store.path(), arguments.command) catch e {
-    return match e {
+    match e {
       NameError(:unknown(name)) => report(refused, "no such site or restore point: {name}")
       NameError(:taken(name)) => report(refused, "the name {name} is taken")
       NameError(:has_points(site)) =>
@@ -256,6 +272,4 @@ fn main() -> u8 {
       io.Error(failure) => report(disk_trouble, "{failure}")
     }
   }
-
-  0
 }
