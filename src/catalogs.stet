@@ -62,6 +62,14 @@ pub fn Catalog.users(self, id: LayerId) -> List<Text> {
   @stacks.filter_map((name, stack) => if stack.has(id) { copy name } else { none }).sorted()
 }
 
+pub fn Catalog.stacks_except(self, names: Set<Text>) -> Stacks {
+  claim every name: Str {
+    result.get(name) == if names.has(name) { none } else { @stacks.get(name) }
+  }
+
+  @stacks.filter((name, _) => not names.has(name))
+}
+
 // Whether `name` now has `stack`, and every other site and restore point is as it was.
 pub spec fn only_sets(was: Catalog, now: Catalog, name: Str, stack: List<LayerId>?) -> Bool {
   every other: Str {

@@ -90,14 +90,14 @@ pub fn unpack(layers: [Frozen<Layer>]) -> Map<Text, Node> {
 }
 
 // A workspace with a site for each stack, named "site0", "site1" and so on.
-pub fn workspace_of(sites: [Stack]) -> Workspace {
+pub fn workspace_of(sites: [Stack], left_out: [Text] = []) -> Workspace {
   var by_name = catalogs.Stacks(), known = Map<LayerId, Frozen<Layer>>()
   for number, site in sites {
     for each_layer in site { known[layer_files.id_of(each_layer)] = each_layer }
     by_name["site{number}"] = site.map(each_layer => layer_files.id_of(each_layer))
   }
 
-  Workspace.new(Catalog.of(by_name), known)
+  Workspace.new(Catalog.of(by_name), known, Set.of(left_out))
 }
 
 pub fn stacks_in(workspace: Workspace) -> List<Stack> {

@@ -32,7 +32,8 @@ fn ids_in_use(workspace: Workspace) -> List<LayerId> {
 }
 
 fn bytes_in_use(workspace: Workspace) -> Int {
-  ids_in_use(workspace).sum(id => workspace.layers[id].file_bytes())
+  ids = workspace.pinned.union(Set.of(ids_in_use(workspace)))
+  ids.keys().sum(id => workspace.layers[id].file_bytes())
 }
 
 // A layer in use, while a round is planned. Elsewhere it's known by its position among them.
@@ -40,7 +41,8 @@ data Holder {
   layer: Frozen<Layer>,
   sites: List<Size> = [],   // The sites that use it, once for each time that they do.
   groups: List<Size> = [],  // The groups that it has, with the one that saves most first.
-  has_room: Bool = true,    // Whether each of its sites could take another layer.
+  // Whether each of its sites could take another layer, and it isn't pinned.
+  has_room: Bool = true,
   is_split: Bool = false,
 }
 
@@ -61,7 +63,10 @@ type Lead = anchor(Size) | group(Size)
 
 fn plan_round(workspace: Workspace, policy: Policy) -> List<(LayerId, Frozen<Layer>)> {
   ids = Set.of(ids_in_use(workspace))
-  var holders = ids.map(id => Holder { layer: workspace.layers[id] })
+
+  // A pinned layer would be kept beside its pieces, so splitting it would save nothing.
+  var holders =
+    ids.map(id => Holder { layer: workspace.layers[id], has_room: not workspace.pinned.has(id) })
   var room = List<Int>()  // How many more layers each site can take.
   for name, stack in workspace.stacks {
     if not is_site(name) { continue }
@@ -184,6 +189,7 @@ fn admit(
   for number in candidates {
     holder = holders[number]
     if holder.layer.entries != shared.entries {
+      if not holder.has_room { continue }
       for site in holder.sites { added_depth.increment(site) }
       if holder.sites.any(site => added_depth[site] > room[site]) {
         for site in holder.sites { added_depth[site] -= 1 }

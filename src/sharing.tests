@@ -63,6 +63,30 @@ test "sharing keeps each site's looks and its depth limit, and saves what it say
   expect share_additions(edit workspace, policy) == 0
 }
 
+test "a layer that a left-out site keeps isn't split, but may be shared whole" {
+  policy = Policy { min_saving: 1, max_depth: 8 }
+  var split = workspace_of(["lib=123 a=1", "lib=123 a=1", "lib=123 a=2"].map(stack), ["site0"])
+  expect share_additions(edit split, policy) == 0
+
+  var whole = workspace_of(["lib=123", "lib=123", "lib=123 a=2"].map(stack), ["site0"])
+  expect share_additions(edit whole, policy) == 3
+  expect stacks_in(whole) == ["lib=123", "a=2 | lib=123"].map(stack)
+}
+
+test "sharing saves what it says, counting the layers that a left-out site keeps" (
+  kept: List<Sketch>,
+  sites: List<(u8, List<Sketch>)>,
+) {
+  policy = Policy { min_saving: each(1, 300), max_depth: each(2, 5) }
+  left_out: List<Stack> = [sketched_stack(kept)]
+  before = left_out + sites.map(((count, own)) => sketched_stack(kept.first_items(count % 3) + own))
+  var workspace = workspace_of(before, ["site0"])
+  saved = share_additions(edit workspace, policy)
+  after = left_out + stacks_in(workspace)
+  expect saved == stored_bytes(before) - stored_bytes(after)
+  expect saved >= policy.min_saving or after == before
+}
+
 table Plugin | size: Int {
   tiny       | 2
   small      | 3

@@ -47,6 +47,8 @@ fn usage_of_layers(workspace: Workspace) -> Map<LayerId, Run> {
     for id in Set.of(ids) { users.increment(id) }
   }
 
+  for id in workspace.pinned { users.increment(id) }
+
   Map.of(users.into_list(), ((id, count)) => {
     (
       id,

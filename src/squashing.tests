@@ -8,6 +8,12 @@ test "a site's own layers are squashed, and its template stays shared" {
   expect stacks_in(workspace) == [template, template + stack("a=1 b=2"), template + stack("c=3")]
 }
 
+test "a template stays shared with a site that's left out" {
+  var workspace = workspace_of([stack("t=1 | a=1 | b=2"), stack("t=1 | c=3 | d=4")], ["site1"])
+  expect squash_deep_sites(edit workspace, 2) == 1
+  expect stacks_in(workspace) == [stack("t=1 | a=1 b=2")]
+}
+
 test "if shared layers have to be squashed, the smallest are" {
   var workspace = workspace_of([
     stack("big=1234567890 | own=1 | small=1 | mine=2"),

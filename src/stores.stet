@@ -331,7 +331,7 @@ pub fn Store.rearrange<T: Owned>(edit self, work: fn(edit Workspace) -> T) -> T 
   }
 
   @load(@catalog.layers_in_use().keys())
-  var workspace = Workspace.new(@catalog, @loaded)
+  var workspace = Workspace.new(@catalog, @loaded, Set())
   outcome = work(edit workspace)
   @adopt(workspace)
   outcome

@@ -14,6 +14,9 @@ pub type Workspace {
   pub readonly stacks: Stacks,
   pub readonly layers: Layers,
 
+  // The layers that stay in use whatever is done here, since a stack that was left out has them.
+  pub readonly pinned: Set<LayerId>,
+
   // The layers that have taken over files from others, even if a stack had them already.
   pub readonly relied_on: Set<LayerId> = Set(),
 }
@@ -51,14 +54,21 @@ pub spec fn records_moves(was: Workspace, now: Workspace) -> Bool {
     and every id in was.relied_on { now.relied_on.has(id) }
 }
 
-pub fn Workspace.new(catalog: Catalog, take layers: Layers) -> Workspace {
-  require every _, ids in catalog.stacks {
-    every id in ids { layers.has(id) }
+// The sites and restore points that are `left_out` needn't have their layers among `layers`.
+pub fn Workspace.new(catalog: Catalog, take layers: Layers, left_out: Set<Text>) -> Workspace {
+  require every name, ids in catalog.stacks {
+    left_out.has(name) or every id in ids { layers.has(id) }
   }
 
-  claim identical(result.stacks, catalog.stacks) and identical(result.layers, old layers)
+  claim identical(result.stacks, catalog.stacks_except(left_out))
+  claim identical(result.layers, old layers)
 
-  Workspace { stacks: catalog.stacks, layers }
+  var pinned = Set<LayerId>()
+  for name in left_out {
+    pinned.extend(catalog.stacks[name].filter(id => layers.has(id)))
+  }
+
+  Workspace { stacks: catalog.stacks_except(left_out), layers, pinned }
 }
 
 // Replaces the layers from `start` up to `end` in one stack with a single layer, or with none if
@@ -175,7 +185,7 @@ pub fn Workspace.share(edit self, splits: [(LayerId, Frozen<Layer>)]) {
   }
 
   relied_on = with_pieces(@relied_on, replacements)
-  self = Workspace { stacks: rewritten, layers, relied_on }
+  self = Workspace { stacks: rewritten, layers, pinned: @pinned, relied_on }
 }
 
 type Replacements = Map<LayerId, List<LayerId>>
