@@ -786,6 +786,30 @@ test "maintenance succeeds as long as one copy of each file is good" with scenar
   })
 }
 
+// What a step says on standard error when it has met a damaged layer.
+fn damage_report(id: Str, left_out: [Str]) -> Text {
+  "sitestore: layer {id} is damaged or missing\n"
+    + left_out.map(name => "sitestore: left out {name}\n").join("")
+}
+
+test "one site's damaged layer doesn't stop maintenance for another" with scenarios {
+  with_store("create shop; create blog", () => {
+    write_file("v1/index.html", "welcome\n")
+    write_file("v2/{nested(256)}", "deep\n")
+    write_file("s2/post.html", "post\n")
+    for command in ["seal shop v1", "seal shop v2", "seal blog s2"] { _ = ok(command) }
+    id = top_layer("blog")
+    write_file("s/layers/{id}", "junk\n")
+    expect run_command("s maintain --max-depth 1") == CommandResult {
+      exit_code: 3,
+      stdout: "squashed 1 site\nsaved 0 bytes by sharing\nremoved 2 layers, 67,075 bytes\n",
+      stderr: damage_report(id, ["blog"]).repeat(2),
+    }
+
+    expect ok("sites") == "blog 1\nshop 1\n" and ok("cat shop index.html") == "welcome\n"
+  })
+}
+
 test "whatever fails, a squash is made whole or not at all" with scenarios {
   with_store(deep_shop, () => {
     check_all_or_nothing("s squash --max-depth 2", reads: ["s sites", "s ls shop -R", "s check"])
