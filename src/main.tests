@@ -1,4 +1,5 @@
 // These tests run the real main on a simulated machine.
+import bytes
 import sim
 import tasks
 import server/scenarios {
@@ -368,21 +369,26 @@ test "check goes on past a layer that can't be read" with scenarios {
   })
 }
 
-type Fate = intact | flipped | lost | unreadable
+type Fate = intact | flipped | overwritten | lost | unreadable
+
+fn befall(id: Str, fate: Fate) {
+  match fate {
+    :intact => {}
+    :flipped => damage_last_byte(id)
+    :overwritten => write_file("s/layers/{id}", "junk\n")
+    :lost => remove_file("s/layers/{id}")
+    :unreadable => deny(id)
+  }
+}
 
 test "whatever happens to each layer, check lists just the bad ones" with scenarios {
   with_store("{shop}; seal shop edit; seal shop restyle", () => {
     var bad = List<Text>()
     for row in ok("layers shop").lines().reversed() {
       id = row.cut(' ').0
-      match each(Fate.all) {
-        :intact => continue
-        :flipped => damage_last_byte(id)
-        :lost => remove_file("s/layers/{id}")
-        :unreadable => deny(id)
-      }
-
-      bad.push(id)
+      fate = each(Fate.all)
+      befall(id, fate)
+      if fate != :intact { bad.push(id) }
     }
 
     outcome = run_command("s check")
@@ -917,6 +923,166 @@ test "whatever is damaged, maintenance takes no readable file from a site" (
     for at, command in reads {
       if before[at].exit_code == 0 { expect run_command(command) == before[at] }
     }
+  })
+}
+
+// Sites that are made of these often have the same layers, or squash or split to each other's.
+table Bundle | files: Str {
+  a          | "a"
+  b          | "b"
+  a_b        | "a b"
+  a_c        | "a c"
+  a_b_c      | "a b c"
+}
+
+// Returns each name's layers, from the catalog, since a damaged site can't list its own.
+fn saved_stacks() -> Map<Text, List<Text>> {
+  saved = read_file_bytes("s/catalog") else panic("there's no catalog")
+  catalog = bytes.try_decode<catalogs.Catalog>(saved[32..]) else panic("the catalog is damaged")
+  Map.of(catalog.stacks.keys(), name => (copy name, catalog.stacks[name].map(id => codec.hex(id))))
+}
+
+const bundled_sites = ["ann", "bob", "cy"]
+
+// Runs `scene` on a store in which each of those sites has sealed its own history of bundles.
+fn with_bundles(histories: [List<Bundle>], scene: fn()) {
+  with_store("create ann; create bob; create cy", () => {
+    for bundle in Bundle.all {
+      for file in bundle.files.words() { write_file("{bundle.name}/{file}", "text of {file}") }
+    }
+
+    for at, site in bundled_sites {
+      for bundle in histories[at] { _ = ok("seal {site} {bundle.name}") }
+    }
+
+    scene()
+  })
+}
+
+test "whatever is damaged, a step does the rest, and says who was left out" (
+  histories: [(Bundle, List<Bundle>); 3],
+  accidents: [(u8, Fate); 2],
+  depth: u8,
+  is_squash: Bool,
+) with scenarios {
+  set_time_limit(120s)
+  max_depth = 1 + depth % 3
+  with_bundles(histories.map(((first, later)) => [first] + later.first_items(2)), () => {
+    _ = ok("save ann@one")
+    before = saved_stacks()
+    ids = Set.of(before.values().flat_map(stack => copy stack)).keys()
+    fates = Map.of(accidents, ((number, fate)) => (copy ids[number % ids.size], fate))
+    for id, fate in fates { befall(id, fate) }
+    bad = fates.keys().filter(id => fates[id] != :intact)
+    reads = before.keys().flat_map(name => {
+      ["s ls {name} -R"] + ["a", "b", "c"].map(file => "s cat {name} {file}")
+    })
+
+    shown = reads.map(command => run_command(command))
+    step = if is_squash { "squash" } else { "share --min-saving 1" }
+    outcome = run_command("s {step} --max-depth {max_depth}")
+    expect outcome.stdout.lines().size == 1
+    expect outcome.exit_code == if outcome.stderr.is_empty() { 0 } else { 3 }
+    _ = ok("gc")
+    for at, command in reads {
+      if shown[at].exit_code == 0 { expect run_command(command) == shown[at] }
+    }
+
+    // Damage to a file's bytes may go unseen, but no other kind does.
+    for id in ids {
+      if fates.get(id) != :flipped { expect outcome.stderr.contains(id) == bad.has(id) }
+    }
+
+    // A sound site is held back only if it needs the very name of a file that's denied.
+    is_blocked = fates.values().has(:unreadable) and outcome.stderr.contains("can't be mended")
+    for name, stack in saved_stacks() {
+      if outcome.stderr.contains("left out {name}\n") {
+        expect stack == before[name] and (stack.any(id => bad.has(id)) or is_blocked)
+      } else if is_squash and bundled_sites.has(name) {
+        expect stack.size <= max_depth
+      }
+    }
+  })
+}
+
+// cy's layer is the one that ann's and bob's squash to.
+const same_when_squashed: List<List<Bundle>> = [[:a, :b], [:b, :a], [:a_b]]
+
+test "a sound site is squashed even if that gives another's damaged layer" with scenarios {
+  with_bundles(same_when_squashed, () => {
+    id = top_layer("cy")
+    fate = each(Fate.flipped, :overwritten, :lost)
+    befall(id, fate)
+    expect run_command("s squash --max-depth 1") == CommandResult {
+      exit_code: 3,
+      stdout: "squashed 2 sites\n",
+      stderr: "sitestore: layer {id} was damaged or missing, and has been mended\n"
+        + if fate == :flipped { "" } else { "sitestore: left out cy\n" },
+    }
+
+    expect ok("check") == "checked 1 layer\n"
+  })
+}
+
+test "sound sites share among themselves, whatever befalls a third" with scenarios {
+  third = each(Bundle.a, :a_b_c)  // The first is the very layer that they'll share.
+  fate = each(Fate.flipped, :overwritten, :lost, :unreadable)
+  if third == :a and fate == :unreadable { return }  // The next test has that.
+  with_bundles([[:a_b], [:a_c], [third]], () => {
+    id = top_layer("cy")
+    befall(id, fate)
+    outcome = run_command("s share --min-saving 1")
+    for site in ["ann", "bob"] { expect ok("cat {site} a") == "text of a" }
+    expect ok("layers ann").lines().size == 2 and ok("layers bob").lines().size == 2
+    expect ok("layers ann").lines().any(row => ok("layers bob").contains(row))
+    if fate != :flipped {
+      expect outcome.exit_code == 3 and saved_stacks()["cy"] == [id]
+    }
+  })
+}
+
+test "no site is moved onto a layer that stays unreadable, but others go on" with scenarios {
+  with_bundles([[:a, :b], [:b, :a_c], [:a_b]], () => {
+    id = top_layer("cy")
+    deny(id)
+    expect run_command("s squash --max-depth 1") == CommandResult {
+      exit_code: 3,
+      stdout: "squashed 1 site\n",
+      stderr: "sitestore: layer {id} can't be mended: \"s/layers/{id}\": access is denied\n"
+        + "sitestore: left out ann\nsitestore: left out cy\n",
+    }
+
+    expect ok("sites") == "ann 2\nbob 1\ncy 1\n" and ok("cat ann b") == "text of b"
+  })
+}
+
+test "a damaged template holds back only the sites that need its bytes" with scenarios {
+  // ann's squash would rely on the template for a, and its c has no good copy. bob's needs neither.
+  with_bundles([[:a_c], [:a_c, :b], [:a_c]], () => {
+    id = top_layer("cy")
+    for command in ["ann --delete a", "ann a", "bob --delete a"] { _ = ok("seal {command}") }
+    damage_last_byte(id)
+    expect run_command("s squash --max-depth 2") == CommandResult {
+      exit_code: 3,
+      stdout: "squashed 1 site\n",
+      stderr: damage_report(id, ["ann"]),
+    }
+
+    expect ok("sites") == "ann 3\nbob 2\ncy 1\n"
+  })
+}
+
+test "a layer that was being mended when a run failed can't take a file from a sound site"
+    with scenarios {
+  set_time_limit(120s)
+  with_bundles(same_when_squashed, () => {
+    _ = ok("create spare")
+    befall(top_layer("cy"), :lost)
+    command = each("s squash --max-depth 1", "s seal spare a_b")
+    simulate(() => { _ = run_command(command) })
+    _ = run_command("s squash --max-depth 1")
+    main_host().edit_disk((edit disk) => disk.restart(0))
+    expect ok("cat ann b") == "text of b" and ok("sites").starts_with("ann 1\n")
   })
 }
 
