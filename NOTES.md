@@ -1,10 +1,13 @@
 # Notes
 
 ## Open questions
-1. Should one damaged site stop maintenance for all of them? As built, a missing layer or a damaged
-   index anywhere makes `squash` and `share` fail, until it's mended or its users are dropped.
-   `maintain` doesn't reach `gc` then.
-   The alternative is to leave out the sites that are hit, do the rest, and still exit with 3.
+1. What should happen if a sound site squashes or splits to the very layer that another site has, and
+   that layer's file can't be read or replaced, as when its permissions deny both? A layer's name
+   comes from its contents, so there's nowhere else to write it. As built, rule 10 comes before rule
+   9: the sound site is left out, and the step says that the layer can't be mended, and why. The
+   alternative is a format in which one layer can have a second name.
+2. Should a step report a damaged copy that it passed over for a good one? As built it doesn't, and
+   exits with 0, since it left nobody out. `check` reports any such layer that's still in use.
 
 ## Rules that must always hold
 1. Squashing or sharing never changes the listings or the files of any site or restore point.
@@ -17,6 +20,9 @@
 7. A seal never stores a file that the site already has at that path, and adds no layer when the site
    would look the same.
 8. A seal never reads its upload from the store that it's writing to.
+9. Damage to one site never keeps a sound site from being squashed, or unused layers from being
+   removed.
+10. Maintenance takes no readable file from any site or restore point.
 
 ## Other rules that a user would notice
 - A site is too deep with more than 8 layers, and a shared layer has to save 1 MiB. Both are options
@@ -52,13 +58,17 @@
 - A seal is never refused because the site has too many layers. It keeps them until the next `squash`.
 - Restore points aren't squashed, so the layers that they use stay. Sharing does split their layers,
   and may take them past the depth limit, though never a site.
-- If maintenance meets a damaged layer, that step fails and changes nothing. Each of `maintain`'s
-  three steps is saved by itself.
-- `maintain` goes on after a step that fails on a full disk, and then exits with 3.
+- `squash` and `share` leave out all who use a layer that's missing or whose index is bad. Damage to
+  a file's bytes leaves out only those whose new layers need that file, if it has no good copy.
+- Each of `maintain`'s three steps is saved by itself, and reports the damage that it met. A step
+  that fails on a full disk changes nothing, and says only that.
 - Maintenance fills a new layer from any good copy of each file, in any site. So a damaged copy
   doesn't stop that while there's a good one, and the new layer mends it.
-- A squash meets a lower layer when it would leave out a file because that layer has it too. So if
-  that layer is damaged, `squash` fails and the site keeps its good copy.
+- Maintenance checks a layer in use when a site would read a file from it for the first time, as when
+  a squash leaves out a file because a lower layer has it too. If that layer is bad, it's written
+  again from good copies, and the step says so and exits with 3. If it can't be, the site is left out.
+- A layer that a left-out site or restore point uses isn't split, since that would free nothing.
+- A step that leaves someone out may have written layers that it then doesn't use. `gc` removes them.
 - Writers take turns, and readers don't wait for them. `gc` waits until nobody is reading, and then
   keeps readers out until it has had its turn.
 - `gc` works on a full disk. Every other change, even `drop`, needs room for a copy of the catalog.

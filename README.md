@@ -33,7 +33,7 @@ Each command begins with the store's folder. A NAME is a SITE, or a restore poin
 |-|-|
 | `init` | Makes an empty store |
 | `create SITE [--from NAME]` | Starts a site, empty or with NAME's layers |
-| `seal SITE [FOLDER] [--delete PATH]...` | Deletes each PATH and then adds what's in FOLDER, as one layer that holds only what changed. `--delete /` deletes everything, so with a FOLDER it makes the site match that |
+| `seal SITE [FOLDER] [--delete PATH]...` | Deletes each PATH and then adds what's in FOLDER, as one layer that holds only what changed. `--delete /` deletes everything, so with a FOLDER it makes the site match that. FOLDER can't overlap the store, or have a path of more than 256 names |
 | `ls NAME [PATH] [-R]` | Lists a folder, as `SIZE PATH` for a file and `- PATH/` for a folder |
 | `cat NAME PATH` | Prints a file |
 | `export NAME FOLDER` | Writes the whole site to a new folder |
@@ -49,6 +49,12 @@ Each command begins with the store's folder. A NAME is a SITE, or a restore poin
 It exits with 1 if it refuses a request, 2 for a wrong command line, and 3 if a file is damaged or
 can't be read or written. That includes its own output, though a change is made before that's
 printed. A closed pipe ends it with 141. Commands may run at the same time.
+
+If `squash` or `share` meets a layer that's missing, unreadable or damaged, it leaves out the sites
+and restore points that it can't safely rearrange, and does and saves the rest. It names those layers
+and who was left out on standard error, and exits with 3. `maintain` goes on to its later steps after
+that, and after a step that fails on a full disk, and then exits with 3. A damaged catalog stops
+everything.
 
 On a 4-core machine, with 4,000 sites in 9,600 layers that list 1.6 million files, `cat` took 10 ms.
 With 1,000 sites that had each installed a few plugins, maintenance took 4 s and 150 MB of memory,
@@ -84,7 +90,8 @@ the order of the calls that reach the disk. They don't rule out a panic.
 
 **Maintenance**
 - From the catalog that it read to the one that it hands back to be saved, a squash or a share leaves
-  every site and restore point showing the same thing at every path.
+  every site and restore point showing the same thing at every path. Those that it reports as left
+  out keep exactly the layers that they had.
 - Each file is then read from the same layer as before, or from one that was just written or checked
   for damage. Each layer in the new catalog was in the old one, or was just written or checked.
 - `gc` removes a layer only if the catalog that it read doesn't use it, and only after it has saved
@@ -93,7 +100,8 @@ the order of the calls that reach the disk. They don't rule out a panic.
 **Saving**
 - A change takes the lock before it reads the catalog. It replaces that once, after a sync, and
   succeeds only if it has. That the sync covers its new layers is only tested.
-- A layer's file is replaced without an immediate sync only if it was just found not to exist.
+- A layer's file is replaced without an immediate sync only if it was just found not to exist. That
+  a lost layer in use is synced at once too is only tested.
 - `init` writes a catalog only if it has just found none.
 - The compiler checks that no other code writes or removes a file, apart from `export`, making
   folders, and `gc` clearing away unfinished files.
@@ -111,6 +119,9 @@ the order of the calls that reach the disk. They don't rule out a panic.
   itself in sites with room. Sharing is greedy, so it may not find the best saving.
 - That `check` and the reads find damage, which is tried at each byte of a layer and at each moment
   of a `cat`, and that maintenance finds a good copy of a file.
+- Who is left out for damage: that sound sites are still squashed and shared, that the damage and
+  those left out are named, and that `maintain` goes on after that or a full disk. NOTES.md has the
+  one case in which a sound site is left out.
 - That `gc` works on a full disk, and that a power cut then brings back no site without its layers,
   even if the change before it was killed or its sync failed. This takes the disk's word that a sync
   of a folder has saved its names. If a disk says so falsely after an earlier sync failed, a full

@@ -13,7 +13,7 @@ import ./sharing { Policy, Saving }
 import ./site_paths
 import ./sites { PathError }
 import ./squashing { Depth }
-import ./stores { Store, StoreError }
+import ./stores { Damage, Store, StoreError, Trouble }
 import ./uploads { UploadError }
 
 // These are the only ways in which a command writes, replaces or removes a file.
@@ -124,8 +124,8 @@ fn run(path: Path, command: Command) -> u8 {
     :sites => stores.read(path, (edit store) => print_sites(store.catalog))
     :layers(name) => stores.read(path, (edit store) => print_layers(edit store, name))
     :check => stores.read(path, (edit store) => check_layers(store))
-    :squash(options) => squash(path, options.max_depth)
-    :share(options) => share(path, options)
+    :squash(options) => exit_code = squash(path, options.max_depth)
+    :share(options) => exit_code = share(path, options)
     :gc => collect_garbage(path)
     :maintain(options) => exit_code = maintain(path, options)
   }
@@ -153,30 +153,48 @@ fn maintain(path: Path, options: Share) -> u8 {
 }
 
 // A full disk mustn't stop `maintain` before gc, which is the only step that makes room.
-fn tolerate_full_disk<E>(step: fn() fails E | io.Error) -> u8 {
+fn tolerate_full_disk<E>(step: fn() -> u8 fails E | io.Error) -> u8 {
   step() catch io.Error(failure) {
     if failure.reason != :full { fail failure }
-    return report(disk_trouble, "{failure}")
+    report(disk_trouble, "{failure}")
   }
-
-  0
 }
 
-fn squash(path: Path, max_depth: Depth) {
-  count = stores.change(path, (edit store) => {
+fn squash(path: Path, max_depth: Depth) -> u8 {
+  (count, damage) = stores.change(path, (edit store) => {
     store.rearrange((edit workspace) => squashing.squash_deep_sites(edit workspace, max_depth))
   })
 
   print("squashed {count.with_noun("site", "sites")}")
+  report_damage(damage)
 }
 
-fn share(path: Path, options: Share) {
+fn share(path: Path, options: Share) -> u8 {
   policy = Policy { min_saving: options.min_saving, max_depth: options.max_depth }
-  saved = stores.change(path, (edit store) => {
+  (saved, damage) = stores.change(path, (edit store) => {
     store.rearrange((edit workspace) => sharing.share_additions(edit workspace, policy))
   })
 
   print("saved {byte_count(saved)} by sharing")
+  report_damage(damage)
+}
+
+// Returns the exit code of a step that met this damage.
+fn report_damage(damage: Damage) -> u8 {
+  for id, trouble in damage.layers { _ = report_layer(id, trouble) }
+  for name in damage.left_out.keys().sorted() { _ = report(disk_trouble, "left out {name}") }
+  if damage.layers.is_empty() { 0 } else { disk_trouble }
+}
+
+fn report_layer(id: LayerId, trouble: Trouble) -> u8 {
+  problem: LogLine = match trouble {
+    :damaged => "is damaged or missing"
+    :unreadable(failure) => "can't be read: {failure}"
+    :unwritable(failure) => "can't be mended: {failure}"
+    :mended => "was damaged or missing, and has been mended"
+  }
+
+  report(disk_trouble, "layer {system.unquoted_line(codec.hex(id))} {problem}")
 }
 
 fn collect_garbage(path: Path) {
@@ -265,8 +283,7 @@ fn main() -> u8 {
       StoreError(:not_a_store) => report(refused, "that folder isn't a store")
       StoreError(:not_empty) => report(refused, "a new store needs an empty folder")
       StoreError(:damaged_catalog) => report(disk_trouble, "the catalog is damaged")
-      StoreError(:damaged_layer(id)) =>
-        report(disk_trouble, "layer {system.unquoted_line(codec.hex(id))} is damaged or missing")
+      StoreError(:damaged_layer(id)) => report_layer(id, :damaged)
       CheckFailed(_) => report(disk_trouble, "the store is damaged")
       error.Error(failure) => report(disk_trouble, "can't export: {failure}")
       io.Error(failure) => report(disk_trouble, "{failure}")

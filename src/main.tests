@@ -718,6 +718,16 @@ test "a squashed site reads the same, and so does its restore point" with scenar
   })
 }
 
+// What a step says on standard error when it has met a damaged layer.
+fn damage_report(id: Str, left_out: [Str]) -> Text {
+  "sitestore: layer {id} is damaged or missing\n"
+    + left_out.map(name => "sitestore: left out {name}\n").join("")
+}
+
+fn mend_report(id: Str) -> Text {
+  "sitestore: layer {id} was damaged or missing, and has been mended\n"
+}
+
 test "a squash doesn't trade a mended file for the damaged copy beneath it" with scenarios {
   with_store(shop, () => {
     id = top_layer("shop")
@@ -725,8 +735,12 @@ test "a squash doesn't trade a mended file for the damaged copy beneath it" with
     write_file("mend/index.html", "welcome")
     for command in ["seal shop --delete index.html", "seal shop mend"] { _ = ok(command) }
     outcome = run_command("s maintain --max-depth 2")
-    expect ok("cat shop index.html") == "welcome"
-    expect outcome == failure(3, "layer {id} is damaged or missing")
+    expect ok("cat shop index.html") == "welcome" and ok("check") == "checked 1 layer\n"
+    expect outcome == CommandResult {
+      exit_code: 3,
+      stdout: "squashed 1 site\nsaved 0 bytes by sharing\nremoved 2 layers, 109 bytes\n",
+      stderr: mend_report(id),
+    }
   })
 }
 
@@ -760,7 +774,12 @@ test "maintenance doesn't copy damaged bytes into a new layer" with scenarios {
     id = top_layer("shop")
     damage_last_byte(id)
     layers = ok("layers shop")
-    expect run_command("s maintain --max-depth 2") == failure(3, "layer {id} is damaged or missing")
+    expect run_command("s maintain --max-depth 2") == CommandResult {
+      exit_code: 3,
+      stdout: "squashed 0 sites\nsaved 0 bytes by sharing\nremoved 0 layers, 0 bytes\n",
+      stderr: damage_report(id, ["shop"]),
+    }
+
     expect ok("layers shop") == layers
   })
 }
@@ -790,12 +809,6 @@ test "maintenance succeeds as long as one copy of each file is good" with scenar
     _ = ok(each("squash --max-depth 1", "share --min-saving 1"))
     for site in sites { expect ok("cat {site} index.html") == "welcome" }
   })
-}
-
-// What a step says on standard error when it has met a damaged layer.
-fn damage_report(id: Str, left_out: [Str]) -> Text {
-  "sitestore: layer {id} is damaged or missing\n"
-    + left_out.map(name => "sitestore: left out {name}\n").join("")
 }
 
 test "one site's damaged layer doesn't stop maintenance for another" with scenarios {
@@ -850,8 +863,13 @@ test "a site isn't moved onto a damaged shared layer" with scenarios {
   with_store("{twins}; drop blog; create spare; seal spare restyle", () => {
     id = top_layer("spare")
     damage_last_byte(id)
-    expect run_command("s share --min-saving 1") == failure(3, "layer {id} is damaged or missing")
-    expect ok("cat shop css/dark.css") == "black"
+    expect run_command("s share --min-saving 1") == CommandResult {
+      exit_code: 3,
+      stdout: "saved 5 bytes by sharing\n",
+      stderr: mend_report(id),
+    }
+
+    for site in ["shop", "spare"] { expect ok("cat {site} css/dark.css") == "black" }
   })
 }
 
@@ -862,9 +880,14 @@ test "a site isn't moved back onto a damaged layer that's hidden in its own stac
     _ = ok("seal shop --delete css/dark.css")
     _ = ok("seal shop restyle --delete index.html")
     _ = ok("seal shop theme")
-    outcome = run_command(each("s squash --max-depth 2", "s share --min-saving 1"))
+    (command, stdout) = each(
+      ("s squash --max-depth 2", "squashed 1 site\n"),
+      ("s share --min-saving 1", "saved 12 bytes by sharing\n"),
+    )
+
+    outcome = run_command(command)
     expect ok("cat shop css/dark.css") == "black"
-    expect outcome == failure(3, "layer {id} is damaged or missing")
+    expect outcome == CommandResult { exit_code: 3, stdout, stderr: mend_report(id) }
   })
 }
 
@@ -1016,8 +1039,7 @@ test "a sound site is squashed even if that gives another's damaged layer" with 
     expect run_command("s squash --max-depth 1") == CommandResult {
       exit_code: 3,
       stdout: "squashed 2 sites\n",
-      stderr: "sitestore: layer {id} was damaged or missing, and has been mended\n"
-        + if fate == :flipped { "" } else { "sitestore: left out cy\n" },
+      stderr: mend_report(id) + if fate == :flipped { "" } else { "sitestore: left out cy\n" },
     }
 
     expect ok("check") == "checked 1 layer\n"

@@ -21,6 +21,13 @@ import ./workspaces { Workspace, looks_like, moves_are_known }
 
 pub type StoreError = not_a_store | not_empty | damaged_catalog | damaged_layer(LayerId)
 
+// What maintenance found wrong with a layer.
+pub type Trouble = damaged | unreadable(io.Error) | unwritable(io.Error) | mended
+type Troubles = Map<LayerId, Trouble>
+
+// The bad layers that maintenance met, and the sites and restore points that it left as they were.
+pub data Damage { layers: Troubles = Map(), left_out: Set<Text> = Set() }
+
 data Location { layer: LayerId, offset: Size }
 
 pub type Store {
@@ -257,9 +264,11 @@ fn Store.pass_on_from<E>(
   }
 }
 
-// Returns the places in the loaded layers that have each file's bytes, whatever its path is there.
-fn Store.sources(self) -> Map<Content, List<Location>> {
-  var sources = Map<Content, List<Location>>()
+// The places in the loaded layers that have each file's bytes, whatever its path is there.
+type Sources = Map<Content, List<Location>>
+
+fn Store.sources(self) -> Sources {
+  var sources = Sources()
   for id, layer in @loaded {
     for (content, offset) in layer_files.files(layer, @offsets[id]) {
       sources.get_or_insert(content, []).push(Location { layer: id, offset })
@@ -269,14 +278,43 @@ fn Store.sources(self) -> Map<Content, List<Location>> {
   sources
 }
 
-// Returns the first good copy. The last isn't tried, since copying it will show what's wrong.
-fn Store.best_source(self, copies: [Location], content: Content) -> Location {
+type NoGoodCopy { troubles: Troubles }
+type WriteFailure { cause: io.Error }
+
+// Passes on the first good copy. The last isn't tried first, since copying it shows what's wrong.
+fn Store.pass_on_any(self, copies: [Location], content: Content, add: fn([u8]) fails io.Error) {
+  var troubles = Troubles(), chosen = copies[copies.size - 1]
   for location in copies[..copies.size - 1] {
-    @pass_on_from(location, content, _ => {}) catch _ { continue }
-    return location
+    if @trouble_copying(location, content, _ => {}) is some(trouble) {
+      troubles[location.layer] = trouble
+    } else {
+      chosen = location
+      break
+    }
   }
 
-  copies[copies.size - 1]
+  troubles[chosen.layer] = @trouble_copying(chosen, content, add) else return
+  fail NoGoodCopy { troubles }
+}
+
+// Returns what's wrong with the copy, if anything. It fails only if `add` does.
+fn Store.trouble_copying(
+  self,
+  location: Location,
+  content: Content,
+  add: fn([u8]) fails io.Error,
+) -> Trouble? {
+  @pass_on_from(location, content, chunk => add(chunk) catch cause {
+    fail WriteFailure { cause }
+  }) catch e {
+    return match e {
+      StoreError(_) => :damaged
+      io.Error(failure) => :unreadable(failure)
+      WriteFailure(failure) => fail failure.cause
+    }
+  }
+
+  none
 }
 
 // Reads all of a layer's file, and returns whether it's there and undamaged.
@@ -286,6 +324,11 @@ pub fn Store.is_intact(self, id: LayerId) -> Bool {
   layer_files.files(found.layer, found.offsets).all(((content, offset)) => {
     layer_files.pass_on(file, offset, content.size, _ => {}) == content
   })
+}
+
+fn Store.trouble_with(self, id: LayerId) -> Trouble? {
+  is_intact = @is_intact(id) catch failure { return :unreadable(failure) }
+  if is_intact { none } else { :damaged }
 }
 
 // Writes a layer's file, so that the catalog may use it. `source` passes on each file's bytes.
@@ -301,7 +344,7 @@ pub fn Store.write_layer<E>(
   }
 
   id = layer_files.id_of(layer)
-  @save_layer(id, layer, source)
+  @save_layer(id, layer, is_used: not @catalog.users(id).is_empty(), source: source)
   @unsynced.push(layer_path(id))
   id
 }
@@ -310,84 +353,185 @@ fn Store.save_layer<E>(
   self,
   id: LayerId,
   layer: Layer,
+  is_used: Bool,
   source: fn(Str, Content, fn([u8]) fails io.Error) fails E | io.Error,
 ) {
   claim before io.Folder.save_with(_, saved, durable: is_durable) {
-    is_durable or last io.Folder.exists(_, saved) returned false
+    is_durable or (not is_used and last io.Folder.exists(_, saved) returned false)
   }
 
   // A file of that name may be damaged, or torn by a crash, so it's written again. But it may also
-  // be in use, and then its replacement can't wait to be synced with the others.
+  // be in use, and then its replacement can't wait to be synced with the others. Nor can a layer
+  // in use that was lost, since the next run would take it for saved and move sites onto it.
   path = layer_path(id)
-  @folder.save_with(path, durable: @folder.exists(path), fill: add => {
+  @folder.save_with(path, durable: is_used or @folder.exists(path), fill: add => {
     layer_files.write(layer, add, (file_path, content) => source(file_path, content, add))
   })
 }
 
-// Lets `work` rearrange all the stacks, and writes the new layers that they end up with.
-pub fn Store.rearrange<T: Owned>(edit self, work: fn(edit Workspace) -> T) -> T {
-  claim if succeeds {
-    last Store.adopt(_, workspace) returned _ and identical(@catalog.stacks, workspace.stacks)
+// Lets `work` rearrange the stacks, and writes the new layers that they end up with. Damage to a
+// file's bytes only shows as they're copied, so `work` starts again without the stacks that it hit.
+pub fn Store.rearrange<T: Owned>(edit self, work: fn(edit Workspace) -> T) -> (T, Damage) {
+  claim if succeeds { last Store.adopt returned true }
+  claim before Store.adopt(_, _, ready) {
+    every id in ready { is_vouched_for(id) }
   }
 
-  @load(@catalog.layers_in_use().keys())
-  var workspace = Workspace.new(@catalog, @loaded, Set())
-  outcome = work(edit workspace)
-  @adopt(workspace)
-  outcome
+  // Whoever is left out keeps exactly the layers that they had.
+  claim if succeeds {
+    every name in result.1.left_out { @catalog.stacks.get(name) == (old @catalog).stacks.get(name) }
+  }
+
+  var damage = @load_all(), ready = Set<LayerId>()
+  loop {
+    invariant identical(@catalog, old @catalog)
+
+    var workspace = Workspace.new(@catalog, @loaded, damage.left_out)
+    outcome = work(edit workspace)
+    if @adopt(workspace, edit ready, edit damage) { return (outcome, damage) }
+  }
+}
+
+// Loads the index of each layer in use, and leaves out the users of those that it can't.
+fn Store.load_all(edit self) -> Damage {
+  claim identical(@catalog, old @catalog)
+
+  var damage = Damage {}
+  for id in @catalog.layers_in_use() {
+    _ = @layer(id) catch e {
+      damage.layers[id] = match e {
+        StoreError(_) => :damaged
+        io.Error(failure) => :unreadable(failure)
+      }
+    }
+  }
+
+  for name, ids in @catalog.stacks {
+    if ids.any(id => damage.layers.has(id)) { damage.left_out.add(name) }
+  }
+
+  damage
 }
 
 // Makes the workspace's stacks the catalog's. Each caller has to prove that every site and restore
-// point will show what it does now.
-fn Store.adopt(edit self, workspace: Workspace) {
-  proved require looks_like(workspace, @catalog.stacks, @loaded)
-  proved require moves_are_known(workspace, @catalog.stacks, @loaded)
-  claim if succeeds { identical(@catalog.stacks, workspace.stacks) }
+// point will show what it does now. If damage keeps some stacks from having their new layers, it
+// leaves those out, and returns false with the catalog as it was. `ready` has the layers that have
+// been written or checked, so that a later call needn't do that again.
+fn Store.adopt(
+  edit self,
+  workspace: Workspace,
+  edit ready: Set<LayerId>,
+  edit damage: Damage,
+) -> Bool {
+  proved require looks_like(workspace, @catalog.stacks_except(damage.left_out), @loaded)
+  proved require moves_are_known(workspace, @catalog.stacks_except(damage.left_out), @loaded)
+  claim identical(@loaded, old @loaded)
+  claim if succeeds and not result { identical(@catalog, old @catalog) }
+  claim if succeeds and result {
+    identical(damage.left_out, old damage.left_out) and every name: Str {
+      @catalog.stacks.get(name)
+        == if damage.left_out.has(name) {
+          (old @catalog).stacks.get(name)
+        } else {
+          workspace.stacks.get(name)
+        }
+    }
+  }
+
+  claim every id in ready { (old ready).has(id) or is_vouched_for(id) }
 
   // The new catalog names no layer that isn't on disk.
-  claim if succeeds {
+  claim if succeeds and result {
     every _, ids in workspace.stacks {
-      every id in ids { is_in_use(old @catalog, id) or is_vouched_for(id) }
+      every id in ids { is_in_use(old @catalog, id) or ready.has(id) }
     }
   }
 
   // Nor does a site trade its own good copy of a file for a damaged one.
-  claim if succeeds {
+  claim if succeeds and result {
     every name, ids in workspace.stacks {
       every path: Str {
         if shows_file(workspace.layers, ids, path)
             and decider(workspace.layers, ids, path) is some(id) {
-          decider(old @loaded, (old @catalog).stacks.get(name) else [], path) == id
-            or is_vouched_for(id)
+          decider(old @loaded, (old @catalog).stacks.get(name) else [], path) == id or ready.has(id)
         }
       }
     }
   }
 
   claim before Store.save_layer(_, id, layer) { identical(layer, workspace.layers[id].value) }
+
+  // A layer in use is synced as it's written, and any other before the catalog is saved.
   claim if succeeds {
-    every Store.save_layer(_, id) returned _ { @unsynced.has(layer_path(id)) }
-  }
-
-  in_use = @catalog.layers_in_use()
-  gained = gained_layers(@catalog, in_use, workspace)
-  sources = @sources()
-  for id in gained {
-    invariant every done in gained { _rest.has(done) or is_vouched_for(done) }
-    invariant every Store.save_layer(_, done) returned _ { @unsynced.has(layer_path(done)) }
-
-    if in_use.has(id) {
-      if not @is_intact(id) { fail StoreError.damaged_layer(id) }
-    } else {
-      @save_layer(id, workspace.layers[id], (_, content, add) => {
-        @pass_on_from(@best_source(sources[content], content), content, add)
-      })
-
-      @unsynced.push(layer_path(id))
+    every Store.save_layer(_, id, _, is_used) returned _ {
+      is_used or @unsynced.has(layer_path(id))
     }
   }
 
-  @catalog = Catalog.of(workspace.stacks)
+  in_use = @catalog.layers_in_use()
+  sources = @sources()
+  var is_complete = true
+  for id, names in gained_layers(@catalog, workspace) {
+    if ready.has(id) { continue }
+    is_ready = if in_use.has(id) {
+      @mend(id, workspace.layers[id], sources, edit damage.layers)
+    } else {
+      @copy_layer(id, workspace.layers[id], false, sources, edit damage.layers)
+    }
+
+    if is_ready {
+      ready.add(id)
+      if not in_use.has(id) { @unsynced.push(layer_path(id)) }
+    } else {
+      damage.left_out.extend(names)
+      is_complete = false
+    }
+  }
+
+  if not is_complete { return false }
+  var stacks = copy @catalog.stacks
+  for name, ids in workspace.stacks { stacks[name] = ids }
+  @catalog = Catalog.of(stacks)
+  true
+}
+
+// Writes a layer from the loaded ones. Returns false if one of its files has no good copy.
+fn Store.copy_layer(
+  self,
+  id: LayerId,
+  layer: Layer,
+  is_used: Bool,
+  sources: Sources,
+  edit troubles: Troubles,
+) -> Bool {
+  @save_layer(
+    id,
+    layer,
+    is_used,
+    (_, content, add) => @pass_on_any(sources[content], content, add),
+  ) catch NoGoodCopy(lost) {
+    for source, trouble in lost.troubles { troubles[source] = trouble }
+    return false
+  }
+
+  true
+}
+
+// Checks a layer in use, and writes it again if it's bad, since a sound site may squash or split to
+// just the layer that another has lost. Returns whether it's good now.
+fn Store.mend(self, id: LayerId, layer: Layer, sources: Sources, edit troubles: Troubles) -> Bool {
+  troubles[id] = @trouble_with(id) else return true
+  is_copied = @copy_layer(id, layer, true, sources, edit troubles) catch failure {
+    if failure.reason is :full { fail failure }
+    troubles[id] = :unwritable(failure)
+    false
+  }
+
+  if not is_copied { return false }
+
+  // A file that's replaced keeps its permissions, so it may be no more readable than it was.
+  troubles[id] = @trouble_with(id) else :mended
+  troubles[id] is :mended
 }
 
 // Whether the layer has just been written, or read and found undamaged.
@@ -395,18 +539,25 @@ spec fn is_vouched_for(id: LayerId) -> Bool {
   Store.save_layer(_, id) returned _ or Store.is_intact(_, id) returned true
 }
 
-// Returns the layers that a site may now read a file from, and didn't before.
-fn gained_layers(catalog: Catalog, in_use: Set<LayerId>, workspace: Workspace) -> Set<LayerId> {
-  claim every id in workspace.relied_on { result.has(id) or not in_use.has(id) }
+// Returns the layers that a stack may now read a file from, and didn't before, with those stacks.
+fn gained_layers(catalog: Catalog, workspace: Workspace) -> Map<LayerId, List<Text>> {
   claim every name, ids in workspace.stacks {
     every id in ids {
-      result.has(id) or (catalog.stacks.get(name) is some(before) and before.has(id))
+      result.has(id)
+        or (catalog.stacks.get(name) is some(before)
+          and before.has(id)
+          and not workspace.relied_on.has((name, id)))
     }
   }
 
-  var gained = workspace.relied_on.intersection(in_use)
+  var gained = Map<LayerId, List<Text>>()
   for name, ids in workspace.stacks {
-    gained.add_all(Set.of(ids).difference(Set.of(catalog.stacks[name])))
+    before = Set.of(catalog.stacks[name])
+    for id in ids {
+      if not before.has(id) or workspace.relied_on.has((name, id)) {
+        gained.get_or_insert(id, []).push(name)
+      }
+    }
   }
 
   gained

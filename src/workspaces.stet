@@ -10,6 +10,8 @@ import ./layers { Layer, layer_answer }
 import ./stacks
 import ./trimming
 
+pub type Reliances = Set<(Text, LayerId)>  // A stack's name, and a layer.
+
 pub type Workspace {
   pub readonly stacks: Stacks,
   pub readonly layers: Layers,
@@ -17,8 +19,8 @@ pub type Workspace {
   // The layers that stay in use whatever is done here, since a stack that was left out has them.
   pub readonly pinned: Set<LayerId>,
 
-  // The layers that have taken over files from others, even if a stack had them already.
-  pub readonly relied_on: Set<LayerId> = Set(),
+  // The layers that have taken over files from others in a stack, even if it had them already.
+  pub readonly relied_on: Reliances = Set(),
 }
   claim every _, ids in @stacks { has_all(@layers, ids) }
 
@@ -43,7 +45,8 @@ pub spec fn moves_are_known(now: Workspace, stacks_before: Stacks, layers_before
   keeps_layers(layers_before, now.layers) and every name, ids in now.stacks {
     every path: Str {
       if shows_file(now.layers, ids, path) and decider(now.layers, ids, path) is some(id) {
-        now.relied_on.has(id) or decider(layers_before, stacks_before.get(name) else [], path) == id
+        now.relied_on.has((name, id))
+          or decider(layers_before, stacks_before.get(name) else [], path) == id
       }
     }
   }
@@ -51,7 +54,7 @@ pub spec fn moves_are_known(now: Workspace, stacks_before: Stacks, layers_before
 
 pub spec fn records_moves(was: Workspace, now: Workspace) -> Bool {
   moves_are_known(now, was.stacks, was.layers)
-    and every id in was.relied_on { now.relied_on.has(id) }
+    and every reliance in was.relied_on { now.relied_on.has(reliance) }
 }
 
 // The sites and restore points that are `left_out` needn't have their layers among `layers`.
@@ -81,16 +84,16 @@ pub fn Workspace.squash(edit self, name: Str, start: Size, end: Size) {
   below = stack_of(@layers, ids[..start])
   flat = stacks.flatten(stack_of(@layers, ids[start..end]))
   squashed = trimming.trim(flat, below)
-  @relied_on.add_all(holders_of_trimmed_files(@layers, ids[..start], flat, squashed))
+  rely(edit @relied_on, name, holders_of_trimmed_files(@layers, ids[..start], flat, squashed))
   replacement = add(edit @layers, squashed)
-  @relied_on.extend(replacement)
+  rely(edit @relied_on, name, Set.of(replacement))
   @stacks[name] = ids[..start] + replacement[..] + ids[end..]
 
   prove every path: Str {
     answer(@layers, @stacks[name], path).node() == answer(was.layers, ids, path).node()
       and if shows_file(was.layers, ids, path)
           and decider(@layers, @stacks[name], path) is some(id) {
-            @relied_on.has(id) or decider(was.layers, ids, path) == id
+            @relied_on.has((name, id)) or decider(was.layers, ids, path) == id
           }
   } by {
     prove ids == ids[..start] + ids[start..end] + ids[end..]
@@ -110,6 +113,13 @@ pub fn Workspace.squash(edit self, name: Str, start: Size, end: Size) {
   } by {
     more_layers_change_no_path(was.layers, @layers, stack)
   }
+}
+
+fn rely(edit relied_on: Reliances, name: Str, ids: Set<LayerId>) {
+  claim every reliance in old relied_on { relied_on.has(reliance) }
+  claim every id in ids { relied_on.has((name, id)) }
+
+  for id in ids { relied_on.add((name, id)) }
 }
 
 // Returns the layers of `below` that show the files that `whole` has and `trimmed` doesn't.
@@ -184,20 +194,27 @@ pub fn Workspace.share(edit self, splits: [(LayerId, Frozen<Layer>)]) {
     rewritten[name] = replaced(ids, replacements, @layers, layers)
   }
 
-  relied_on = with_pieces(@relied_on, replacements)
+  relied_on = with_pieces(@relied_on, @stacks, replacements)
   self = Workspace { stacks: rewritten, layers, pinned: @pinned, relied_on }
 }
 
 type Replacements = Map<LayerId, List<LayerId>>
 
-fn with_pieces(take ids: Set<LayerId>, replacements: Replacements) -> Set<LayerId> {
-  claim every id in old ids { result.has(id) }
-  claim every _, pieces in replacements {
-    every piece in pieces { result.has(piece) }
+fn with_pieces(take relied_on: Reliances, stacks: Stacks, replacements: Replacements) -> Reliances {
+  claim every reliance in old relied_on { result.has(reliance) }
+  claim every name, ids in stacks {
+    every id in ids {
+      every piece in replacements.get(id) else [] { result.has((name, piece)) }
+    }
   }
 
-  for _, pieces in replacements { ids.extend(pieces) }
-  ids
+  for name, ids in stacks {
+    for id in ids {
+      if replacements.get(id) is some(pieces) { rely(edit relied_on, name, Set.of(pieces)) }
+    }
+  }
+
+  relied_on
 }
 
 // Each replacement answers as its layer did.
