@@ -372,14 +372,13 @@ fn Store.save_layer<E>(
 // Lets `work` rearrange the stacks, and writes the new layers that they end up with. Damage to a
 // file's bytes only shows as they're copied, so `work` starts again without the stacks that it hit.
 pub fn Store.rearrange<T: Owned>(edit self, work: fn(edit Workspace) -> T) -> (T, Damage) {
-  claim if succeeds { last Store.adopt returned true }
   claim before Store.adopt(_, _, ready) {
     every id in ready { is_vouched_for(id) }
   }
 
-  // Whoever is left out keeps exactly the layers that they had.
   claim if succeeds {
-    every name in result.1.left_out { @catalog.stacks.get(name) == (old @catalog).stacks.get(name) }
+    last Store.adopt(_, workspace) returned true
+      and is_adopted(old @catalog, @catalog, workspace, result.1.left_out)
   }
 
   var damage = @load_all(), ready = Set<LayerId>()
@@ -428,14 +427,8 @@ fn Store.adopt(
   claim identical(@loaded, old @loaded)
   claim if succeeds and not result { identical(@catalog, old @catalog) }
   claim if succeeds and result {
-    identical(damage.left_out, old damage.left_out) and every name: Str {
-      @catalog.stacks.get(name)
-        == if damage.left_out.has(name) {
-          (old @catalog).stacks.get(name)
-        } else {
-          workspace.stacks.get(name)
-        }
-    }
+    identical(damage.left_out, old damage.left_out)
+      and is_adopted(old @catalog, @catalog, workspace, damage.left_out)
   }
 
   claim every id in ready { (old ready).has(id) or is_vouched_for(id) }
@@ -532,6 +525,14 @@ fn Store.mend(self, id: LayerId, layer: Layer, sources: Sources, edit troubles: 
   // A file that's replaced keeps its permissions, so it may be no more readable than it was.
   troubles[id] = @trouble_with(id) else :mended
   troubles[id] is :mended
+}
+
+// Whoever is left out keeps exactly the layers that they had, and the rest have the workspace's.
+spec fn is_adopted(was: Catalog, now: Catalog, workspace: Workspace, left_out: Set<Text>) -> Bool {
+  every name: Str {
+    now.stacks.get(name)
+      == if left_out.has(name) { was.stacks.get(name) } else { workspace.stacks.get(name) }
+  }
 }
 
 // Whether the layer has just been written, or read and found undamaged.

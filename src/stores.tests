@@ -1,3 +1,4 @@
+import file_details
 import system { FakeDisk }
 import ./samples
 import ./sites
@@ -95,4 +96,23 @@ test "a site that's deeper than an upload may be is still read, squashed and del
     sites.read_file(edit store, "shop", "{folder}b", chunk => contents.extend(chunk))
     expect contents == "deep".bytes
   })
+}
+
+test "a site isn't moved onto a layer that's as unreadable once it's written again" {
+  init("s")
+  change("s", (edit store) => {
+    for (site, words) in [("blog", "a=x b=x"), ("shop", "a=x"), ("shop", "b=x")] {
+      if not store.catalog.stacks.has(site) { store.catalog.create(site, none) }
+      store.catalog.push(site, store.write_layer(samples.layer(words), (_, _, add) => add("x")))
+    }
+  })
+
+  id = layer_files.id_of(samples.layer("a=x b=x"))
+  file_details.chmod("s/layers/{codec.hex(id)}", 0o200)
+  (count, damage) = change("s", (edit store) => {
+    store.rearrange((edit workspace) => squashing.squash_deep_sites(edit workspace, 1))
+  })
+
+  expect count == 0 and damage.left_out == Set.of(["blog", "shop"].map(name => copy name))
+  expect damage.layers[id] is :unreadable(_)
 }
