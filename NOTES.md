@@ -61,7 +61,7 @@
 - `squash` and `share` leave out all who use a layer that's missing or whose index is bad. Damage to
   a file's bytes leaves out only those whose new layers need that file, if it has no good copy.
 - Each of `maintain`'s three steps is saved by itself, and reports the damage that it met. A step
-  that fails on a full disk changes nothing, and says only that.
+  that fails on a full disk changes no site, and says only that.
 - Maintenance fills a new layer from any good copy of each file, in any site. So a damaged copy
   doesn't stop that while there's a good one, and the new layer mends it.
 - Maintenance checks a layer in use when a site would read a file from it for the first time, as when

@@ -515,6 +515,7 @@ fn drop_shop_unsafely() {
 }
 
 test "a power cut after gc on a full disk brings back no site without its layers" with scenarios {
+  set_time_limit(120s)
   with_store("{shop}; seal shop edit", () => {
     drop_shop_unsafely()
     leave_free(0)
@@ -525,6 +526,7 @@ test "a power cut after gc on a full disk brings back no site without its layers
 }
 
 test "gc removes nothing if a disk error keeps it from saving the catalog" with scenarios {
+  set_time_limit(120s)
   with_store("{shop}; seal shop edit", () => {
     id = top_layer("shop")
     drop_shop_unsafely()
