@@ -1,13 +1,12 @@
 # Notes
 
 ## Open questions
-1. What should happen if a sound site squashes or splits to the very layer that another site has, and
-   that layer's file can't be read or replaced, as when its permissions deny both? A layer's name
-   comes from its contents, so there's nowhere else to write it. As built, rule 10 comes before rule
-   9: the sound site is left out, and the step says that the layer can't be mended, and why. The
-   alternative is a format in which one layer can have a second name.
-2. Should a step report a damaged copy that it passed over for a good one? As built it doesn't, and
-   exits with 0, since it left nobody out. `check` reports any such layer that's still in use.
+1. Should a rollout add a release's new file to a folder that the customer deleted and created again?
+   As built it does, since only what a site shows counts, and never its history. So for rule 2, a
+   rollout puts files in on the customer's behalf. What they deleted from the release that they
+   follow stays deleted, unless one release that they take drops it and a later rollout adds it anew.
+2. Should a rollout exit with 3 if it mends a layer and leaves nobody out? As built it does, and says
+   so, as maintenance does.
 
 ## Rules that must always hold
 1. Squashing or sharing never changes the listings or the files of any site or restore point.
@@ -23,6 +22,11 @@
 9. Damage to one site never keeps a sound site from being squashed, or unused layers from being
    removed.
 10. Maintenance takes no readable file from any site or restore point.
+11. A rollout never undoes my change: a file that I added, edited or deleted, compared with the
+    release that I follow, stays as I had it.
+12. In a rollout my site takes every change that doesn't conflict and follows the new release, or
+    stays exactly as it was. No restore point changes.
+13. A release stays for as long as any site or restore point follows it.
 
 ## Other rules that a user would notice
 - A site is too deep with more than 8 layers, and a shared layer has to save 1 MiB. Both are options
@@ -63,12 +67,26 @@
 - Each of `maintain`'s three steps is saved by itself, and reports the damage that it met. A step
   that fails on a full disk changes no site, and says only that.
 - Maintenance fills a new layer from any good copy of each file, in any site. So a damaged copy
-  doesn't stop that while there's a good one, and the new layer mends it.
+  doesn't stop that while there's a good one, and the new layer mends it. The step says nothing of
+  the copy that it passed over, and exits with 0.
 - Maintenance checks a layer in use when a site would read a file from it for the first time, as when
   a squash leaves out a file because a lower layer has it too. If that layer is bad, it's written
-  again from good copies, and the step says so and exits with 3. If it can't be, the site is left out.
+  again from good copies, and the step says so and exits with 3. If it can't be, the site is left out,
+  even if it's sound: rule 10 comes before rule 9.
 - A layer that a left-out site or restore point uses isn't split, since that would free nothing.
 - A step that leaves someone out may have written layers that it then doesn't use. `gc` removes them.
+- `sites` shows what a restore point follows too, and a refused `drop` names the first follower that
+  `sites` lists. A template can be dropped, and its releases can still be followed and rolled out.
+- A site that's named twice in a rollout is updated once. A restore point in place of a site, or a
+  site in place of a release, is a wrong command line.
+- To update a site, a rollout needs the index of each layer of the site and of both releases, and a
+  good copy, in any site, of each file that the site takes. It reports no other damage, except that
+  if the site's new layer is already in use, that's checked and mended as by maintenance.
+- A dry run mends nothing. It reports such a layer if it's missing or its index is bad, and counts
+  the site as updated. If the layer is unreadable, it leaves the site out.
+- A rollout that can't write a new layer or the catalog, as on a full disk, changes no site and says
+  only that. It's never refused because a site has too many layers.
+- Sites that take different parts of a release each get a copy of their part, until `share`.
 - Writers take turns, and readers don't wait for them. `gc` waits until nobody is reading, and then
   keeps readers out until it has had its turn.
 - `gc` works on a full disk. Every other change, even `drop`, needs room for a copy of the catalog.
