@@ -1,4 +1,4 @@
-// Which layers each site and each restore point is made of.
+// Which layers each site and each restore point is made of, and which release it follows.
 import bytes { Bytes }
 import ./layers { Digest }
 
@@ -27,11 +27,21 @@ pub fn site_of(name: Str) -> Str {
 // Each stack has its bottom layer first.
 pub type Stacks = Map<Text, List<LayerId>>
 
-pub type Catalog { pub readonly stacks: Stacks = Map() }
+pub type Catalog {
+  pub readonly stacks: Stacks = Map(),
+
+  // The release that each follower is built on, which is a restore point of another site.
+  pub readonly follows: Map<Text, Text> = Map(),
+}
+  // A release stays for as long as any site or restore point follows it.
+  claim every follower, release in @follows { @stacks.has(follower) and @stacks.has(release) }
+
   // A restore point stays as it was saved, until it's dropped.
   claim every method except [drop] {
     every name, stack in old @stacks {
-      if name.has('@') { @stacks.get(name) == stack }
+      if name.has('@') {
+        @stacks.get(name) == stack and @follows.get(name) == (old @follows).get(name)
+      }
     }
   }
 
@@ -39,7 +49,24 @@ pub Catalog is Bytes { is_saved = true }
 
 pub fn Catalog.of(take stacks: Stacks) -> Catalog { Catalog { stacks } }
 
-pub type NameError = unknown(Text) | taken(Text) | has_points(Text)
+// Returns this catalog with other layers for the names in `changed`.
+pub fn Catalog.with_stacks(self, changed: Stacks) -> Catalog {
+  claim identical(result.follows, @follows)
+  claim every name: Str {
+    result.stacks.get(name) == (changed.get(name) else @stacks.get(name))
+  }
+
+  var stacks = copy @stacks
+  for name, ids in changed { stacks[name] = ids }
+  Catalog { ..copy self, stacks }
+}
+
+pub type NameError =
+  | unknown(Text)
+  | taken(Text)
+  | has_points(Text)
+  | own_point(Text)
+  | followed(release: Text, follower: Text)
 
 pub fn Catalog.stack(self, name: Str) -> [LayerId] {
   @stacks.get(name) else fail NameError.unknown(name)
@@ -70,34 +97,60 @@ pub fn Catalog.stacks_except(self, names: Set<Text>) -> Stacks {
   @stacks.filter((name, _) => not names.has(name))
 }
 
-// Whether `name` now has `stack`, and every other site and restore point is as it was.
-pub spec fn only_sets(was: Catalog, now: Catalog, name: Str, stack: List<LayerId>?) -> Bool {
+// Whether `name` now has `stack` and follows `release`, and every other site and restore point is
+// as it was.
+pub spec fn only_sets(
+  was: Catalog,
+  now: Catalog,
+  name: Str,
+  stack: List<LayerId>?,
+  release: Text?,
+) -> Bool {
   every other: Str {
     now.stacks.get(other) == if other == name { stack } else { was.stacks.get(other) }
+      and now.follows.get(other) == if other == name { release } else { was.follows.get(other) }
   }
 }
 
-// Starts a site that's empty, or that has what `template` has now.
+// Starts a site that's empty, or that has and follows what `template` does now.
 pub fn Catalog.create(edit self, site: Site, template: Name?) {
   claim fails
     == ((old @stacks).has(site)
       or (any name, _ in old @stacks { site_of(name) == site })
       or (template is some(name) and not (old @stacks).has(name)))
   claim if succeeds {
-    only_sets(old self, self, site, if template is some(name) { (old @stacks)[name] } else { [] })
+    if template is some(name) {
+      only_sets(old self, self, site, (old @stacks)[name], (old @follows).get(name))
+    } else {
+      only_sets(old self, self, site, [], none)
+    }
   }
 
   if @stacks.has(site) { fail NameError.taken(site) }
 
   // Otherwise a new customer would inherit the restore points of one who had left.
   if @stacks.any((name, _) => site_of(name) == site) { fail NameError.has_points(site) }
-  @stacks[site] = if template is some(name) { copy @stack(name) } else { [] }
+  if template is some(name) {
+    @stacks[site] = copy @stack(name)
+    follow_alike(edit @follows, site, name)
+  } else {
+    @stacks[site] = []
+  }
+}
+
+// Has `name` follow what `model` does, which may be nothing.
+fn follow_alike(edit follows: Map<Text, Text>, name: Str, model: Str) {
+  if follows.get(model) is some(release) {
+    follows[name] = copy release
+  } else {
+    _ = follows.swap_remove(name)
+  }
 }
 
 pub fn Catalog.push(edit self, site: Site, layer: LayerId) {
   claim succeeds == (old @stacks).has(site)
   claim if succeeds {
-    only_sets(old self, self, site, (old @stacks)[site] + [layer])
+    only_sets(old self, self, site, (old @stacks)[site] + [layer], (old @follows).get(site))
   }
 
   edit stack = @stacks.get(site) else fail NameError.unknown(site)
@@ -107,26 +160,59 @@ pub fn Catalog.push(edit self, site: Site, layer: LayerId) {
 pub fn Catalog.save_point(edit self, point: Point) {
   claim succeeds == ((old @stacks).has(site_of(point)) and not (old @stacks).has(point))
   claim if succeeds {
-    only_sets(old self, self, point, (old @stacks)[site_of(point)])
+    only_sets(
+      old self,
+      self,
+      point,
+      (old @stacks)[site_of(point)],
+      (old @follows).get(site_of(point)),
+    )
   }
 
   if @stacks.has(point) { fail NameError.taken(point) }
   @stacks[point] = copy @stack(site_of(point))
+  follow_alike(edit @follows, point, site_of(point))
 }
 
 // This also brings back a site that was dropped.
 pub fn Catalog.restore(edit self, point: Point) {
   claim succeeds == (old @stacks).has(point)
   claim if succeeds {
-    only_sets(old self, self, site_of(point), (old @stacks)[point])
+    only_sets(old self, self, site_of(point), (old @stacks)[point], (old @follows).get(point))
   }
 
   @stacks[site_of(point)] = copy @stack(point)
+  follow_alike(edit @follows, site_of(point), point)
 }
 
 pub fn Catalog.drop(edit self, name: Name) {
-  claim succeeds == (old @stacks).has(name)
-  claim if succeeds { only_sets(old self, self, name, none) }
+  claim succeeds
+    == ((old @stacks).has(name) and every _, release in old @follows { release != name })
+  claim if succeeds { only_sets(old self, self, name, none, none) }
 
+  followers = @follows.filter((_, release) => release == name).keys()
+  if followers.min() is some(follower) { fail NameError.followed(name, follower) }
   if @stacks.swap_remove(name) is none { fail NameError.unknown(name) }
+  _ = @follows.swap_remove(name)
+}
+
+pub fn Catalog.follow(edit self, site: Site, release: Point) {
+  claim succeeds
+    == ((old @stacks).has(site) and (old @stacks).has(release) and site_of(release) != site)
+  claim if succeeds {
+    only_sets(old self, self, site, (old @stacks)[site], release)
+  }
+
+  if not @stacks.has(site) { fail NameError.unknown(site) }
+  if not @stacks.has(release) { fail NameError.unknown(release) }
+  if site_of(release) == site { fail NameError.own_point(release) }
+  @follows[site] = release
+}
+
+pub fn Catalog.unfollow(edit self, site: Site) {
+  claim succeeds == (old @stacks).has(site)
+  claim if succeeds { only_sets(old self, self, site, (old @stacks)[site], none) }
+
+  if not @stacks.has(site) { fail NameError.unknown(site) }
+  _ = @follows.swap_remove(site)
 }

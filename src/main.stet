@@ -42,7 +42,8 @@ claim never uses stores.remove_layer except [stores.collect_garbage]
 claim never uses file_changes.remove_temps except [stores.collect_garbage]
 
 // A catalog is changed only by its own methods, or by adopting a workspace that looks the same.
-claim never uses catalogs.Catalog.of except [stores.init, Store.adopt, sharing.ids_in_use]
+claim never uses catalogs.Catalog.of except [stores.init, sharing.ids_in_use]
+claim never uses catalogs.Catalog.with_stacks except [Store.adopt]
 
 // Keeps hosted sites as stacks of immutable layers. A NAME is a SITE or a SITE@POINT.
 data Arguments { store: cli.File, command: Command }
@@ -57,7 +58,9 @@ type Command =
   | save(point: Point)  // save a restore point, named SITE@POINT
   | restore(point: Point)  // put a site back as it was at SITE@POINT
   | drop(name: Name)  // forget a site or a restore point
-  | sites  // list the sites and restore points, each with its depth
+  | follow(site: Site, release: Point)  // record that a site is built on another's restore point
+  | unfollow(site: Site)  // forget which release a site is built on
+  | sites  // list the sites and restore points, each with its depth and what it follows
   | layers(name: Name)  // list a stack's layers, from the top down
   | check  // read every layer that's in use, and list the damaged ones
   | squash(Squash)  // squash the sites that have too many layers
@@ -66,8 +69,9 @@ type Command =
   | maintain(Share)  // squash, share and gc
 
 data Create {
-  from: Name?,  // start with the layers of this site or restore point
-}
+  from: Name?,     // start with the layers of this site or restore point
+  follow: Point?,  // start with the layers of this restore point, and follow it
+} where from is none or follow is none, "--from and --follow can't be given together"
 
 data Seal {
   delete: List<Deletion>,  // first delete this file or folder, or with / everything
@@ -94,7 +98,7 @@ type SitePath = Text where site_paths.parse(it) is not none, "can't have . or ..
 type Deletion = SitePath where not it.is_empty(), "the path is empty"
 
 Arguments is cli.Cli { store as "STORE", command as "COMMAND" }
-Create is cli.Cli { from as "--from NAME" }
+Create is cli.Cli { from as "--from NAME", follow as "--follow RELEASE" }
 Seal is cli.Cli { delete as "--delete PATH" }
 Ls is cli.Cli { recursive as "-R --recursive" }
 
@@ -107,8 +111,14 @@ fn run(path: Path, command: Command) -> u8 {
   var exit_code: u8 = 0
   match command {
     :init => stores.init(path)
-    :create(site, options) =>
-      stores.change(path, (edit store) => store.catalog.create(site, options.from))
+    :create(site, options) => stores.change(path, (edit store) => {
+      if options.follow is some(release) {
+        store.catalog.create(site, release)
+        store.catalog.follow(site, release)
+      } else {
+        store.catalog.create(site, options.from)
+      }
+    })
     :seal(site, folder, options) => seal(path, site, options.delete, folder?.path())
     :ls(name, folder, options) => stores.read(path, (edit store) => {
       print_listing(sites.list(edit store, name, canonical(folder else "/"), options.recursive))
@@ -121,6 +131,9 @@ fn run(path: Path, command: Command) -> u8 {
     :save(point) => stores.change(path, (edit store) => store.catalog.save_point(point))
     :restore(point) => stores.change(path, (edit store) => store.catalog.restore(point))
     :drop(name) => stores.change(path, (edit store) => store.catalog.drop(name))
+    :follow(site, release) =>
+      stores.change(path, (edit store) => store.catalog.follow(site, release))
+    :unfollow(site) => stores.change(path, (edit store) => store.catalog.unfollow(site))
     :sites => stores.read(path, (edit store) => print_sites(store.catalog))
     :layers(name) => stores.read(path, (edit store) => print_layers(edit store, name))
     :check => stores.read(path, (edit store) => check_layers(store))
@@ -218,7 +231,10 @@ fn print_listing(nodes: Map<Text, layers.Node>) {
 }
 
 fn print_sites(catalog: catalogs.Catalog) {
-  for name in catalog.stacks.keys().sorted() { print("{name} {catalog.stacks[name].size}") }
+  for name in catalog.stacks.keys().sorted() {
+    following = if catalog.follows.get(name) is some(release) { " follows {release}" } else { "" }
+    print("{name} {catalog.stacks[name].size}{following}")
+  }
 }
 
 fn print_layers(edit store: Store, name: Str) {
@@ -268,6 +284,10 @@ fn main() -> u8 {
       NameError(:taken(name)) => report(refused, "the name {name} is taken")
       NameError(:has_points(site)) =>
         report(refused, "a dropped site named {site} still has restore points")
+      NameError(:own_point(point)) =>
+        report(refused, "a site can't follow its own restore point: {point}")
+      NameError(:followed(release, follower)) =>
+        report(refused, "{follower} still follows {release}")
       PathError(:missing(path)) => report(refused, "no such file or folder: {path}")
       PathError(:is_folder(path)) => report(refused, "not a file, but a folder: {path}")
       Conflict(:nothing_to_delete(path)) => report(refused, "nothing to delete at {path}")

@@ -1110,6 +1110,90 @@ test "a layer that was being mended when a run failed can't take a file from a s
   })
 }
 
+const follower = "create theme; seal theme theme; save theme@v1; create shop --follow theme@v1"
+
+test "a site follows one release at most, and that changes none of its files" with scenarios {
+  with_store("{follower}; create blog; save blog@one", () => {
+    listing = ok("ls theme@v1 -R")
+    for (command, line) in [
+      ("follow shop theme@v1", "shop 1 follows theme@v1"),
+      ("follow shop blog@one", "shop 1 follows blog@one"),
+      ("unfollow shop", "shop 1"),
+      ("unfollow shop", "shop 1"),
+    ] {
+      expect ok(command) == ""
+      expect ok("sites") == "blog 0\nblog@one 0\n{line}\ntheme 1\ntheme@v1 1\n"
+      expect ok("ls shop -R") == listing
+    }
+  })
+}
+
+test "only a site can follow, and only another's restore point" with scenarios {
+  with_store(follower, () => {
+    before = ok("sites")
+    for (command, name) in [
+      ("follow blog theme@v1", "blog"),
+      ("unfollow blog", "blog"),
+      ("follow shop theme@v2", `"theme@v2"`),
+      ("create blog --follow theme@v2", `"theme@v2"`),
+    ] {
+      expect run_command("s {command}") == failure(1, "no such site or restore point: {name}")
+    }
+
+    expect run_command("s follow theme theme@v1")
+      == failure(1, "a site can't follow its own restore point: \"theme@v1\"")
+    expect run_command("s create blog --follow theme@v1 --from theme@v1")
+      == failure(2, "--from and --follow can't be given together (see --help)")
+    for command in ["follow shop theme", "create blog --follow theme", "unfollow theme@v1"] {
+      expect run_command("s {command}").exit_code == 2
+    }
+
+    expect ok("sites") == before
+  })
+}
+
+test "what a site follows is saved, restored and copied with it" with scenarios {
+  with_store(
+    "{follower}; save shop@on; create ann --from shop; unfollow shop; save shop@off",
+    () => {
+      for command in ["create bob --from shop@on", "create cy --from shop", "restore shop@on"] {
+        _ = ok(command)
+      }
+
+      expect ok("sites")
+        == "ann 1 follows theme@v1\nbob 1 follows theme@v1\ncy 1\n"
+          + "shop 1 follows theme@v1\nshop@off 1\nshop@on 1 follows theme@v1\ntheme 1\ntheme@v1 1\n"
+      _ = ok("restore shop@off")
+      expect ok("sites").contains("\nshop 1\n")
+    },
+  )
+}
+
+test "a release can't be dropped until its last follower is" with scenarios {
+  with_store("{follower}; save shop@one; drop theme", () => {
+    for name in ["shop", "shop@one"] {
+      expect run_command("s drop theme@v1") == failure(1, "\"{name}\" still follows \"theme@v1\"")
+      _ = ok("drop {name}")
+    }
+
+    for command in ["drop theme@v1", "create shop"] { _ = ok(command) }
+    expect ok("sites") == "shop 0\n"
+  })
+}
+
+test "a release isn't dropped just as a site begins to follow it" with scenarios {
+  with_store("{follower}; unfollow shop", () => {
+    check_concurrent("s follow shop theme@v1", "s drop theme@v1", reads: ["s sites"])
+  })
+}
+
+test "seals and maintenance keep what everyone follows" with scenarios {
+  with_store("{follower}; save shop@one; seal shop edit; maintain --max-depth 1", () => {
+    expect ok("sites")
+      == "shop 1 follows theme@v1\nshop@one 1 follows theme@v1\ntheme 1\ntheme@v1 1\n"
+  })
+}
+
 // The model keeps a full copy of each site and restore point, with none for a folder.
 type Tree = Map<Text, Text?>
 

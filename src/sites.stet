@@ -28,6 +28,7 @@ pub fn seal(edit store: Store, site: Site, deletions: [Text], upload: io.Folder?
         store.catalog,
         site,
         (old store.catalog).stacks[site] + [layer_files.id_of(layer)],
+        (old store.catalog).follows.get(site),
       )
     } else {
       identical(store.catalog, old store.catalog)

@@ -1,6 +1,6 @@
 // A store on disk. It's a folder with two things in it:
 //
-//     catalog   the stack of each site and restore point, and a checksum
+//     catalog   the stack of each site and restore point, what it follows, and a checksum
 //     layers/   a file for each layer, named by its id
 //
 // A change writes its new layers first, and takes effect when the catalog is replaced, which is
@@ -482,9 +482,7 @@ fn Store.adopt(
   }
 
   if not is_complete { return false }
-  var stacks = copy @catalog.stacks
-  for name, ids in workspace.stacks { stacks[name] = ids }
-  @catalog = Catalog.of(stacks)
+  @catalog = @catalog.with_stacks(workspace.stacks)
   true
 }
 
@@ -528,8 +526,9 @@ fn Store.mend(self, id: LayerId, layer: Layer, sources: Sources, edit troubles: 
 }
 
 // Whoever is left out keeps exactly the layers that they had, and the rest have the workspace's.
+// Everyone follows what they did.
 spec fn is_adopted(was: Catalog, now: Catalog, workspace: Workspace, left_out: Set<Text>) -> Bool {
-  every name: Str {
+  identical(now.follows, was.follows) and every name: Str {
     now.stacks.get(name)
       == if left_out.has(name) { was.stacks.get(name) } else { workspace.stacks.get(name) }
   }
