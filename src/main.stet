@@ -34,7 +34,7 @@ claim never uses files except [
 
 // Each of these callers has a claim that says when it may.
 claim never uses stores.save_catalog except [stores.init, stores.change, stores.collect_garbage]
-claim never uses Store.save_layer except [Store.write_layer, Store.adopt]
+claim never uses Store.save_layer except [Store.write_layer, Store.adopt, Store.supply]
 claim never uses io.Folder.remove except [stores.remove_layer]
 claim never uses stores.remove_layer except [stores.collect_garbage]
 

@@ -21,11 +21,11 @@ import ./workspaces { Workspace, looks_like, moves_are_known }
 
 pub type StoreError = not_a_store | not_empty | damaged_catalog | damaged_layer(LayerId)
 
-// What maintenance found wrong with a layer.
+// What maintenance or a rollout found wrong with a layer.
 pub type Trouble = damaged | unreadable(io.Error) | unwritable(io.Error) | mended
-type Troubles = Map<LayerId, Trouble>
+pub type Troubles = Map<LayerId, Trouble>
 
-// The bad layers that maintenance met, and the sites and restore points that it left as they were.
+// The bad layers that it met, and the sites and restore points that it left as they were.
 pub data Damage { layers: Troubles = Map(), left_out: Set<Text> = Set() }
 
 data Location { layer: LayerId, offset: Size }
@@ -466,13 +466,7 @@ fn Store.adopt(
   var is_complete = true
   for id, names in gained_layers(@catalog, workspace) {
     if ready.has(id) { continue }
-    is_ready = if in_use.has(id) {
-      @mend(id, workspace.layers[id], sources, edit damage.layers)
-    } else {
-      @copy_layer(id, workspace.layers[id], false, sources, edit damage.layers)
-    }
-
-    if is_ready {
+    if @make_ready(id, workspace.layers[id], in_use.has(id), sources, edit damage.layers) {
       ready.add(id)
       if not in_use.has(id) { @unsynced.push(layer_path(id)) }
     } else {
@@ -484,6 +478,46 @@ fn Store.adopt(
   if not is_complete { return false }
   @catalog = @catalog.with_stacks(workspace.stacks)
   true
+}
+
+// Makes layers ready for the catalog to use, and returns those that are. Each of their files has to
+// be in a loaded layer.
+pub fn Store.supply(edit self, layers: Layers, edit troubles: Troubles) -> Set<LayerId> {
+  in_use = @catalog.layers_in_use()
+  var ready = Set<LayerId>(), sources = @sources(), has_loaded_all = false
+  for id, layer in layers {
+    var met = Troubles()
+    var is_ready = @make_ready(id, layer, in_use.has(id), sources, edit met)
+
+    // Any site may have a good copy, but it takes long to load them all.
+    if not is_ready and not has_loaded_all {
+      _ = @load_all()
+      has_loaded_all = true
+      sources = @sources()
+      met.clear()
+      is_ready = @make_ready(id, layer, in_use.has(id), sources, edit met)
+    }
+
+    for bad, trouble in met { troubles[bad] = trouble }
+    if not is_ready { continue }
+    ready.add(id)
+    if not in_use.has(id) { @unsynced.push(layer_path(id)) }
+  }
+
+  ready
+}
+
+// Writes a new layer, or checks one that's in use. Returns whether a site may read from it.
+fn Store.make_ready(
+  self,
+  id: LayerId,
+  layer: Layer,
+  is_used: Bool,
+  sources: Sources,
+  edit troubles: Troubles,
+) -> Bool {
+  if is_used { return @mend(id, layer, sources, edit troubles) }
+  @copy_layer(id, layer, false, sources, edit troubles)
 }
 
 // Writes a layer from the loaded ones. Returns false if one of its files has no good copy.

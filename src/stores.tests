@@ -116,3 +116,25 @@ test "a site isn't moved onto a layer that's as unreadable once it's written aga
   expect count == 0 and damage.left_out == Set.of(["blog", "shop"].map(name => copy name))
   expect damage.layers[id] is :unreadable(_)
 }
+
+test "a layer is supplied from any good copy, even in a site that wasn't loaded" {
+  init("s")
+  (good, wanted) = (each("theme", "blog", "neither"), samples.layer("c=x"))
+  change("s", (edit store) => {
+    for (site, words) in [("theme", "a=x"), ("blog", "b=x")] {
+      text = if site == good { "x" } else { "y" }
+      store.catalog.create(site, none)
+      store.catalog.push(site, store.write_layer(samples.layer(words), (_, _, add) => add(text)))
+    }
+  })
+
+  change("s", (edit store) => {
+    _ = store.stack("theme")
+    id = layer_files.id_of(wanted)
+    var troubles = Troubles()
+    ready = store.supply(Map.of_pairs([(id, Frozen.of(wanted))]), edit troubles)
+    expect (ready.has(id), store.is_intact(id), troubles.size)
+      == if good == "neither" { (false, false, 2) } else { (true, true, 0) }
+    expect store.loaded.size == if good == "theme" { 1 } else { 2 }
+  })
+}
