@@ -67,6 +67,7 @@ pub type NameError =
   | has_points(Text)
   | own_point(Text)
   | followed(release: Text, follower: Text)
+  | not_following(site: Text, template: Text)
 
 pub fn Catalog.stack(self, name: Str) -> [LayerId] {
   @stacks.get(name) else fail NameError.unknown(name)
@@ -215,4 +216,23 @@ pub fn Catalog.unfollow(edit self, site: Site) {
 
   if not @stacks.has(site) { fail NameError.unknown(site) }
   _ = @follows.swap_remove(site)
+}
+
+// Returns the sites that follow another release of the same template. If any are `named`, it looks
+// only at those.
+pub fn Catalog.due_for(self, release: Point, named: [Site]) -> Set<Site> {
+  if not @stacks.has(release) { fail NameError.unknown(release) }
+  template = site_of(release)
+  var followers = Set<Site>()
+  for name, followed in @follows {
+    if site_of(followed) == template and Site.of(name) is some(site) { followers.add(site) }
+  }
+
+  for site in named {
+    if not @stacks.has(site) { fail NameError.unknown(site) }
+    if not followers.has(site) { fail NameError.not_following(site, template) }
+  }
+
+  chosen = if named.is_empty() { followers } else { Set.of(named) }
+  chosen.filter(site => @follows[site] != release)
 }

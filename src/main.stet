@@ -9,6 +9,7 @@ import system
 import ./catalogs { LayerId, Name, NameError, Point, Site }
 import ./changes { Conflict }
 import ./layers { Layer }
+import ./rollouts { Request }
 import ./sharing { Policy, Saving }
 import ./site_paths
 import ./sites { PathError }
@@ -60,6 +61,7 @@ type Command =
   | drop(name: Name)  // forget a site or a restore point
   | follow(site: Site, release: Point)  // record that a site is built on another's restore point
   | unfollow(site: Site)  // forget which release a site is built on
+  | rollout(release: Point, site: List<Site>, Rollout)  // update a template's sites to a release
   | sites  // list the sites and restore points, each with its depth and what it follows
   | layers(name: Name)  // list a stack's layers, from the top down
   | check  // read every layer that's in use, and list the damaged ones
@@ -79,6 +81,10 @@ data Seal {
 
 data Ls {
   recursive: Bool,  // list the folders beneath it too
+}
+
+data Rollout {
+  keep_own: Bool,  // update a site that has conflicts too, and leave those paths as they are
 }
 
 const default_max_depth = 8
@@ -134,6 +140,8 @@ fn run(path: Path, command: Command) -> u8 {
     :follow(site, release) =>
       stores.change(path, (edit store) => store.catalog.follow(site, release))
     :unfollow(site) => stores.change(path, (edit store) => store.catalog.unfollow(site))
+    :rollout(release, named, options) =>
+      exit_code = roll_out(path, Request { release, sites: named, keeps_own: options.keep_own })
     :sites => stores.read(path, (edit store) => print_sites(store.catalog))
     :layers(name) => stores.read(path, (edit store) => print_layers(edit store, name))
     :check => stores.read(path, (edit store) => check_layers(store))
@@ -156,6 +164,20 @@ fn seal(path: Path, site: Site, deletions: [Deletion], folder: Path?) {
   })
 
   print(if sealed is some(layer) { "sealed {summary(layer)}" } else { "nothing changed" })
+}
+
+fn roll_out(path: Path, request: Request) -> u8 {
+  rollout = stores.change(path, (edit store) => rollouts.roll_out(edit store, request))
+  for site in rollout.outcomes.keys().sorted() {
+    outcome = rollout.outcomes[site]
+    for conflict in outcome.conflicts.keys().sorted() { print("{site} conflict {conflict}") }
+    print(if outcome.verdict is :held_back { "{site} held back" } else { "{site} updated" })
+  }
+
+  held_back = rollout.outcomes.count((_, outcome) => outcome.verdict is :held_back)
+  updated = rollout.outcomes.size - held_back
+  print("{updated.with_commas()} updated, {held_back.with_commas()} held back")
+  max(report_damage(rollout.damage), if held_back > 0 { refused } else { 0 })
 }
 
 fn maintain(path: Path, options: Share) -> u8 {
@@ -288,6 +310,8 @@ fn main() -> u8 {
         report(refused, "a site can't follow its own restore point: {point}")
       NameError(:followed(release, follower)) =>
         report(refused, "{follower} still follows {release}")
+      NameError(:not_following(site, template)) =>
+        report(refused, "{site} doesn't follow a release of {template}")
       PathError(:missing(path)) => report(refused, "no such file or folder: {path}")
       PathError(:is_folder(path)) => report(refused, "not a file, but a folder: {path}")
       Conflict(:nothing_to_delete(path)) => report(refused, "nothing to delete at {path}")

@@ -182,6 +182,23 @@ fn Store.load(edit self, ids: [LayerId]) {
   for id in ids { _ = @layer(id) }
 }
 
+// Returns whether all the indexes could be loaded, and notes what's wrong with those that couldn't.
+pub fn Store.try_to_load(edit self, ids: [LayerId], edit troubles: Troubles) -> Bool {
+  claim identical(@catalog, old @catalog)
+
+  for id in ids {
+    if troubles.has(id) { continue }
+    _ = @layer(id) catch e {
+      troubles[id] = match e {
+        StoreError(_) => :damaged
+        io.Error(failure) => :unreadable(failure)
+      }
+    }
+  }
+
+  ids.all(id => @loaded.has(id))
+}
+
 // Returns the layers of a site or a restore point.
 pub fn Store.stack(edit self, name: Str) -> Stack {
   claim identical(@catalog, old @catalog)
@@ -396,15 +413,7 @@ fn Store.load_all(edit self) -> Damage {
   claim identical(@catalog, old @catalog)
 
   var damage = Damage {}
-  for id in @catalog.layers_in_use() {
-    _ = @layer(id) catch e {
-      damage.layers[id] = match e {
-        StoreError(_) => :damaged
-        io.Error(failure) => :unreadable(failure)
-      }
-    }
-  }
-
+  _ = @try_to_load(@catalog.layers_in_use().keys(), edit damage.layers)
   for name, ids in @catalog.stacks {
     if ids.any(id => damage.layers.has(id)) { damage.left_out.add(name) }
   }
