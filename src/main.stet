@@ -9,7 +9,7 @@ import system
 import ./catalogs { LayerId, Name, NameError, Point, Site }
 import ./changes { Conflict }
 import ./layers { Layer }
-import ./rollouts { Request }
+import ./rollouts { Report, Request }
 import ./sharing { Policy, Saving }
 import ./site_paths
 import ./sites { PathError }
@@ -85,6 +85,7 @@ data Ls {
 
 data Rollout {
   keep_own: Bool,  // update a site that has conflicts too, and leave those paths as they are
+  dry_run: Bool,   // say what would happen, and change nothing
 }
 
 const default_max_depth = 8
@@ -140,8 +141,10 @@ fn run(path: Path, command: Command) -> u8 {
     :follow(site, release) =>
       stores.change(path, (edit store) => store.catalog.follow(site, release))
     :unfollow(site) => stores.change(path, (edit store) => store.catalog.unfollow(site))
-    :rollout(release, named, options) =>
-      exit_code = roll_out(path, Request { release, sites: named, keeps_own: options.keep_own })
+    :rollout(release, named, options) => {
+      request = Request { release, sites: named, keeps_own: options.keep_own }
+      exit_code = report_rollout(roll_out(path, request, options.dry_run))
+    }
     :sites => stores.read(path, (edit store) => print_sites(store.catalog))
     :layers(name) => stores.read(path, (edit store) => print_layers(edit store, name))
     :check => stores.read(path, (edit store) => check_layers(store))
@@ -166,8 +169,22 @@ fn seal(path: Path, site: Site, deletions: [Deletion], folder: Path?) {
   print(if sealed is some(layer) { "sealed {summary(layer)}" } else { "nothing changed" })
 }
 
-fn roll_out(path: Path, request: Request) -> u8 {
-  rollout = stores.change(path, (edit store) => rollouts.roll_out(edit store, request))
+fn roll_out(path: Path, request: Request, is_dry_run: Bool) -> Report {
+  claim if is_dry_run {
+    Store.save_layer never called and stores.save_catalog never called
+  }
+
+  if not is_dry_run {
+    return stores.change(path, (edit store) => rollouts.roll_out(edit store, request))
+  }
+
+  var foreseen = Report {}
+  stores.read(path, (edit store) => { foreseen = rollouts.dry_run(edit store, request) })
+  foreseen
+}
+
+// Returns the exit code.
+fn report_rollout(rollout: Report) -> u8 {
   for site in rollout.outcomes.keys().sorted() {
     outcome = rollout.outcomes[site]
     for conflict in outcome.conflicts.keys().sorted() { print("{site} conflict {conflict}") }

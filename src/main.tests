@@ -1340,6 +1340,117 @@ test "a rollout and another command at once act as if one ran after the other" w
   })
 }
 
+fn all_files() -> Map<Text, List<u8>> { main_host().edit_disk((edit disk) => copy disk.files) }
+
+// Runs a rollout, after a dry run that has to say the same and write nothing.
+fn rehearsed(arguments: Str) -> CommandResult {
+  before = all_files()
+  foreseen = run_command("s rollout {arguments} --dry-run")
+  expect all_files() == before
+  expect run_command("s rollout {arguments}") == foreseen
+  foreseen
+}
+
+test "a dry run works on a full disk, where a rollout changes nothing" with scenarios {
+  with_store(released, () => {
+    before = ok("sites")
+    leave_free(0)
+    expect ok("rollout theme@v2 --dry-run") == both_updated
+    outcome = run_command("s rollout theme@v2")
+    expect outcome.exit_code == 3 and outcome.stdout == "" and outcome.stderr.contains("is full")
+    expect ok("sites") == before
+  })
+}
+
+test "a site whose layers or release can't be read is left out, and the rest are done"
+    with scenarios {
+  // The shop has a conflict, and only ann follows the third release.
+  others = "seal shop --delete index.html; seal theme copy; save theme@v3; "
+    + "create ann --follow theme@v3; seal ann --delete /"
+  with_store("{released}; {others}", () => {
+    id = top_layer(each("ann", "theme@v3"))
+    fate = each(Fate.overwritten, :lost, :unreadable)
+    befall(id, fate)
+    expect ok("rollout theme@v2 blog --dry-run") == "blog updated\n1 updated, 0 held back\n"
+    outcome = rehearsed("theme@v2")
+    expect outcome.exit_code == 3
+    expect outcome.stdout
+      == "blog updated\nshop conflict index.html\nshop held back\n1 updated, 1 held back\n"
+    expect outcome.stderr
+      == if fate == :unreadable {
+        "sitestore: layer {id} can't be read: \"s/layers/{id}\": access is denied\n"
+          + "sitestore: left out ann\n"
+      } else {
+        damage_report(id, ["ann"])
+      }
+
+    expect ok("sites").starts_with("ann 5 follows theme@v3\nblog 2 follows theme@v2\n")
+  })
+}
+
+test "a release that's lost a layer leaves out all who would take it" with scenarios {
+  with_store(released, () => {
+    id = top_layer("theme@v2")
+    befall(id, :lost)
+    expect rehearsed("theme@v1") == CommandResult { stdout: "0 updated, 0 held back\n" }
+    expect rehearsed("theme@v2") == CommandResult {
+      exit_code: 3,
+      stdout: "0 updated, 0 held back\n",
+      stderr: damage_report(id, ["blog", "shop"]),
+    }
+  })
+}
+
+test "a release's damaged file leaves out just those who take it, unless it has a good copy"
+    with scenarios {
+  with_store("{released}; seal shop --delete index.html; seal blog --delete css", () => {
+    id = top_layer("theme@v2")
+    damage_last_byte(id)
+    expect run_command("s rollout theme@v2 --keep-own") == CommandResult {
+      exit_code: 3,
+      stdout: "blog conflict css\nblog updated\n1 updated, 0 held back\n",
+      stderr: damage_report(id, ["shop"]),
+    }
+
+    expect ok("sites").starts_with("blog 3 follows theme@v2\nshop 2 follows theme@v1\n")
+    write_file("spare/night.css", "black")
+    for command in ["create spare", "seal spare spare", "rollout theme@v2 --keep-own"] {
+      _ = ok(command)
+    }
+
+    expect ok("cat shop css/dark.css") == "black"
+  })
+}
+
+test "a rollout mends a layer in use before it gives that to another site" with scenarios {
+  with_store("{released}; rollout theme@v2 blog", () => {
+    (id, fate) = (top_layer("blog"), each(Fate.flipped, :overwritten, :lost))
+    befall(id, fate)
+    stdout = "shop updated\n1 updated, 0 held back\n"
+    expect run_command("s rollout theme@v2 --dry-run")
+      == if fate == :flipped {
+        CommandResult { stdout }
+      } else {
+        CommandResult { exit_code: 3, stdout, stderr: damage_report(id, []) }
+      }
+
+    expect run_command("s rollout theme@v2")
+      == CommandResult { exit_code: 3, stdout, stderr: mend_report(id) }
+    for site in ["shop", "blog"] { expect ok("cat {site} index.html") == "my shop" }
+  })
+}
+
+test "a rollout gives no site a layer that stays unreadable" with scenarios {
+  with_store("{released}; rollout theme@v2 blog", () => {
+    id = top_layer("blog")
+    deny(id)
+    outcome = run_command("s rollout theme@v2 {each("", "--dry-run")}")
+    expect outcome.exit_code == 3 and outcome.stdout == "0 updated, 0 held back\n"
+    expect outcome.stderr.contains(id) and outcome.stderr.ends_with("left out shop\n")
+    expect ok("cat shop index.html") == "welcome"
+  })
+}
+
 // The model keeps a full copy of each site and restore point, with none for a folder.
 type Tree = Map<Text, Text?>
 

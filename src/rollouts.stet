@@ -24,6 +24,15 @@ pub fn roll_out(edit store: Store, request: Request) -> Report {
   report
 }
 
+// Reports what `roll_out` would, without reading any file's bytes.
+pub fn dry_run(edit store: Store, request: Request) -> Report {
+  var layers = Layers()
+  var report = plan(edit store, request, edit layers)
+  ready = store.foresee_supply(layers, edit report.damage.layers)
+  report.leave_out_unless(ready)
+  report
+}
+
 // Decides about each site from the indexes alone, and adds the layers that they need to `layers`.
 fn plan(edit store: Store, request: Request, edit layers: Layers) -> Report {
   var report = Report {}, upgrades = Map<Text, Upgrade>()

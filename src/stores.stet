@@ -516,6 +516,14 @@ pub fn Store.supply(edit self, layers: Layers, edit troubles: Troubles) -> Set<L
   ready
 }
 
+// Returns what `supply` would, as far as the indexes tell. A layer in use can be mended if it's
+// damaged, but would stay unreadable.
+pub fn Store.foresee_supply(edit self, layers: Layers, edit troubles: Troubles) -> Set<LayerId> {
+  ids = Set.of(layers.keys())
+  _ = @try_to_load(ids.intersection(@catalog.layers_in_use()).keys(), edit troubles)
+  ids.filter(id => troubles.get(id) is not some(:unreadable(_)))
+}
+
 // Writes a new layer, or checks one that's in use. Returns whether a site may read from it.
 fn Store.make_ready(
   self,
