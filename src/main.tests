@@ -6,6 +6,7 @@ import server/scenarios {
   CommandResult, check_all_or_nothing, check_concurrent, main_host, read_file, read_file_bytes,
   remove_file, run_command, write_file,
 }
+import ./plain_merge
 import ./samples { Place }
 
 // Runs a command that has to succeed, on the store "s", and returns what it prints.
@@ -1583,5 +1584,132 @@ test "any run of commands agrees with keeping full copies" (steps: List<Step>) w
     }
 
     for name, tree in model { expect_same(name, tree) }
+  })
+}
+
+type Release = v1 | v2 | v3
+
+// Puts a file at a place, or with no text deletes what's there.
+data Edit { place: Place, text: Bool? }
+
+// Seals the edits that can be made.
+fn seal_edits(edit tree: Tree, site: Str, edits: [Edit]) {
+  for change in edits.first_items(3) {
+    deletion = if tree.has(change.place.path) { some(change.place) } else { none }
+    text = if change.text == true { "a longer text" } else { "short" }
+    var arguments = if deletion is none { "" } else { "--delete {change.place.path}" }
+    if change.text is some(is_long) {
+      folder = "upload-{change.place.name}-{is_long}"
+      write_file("{folder}/{change.place.path}", text)
+      arguments += " {folder}"
+    }
+
+    tree = changed(tree, deletion, change.text.map(_ => (change.place, text))) else continue
+    _ = ok("seal {site} {arguments}")
+  }
+}
+
+data Follower { tree: Tree, release: Release? }
+
+type FollowerStep =
+  | seal(Customer, List<Edit>)
+  | follow(Customer, Release?)
+  | save(Customer)
+  | restore(Customer)
+  | maintain
+  | rollout(Release, keeps_own: Bool)
+
+fn expect_rollout(
+  edit model: Map<Text, Follower>,
+  releases: Map<Release, Tree>,
+  release: Release,
+  keeps_own: Bool,
+) {
+  var stdout = "", updated = 0, held_back = 0, gainers = Set<Text>()
+  for customer in Customer.all {
+    site = customer.site
+    base = model[site].release else continue
+    if base == release { continue }
+    (tree, conflicts) =
+      plain_merge.merged(releases[base], releases[release], model[site].tree, none)
+    for path in conflicts { stdout += "{site} conflict {path}\n" }
+    if conflicts.is_empty() or keeps_own {
+      if tree != model[site].tree { gainers.add(site) }
+      model[site] = Follower { tree, release }
+      stdout += "{site} updated\n"
+      updated += 1
+    } else {
+      stdout += "{site} held back\n"
+      held_back += 1
+    }
+  }
+
+  before = saved_stacks()
+  expect rehearsed("theme@{release.name} {if keeps_own { "--keep-own" } else { "" }}")
+    == CommandResult {
+      exit_code: if held_back > 0 { 1 } else { 0 },
+      stdout: "{stdout}{updated} updated, {held_back} held back\n",
+    }
+
+  for name, stack in saved_stacks() {
+    expect stack[..stack.size - if gainers.has(name) { 1 } else { 0 }] == before[name]
+  }
+}
+
+test "any run of rollouts agrees with keeping full copies" (
+  versions: [(Edit, List<Edit>); 3],
+  own: [List<Edit>; 2],
+  steps: List<FollowerStep>,
+  keeps_own_at_last: Bool,
+) with scenarios {
+  set_time_limit(120s)
+  with_store("create theme", () => {
+    var theme = Tree(), releases = Map<Release, Tree>(), model = Map<Text, Follower>()
+    for at, release in Release.all {
+      seal_edits(edit theme, "theme", [versions[at].0] + versions[at].1)
+      _ = ok("save theme@{release.name}")
+      releases[release] = copy theme
+    }
+
+    for at, customer in Customer.all {
+      _ = ok("create {customer.site} --follow theme@v1")
+      model[customer.site] = Follower { tree: releases[:v1], release: :v1 }
+      seal_edits(edit model[customer.site].tree, customer.site, own[at])
+    }
+
+    for step in steps.first_items(8) + [FollowerStep.rollout(:v3, keeps_own_at_last)] {
+      match step {
+        :seal(customer, edits) => seal_edits(edit model[customer.site].tree, customer.site, edits)
+        :follow(customer, choice) => {
+          _ = ok(
+            if choice is some(release) {
+              "follow {customer.site} theme@{release.name}"
+            } else {
+              "unfollow {customer.site}"
+            }
+          )
+          model[customer.site].release = choice
+        }
+        :save(customer) => {
+          point = "{customer.site}@point"
+          if model.has(point) { _ = ok("drop {point}") }
+          _ = ok("save {point}")
+          model[point] = copy model[customer.site]
+        }
+        :restore(customer) => if model.get("{customer.site}@point") is some(saved) {
+          _ = ok("restore {customer.site}@point")
+          model[customer.site] = copy saved
+        }
+        :maintain => _ = ok("maintain --min-saving 1 --max-depth 3")
+        :rollout(release, keeps_own) => expect_rollout(edit model, releases, release, keeps_own)
+      }
+    }
+
+    for line in ok("sites").lines() {
+      name = line.cut(' ').0
+      expected = model.get(name) else continue
+      expect_same(name, expected.tree)
+      expect line.cut_text(" follows theme@").1 == expected.release.map(release => release.name)
+    }
   })
 }
