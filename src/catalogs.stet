@@ -218,13 +218,33 @@ pub fn Catalog.unfollow(edit self, site: Site) {
   _ = @follows.swap_remove(site)
 }
 
+spec fn follows_template(catalog: Catalog, site: Str, release: Str) -> Bool {
+  catalog.follows.get(site) is some(followed) and site_of(followed) == site_of(release)
+}
+
+pub spec fn is_due(catalog: Catalog, site: Site, release: Point, named: [Site]) -> Bool {
+  follows_template(catalog, site, release)
+    and catalog.follows[site] != release
+    and (named.is_empty() or named.has(site))
+}
+
 // Returns the sites that follow another release of the same template. If any are `named`, it looks
 // only at those.
 pub fn Catalog.due_for(self, release: Point, named: [Site]) -> Set<Site> {
+  claim succeeds
+    == (@stacks.has(release) and every site in named { follows_template(self, site, release) })
+  claim if succeeds {
+    every site: Site { result.has(site) == is_due(self, site, release, named) }
+  }
+
   if not @stacks.has(release) { fail NameError.unknown(release) }
   template = site_of(release)
   var followers = Set<Site>()
   for name, followed in @follows {
+    invariant every site: Site {
+      followers.has(site) == (not _rest.has(site) and follows_template(self, site, release))
+    }
+
     if site_of(followed) == template and Site.of(name) is some(site) { followers.add(site) }
   }
 

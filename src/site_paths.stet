@@ -24,6 +24,12 @@ pub proof fn beneath_is_transitive() {
   }
 }
 
+pub proof fn folders_are_nested(path: Str, one: Str, other: Str) {
+  claim if is_beneath(path, one) and is_beneath(path, other) {
+    one == other or is_beneath(one, other) or is_beneath(other, one)
+  }
+}
+
 // Returns the folders that lead to `path`, without the top one.
 pub fn ancestors(path: Str) -> List<Str> {
   claim every folder: Str { result.has(folder) == is_beneath(path, folder) }

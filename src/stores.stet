@@ -184,7 +184,7 @@ fn Store.load(edit self, ids: [LayerId]) {
 
 // Returns whether all the indexes could be loaded, and notes what's wrong with those that couldn't.
 pub fn Store.try_to_load(edit self, ids: [LayerId], edit troubles: Troubles) -> Bool {
-  claim identical(@catalog, old @catalog)
+  claim identical(@catalog, old @catalog) and keeps_layers(old @loaded, @loaded)
 
   for id in ids {
     if troubles.has(id) { continue }
@@ -410,7 +410,7 @@ pub fn Store.rearrange<T: Owned>(edit self, work: fn(edit Workspace) -> T) -> (T
 
 // Loads the index of each layer in use, and leaves out the users of those that it can't.
 fn Store.load_all(edit self) -> Damage {
-  claim identical(@catalog, old @catalog)
+  claim identical(@catalog, old @catalog) and keeps_layers(old @loaded, @loaded)
 
   var damage = Damage {}
   _ = @try_to_load(@catalog.layers_in_use().keys(), edit damage.layers)
@@ -489,9 +489,28 @@ fn Store.adopt(
   true
 }
 
+pub spec fn has_true_ids(layers: Layers) -> Bool {
+  every id, layer in layers { id == layer_files.id_of(layer) }
+}
+
 // Makes layers ready for the catalog to use, and returns those that are. Each of their files has to
 // be in a loaded layer.
 pub fn Store.supply(edit self, layers: Layers, edit troubles: Troubles) -> Set<LayerId> {
+  proved require has_true_ids(layers)
+  claim identical(@catalog, old @catalog) and keeps_layers(old @loaded, @loaded)
+  claim if succeeds {
+    every id in result { is_vouched_for(id) }
+  }
+
+  claim before Store.save_layer(_, id, layer) { identical(layer, layers[id].value) }
+
+  // A layer in use is synced as it's written, and any other before the catalog is saved.
+  claim if succeeds {
+    every Store.save_layer(_, id, _, is_used) returned _ {
+      is_used or @unsynced.has(layer_path(id))
+    }
+  }
+
   in_use = @catalog.layers_in_use()
   var ready = Set<LayerId>(), sources = @sources(), has_loaded_all = false
   for id, layer in layers {
@@ -586,7 +605,7 @@ spec fn is_adopted(was: Catalog, now: Catalog, workspace: Workspace, left_out: S
 }
 
 // Whether the layer has just been written, or read and found undamaged.
-spec fn is_vouched_for(id: LayerId) -> Bool {
+pub spec fn is_vouched_for(id: LayerId) -> Bool {
   Store.save_layer(_, id) returned _ or Store.is_intact(_, id) returned true
 }
 
