@@ -25,7 +25,7 @@ pub type StoreError = not_a_store | not_empty | damaged_catalog | damaged_layer(
 pub type Trouble = damaged | unreadable(io.Error) | unwritable(io.Error) | mended
 pub type Troubles = Map<LayerId, Trouble>
 
-// The bad layers that it met, and the sites and restore points that it left as they were.
+// The bad layers that a command met, and the sites and restore points that it left as they were.
 pub data Damage { layers: Troubles = Map(), left_out: Set<Text> = Set() }
 
 data Location { layer: LayerId, offset: Size }

@@ -34,8 +34,6 @@ proof fn is_in_folders(stack: [Frozen<Layer>], path: Str) {
     if is_beneath(path, folder) and shown(stack, path) is not none {
       shown(stack, folder) == :folder
     }
-  } by {
-    shows_a_tree(stack, path, folder)
   }
 }
 
@@ -115,7 +113,6 @@ proof fn is_matched_from(upgrade: Upgrade, site: [Frozen<Layer>], path: Str, top
 
   above_what_is_behind(upgrade, site, path)
   prove rule(upgrade, site, top) == :match_release
-  prove is_matched(upgrade, site, path) or is_reached(upgrade, site, top)
 }
 
 proof fn has_an_outermost(paths: Set<Text>, outermost: Set<Text>, path: Str) {
@@ -127,7 +124,6 @@ proof fn has_an_outermost(paths: Set<Text>, outermost: Set<Text>, path: Str) {
   claim any top in outermost { is_within(path, top) }
   decreases path.size
 
-  site_paths.beneath_is_transitive()
   prove every folder in paths {
     if is_beneath(path, folder) {
       any top in outermost { is_within(path, top) }

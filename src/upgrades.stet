@@ -68,7 +68,7 @@ spec fn follows_the_rules(layer: Layer, upgrade: Upgrade, site: [Frozen<Layer>])
 data Change { was: Node?, now: Node? }
 
 // The step from one release to another. It's worked out once for all the sites that take it, so
-// that a site's time goes by the size of the change, and not of the template.
+// that a site is only looked at where the release has changed, unless that removes a folder.
 pub type Upgrade {
   pub readonly base: Stack,
   pub readonly release: Stack,
@@ -137,6 +137,8 @@ pub fn Upgrade.merge(self, site: [Frozen<Layer>]) -> Merge {
   claim repeats_no_file(result.layer, site)
   claim if changes_nothing(result.layer, site) { result.layer.entries.is_empty() }
 
+  // Where the site is behind, it keeps what the customer has changed, along with all that's beneath
+  // that, and takes the rest. The conflicts are the outermost paths that it keeps.
   behind = @behind(site)
   kept = behind.intersection(@customized(site))
   prove every path: Str { kept.has(path) == is_kept(self, site, path) }
@@ -192,6 +194,25 @@ pub fn Upgrade.merge(self, site: [Frozen<Layer>]) -> Merge {
     any top in conflicts { is_within(path, top) }
   } by {
     has_an_outermost(kept, conflicts, path)
+  }
+
+  // The layer's files are all taken, and each path that's taken makes a difference.
+  prove every path, entry in layer.entries {
+    entry.is_folder() or entry == :deleted or taken.has(path)
+  } by {
+    prove every leaf in taken {
+      if is_beneath(leaf, path) {
+        shown(site, path) == :folder or shown(@release, path) == :folder
+      }
+    } by {
+      shows_a_tree(site, leaf, path)
+      shows_a_tree(@release, leaf, path)
+    }
+  }
+
+  prove every path in taken { shown_with(site, layer, path) != shown(site, path) }
+  prove if changes_nothing(layer, site) {
+    every path: Str { not taken.has(path) }
   }
 
   proof site_paths.beneath_is_transitive()
@@ -251,9 +272,7 @@ fn Upgrade.customized(self, site: [Frozen<Layer>]) -> Set<Text> {
   }
 
   added = shown_beneath(site, removed).filter(path => not @changes.has(path))
-  prove every path in added { shown(site, path) != shown(@base, path) } by {
-    is_in_folders(@release, path)
-  }
+  prove every path in added { shown(site, path) != shown(@base, path) }
 
   differing = own.union(added)
   prove every top: Str, path: Str {
