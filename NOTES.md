@@ -90,4 +90,5 @@
 - Writers take turns, and readers don't wait for them. `gc` waits until nobody is reading, and then
   keeps readers out until it has had its turn.
 - `gc` works on a full disk. Every other change, even `drop`, needs room for a copy of the catalog.
+- A version from before `follow` takes a catalog that this one has saved for a damaged one.
 - `init` does nothing to a store, and refuses any other folder that isn't empty.

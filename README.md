@@ -3,7 +3,8 @@
 A store for hosted sites. Each site is a stack of immutable layers, which hold added files, deletion
 markers and opaque folders that hide everything beneath them. Sites made from one template share its
 layers, and each change is sealed as a new layer. Maintenance squashes deep stacks, moves identical
-additions into shared layers, and removes the layers that nothing uses.
+additions into shared layers, and removes the layers that nothing uses. A rollout brings a template's
+new release to the sites that follow it, and keeps their own changes.
 
 ## Running it
 `stet build` writes the program to tmp/main. With that on your PATH as `sitestore`:
@@ -17,38 +18,46 @@ echo dark > restyle/css/dark.css
 sitestore store init
 sitestore store create theme
 sitestore store seal theme theme                 # adds the folder's files, as one layer
-sitestore store create shop --from theme         # copies no files
+sitestore store save theme@v1                    # a release
+sitestore store create shop --follow theme@v1    # copies no files
 sitestore store save shop@launch                 # a restore point
 sitestore store seal shop restyle --delete css   # deletes css/, and creates it again
 sitestore store ls shop -R                       # css/, css/dark.css and index.html
 sitestore store cat shop@launch css/light.css    # light
 sitestore store maintain
 sitestore store restore shop@launch
+sitestore store seal theme restyle
+sitestore store save theme@v2
+sitestore store rollout theme@v2                 # the shop gains css/dark.css
 sitestore store export shop public
 ```
 
-Each command begins with the store's folder. A NAME is a SITE, or a restore point, SITE@POINT.
+Each command begins with the store's folder. A NAME is a SITE, or a restore point, SITE@POINT. A
+RELEASE is any restore point, and its site is the template.
 
 | Command | What it does |
 |-|-|
 | `init` | Makes an empty store |
-| `create SITE [--from NAME]` | Starts a site, empty or with NAME's layers |
+| `create SITE [--from NAME]` | Starts a site, empty or with NAME's layers. It follows whatever NAME does |
+| `create SITE --follow RELEASE` | Starts a site with that release's layers, and follows it |
 | `seal SITE [FOLDER] [--delete PATH]...` | Deletes each PATH and then adds what's in FOLDER, as one layer that holds only what changed. `--delete /` deletes everything, so with a FOLDER it makes the site match that. FOLDER can't overlap the store, or have a path of more than 256 names |
 | `ls NAME [PATH] [-R]` | Lists a folder, as `SIZE PATH` for a file and `- PATH/` for a folder |
 | `cat NAME PATH` | Prints a file |
 | `export NAME FOLDER` | Writes the whole site to a new folder |
-| `save SITE@POINT`, `restore SITE@POINT` | Saves a restore point, or puts the site back as it was then |
-| `drop NAME` | Forgets a site or a restore point |
-| `sites`, `layers NAME` | Lists the names and their depths, or one stack from the top down |
+| `save SITE@POINT`, `restore SITE@POINT` | Saves a restore point, or puts the site back as it was then, along with what it followed |
+| `drop NAME` | Forgets a site or a restore point, unless it's a release that something follows |
+| `follow SITE RELEASE`, `unfollow SITE` | Records which release a site is built on, or forgets it. No file changes |
+| `rollout RELEASE [SITE]... [--keep-own] [--dry-run]` | Updates the sites that follow another release of that template, older or newer, or just the named ones |
+| `sites`, `layers NAME` | Lists the names, their depths and what they follow, or one stack from the top down |
 | `squash [--max-depth 8]` | Squashes each site that has more layers than that, starting with those that only it uses |
 | `share [--max-depth 8] [--min-saving 1048576]` | Moves identical additions into shared layers that each save at least that many bytes |
 | `gc` | Removes the layers that no site or restore point uses. No other step frees space |
 | `maintain` | Runs `squash`, `share` and `gc`, and takes their options |
 | `check` | Reads every layer in use, and says which are damaged or unreadable, and who uses them |
 
-It exits with 1 if it refuses a request, 2 for a wrong command line, and 3 if a file is damaged or
-can't be read or written. That includes its own output, though a change is made before that's
-printed. A closed pipe ends it with 141. Commands may run at the same time.
+It exits with 1 if it refuses a request or holds a site back, 2 for a wrong command line, and 3 if a
+file is damaged or can't be read or written. That includes its own output, though a change is made
+before that's printed. A closed pipe ends it with 141. Commands may run at the same time.
 
 If `squash` or `share` meets a layer that's missing, unreadable or damaged, it leaves out the sites
 and restore points that it can't safely rearrange, and does and saves the rest. It names those layers
@@ -59,6 +68,34 @@ everything.
 On a 4-core machine, with 4,000 sites in 9,600 layers that list 1.6 million files, `cat` took 10 ms.
 With 1,000 sites that had each installed a few plugins, maintenance took 4 s and 150 MB of memory,
 and shrank the store from 743 MB to 247 MB.
+
+## Rolling out
+A rollout compares what the site shows with RELEASE and with OLD, the release that it follows. Two
+are the same at a path if both have nothing, the same bytes, or folders that are the same throughout.
+Each top-level path gets the first rule that fits:
+
+1. If RELEASE is the same as OLD or as the site, it's left alone.
+2. If the site is the same as OLD, it's made to match RELEASE, which may delete it.
+3. If RELEASE and the site both have a folder, these rules apply to each path directly inside.
+4. Otherwise it's one conflict.
+
+A site with a conflict is held back, unchanged. With `--keep-own` it stays as it is at and beneath
+each conflict, and takes the rest. An updated site follows RELEASE and gains one layer at most, which
+it shares with the sites that take the same changes. All the updates are saved as one change.
+
+```
+blog updated
+shop conflict css/main.css
+shop held back
+1 updated, 1 held back
+```
+
+A site that needs a missing, unreadable or damaged layer is left out, and isn't listed or counted.
+It's named on standard error with the layer, and the exit code is 3. `--dry-run` reports the same and
+writes nothing, but it doesn't see damage to a file's bytes.
+
+With 2,000 sites on a template of 20,000 files, a 100-file fix took 0.5 s and 30 MB, and a release
+that changed 10,000 files took 14 to 19 s and 250 MB.
 
 ## What's proved
 The proofs are about layer indexes in memory, where a file is its size and SHA-256 digest, and about
@@ -82,16 +119,29 @@ the order of the calls that reach the disk. They don't rule out a panic.
 
 **Names**
 - A new site has just its template's layers, or none. A restore point has its site's, and a restored
-  site has its point's.
+  site has its point's. What's followed is copied in the same way. That `create --follow` then
+  follows the release is only tested.
 - Creating, saving, restoring or dropping one name changes no other, and none of those changes a
-  restore point, except by dropping it.
-- The catalog refuses those only if a name is missing or taken, or if a new site's name still has
-  restore points.
+  restore point, except by dropping it. `follow` and `unfollow` change just what that site follows.
+- The catalog refuses those only if a name is missing or taken, a new site's name still has restore
+  points, a site would follow its own point, or a release to drop is followed.
+- Whatever a site or a restore point follows is still in the catalog.
+
+**Rolling out**
+- The layer and the conflicts that are worked out for a site are just those of the four rules.
+- That layer leaves whatever the customer added, edited or deleted, compared with OLD, as they had
+  it. It gives the site all that the release changed, except at or beneath a conflict.
+- It has no file that the site showed already, and isn't added if the site would look the same.
+- Each site that's due is updated, held back or left out. It's held back only for a conflict, without
+  `--keep-own`, and is never updated then. Who is left out is only tested.
+- An updated site gains its layer, which was just written or checked for damage, and follows the
+  release. Every other site and restore point keeps its layers and what it follows.
+- A dry run writes no layer and no catalog.
 
 **Maintenance**
 - From the catalog that it read to the one that it hands back to be saved, a squash or a share leaves
   every site and restore point showing the same thing at every path. Those that it reports as left
-  out keep exactly the layers that they had.
+  out keep exactly the layers that they had, and all follow what they did.
 - Each file is then read from the same layer as before, or from one that was just written or checked
   for damage. Each layer in the new catalog was in the old one, or was just written or checked.
 - `gc` removes a layer only if the catalog that it read doesn't use it, and only after it has saved
@@ -111,6 +161,8 @@ the order of the calls that reach the disk. They don't rule out a panic.
   store from an earlier version (src/saved_store) still does.
 - The command line: that each command passes on its arguments, and what it prints and exports.
   Generated runs of commands are compared with a model that keeps a full copy of each site.
+- That a dry run prints and exits as the rollout does, that sites which take the same changes share a
+  layer, and that a rollout leaves out only the sites that damage hits.
 - That a seal refuses a folder that overlaps the store, by each kind of spelling and through links.
 - That changes are atomic and durable, under simulated kills, power cuts and disk failures, and that
   the locks are held for long enough to keep commands apart, both simulated and real.
@@ -134,6 +186,7 @@ second before it prints that, so if the disk goes wrong in between, the output s
 exits with 3.
 
 ## The code
-In src/, layers, stacks, indexes, trimming, changes and catalogs are the rules, and use no files.
-workspaces makes the rearrangements that squashing and sharing choose. stores and layer_files keep
-the data on disk, uploads and sites move a site's files in and out, and main is the command.
+In src/, layers, stacks, indexes, trimming, changes, upgrades and catalogs are the rules, and use no
+files. workspaces makes the rearrangements that squashing and sharing choose. stores and layer_files
+keep the data on disk, uploads and sites move a site's files in and out, rollouts takes an upgrade to
+each site, and main is the command.
