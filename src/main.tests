@@ -1,5 +1,6 @@
 // These tests run the real main on a simulated machine.
 import bytes
+import random
 import sim
 import tasks
 import server/scenarios {
@@ -1449,6 +1450,74 @@ test "a rollout gives no site a layer that stays unreadable" with scenarios {
     expect outcome.exit_code == 3 and outcome.stdout == "0 updated, 0 held back\n"
     expect outcome.stderr.contains(id) and outcome.stderr.ends_with("left out shop\n")
     expect ok("cat shop index.html") == "welcome"
+  })
+}
+
+test "a follower that's squashed to one layer gets back nothing that it deleted" with scenarios {
+  with_store("create theme", () => {
+    write_file("v1/index.html", "welcome\n")
+    write_file("v1/old.html", "old\n")
+    write_file("v1/css/light.css", "light\n")
+    write_file("own/css/dark.css", "dark\n")
+    expect ok("seal theme v1") == "sealed 4 entries, 18 bytes\n"
+    for command in ["save theme@v1", "create shop --follow theme@v1"] { expect ok(command) == "" }
+    expect ok("seal shop own --delete css --delete old.html") == "sealed 3 entries, 5 bytes\n"
+    expect ok("squash --max-depth 1") == "squashed 1 site\n"
+    expect ok("ls shop -R") == "- css/\n5 css/dark.css\n8 index.html\n"
+  })
+}
+
+// Seals files whose bytes are like no other's, and adds their size to `distinct`.
+fn seal_distinct(site: Str, paths: [Text], size: Size, edit distinct: Int) {
+  folder = "upload{distinct}"
+  for path in paths {
+    write_file("{folder}/{path}", "{distinct}".pad_end(size))
+    distinct += size
+  }
+
+  _ = ok("seal {site} {folder}")
+}
+
+fn store_bytes() -> Int {
+  all_files().filter((path, _) => path.starts_with("s/")).values().sum(contents => contents.size)
+}
+
+// Takes 16 sites through ten releases and ten uploads, once each has edited `edits` of the
+// template's files. After each round it calls `check`, with the distinct bytes so far.
+fn take_ten_releases(edits: Size, check: fn(Int)) {
+  var distinct = 0, rng = random.new(1)
+  var template = List.filled_by(40, number => "part{number % 4}/{number}")
+  sites = List.filled_by(16, number => "site{number}")
+  seal_distinct("theme", template, 2000, edit distinct)
+  _ = ok("save theme@v0")
+  for site in sites {
+    _ = ok("create {site} --follow theme@v0")
+    rng.shuffle(edit template)
+    if edits > 0 { seal_distinct(site, template[..edits], 2000, edit distinct) }
+  }
+
+  for version in 1..=10 {
+    rng.shuffle(edit template)
+    seal_distinct("theme", template[..4], 2000, edit distinct)
+    for command in ["save theme@v{version}", "rollout theme@v{version} --keep-own"] {
+      _ = ok(command)
+    }
+
+    for site in sites {
+      seal_distinct(site, ["uploads/{version}"], 200, edit distinct)
+    }
+
+    check(distinct)
+  }
+}
+
+test "rollouts and maintenance leave a store within twice its distinct bytes" with scenarios {
+  set_time_limit(120s)
+  with_store("create theme", () => {
+    take_ten_releases(each(0, 3), distinct => {
+      _ = ok("maintain --min-saving 2000")
+      expect store_bytes() <= 2 * distinct
+    })
   })
 }
 
