@@ -42,6 +42,12 @@ pub fn ancestors(path: Str) -> List<Str> {
   folders
 }
 
+pub fn is_beneath_any(path: Str, folders: Set<Text>) -> Bool {
+  claim result == any folder in folders { is_beneath(path, folder) }
+
+  ancestors(path).any(folder => folders.has(folder))
+}
+
 // Returns the folders that lead to any of `paths`, without the top one.
 pub fn folders_of(paths: Set<Text>) -> Set<Text> {
   claim every folder: Str {

@@ -102,3 +102,40 @@ pub proof fn old_children_stay_gone(
   // The old stack shows nothing at `child`, so only the later layers can.
   upper_layers_decide(stack, later, child)
 }
+
+spec fn is_shown_beneath(site: [Frozen<Layer>], folders: Set<Text>, path: Str) -> Bool {
+  shown(site, path) is not none and any folder in folders { is_beneath(path, folder) }
+}
+
+pub fn shown_beneath(site: [Frozen<Layer>], folders: Set<Text>) -> Set<Text> {
+  claim every path: Str { result.has(path) == is_shown_beneath(site, folders, path) }
+
+  var found = Set<Text>()
+  if folders.is_empty() { return found }
+  for at, layer in site {
+    invariant every path: Str {
+      if found.has(path) {
+        is_shown_beneath(site, folders, path)
+      } else {
+        not is_shown_beneath(site, folders, path) or shown(site[..at], path) is none
+      }
+    }
+
+    spec before = found
+    for path, _ in layer.entries {
+      invariant every other: Str {
+        found.has(other)
+          == (before.has(other)
+            or (layer.entries.has(other)
+              and not _rest.has(other)
+              and is_shown_beneath(site, folders, other)))
+      }
+
+      if site_paths.is_beneath_any(path, folders) and resolve(site, path) is not none {
+        found.add(path)
+      }
+    }
+  }
+
+  found
+}

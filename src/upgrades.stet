@@ -153,7 +153,7 @@ pub fn Upgrade.merge(self, site: [Frozen<Layer>]) -> Merge {
         and taken.has(other) == (is_decided and not kept.has(other))
     }
 
-    if is_beneath_any(path, kept) { continue }
+    if site_paths.is_beneath_any(path, kept) { continue }
     if kept.has(path) { conflicts.add(path) } else { taken.add(path) }
   }
 
@@ -219,12 +219,6 @@ pub fn Upgrade.merge(self, site: [Frozen<Layer>]) -> Merge {
   Merge { layer, conflicts }
 }
 
-fn is_beneath_any(path: Str, folders: Set<Text>) -> Bool {
-  claim result == any folder in folders { is_beneath(path, folder) }
-
-  ancestors(path).any(folder => folders.has(folder))
-}
-
 // Of the paths that the release changes, returns those where the site shows something else.
 fn Upgrade.behind(self, site: [Frozen<Layer>]) -> Set<Text> {
   claim every path: Str { result.has(path) == is_behind(self, site, path) }
@@ -271,7 +265,7 @@ fn Upgrade.customized(self, site: [Frozen<Layer>]) -> Set<Text> {
     if change.was == :folder and change.now != :folder { removed.add(path) }
   }
 
-  added = shown_beneath(site, removed).filter(path => not @changes.has(path))
+  added = stacks.shown_beneath(site, removed).filter(path => not @changes.has(path))
   prove every path in added { shown(site, path) != shown(@base, path) }
 
   differing = own.union(added)
@@ -289,41 +283,6 @@ fn Upgrade.customized(self, site: [Frozen<Layer>]) -> Set<Text> {
   }
 
   with_folders(differing)
-}
-
-spec fn is_shown_beneath(site: [Frozen<Layer>], folders: Set<Text>, path: Str) -> Bool {
-  shown(site, path) is not none and any folder in folders { is_beneath(path, folder) }
-}
-
-fn shown_beneath(site: [Frozen<Layer>], folders: Set<Text>) -> Set<Text> {
-  claim every path: Str { result.has(path) == is_shown_beneath(site, folders, path) }
-
-  var found = Set<Text>()
-  if folders.is_empty() { return found }
-  for at, layer in site {
-    invariant every path: Str {
-      if found.has(path) {
-        is_shown_beneath(site, folders, path)
-      } else {
-        not is_shown_beneath(site, folders, path) or shown(site[..at], path) is none
-      }
-    }
-
-    spec before = found
-    for path, _ in layer.entries {
-      invariant every other: Str {
-        found.has(other)
-          == (before.has(other)
-            or (layer.entries.has(other)
-              and not _rest.has(other)
-              and is_shown_beneath(site, folders, other)))
-      }
-
-      if is_beneath_any(path, folders) and resolve(site, path) is not none { found.add(path) }
-    }
-  }
-
-  found
 }
 
 // Returns a layer that shows what the release does at each of `paths`.
