@@ -90,6 +90,16 @@ pub fn Upgrade.new(take base: Stack, take release: Stack) -> Upgrade {
     differing.has(path) == (shown(base, path) != shown(release, path))
   }
 
+  Upgrade.at(differing, base, release)
+}
+
+fn Upgrade.at(differing: Set<Text>, take base: Stack, take release: Stack) -> Upgrade {
+  proved require every path: Str {
+    differing.has(path) == (shown(base, path) != shown(release, path))
+  }
+
+  claim identical(result.base, old base) and identical(result.release, old release)
+
   paths = with_folders(differing)
   var changes = Map<Text, Change>()
   for path in paths {
@@ -97,10 +107,21 @@ pub fn Upgrade.new(take base: Stack, take release: Stack) -> Upgrade {
       changes.has(other) == (paths.has(other) and not _rest.has(other))
     }
 
-    changes[path] = Change { was: was.get(path), now: now.get(path) }
+    changes[path] = Change { was: resolve(base, path), now: resolve(release, path) }
   }
 
   Upgrade { base, release, changes }
+}
+
+// Returns the layer that makes `below` show what `wanted` does, given where they differ.
+pub fn correction(below: Stack, wanted: Stack, differing: Set<Text>) -> Layer {
+  proved require every path: Str {
+    differing.has(path) == (shown(below, path) != shown(wanted, path))
+  }
+
+  claim every path: Str { shown_with(below, result, path) == shown(wanted, path) }
+
+  Upgrade.at(differing, below, wanted).merge(below).layer
 }
 
 fn with_folders(paths: Set<Text>) -> Set<Text> {

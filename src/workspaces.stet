@@ -1,6 +1,7 @@
 // The store's stacks and layer indexes, in memory, where maintenance rearranges them. Its fields
 // can only be changed here, so a mistake in planning can waste space but can't alter a site.
 import ./catalogs { Catalog, LayerId, Stacks }
+import ./differences
 import ./indexes {
   Layers, answer, decider, has_all, joined, keeps_layers, more_layers_change_no_path,
   more_layers_change_nothing, shows_file, stack_of,
@@ -9,6 +10,7 @@ import ./layer_files
 import ./layers { Layer, layer_answer }
 import ./stacks
 import ./trimming
+import ./upgrades
 
 pub type Reliances = Set<(Text, LayerId)>  // A stack's name, and a layer.
 
@@ -113,6 +115,21 @@ pub fn Workspace.squash(edit self, name: Str, start: Size, end: Size) {
   } by {
     more_layers_change_no_path(was.layers, @layers, stack)
   }
+}
+
+// Gives one stack the layers of `base`, and on top of those a layer with all that it shows
+// differently, if there's anything.
+pub fn Workspace.rebase(edit self, name: Str, base: [LayerId]) {
+  require @stacks.has(name), every id in base { @layers.has(id) }
+
+  ids = copy @stacks[name]
+  difference = differences.between(@layers, ids, base)
+  correction =
+    upgrades.correction(stack_of(@layers, base), stack_of(@layers, ids), difference.changed)
+  rely(edit @relied_on, name, difference.holders)
+  on_top = add(edit @layers, correction)
+  rely(edit @relied_on, name, Set.of(on_top))
+  @stacks[name] = base + on_top[..]
 }
 
 fn rely(edit relied_on: Reliances, name: Str, ids: Set<LayerId>) {

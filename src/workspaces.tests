@@ -1,4 +1,4 @@
-import ./samples { stack, stacks_in, workspace_of }
+import ./samples { Sketch, sketched_stack, stack, stacks_in, unpack, workspace_of }
 
 test "squashing replaces a run of one site's layers" {
   deep = stack("a/ a/old=1 | -a | a/ a/new=2 tmp=3 | -tmp | b=4")
@@ -36,4 +36,20 @@ test "shared files go on top, so an opaque folder hides only what it did" {
 
   split = stack("a/ a/old=1 | a! a/own=3 | a/ a/common=2")
   expect stacks_in(workspace) == [split, only_common, split + stack("-a")]
+}
+
+test "a rebased site has the other layers, and then only what it has changed" {
+  release = stack("a/ a/old=1 b=1 c=1 d=1 | b=2 e=2")
+  var workspace = workspace_of([stack("a/ a/new=3 b=2 c=3 e=2"), release])
+  workspace.rebase("site0", copy workspace.stacks["site1"])
+  expect stacks_in(workspace) == [release + stack("a/ -a/old a/new=3 c=3 -d"), release]
+}
+
+test "a site looks the same on any base" (common: List<Sketch>, own: [List<Sketch>; 2]) {
+  before = own.map(sketches => sketched_stack(common + sketches))
+  var workspace = workspace_of(before)
+  workspace.rebase("site0", copy workspace.stacks["site1"])
+  rebased = stacks_in(workspace)[0]
+  expect unpack(rebased) == unpack(before[0]) and rebased[..before[1].size] == before[1]
+  expect rebased.size == before[1].size + if unpack(before[0]) == unpack(before[1]) { 0 } else { 1 }
 }
