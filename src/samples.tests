@@ -100,6 +100,18 @@ pub fn workspace_of(sites: [Stack], left_out: [Text] = []) -> Workspace {
   Workspace.new(Catalog.of(by_name), known, Set.of(left_out))
 }
 
+// The same, with each site following "theme@v1", which comes after them. The sites that are `saved`
+// have a restore point too.
+pub fn followers_of(release: Stack, sites: [Stack], saved: [Text] = []) -> Workspace {
+  plain = workspace_of(sites + [copy release])
+  var by_name = copy plain.stacks
+  by_name["theme@v1"] = by_name.swap_remove("site{sites.size}") else panic("it was just added")
+  var catalog = Catalog.of(by_name)
+  for number in 0..sites.size { catalog.follow("site{number}", "theme@v1") }
+  for site in saved { catalog.save_point("{site}@one") }
+  Workspace.new(catalog, plain.layers, Set())
+}
+
 pub fn stacks_in(workspace: Workspace) -> List<Stack> {
   workspace.stacks.map((_, ids) => ids.map(id => copy workspace.layers[id]))
 }

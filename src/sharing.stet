@@ -19,21 +19,16 @@ pub fn share_additions(edit workspace: Workspace, policy: Policy) -> Int {
   claim look_the_same(old workspace, workspace)
   claim records_moves(old workspace, workspace)
 
-  bytes_before = bytes_in_use(workspace)
+  bytes_before = workspace.bytes_in_use()
   loop {
     splits = plan_round(workspace, policy)
-    if splits.is_empty() { return bytes_before - bytes_in_use(workspace) }
+    if splits.is_empty() { return bytes_before - workspace.bytes_in_use() }
     workspace.share(splits)
   }
 }
 
 fn ids_in_use(workspace: Workspace) -> List<LayerId> {
   catalogs.Catalog.of(workspace.stacks).layers_in_use().keys()
-}
-
-fn bytes_in_use(workspace: Workspace) -> Int {
-  ids = workspace.pinned.union(Set.of(ids_in_use(workspace)))
-  ids.keys().sum(id => workspace.layers[id].file_bytes())
 }
 
 // A layer in use, while a round is planned. Elsewhere it's known by its position among them.

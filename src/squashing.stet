@@ -2,7 +2,9 @@
 //
 // Squashing a layer that others use too leaves them the original, so it takes up more space. A
 // site's own layers are therefore squashed first, and shared ones only as far as they have to be.
+// A follower is first put back on its release's layers, if that takes less space in the end.
 import ./catalogs { LayerId, Stacks, is_site }
+import ./rebasing { Trial }
 import ./workspaces { Workspace, look_the_same, records_moves }
 
 pub type Depth = Int where it >= 1, "must be at least 1"
@@ -13,8 +15,29 @@ pub fn squash_deep_sites(edit workspace: Workspace, max_depth: Depth) -> Int {
   claim look_the_same(old workspace, workspace)
   claim records_moves(old workspace, workspace)
 
+  deep = workspace.stacks.filter((name, ids) => is_site(name) and ids.size > max_depth).keys()
+  if deep.is_empty() { return 0 }
+  start = copy workspace
+  squash_sites(edit workspace, deep, max_depth)
+
+  displaced = rebasing.displaced_layers(start)
+  trial = Trial { followers: deep.filter(site => displaced.has(site)), max_depth, also_squashed: deep }
+  if rebasing.attempt(trial, start, rival: workspace) is some(moved)
+      and moved.bytes_in_use() < workspace.bytes_in_use() {
+    workspace = moved
+  }
+
+  deep.size
+}
+
+// Brings each of these sites down to `max_depth` layers at most, by joining adjacent ones.
+pub fn squash_sites(edit workspace: Workspace, sites: [Text], max_depth: Depth) {
+  claim look_the_same(old workspace, workspace)
+  claim records_moves(old workspace, workspace)
+
   usage = usage_of_layers(workspace)
-  deep = workspace.stacks.filter((name, ids) => is_site(name) and ids.size > max_depth)
+  chosen = Set.of(sites)
+  deep = workspace.stacks.filter((name, ids) => chosen.has(name) and ids.size > max_depth)
   pairs = count_pairs(deep)
   for site, ids in deep {
     invariant look_the_same(old workspace, workspace) and records_moves(old workspace, workspace)
@@ -29,8 +52,6 @@ pub fn squash_deep_sites(edit workspace: Workspace, max_depth: Depth) -> Int {
       end = start
     }
   }
-
-  deep.size
 }
 
 // Adjacent layers that will become one.
@@ -42,14 +63,7 @@ data Run {
 }
 
 fn usage_of_layers(workspace: Workspace) -> Map<LayerId, Run> {
-  var users = Map<LayerId, Int>()
-  for _, ids in workspace.stacks {
-    for id in Set.of(ids) { users.increment(id) }
-  }
-
-  for id in workspace.pinned { users.increment(id) }
-
-  Map.of(users.into_list(), ((id, count)) => {
+  Map.of(workspace.users().into_list(), ((id, count)) => {
     (
       id,
       Run {

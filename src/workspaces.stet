@@ -1,6 +1,6 @@
 // The store's stacks and layer indexes, in memory, where maintenance rearranges them. Its fields
 // can only be changed here, so a mistake in planning can waste space but can't alter a site.
-import ./catalogs { Catalog, LayerId, Stacks }
+import ./catalogs { Catalog, LayerId, Stacks, is_site }
 import ./differences
 import ./indexes {
   Layers, answer, decider, has_all, joined, keeps_layers, more_layers_change_no_path,
@@ -17,6 +17,9 @@ pub type Reliances = Set<(Text, LayerId)>  // A stack's name, and a layer.
 pub type Workspace {
   pub readonly stacks: Stacks,
   pub readonly layers: Layers,
+
+  // The release that each follower is built on, where both are here.
+  pub readonly follows: Map<Text, Text>,
 
   // The layers that stay in use whatever is done here, since a stack that was left out has them.
   pub readonly pinned: Set<LayerId>,
@@ -73,7 +76,37 @@ pub fn Workspace.new(catalog: Catalog, take layers: Layers, left_out: Set<Text>)
     pinned.extend(catalog.stacks[name].filter(id => layers.has(id)))
   }
 
-  Workspace { stacks: catalog.stacks_except(left_out), layers, pinned }
+  follows = catalog.follows.filter((name, release) => not left_out.has(name) and not left_out.has(release))
+  Workspace { stacks: catalog.stacks_except(left_out), layers, follows, pinned }
+}
+
+// Counts the stacks that use each layer. All that were left out count as one.
+pub fn Workspace.users(self) -> Map<LayerId, Int> {
+  var users = Map<LayerId, Int>()
+  for _, ids in @stacks {
+    for id in Set.of(ids) { users.increment(id) }
+  }
+
+  for id in @pinned { users.increment(id) }
+  users
+}
+
+// The size of the files in the layers that are in use.
+pub fn Workspace.bytes_in_use(self) -> Int { @users().keys().sum(id => @layers[id].file_bytes()) }
+
+// The layers that would stay in use if every site gave them up.
+pub fn Workspace.lasting_layers(self) -> Set<LayerId> {
+  var lasting = copy @pinned
+  for name, ids in @stacks {
+    if not is_site(name) { lasting.extend(ids) }
+  }
+
+  lasting
+}
+
+// Lets a layer be part of a base. Returns a stack of just that, or an empty one for an empty layer.
+pub fn Workspace.include(edit self, take layer: Layer) -> List<LayerId> {
+  add(edit @layers, layer)
 }
 
 // Replaces the layers from `start` up to `end` in one stack with a single layer, or with none if
@@ -212,7 +245,7 @@ pub fn Workspace.share(edit self, splits: [(LayerId, Frozen<Layer>)]) {
   }
 
   relied_on = with_pieces(@relied_on, @stacks, replacements)
-  self = Workspace { stacks: rewritten, layers, pinned: @pinned, relied_on }
+  self = Workspace { stacks: rewritten, layers, follows: @follows, pinned: @pinned, relied_on }
 }
 
 type Replacements = Map<LayerId, List<LayerId>>

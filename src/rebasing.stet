@@ -1,0 +1,200 @@
+// Chooses which followers to put back on the layers of the release that they follow, and how.
+//
+// A site takes each release as a layer on top of its own changes. Squashing such a stack where it
+// stands would copy the releases into every site. With the release's layers at the bottom, only
+// they need squashing, and that's done once for all its followers.
+import ./catalogs { LayerId, is_site }
+import ./differences
+import ./layers { Entries, Layer }
+import ./squashing { Depth }
+import ./workspaces { Workspace, look_the_same, records_moves }
+import ./stacks
+import ./indexes
+
+// Returns the sites that have some of their release's files in layers that aren't at the bottom of
+// both stacks, with those layers.
+pub fn displaced_layers(workspace: Workspace) -> Map<Text, List<LayerId>> {
+  var displaced = Map<Text, List<LayerId>>()
+  for release, sites in by_release(workspace, workspace.follows.keys().filter(is_site)) {
+    base = workspace.stacks[release]
+    var verdicts = Map<LayerId, Bool>()
+    for site in sites {
+      ids = workspace.stacks[site]
+      var common = 0
+      while common < ids.size and base.get(common) == ids[common] { common += 1 }
+      for id in ids[common..] {
+        if verdicts.get_or_insert_by(id, () => has_a_file_of(workspace, id, base)) {
+          displaced.get_or_insert(site, []).push(id)
+        }
+      }
+    }
+  }
+
+  displaced
+}
+
+fn by_release(workspace: Workspace, sites: [Text]) -> Map<Text, List<Text>> {
+  sites.group_by(site => copy workspace.follows[site])
+}
+
+fn has_a_file_of(workspace: Workspace, id: LayerId, base: [LayerId]) -> Bool {
+  release = base.map(lower => copy workspace.layers[lower])
+  workspace.layers[id].entries.any((path, entry) => {
+    entry is :file(_) and release.any(layer => layer.entries.get(path) == entry)
+  })
+}
+
+pub data Trial {
+  followers: List<Text>,
+  max_depth: Depth,
+  also_squashed: List<Text> = [],  // The sites to bring within the limit even if they don't move.
+}
+
+// Returns `start` with those of the followers rebased that then take less space than in `rival`,
+// and are no deeper. Returns none if there are none.
+pub fn attempt(trial: Trial, start: Workspace, rival: Workspace) -> Workspace? {
+  claim if result is some(moved) { look_the_same(start, moved) and records_moves(start, moved) }
+
+  if trial.followers.is_empty() { return none }
+  moved = carry_out(trial, start)
+  (shares, rival_shares) = (shares_of_layers(moved), shares_of_layers(rival))
+  gainers = trial.followers.filter(site => {
+    (ids, rival_ids) = (moved.stacks[site], rival.stacks[site])
+    ids.size <= rival_ids.size and ids.sum(id => shares[id]) < rival_ids.sum(id => rival_shares[id])
+  })
+
+  if gainers.size == trial.followers.size { return moved }
+  if gainers.is_empty() { return none }
+  carry_out(Trial { ..trial, followers: gainers }, start)
+}
+
+// The space that each user of a layer is to blame for. That's none if the layer stays in any case.
+type Shares = Map<LayerId, Int>
+
+fn shares_of_layers(workspace: Workspace) -> Shares {
+  lasting = workspace.lasting_layers()
+  Map.of(workspace.users().into_list(), ((id, users)) => {
+    (id, if lasting.has(id) { 0 } else { workspace.layers[id].file_bytes() / users })
+  })
+}
+
+fn carry_out(trial: Trial, start: Workspace) -> Workspace {
+  claim look_the_same(start, result) and records_moves(start, result)
+
+  var workspace = copy start
+  shares = shares_of_layers(start)
+  for release, sites in by_release(start, trial.followers) {
+    rebase(edit workspace, sites, start.stacks[release], shares)
+  }
+
+  squashing.squash_sites(edit workspace, trial.followers + trial.also_squashed, trial.max_depth)
+  workspace
+}
+
+// What a site shows that its release doesn't.
+data Own {
+  paths: Set<Text>,
+  files: Map<LayerId, Entries>,  // By the layer that has them.
+}
+
+fn Own.of(workspace: Workspace, site: Str, base: [LayerId]) -> Own {
+  ids = workspace.stacks[site]
+  stack = ids.map(id => copy workspace.layers[id])
+  paths = differences.between(workspace.layers, base, ids).changed
+  var files = Map<LayerId, Entries>()
+  for path in paths {
+    :file(content) = stacks.resolve(stack, path) else continue
+    holder = indexes.holder(workspace.layers, ids, path) else panic("a layer has the file")
+    files.get_or_insert(holder, Map())[path] = :file(content)
+  }
+
+  Own { paths, files }
+}
+
+// A site's own files are gathered in one new layer, except for those that are cheaper to go on
+// reading from a layer that others have too, such as a plugin's or a restore point's.
+fn rebase(edit workspace: Workspace, sites: [Text], base: [LayerId], shares: Shares) {
+  claim look_the_same(old workspace, workspace) and records_moves(old workspace, workspace)
+
+  owns = sites.map(site => Own.of(workspace, site, base))
+  var offers = Map<LayerId, List<Offer>>()
+  for id, wishes in wishes_by_layer(owns) {
+    if shares[id] == workspace.layers[id].file_bytes() { continue }
+
+    // The layer may also have an old release's files, and then its users can share just the rest.
+    part = workspace.include(common_part(wishes))
+    offers[id] = [Offer.of(workspace, base, id, shares[id])] + part.map(
+      new => Offer.of(workspace, base, new, workspace.layers[new].file_bytes() / wishes.size)
+    )
+  }
+
+  for at, site in sites {
+    kept = workspace.stacks[site].filter_map(id => {
+      best_offer(workspace, try offers.get(id), try owns[at].files.get(id), owns[at].paths)
+    })
+
+    // allow(slow-guard): a stack has only a few layers
+    workspace.rebase(site, base + Set.of(kept).keys())
+  }
+}
+
+// For each layer, the files that each site which needs it would read from there.
+fn wishes_by_layer(owns: [Own]) -> Map<LayerId, List<Entries>> {
+  var wishes = Map<LayerId, List<Entries>>()
+  for own in owns {
+    for id, files in own.files { wishes.get_or_insert(id, []).push(files) }
+  }
+
+  wishes
+}
+
+// Returns a layer with the files that more than one site wants.
+fn common_part(wishes: [Entries]) -> Layer {
+  var seen = Set<Str>(), common = Entries()
+  for files in wishes {
+    for path, entry in files {
+      if seen.has(path) { common[path] = entry } else { seen.add(path) }
+    }
+  }
+
+  Layer.holding(common)
+}
+
+// A layer that a site could have on top of its release.
+data Offer {
+  id: LayerId,
+  share: Int,
+  hidden: List<(Text, Size)>,  // The release's files that it would hide, with their sizes.
+}
+
+fn Offer.of(workspace: Workspace, base: [LayerId], id: LayerId, share: Int) -> Offer {
+  release = base.map(lower => copy workspace.layers[lower])
+  changed = differences.between(workspace.layers, base, base + [id]).changed
+  hidden = changed.filter_map(path => {
+    if stacks.resolve(release, path) is some(:file(content)) {
+      (copy path, content.size)
+    } else {
+      none
+    }
+  })
+
+  Offer { id, share, hidden }
+}
+
+// Returns none if the site does best to have its own copy of `files`. With an offer, it still needs
+// a copy of those that aren't in it, and of the release's files that it shows and the offer hides.
+fn best_offer(workspace: Workspace, offers: [Offer], files: Entries, own: Set<Text>) -> LayerId? {
+  savings = offers.map(offer => {
+    offered = workspace.layers[offer.id].entries
+    spared = files.filter_map((path, entry) => {
+      if entry is :file(content) and offered.has(path) { content.size } else { none }
+    })
+
+    spared.sum()
+      - offer.share
+      - offer.hidden.sum(((path, size)) => if own.has(path) { 0 } else { size })
+  })
+
+  at = try savings.find_max_by(saving => saving)
+  if savings[at] > 0 { offers[at].id } else { none }
+}
