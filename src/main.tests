@@ -1467,6 +1467,47 @@ test "a follower that's squashed to one layer gets back nothing that it deleted"
   })
 }
 
+// The third release adds css/dark.css and edits index.html, in one layer. The shop has edited
+// index.html too, so it has taken a copy of css/dark.css. It has five layers.
+fn with_conflicted_shop(scene: fn()) {
+  second = "seal theme copy; save theme@v2; rollout theme@v2"
+  with_store("{follower}; seal shop edit; {second}; seal shop --delete copy.html", () => {
+    write_file("restyle/index.html", "hello")
+    for command in ["seal theme restyle", "save theme@v3", "rollout theme@v3 --keep-own"] {
+      _ = ok(command)
+    }
+
+    scene()
+  })
+}
+
+test "a damaged release doesn't keep a sound follower from being squashed" with scenarios {
+  with_conflicted_shop(() => {
+    (id, fate) = (top_layer("theme@v3"), each(Fate.flipped, :overwritten, :lost))
+    befall(id, fate)
+    expect run_command("s squash --max-depth 4") == CommandResult {
+      exit_code: 3,
+      stdout: "squashed 1 site\n",
+      stderr: damage_report(id, if fate == :flipped { [] } else { ["theme", `"theme@v3"`][..] }),
+    }
+
+    expect ok("sites").starts_with("shop 4 follows theme@v3\n")
+    expect ok("cat shop css/dark.css") == "black" and ok("cat shop index.html") == "my shop"
+  })
+}
+
+test "a follower doesn't trade its good copy of a file for its release's damaged one"
+    with scenarios {
+  with_conflicted_shop(() => {
+    id = top_layer("theme@v3")
+    size = read_file_bytes("s/layers/{id}")?.size else panic("there's no layer {id}")
+    damage("s/layers/{id}", size - "khello".size, false)
+    expect run_command("s squash --max-depth 4")
+      == CommandResult { exit_code: 3, stdout: "squashed 1 site\n", stderr: mend_report(id) }
+    expect ok("layers shop").contains(id) and ok("cat shop css/dark.css") == "black"
+  })
+}
+
 // Seals files whose bytes are like no other's, and adds their size to `distinct`.
 fn seal_distinct(site: Str, paths: [Text], size: Size, edit distinct: Int) {
   folder = "upload{distinct}"

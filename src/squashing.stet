@@ -21,7 +21,12 @@ pub fn squash_deep_sites(edit workspace: Workspace, max_depth: Depth) -> Int {
   squash_sites(edit workspace, deep, max_depth)
 
   displaced = rebasing.displaced_layers(start)
-  trial = Trial { followers: deep.filter(site => displaced.has(site)), max_depth, also_squashed: deep }
+  trial = Trial {
+    followers: deep.filter(site => displaced.has(site)),
+    max_depth,
+    also_squashed: deep,
+  }
+
   if rebasing.attempt(trial, start, rival: workspace) is some(moved)
       and moved.bytes_in_use() < workspace.bytes_in_use() {
     workspace = moved

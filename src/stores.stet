@@ -388,6 +388,7 @@ fn Store.save_layer<E>(
 
 // Lets `work` rearrange the stacks, and writes the new layers that they end up with. Damage to a
 // file's bytes only shows as they're copied, so `work` starts again without the stacks that it hit.
+// A follower may have been hit only by its release's damage, so it's first tried apart from that.
 pub fn Store.rearrange<T: Owned>(edit self, work: fn(edit Workspace) -> T) -> (T, Damage) {
   claim before Store.adopt(_, _, ready) {
     every id in ready { is_vouched_for(id) }
@@ -398,13 +399,17 @@ pub fn Store.rearrange<T: Owned>(edit self, work: fn(edit Workspace) -> T) -> (T
       and is_adopted(old @catalog, @catalog, workspace, result.1.left_out)
   }
 
-  var damage = @load_all(), ready = Set<LayerId>()
+  var damage = @load_all(), ready = Set<LayerId>(), detached = Set<Text>()
   loop {
     invariant identical(@catalog, old @catalog)
 
-    var workspace = Workspace.new(@catalog, @loaded, damage.left_out)
+    var workspace = Workspace.new(@catalog, @loaded, damage.left_out, detached)
     outcome = work(edit workspace)
     if @adopt(workspace, edit ready, edit damage) { return (outcome, damage) }
+
+    followers = damage.left_out.filter(name => workspace.follows.has(name))
+    damage.left_out.remove_all(followers)
+    detached.add_all(followers)
   }
 }
 

@@ -62,8 +62,14 @@ pub spec fn records_moves(was: Workspace, now: Workspace) -> Bool {
     and every reliance in was.relied_on { now.relied_on.has(reliance) }
 }
 
-// The sites and restore points that are `left_out` needn't have their layers among `layers`.
-pub fn Workspace.new(catalog: Catalog, take layers: Layers, left_out: Set<Text>) -> Workspace {
+// The sites and restore points that are `left_out` needn't have their layers among `layers`. Those
+// that are `detached` are treated as if they followed nothing.
+pub fn Workspace.new(
+  catalog: Catalog,
+  take layers: Layers,
+  left_out: Set<Text>,
+  detached: Set<Text> = Set(),
+) -> Workspace {
   require every name, ids in catalog.stacks {
     left_out.has(name) or every id in ids { layers.has(id) }
   }
@@ -76,7 +82,10 @@ pub fn Workspace.new(catalog: Catalog, take layers: Layers, left_out: Set<Text>)
     pinned.extend(catalog.stacks[name].filter(id => layers.has(id)))
   }
 
-  follows = catalog.follows.filter((name, release) => not left_out.has(name) and not left_out.has(release))
+  follows = catalog.follows.filter((name, release) => {
+    not (left_out.has(name) or left_out.has(release) or detached.has(name))
+  })
+
   Workspace { stacks: catalog.stacks_except(left_out), layers, follows, pinned }
 }
 
@@ -105,9 +114,7 @@ pub fn Workspace.lasting_layers(self) -> Set<LayerId> {
 }
 
 // Lets a layer be part of a base. Returns a stack of just that, or an empty one for an empty layer.
-pub fn Workspace.include(edit self, take layer: Layer) -> List<LayerId> {
-  add(edit @layers, layer)
-}
+pub fn Workspace.include(edit self, take layer: Layer) -> List<LayerId> { add(edit @layers, layer) }
 
 // Replaces the layers from `start` up to `end` in one stack with a single layer, or with none if
 // they cancel out.
