@@ -15,7 +15,7 @@ import ./indexes
 // both stacks, with those layers.
 pub fn displaced_layers(workspace: Workspace) -> Map<Text, List<LayerId>> {
   var displaced = Map<Text, List<LayerId>>()
-  for release, sites in by_release(workspace, workspace.follows.keys().filter(is_site)) {
+  for release, sites in followers(workspace) {
     base = workspace.stacks[release]
     var verdicts = Map<LayerId, Bool>()
     for site in sites {
@@ -33,8 +33,22 @@ pub fn displaced_layers(workspace: Workspace) -> Map<Text, List<LayerId>> {
   displaced
 }
 
-fn by_release(workspace: Workspace, sites: [Text]) -> Map<Text, List<Text>> {
-  sites.group_by(site => copy workspace.follows[site])
+// Returns the followers that may be keeping copies of their release's files for themselves. One
+// copy that most of them use isn't counted, since a release that's too deep has to have that.
+pub fn followers_with_copies(workspace: Workspace) -> List<Text> {
+  (displaced, users, lasting) =
+    (displaced_layers(workspace), workspace.users(), workspace.lasting_layers())
+  followers(workspace).values().flat_map(sites => {
+    sites.filter(site => {
+      displaced.get(site) is some(ids)
+        and ids.any(id => not lasting.has(id) and 2 * (users[id] - 1) < sites.size)
+    })
+  })
+}
+
+// The sites that follow each release.
+fn followers(workspace: Workspace) -> Map<Text, List<Text>> {
+  workspace.follows.keys().filter(is_site).group_by(site => copy workspace.follows[site])
 }
 
 fn has_a_file_of(workspace: Workspace, id: LayerId, base: [LayerId]) -> Bool {
@@ -48,10 +62,11 @@ pub data Trial {
   followers: List<Text>,
   max_depth: Depth,
   also_squashed: List<Text> = [],  // The sites to bring within the limit even if they don't move.
+  may_deepen: Bool = false,  // Whether a follower may end up with more layers than in the rival.
 }
 
-// Returns `start` with those of the followers rebased that then take less space than in `rival`,
-// and are no deeper. Returns none if there are none.
+// Returns `start` with those of the followers rebased that then take less space than in `rival`.
+// Returns none if there are none.
 pub fn attempt(trial: Trial, start: Workspace, rival: Workspace) -> Workspace? {
   claim if result is some(moved) { look_the_same(start, moved) and records_moves(start, moved) }
 
@@ -60,7 +75,8 @@ pub fn attempt(trial: Trial, start: Workspace, rival: Workspace) -> Workspace? {
   (shares, rival_shares) = (shares_of_layers(moved), shares_of_layers(rival))
   gainers = trial.followers.filter(site => {
     (ids, rival_ids) = (moved.stacks[site], rival.stacks[site])
-    ids.size <= rival_ids.size and ids.sum(id => shares[id]) < rival_ids.sum(id => rival_shares[id])
+    (trial.may_deepen or ids.size <= rival_ids.size)
+      and ids.sum(id => shares[id]) < rival_ids.sum(id => rival_shares[id])
   })
 
   if gainers.size == trial.followers.size { return moved }
@@ -83,7 +99,7 @@ fn carry_out(trial: Trial, start: Workspace) -> Workspace {
 
   var workspace = copy start
   shares = shares_of_layers(start)
-  for release, sites in by_release(start, trial.followers) {
+  for release, sites in trial.followers.group_by(site => copy start.follows[site]) {
     rebase(edit workspace, sites, start.stacks[release], shares)
   }
 

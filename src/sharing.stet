@@ -4,6 +4,7 @@
 // in rounds, and splits a layer at most once in each. Every round frees some space, so they end.
 import ./catalogs { LayerId, is_site }
 import ./layers { Content, Entries, Layer }
+import ./rebasing { Trial }
 import ./squashing { Depth }
 import ./workspaces { Workspace, look_the_same, records_moves }
 
@@ -20,11 +21,31 @@ pub fn share_additions(edit workspace: Workspace, policy: Policy) -> Int {
   claim records_moves(old workspace, workspace)
 
   bytes_before = workspace.bytes_in_use()
+
+  // Followers go back to their release's layers first, so that those aren't split to match their
+  // copies. But any that would then have less room wait until the other additions have had theirs.
+  _ = share_releases(edit workspace, policy, may_deepen: false)
   loop {
     splits = plan_round(workspace, policy)
-    if splits.is_empty() { return bytes_before - workspace.bytes_in_use() }
-    workspace.share(splits)
+    if not splits.is_empty() {
+      workspace.share(splits)
+    } else if not share_releases(edit workspace, policy, may_deepen: true) {
+      return bytes_before - workspace.bytes_in_use()
+    }
   }
+}
+
+// Has followers give up their copies of their release's files. Returns whether that saved enough.
+fn share_releases(edit workspace: Workspace, policy: Policy, may_deepen: Bool) -> Bool {
+  claim look_the_same(old workspace, workspace)
+  claim records_moves(old workspace, workspace)
+
+  followers = rebasing.followers_with_copies(workspace)
+  trial = Trial { followers, max_depth: policy.max_depth, may_deepen }
+  moved = rebasing.attempt(trial, workspace, rival: workspace) else return false
+  if workspace.bytes_in_use() - moved.bytes_in_use() < policy.min_saving { return false }
+  workspace = moved
+  true
 }
 
 fn ids_in_use(workspace: Workspace) -> List<LayerId> {
