@@ -63,9 +63,14 @@ fn Host.roll_out(edit self, release: Point, sites: [Site]) {
 }
 
 // This expects each site and restore point to show the same afterward, and no site to be too deep.
-fn Host.maintain(edit self, max_depth: Depth) {
+// If it `is_blind` to what they follow, it lets the store swell.
+fn Host.maintain(edit self, max_depth: Depth, is_blind: Bool = false) {
   before = @catalog.stacks.map((name, _) => stacks.view(@stack(name)))
-  var workspace = Workspace.new(@catalog, @layers, Set())
+  var workspace = Workspace.new(
+    if is_blind { Catalog.of(@catalog.stacks) } else { copy @catalog },
+    @layers,
+    Set(),
+  )
   _ = squashing.squash_deep_sites(edit workspace, max_depth)
   _ = sharing.share_additions(edit workspace, Policy { min_saving: template_file_size, max_depth })
   @catalog = @catalog.with_stacks(workspace.stacks)
@@ -75,13 +80,25 @@ fn Host.maintain(edit self, max_depth: Depth) {
   expect @catalog.stacks.all((name, ids) => name.has('@') or ids.size <= max_depth)
 }
 
-// The space that the template's files take in layers that no restore point uses.
+// The space that the template's files take in layers that no restore point uses. A file that a site
+// has kept, and its release hasn't, is the site's own.
 fn Host.copied_bytes(self) -> Int {
+  var kept = Set<(catalogs.LayerId, Text)>()
+  for site in Cohort.everyone.sites() {
+    release = stacks.view(@stack(@catalog.follows[site]))
+    for path, node in stacks.view(@stack(site)) {
+      if release.get(path) != node
+          and indexes.holder(@layers, @catalog.stacks[site], path) is some(id) {
+        kept.add((id, path))
+      }
+    }
+  }
+
   points = @catalog.stacks.filter((name, _) => name.has('@'))
   copies = @catalog.layers_in_use().difference(Catalog.of(points).layers_in_use())
   template_file_size * copies.keys().sum(id => {
-    @layers[id].entries.count((_, entry) => {
-      entry is :file(content) and content.size == template_file_size
+    @layers[id].entries.count((path, entry) => {
+      entry is :file(content) and content.size == template_file_size and not kept.has((id, path))
     })
   })
 }
@@ -100,6 +117,7 @@ type Change = upload | edit_template | delete_file | replace_folder | save
 
 type Round {
   changed_files: [u8; 2],
+  drops_folder: Bool,
   takers: Cohort,
   customers: Cohort,
   change: Change,
@@ -109,7 +127,8 @@ type Round {
 fn template_path(number: Int) -> Str { template_paths[number % template_paths.size] }
 
 fn Host.play(edit self, round: Round) {
-  @seal("theme", [], round.changed_files.map(number => template_path(number)))
+  dropped: List<Str> = if round.drops_folder { ["b"] } else { [] }
+  @seal("theme", dropped, round.changed_files.map(number => template_path(number)))
   release = @save("theme")
   @roll_out(release, round.takers.sites())
   for number, site in round.customers.sites() {
@@ -133,6 +152,7 @@ table Limit | depth: Depth {
 test "whatever they've taken and changed, followers don't each keep their release's files" (
   rounds: [Round; 8],
   limit: Limit,
+  was_blind: Bool,
   was_flattened: Bool,
 ) {
   set_time_limit(120s)
@@ -147,9 +167,10 @@ test "whatever they've taken and changed, followers don't each keep their releas
 
   for round in rounds {
     host.play(round)
-    if round.is_maintained { host.maintain(limit.depth) }
+    if round.is_maintained { host.maintain(limit.depth, is_blind: was_blind) }
   }
 
+  if was_blind { host.maintain(limit.depth, is_blind: true) }
   if was_flattened { host.maintain(1) }
   host.maintain(limit.depth)
 

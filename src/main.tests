@@ -1508,6 +1508,28 @@ test "a follower doesn't trade its good copy of a file for its release's damaged
   })
 }
 
+const shop_reads: List<Text> = ["s ls shop -R", "s cat shop css/dark.css", "s cat shop index.html"]
+
+// A failed read may rightly have it squashed where it stands, so the next test has the errors.
+test "a follower is put back on its release whole or not at all" with scenarios {
+  set_time_limit(120s)
+  with_conflicted_shop(() => {
+    command = "s maintain --max-depth {each(4, 5)} --min-saving 1"
+    check_all_or_nothing(command, reads: shop_reads, except: [:error])
+  })
+}
+
+test "on a failing disk, maintenance leaves a follower reading the same" with scenarios {
+  set_time_limit(120s)
+  with_conflicted_shop(() => {
+    before = shop_reads.map(command => run_command(command))
+    command = "s maintain --max-depth {each(4, 5)} --min-saving 1"
+    _ = simulate(only: [:error], () => run_command(command))
+    expect shop_reads.map(read_command => run_command(read_command)) == before
+    _ = ok("check")
+  })
+}
+
 // Seals files whose bytes are like no other's, and adds their size to `distinct`.
 fn seal_distinct(site: Str, paths: [Text], size: Size, edit distinct: Int) {
   folder = "upload{distinct}"
@@ -1524,8 +1546,9 @@ fn store_bytes() -> Int {
 }
 
 // Takes 16 sites through ten releases and ten uploads, once each has edited `edits` of the
-// template's files. After each round it calls `check`, with the distinct bytes so far.
-fn take_ten_releases(edits: Size, check: fn(Int)) {
+// template's files. After each round it calls `check` with the sites, their release and the
+// distinct bytes so far.
+fn take_ten_releases(edits: Size, check: fn([Text], Point, Int)) {
   var distinct = 0, rng = random.new(1)
   var template = List.filled_by(40, number => "part{number % 4}/{number}")
   sites = List.filled_by(16, number => "site{number}")
@@ -1548,16 +1571,36 @@ fn take_ten_releases(edits: Size, check: fn(Int)) {
       seal_distinct(site, ["uploads/{version}"], 200, edit distinct)
     }
 
-    check(distinct)
+    check(sites, "theme@v{version}", distinct)
   }
 }
 
 test "rollouts and maintenance leave a store within twice its distinct bytes" with scenarios {
   set_time_limit(120s)
   with_store("create theme", () => {
-    take_ten_releases(each(0, 3), distinct => {
+    take_ten_releases(each(0, 3), (_, _, distinct) => {
       _ = ok("maintain --min-saving 2000")
       expect store_bytes() <= 2 * distinct
+    })
+  })
+}
+
+test "a store that has swollen is within twice its distinct bytes after one maintain"
+    with scenarios {
+  set_time_limit(120s)
+  with_store("create theme", () => {
+    take_ten_releases(each(0, 3), (sites, release, distinct) => {
+      for site in sites { _ = ok("unfollow {site}") }
+      _ = ok("maintain --min-saving 2000")
+      for site in sites { _ = ok("follow {site} {release}") }
+      if release != "theme@v10" { return }
+
+      listings = sites.map(site => ok("ls {site} -R"))
+      expect store_bytes() > 3 * distinct
+      expect ok("maintain --min-saving 2000").starts_with("squashed 0 sites\n")
+      expect store_bytes() <= 2 * distinct and sites.map(site => ok("ls {site} -R")) == listings
+      expect ok("maintain --min-saving 2000")
+        == "squashed 0 sites\nsaved 0 bytes by sharing\nremoved 0 layers, 0 bytes\n"
     })
   })
 }
