@@ -5,11 +5,11 @@
 // they need squashing, and that's done once for all its followers.
 import ./catalogs { LayerId, is_site }
 import ./differences
+import ./indexes
 import ./layers { Entries, Layer }
 import ./squashing { Depth }
-import ./workspaces { Workspace, look_the_same, records_moves }
 import ./stacks
-import ./indexes
+import ./workspaces { Workspace, look_the_same, records_moves }
 
 // Returns the sites that have some of their release's files in layers that aren't at the bottom of
 // both stacks, with those layers.
@@ -100,6 +100,8 @@ fn carry_out(trial: Trial, start: Workspace) -> Workspace {
   var workspace = copy start
   shares = shares_of_layers(start)
   for release, sites in trial.followers.group_by(site => copy start.follows[site]) {
+    invariant look_the_same(start, workspace) and records_moves(start, workspace)
+
     rebase(edit workspace, sites, start.stacks[release], shares)
   }
 
@@ -135,6 +137,8 @@ fn rebase(edit workspace: Workspace, sites: [Text], base: [LayerId], shares: Sha
   owns = sites.map(site => Own.of(workspace, site, base))
   var offers = Map<LayerId, List<Offer>>()
   for id, wishes in wishes_by_layer(owns) {
+    invariant look_the_same(old workspace, workspace) and records_moves(old workspace, workspace)
+
     if shares[id] == workspace.layers[id].file_bytes() { continue }
 
     // The layer may also have an old release's files, and then its users can share just the rest.
@@ -145,6 +149,8 @@ fn rebase(edit workspace: Workspace, sites: [Text], base: [LayerId], shares: Sha
   }
 
   for at, site in sites {
+    invariant look_the_same(old workspace, workspace) and records_moves(old workspace, workspace)
+
     kept = workspace.stacks[site].filter_map(id => {
       best_offer(workspace, try offers.get(id), try owns[at].files.get(id), owns[at].paths)
     })

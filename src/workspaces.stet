@@ -62,6 +62,11 @@ pub spec fn records_moves(was: Workspace, now: Workspace) -> Bool {
     and every reliance in was.relied_on { now.relied_on.has(reliance) }
 }
 
+pub proof fn moves_add_up(first: Workspace, second: Workspace, third: Workspace) {
+  require records_moves(first, second), records_moves(second, third), look_the_same(second, third)
+  claim records_moves(first, third)
+}
+
 // The sites and restore points that are `left_out` needn't have their layers among `layers`. Those
 // that are `detached` are treated as if they followed nothing.
 pub fn Workspace.new(
@@ -114,7 +119,12 @@ pub fn Workspace.lasting_layers(self) -> Set<LayerId> {
 }
 
 // Lets a layer be part of a base. Returns a stack of just that, or an empty one for an empty layer.
-pub fn Workspace.include(edit self, take layer: Layer) -> List<LayerId> { add(edit @layers, layer) }
+pub fn Workspace.include(edit self, take layer: Layer) -> List<LayerId> {
+  spec was = self
+  added = add(edit @layers, layer)
+  proof more_layers_change_no_stack(was.layers, @layers, was.stacks)
+  added
+}
 
 // Replaces the layers from `start` up to `end` in one stack with a single layer, or with none if
 // they cancel out.
@@ -162,6 +172,7 @@ pub fn Workspace.squash(edit self, name: Str, start: Size, end: Size) {
 pub fn Workspace.rebase(edit self, name: Str, base: [LayerId]) {
   require @stacks.has(name), every id in base { @layers.has(id) }
 
+  spec was = self
   ids = copy @stacks[name]
   difference = differences.between(@layers, ids, base)
   correction =
@@ -170,6 +181,38 @@ pub fn Workspace.rebase(edit self, name: Str, base: [LayerId]) {
   on_top = add(edit @layers, correction)
   rely(edit @relied_on, name, Set.of(on_top))
   @stacks[name] = base + on_top[..]
+
+  prove every path: Str {
+    answer(@layers, @stacks[name], path).node() == answer(was.layers, ids, path).node()
+      and decider(@layers, @stacks[name], path)
+        == (decider(@layers, on_top, path) else decider(was.layers, base, path))
+      and (decider(@layers, on_top, path) is not none or not difference.changed.has(path))
+  } by {
+    joined(@layers, base, on_top, path)
+    more_layers_change_nothing(was.layers, @layers, base, path)
+  }
+
+  prove every path: Str {
+    if shows_file(was.layers, ids, path) and decider(@layers, @stacks[name], path) is some(id) {
+      @relied_on.has((name, id)) or decider(was.layers, ids, path) == id
+    }
+  } by {
+    cases decider(@layers, on_top, path) is none
+  }
+
+  proof more_layers_change_no_stack(was.layers, @layers, was.stacks)
+}
+
+proof fn more_layers_change_no_stack(was: Layers, now: Layers, stacks: Stacks) {
+  require keeps_layers(was, now), every _, ids in stacks { has_all(was, ids) }
+  claim every _, ids in stacks {
+    every path: Str {
+      answer(now, ids, path) == answer(was, ids, path)
+        and decider(now, ids, path) == decider(was, ids, path)
+    }
+  } by {
+    more_layers_change_no_path(was, now, ids)
+  }
 }
 
 fn rely(edit relied_on: Reliances, name: Str, ids: Set<LayerId>) {
