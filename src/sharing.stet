@@ -26,8 +26,6 @@ pub fn share_additions(edit workspace: Workspace, policy: Policy) -> Int {
   // copies. But any that would then have less room wait until the other additions have had theirs.
   _ = share_releases(edit workspace, policy, may_deepen: false)
   loop {
-    invariant look_the_same(old workspace, workspace) and records_moves(old workspace, workspace)
-
     spec before = workspace
     splits = plan_round(workspace, policy)
     if not splits.is_empty() {

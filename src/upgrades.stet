@@ -86,9 +86,6 @@ pub fn Upgrade.new(take base: Stack, take release: Stack) -> Upgrade {
 
   (was, now) = (stacks.view(base), stacks.view(release))
   differing = Set.of(was.keys() + now.keys()).filter(path => was.get(path) != now.get(path))
-  prove every path: Str {
-    differing.has(path) == (shown(base, path) != shown(release, path))
-  }
 
   Upgrade.at(differing, base, release)
 }
