@@ -1508,6 +1508,41 @@ test "a follower doesn't trade its good copy of a file for its release's damaged
   })
 }
 
+test "a follower that keeps its copies because of damage is named, and the others give up theirs"
+    with scenarios {
+  with_conflicted_shop(() => {
+    write_file("own/own.html", "mine")
+    for command in ["create blog --from shop", "seal blog own"] { _ = ok(command) }
+    for site in ["blog", "shop"] {
+      write_file("{site}/index.html", "the {site}")
+      _ = ok("seal {site} {site}")
+    }
+
+    _ = ok("squash --max-depth 1")
+    id = top_layer("blog")
+    damage_last_byte(id)
+    outcome = run_command("s share --min-saving 1")
+    expect outcome.exit_code == 3 and outcome.stderr == damage_report(id, ["blog"])
+    expect saved_stacks()["blog"] == [id] and saved_stacks()["shop"].size > 1
+    expect ok("cat blog css/dark.css") == "black" and ok("cat shop css/dark.css") == "black"
+  })
+}
+
+test "a follower that can't go back to its damaged release is named, and stays readable"
+    with scenarios {
+  with_conflicted_shop(() => {
+    (id, layers) = (top_layer("theme@v3"), ok("layers shop"))
+    damage_last_byte(id)
+    expect run_command("s share --max-depth 5 --min-saving 1") == CommandResult {
+      exit_code: 3,
+      stdout: "saved 0 bytes by sharing\n",
+      stderr: damage_report(id, ["shop", "theme", `"theme@v3"`]),  // Nor can their layer be split.
+    }
+
+    expect ok("layers shop") == layers and ok("cat shop css/dark.css") == "black"
+  })
+}
+
 const shop_reads: List<Text> = ["s ls shop -R", "s cat shop css/dark.css", "s cat shop index.html"]
 
 // A failed read may rightly have it squashed where it stands, so the next test has the errors.

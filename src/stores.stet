@@ -388,7 +388,8 @@ fn Store.save_layer<E>(
 
 // Lets `work` rearrange the stacks, and writes the new layers that they end up with. Damage to a
 // file's bytes only shows as they're copied, so `work` starts again without the stacks that it hit.
-// A follower may have been hit only by its release's damage, so it's first tried apart from that.
+// A follower may have been hit only by its release's damage, so it's tried again apart from that,
+// and counts as left out only if nothing can be done for it then.
 pub fn Store.rearrange<T: Owned>(edit self, work: fn(edit Workspace) -> T) -> (T, Damage) {
   claim before Store.adopt(_, _, ready) {
     every id in ready { is_vouched_for(id) }
@@ -405,7 +406,11 @@ pub fn Store.rearrange<T: Owned>(edit self, work: fn(edit Workspace) -> T) -> (T
 
     var workspace = Workspace.new(@catalog, @loaded, damage.left_out, detached)
     outcome = work(edit workspace)
-    if @adopt(workspace, edit ready, edit damage) { return (outcome, damage) }
+    stuck = detached.filter(name => workspace.stacks.get(name) == @catalog.stacks.get(name))
+    if @adopt(workspace, edit ready, edit damage) {
+      damage.left_out.add_all(stuck)
+      return (outcome, damage)
+    }
 
     followers = damage.left_out.filter(name => workspace.follows.has(name))
     damage.left_out.remove_all(followers)
