@@ -1,12 +1,9 @@
 # Notes
 
 ## Open questions
-1. Should a rollout add a release's new file to a folder that the customer deleted and created again?
-   As built it does, since only what a site shows counts, and never its history. So for rule 2, a
-   rollout puts files in on the customer's behalf. What they deleted from the release that they
-   follow stays deleted, unless one release that they take drops it and a later rollout adds it anew.
-2. Should a rollout exit with 3 if it mends a layer and leaves nobody out? As built it does, and says
-   so, as maintenance does.
+1. Should maintenance squash further than the limit asks, to leave room for a shared layer? As built
+   it doesn't. The followers of a release with 7 or more layers end at the limit of 8, so a plugin
+   that many of them then install is stored for each, until `share` runs with a higher limit.
 
 ## Rules that must always hold
 1. Squashing or sharing never changes the listings or the files of any site or restore point.
@@ -27,6 +24,10 @@
 12. In a rollout my site takes every change that doesn't conflict and follows the new release, or
     stays exactly as it was. No restore point changes.
 13. A release stays for as long as any site or restore point follows it.
+14. Maintenance never changes what a site or restore point follows, and never brings back anything
+    that I deleted.
+15. Sites that follow a release go on sharing its files, however many releases and changes of their
+    own they've taken. The depth limit comes first, and README.md says when else copies remain.
 
 ## Other rules that a user would notice
 - A site is too deep with more than 8 layers, and a shared layer has to save 1 MiB. Both are options
@@ -74,7 +75,12 @@
   again from good copies, and the step says so and exits with 3. If it can't be, the site is left out,
   even if it's sound: rule 10 comes before rule 9.
 - A layer that a left-out site or restore point uses isn't split, since that would free nothing.
-- A step that leaves someone out may have written layers that it then doesn't use. `gc` removes them.
+- If damage keeps a follower from going back on its release's layers, it's squashed and shared as if
+  it followed nothing. The step names the layer and exits with 3. It names the site as left out only
+  if that ends with just the layers that it had, which may happen to a sound site in `share`.
+- A step that meets damage may have written layers that it then doesn't use. `gc` removes them.
+- `share` may add layers to a follower that it puts back on its release's, up to the limit, or squash
+  it down to that. What that frees counts as saved by sharing, and the site isn't counted as squashed.
 - `sites` shows what a restore point follows too, and a refused `drop` names the first follower that
   `sites` lists. A template can be dropped, and its releases can still be followed and rolled out.
 - A site that's named twice in a rollout is updated once. A restore point in place of a site, or a
@@ -82,6 +88,10 @@
 - To update a site, a rollout needs the index of each layer of the site and of both releases, and a
   good copy, in any site, of each file that the site takes. It reports no other damage, except that
   if the site's new layer is already in use, that's checked and mended as by maintenance.
+- A rollout that mends a layer says so and exits with 3, even if it leaves nobody out.
+- A rollout adds a release's new file to a folder that I deleted and created again, since only what a
+  site shows counts. What I deleted from the release that I follow stays deleted, unless one release
+  that I take drops it and a later rollout adds it anew.
 - A dry run mends nothing. It reports such a layer if it's missing or its index is bad, and counts
   the site as updated. If the layer is unreadable, it leaves the site out.
 - A rollout that can't write a new layer or the catalog, as on a full disk, changes no site and says

@@ -49,8 +49,8 @@ RELEASE is any restore point, and its site is the template.
 | `follow SITE RELEASE`, `unfollow SITE` | Records which release a site is built on, or forgets it. No file changes |
 | `rollout RELEASE [SITE]... [--keep-own] [--dry-run]` | Updates the sites that follow another release of that template, older or newer, or just the named ones |
 | `sites`, `layers NAME` | Lists the names, their depths and what they follow, or one stack from the top down |
-| `squash [--max-depth 8]` | Squashes each site that has more layers than that, starting with those that only it uses |
-| `share [--max-depth 8] [--min-saving 1048576]` | Moves identical additions into shared layers that each save at least that many bytes |
+| `squash [--max-depth 8]` | Squashes each site that has more layers than that, starting with those that only it uses. A follower goes back on its release's layers, if that takes less space |
+| `share [--max-depth 8] [--min-saving 1048576]` | Moves identical additions into shared layers that each save at least that many bytes, and puts followers back on their release's layers if that saves as much |
 | `gc` | Removes the layers that no site or restore point uses. No other step frees space |
 | `maintain` | Runs `squash`, `share` and `gc`, and takes their options |
 | `check` | Reads every layer in use, and says which are damaged or unreadable, and who uses them |
@@ -97,6 +97,27 @@ writes nothing, but it doesn't see damage to a file's bytes.
 With 2,000 sites on a template of 20,000 files, a 100-file fix took 0.5 s and 30 MB, and a release
 that changed 10,000 files took 14 to 19 s and 250 MB.
 
+## Followers' space
+Maintenance puts a follower back on the layers of the release that it follows, with its own changes
+on top. So a file that sites have just as their release does isn't stored for each of them. With 500
+sites that had taken ten releases and made ten uploads each, 35 MB of distinct bytes took 43 MB, and
+`maintain` took under a second. It brought a store that had swollen to 2,771 MB down to 44 MB in 2 s.
+
+Copies of a release's files remain in these cases:
+- **The depth limit comes first.** With `--max-depth 1`, each site that differs from its release has
+  a full copy, until `maintain` runs with a higher limit.
+- **A release is too deep** to fit beneath a site's own layers. Some of its layers are then squashed
+  into a copy that its followers share. There may be a few such copies, for sites with more or fewer
+  layers of their own. `share` doesn't move sites off a copy that most of a release's followers use.
+- **A restore point uses the layer,** whether it's a site's or a release. Drop it to free the space.
+- **Giving them up would save less than `--min-saving`,** counted over all the sites that would move.
+  A site also stays as it is if moving would cost it more than it saves, as when that would copy
+  large files of its own out of a restore point's layer.
+- **A layer that the move needs is damaged,** and there's no good copy to mend it from.
+- **A site follows nothing.** Its additions are then shared only where there's room for a layer.
+
+A file that a site has kept, and that its release no longer has, counts as the site's own.
+
 ## What's proved
 The proofs are about layer indexes in memory, where a file is its size and SHA-256 digest, and about
 the order of the calls that reach the disk. They don't rule out a panic.
@@ -140,7 +161,8 @@ the order of the calls that reach the disk. They don't rule out a panic.
 
 **Maintenance**
 - From the catalog that it read to the one that it hands back to be saved, a squash or a share leaves
-  every site and restore point showing the same thing at every path. Those that it reports as left
+  every site and restore point showing the same thing at every path, so nothing that was deleted
+  comes back, even in a follower that's put on its release's layers. Those that it reports as left
   out keep exactly the layers that they had, and all follow what they did.
 - Each file is then read from the same layer as before, or from one that was just written or checked
   for damage. Each layer in the new catalog was in the old one, or was just written or checked.
@@ -169,11 +191,13 @@ the order of the calls that reach the disk. They don't rule out a panic.
 - Which layers maintenance picks: that sites end up within the depth limit and go on sharing their
   template, that sharing saves what it says, and that it leaves no file that would save enough by
   itself in sites with room. Sharing is greedy, so it may not find the best saving.
+- That followers go on sharing their release's files, on generated histories and with 500 real sites,
+  that a swollen store shrinks, and that following never makes a squash take more space.
 - That `check` and the reads find damage, which is tried at each byte of a layer and at each moment
   of a `cat`, and that maintenance finds a good copy of a file.
 - Who is left out for damage: that sound sites are still squashed and shared, that the damage and
   those left out are named, and that `maintain` goes on after that or a full disk. NOTES.md has the
-  one case in which a sound site is left out.
+  cases in which a sound site is left out.
 - That `gc` works on a full disk, and that a power cut then brings back no site without its layers,
   even if the change before it was killed or its sync failed. This takes the disk's word that a sync
   of a folder has saved its names. If a disk says so falsely after an earlier sync failed, a full
@@ -186,7 +210,7 @@ second before it prints that, so if the disk goes wrong in between, the output s
 exits with 3.
 
 ## The code
-In src/, layers, stacks, indexes, trimming, changes, upgrades and catalogs are the rules, and use no
-files. workspaces makes the rearrangements that squashing and sharing choose. stores and layer_files
-keep the data on disk, uploads and sites move a site's files in and out, rollouts takes an upgrade to
-each site, and main is the command.
+In src/, layers, stacks, indexes, differences, trimming, changes, upgrades and catalogs are the
+rules, and use no files. workspaces makes the rearrangements that squashing, sharing and rebasing
+choose. stores and layer_files keep the data on disk, uploads and sites move a site's files in and
+out, rollouts takes an upgrade to each site, and main is the command.
