@@ -80,7 +80,7 @@
   if that ends with just the layers that it had, which may happen to a sound site in `share`.
 - A step that meets damage may have written layers that it then doesn't use. `gc` removes them.
 - `share` may add layers to a follower that it puts back on its release's, up to the limit, or squash
-  it down to that. What that frees counts as saved by sharing, and the site isn't counted as squashed.
+  it down to that. What that frees counts as saved by sharing, and no site as squashed.
 - `sites` shows what a restore point follows too, and a refused `drop` names the first follower that
   `sites` lists. A template can be dropped, and its releases can still be followed and rolled out.
 - A site that's named twice in a rollout is updated once. A restore point in place of a site, or a
