@@ -1640,6 +1640,83 @@ test "a store that has swollen is within twice its distinct bytes after one main
   })
 }
 
+// The blog has two layers, and the shop one. Both have the same plugin, with their own settings.
+fn with_full_blog(scene: fn()) {
+  with_store("create blog; create shop", () => {
+    write_file("first/index.html", "welcome\n")
+    write_file("first/plugins/old.php", "")
+    for site in ["blog", "shop"] {
+      write_file("for-{site}/plugins/cart.php", "the cart plugin\n")
+      write_file("for-{site}/plugins/settings", "{site}\n")
+    }
+
+    expect ok("seal blog first") == "sealed 3 entries, 8 bytes\n"
+    expect ok("seal blog for-blog --delete plugins") == "sealed 3 entries, 21 bytes\n"
+    expect ok("seal shop for-shop") == "sealed 3 entries, 21 bytes\n"
+    scene()
+  })
+}
+
+test "a site at the depth limit shares a plugin" with scenarios {
+  with_full_blog(() => {
+    expect ok("share --max-depth 2 --min-saving 17") == "saved 0 bytes by sharing\n"
+    expect ok("sites") == "blog 2\nshop 1\n"
+    expect ok("share --max-depth 2 --min-saving 16") == "saved 16 bytes by sharing\n"
+    expect ok("sites") == "blog 2\nshop 2\n"
+    expect ok("ls blog -R") == "8 index.html\n- plugins/\n16 plugins/cart.php\n5 plugins/settings\n"
+  })
+}
+
+// Starts 20 sites on a template of seven layers, with `option`, and takes them through five
+// releases and uploads. In each round `pace` more of them install a plugin, and then it calls
+// `check` with the distinct bytes so far.
+fn spread_plugin(option: Str, pace: Size, check: fn(Int)) {
+  var distinct = 0, rng = random.new(1)
+  var template = List.filled_by(40, number => "part{number % 4}/{number}")
+  sites = List.filled_by(20, number => "site{number}")
+  for count in [40, 2, 2, 2, 2, 2, 2] {
+    rng.shuffle(edit template)
+    seal_distinct("theme", template[..count], 2000, edit distinct)
+  }
+
+  _ = ok("save theme@v0")
+  for site in sites { _ = ok("create {site} {option} theme@v0") }
+  for number in 0..8 {
+    write_file("plugin/cart/{number}", "cart {number}".pad_end(2000))
+  }
+
+  distinct += 8 * 2000
+
+  for round in 0..=5 {
+    if round > 0 {
+      rng.shuffle(edit template)
+      seal_distinct("theme", template[..2], 2000, edit distinct)
+      for command in ["save theme@v{round}", "rollout theme@v{round}"] { _ = ok(command) }
+      for site in sites { seal_distinct(site, ["uploads/{round}"], 200, edit distinct) }
+    }
+
+    for number, site in sites {
+      if number / pace != round { continue }
+      write_file("plugin/cart/settings", site)
+      _ = ok("seal {site} plugin")
+      distinct += site.size
+    }
+
+    check(distinct)
+  }
+}
+
+test "a plugin on a deep template leaves a store within twice its distinct bytes" with scenarios {
+  set_time_limit(120s)
+  with_store("create theme", () => {
+    spread_plugin(each("--follow", "--from"), each(20, 4), distinct => {
+      _ = ok("maintain --min-saving 4200")
+      expect store_bytes() <= 2 * distinct
+      expect saved_stacks().all((name, ids) => name.has('@') or ids.size <= 8)
+    })
+  })
+}
+
 // The model keeps a full copy of each site and restore point, with none for a folder.
 type Tree = Map<Text, Text?>
 
