@@ -179,3 +179,55 @@ test "whatever they've taken and changed, followers don't each keep their releas
   releases = Set.of(host.catalog.follows.values()).keys() + ["theme"]
   expect host.copied_bytes() <= 2 * releases.sum(name => stored_bytes([host.stack(name)]))
 }
+
+// A plugin is so large that sharing it is worth any copies of the template.
+const plugin_size = 100_000_000
+
+// Seals a plugin into a site, in one layer with settings of its own.
+fn Host.install(edit self, site: Site, plugin: Int) {
+  @serial += 1
+  var files = samples.entries("plugins/{plugin}/settings={@serial}")
+  files["plugins/{plugin}/code"] =
+    :file(layers.Content { ..samples.content("plugin {plugin}"), size: plugin_size })
+  asked = Changes { deletions: Set(), additions: Layer.holding(files) }
+  @push(site, asked.layer_for(@stack(site)))
+}
+
+fn Host.copies_of(self, plugin: Int) -> Int {
+  @catalog.layers_in_use().count(id => @layers[id].entries.has("plugins/{plugin}/code"))
+}
+
+// Some neighboring sites install a plugin.
+type Wave { plugin: u8, first: u8, count: u8 }
+
+test "however deep sites are, and whenever they install it, a large plugin is stored once" (
+  updates: u8,
+  rounds: [(Round, Wave); 5],
+  limit: Limit,
+  is_following: Bool,
+) {
+  set_time_limit(120s)
+  var host = Host {}
+  host.catalog.create("theme", none)
+  host.seal("theme", [], template_paths)
+  for update in 0..Int(updates) % 10 { host.seal("theme", [], [template_path(update)]) }
+  first = host.save("theme")
+  sites = Cohort.everyone.sites()
+  for site in sites {
+    host.catalog.create(site, first)
+    host.catalog.follow(site, first)
+  }
+
+  // The limit allows a layer for each plugin, and one for all the rest.
+  plugins = min(limit.depth - 1, 3)
+  for (round, wave) in rounds {
+    host.play(round)
+    for number in 0..=Int(wave.count) % site_count {
+      host.install(sites[(wave.first + number) % site_count], wave.plugin % plugins)
+    }
+
+    if not round.is_maintained { continue }
+    host.maintain(limit.depth, is_blind: not is_following)
+    for plugin in 0..plugins { expect host.copies_of(plugin) <= 1 }
+  }
+}
