@@ -27,9 +27,9 @@ pub fn share_additions(edit workspace: Workspace, policy: Policy) -> Int {
   _ = share_releases(edit workspace, policy, may_deepen: false)
   loop {
     spec before = workspace
-    splits = plan_round(workspace, policy)
-    if not splits.is_empty() {
-      workspace.share(splits)
+    plans = Round.of(workspace, policy).plan(policy.min_saving)
+    if not plans.is_empty() {
+      workspace.share(splits_for(plans))
     } else if not share_releases(edit workspace, policy, may_deepen: true) {
       return bytes_before - workspace.bytes_in_use()
     }
@@ -60,6 +60,7 @@ data Holder {
   layer: Frozen<Layer>,
   sites: List<Size> = [],   // The sites that use it, once for each time that they do.
   groups: List<Size> = [],  // The groups that it has, with the one that saves most first.
+  is_pinned: Bool,
   // Whether each of its sites could take another layer, and it isn't pinned.
   has_room: Bool = true,
   is_split: Bool = false,
@@ -80,19 +81,31 @@ fn Group.without_split(self, holders: [Holder]) -> Group {
 // What a shared layer is built around.
 type Lead = anchor(Size) | group(Size)
 
-fn plan_round(workspace: Workspace, policy: Policy) -> List<(LayerId, Frozen<Layer>)> {
-  ids = Set.of(ids_in_use(workspace))
+// A shared layer, and the layers that would give up their copies of its files.
+data Plan { shared: Frozen<Layer>, holders: List<LayerId> }
 
-  // A pinned layer would be kept beside its pieces, so splitting it would save nothing.
+fn splits_for(plans: [Plan]) -> List<(LayerId, Frozen<Layer>)> {
+  plans.flat_map(plan => plan.holders.map(id => (id, copy plan.shared)))
+}
+
+// What there is to share as a round begins.
+data Round {
+  ids: Set<LayerId>,  // The holders' ids.
+  holders: List<Holder>,
+  groups: List<Group>,
+  leads: List<Lead>,
+  room: List<Int>,  // How many more layers each site can take.
+}
+
+fn Round.of(workspace: Workspace, policy: Policy) -> Round {
+  ids = Set.of(ids_in_use(workspace))
   var holders =
-    ids.map(id => Holder { layer: workspace.layers[id], has_room: not workspace.pinned.has(id) })
-  var room = List<Int>()  // How many more layers each site can take.
+    ids.map(id => Holder { layer: workspace.layers[id], is_pinned: workspace.pinned.has(id) })
+  var room = List<Int>()
   for name, stack in workspace.stacks {
     if not is_site(name) { continue }
     for id in stack {
-      edit holder = holders[ids.position(id) else panic("a layer in a stack is in use")]
-      holder.sites.push(room.size)
-      if stack.size >= policy.max_depth { holder.has_room = false }
+      holders[ids.position(id) else panic("a layer in a stack is in use")].sites.push(room.size)
     }
 
     room.push(policy.max_depth - stack.size)
@@ -114,30 +127,38 @@ fn plan_round(workspace: Workspace, policy: Policy) -> List<(LayerId, Frozen<Lay
   leads = anchors.map(number => Lead.anchor(number))
     + List.filled_by(groups.size, number => Lead.group(number))
 
-  var splits = List<(LayerId, Frozen<Layer>)>()
-  for lead in leads {
+  Round { ids, holders, groups, leads, room }
+}
+
+fn Round.plan(self, min_saving: Saving) -> List<Plan> {
+  var holders = copy @holders, room = copy @room, plans = List<Plan>()
+
+  // A pinned layer would be kept beside its pieces, so splitting it would save nothing.
+  for edit holder in holders {
+    holder.has_room = not holder.is_pinned and holder.sites.all(site => room[site] > 0)
+  }
+
+  for lead in @leads {
     proposal = match lead {
       :anchor(number) if holders[number].is_split => continue
-      :anchor(number) => propose(number, holders, groups)
-      :group(number) => groups[number].without_split(holders)
+      :anchor(number) => propose(number, holders, @groups)
+      :group(number) => @groups[number].without_split(holders)
     }
 
-    if proposal.saving() < policy.min_saving { continue }
+    if proposal.saving() < min_saving { continue }
 
     shared = Frozen.of(
       Layer.holding(Map.of(proposal.files, ((path, content)) => (copy path, :file(content))))
     )
     (admitted, added_depth) = admit(proposal.holders, shared, holders, room)
-    if saving(admitted.size, proposal.bytes) < policy.min_saving { continue }
+    if saving(admitted.size, proposal.bytes) < min_saving { continue }
 
     for site, added in added_depth { room[site] -= added }
-    for number in admitted {
-      holders[number].is_split = true
-      splits.push((ids.key_at(number), shared))
-    }
+    for number in admitted { holders[number].is_split = true }
+    plans.push(Plan { shared, holders: admitted.map(number => @ids.key_at(number)) })
   }
 
-  splits
+  plans
 }
 
 // Groups the files that several layers add by exactly which layers those are. The groups that would
