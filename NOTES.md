@@ -1,9 +1,7 @@
 # Notes
 
 ## Open questions
-1. Should maintenance squash further than the limit asks, to leave room for a shared layer? As built
-   it doesn't. The followers of a release with 7 or more layers end at the limit of 8, so a plugin
-   that many of them then install is stored for each, until `share` runs with a higher limit.
+None.
 
 ## Rules that must always hold
 1. Squashing or sharing never changes the listings or the files of any site or restore point.
@@ -28,6 +26,9 @@
     that I deleted.
 15. Sites that follow a release go on sharing its files, however many releases and changes of their
     own they've taken. The depth limit comes first, and README.md says when else copies remain.
+16. A site at the depth limit shares identical additions too, if that saves enough after the copies
+    that making room costs. Making room never takes a site past the limit.
+17. `share` never increases the bytes of files in use, and saves just what it says.
 
 ## Other rules that a user would notice
 - A site is too deep with more than 8 layers, and a shared layer has to save 1 MiB. Both are options

@@ -1626,7 +1626,7 @@ test "a store that has swollen is within twice its distinct bytes after one main
   with_store("create theme", () => {
     take_ten_releases(each(0, 3), (sites, release, distinct) => {
       for site in sites { _ = ok("unfollow {site}") }
-      _ = ok("maintain --min-saving 2000")
+      for command in ["squash", "gc"] { _ = ok(command) }
       for site in sites { _ = ok("follow {site} {release}") }
       if release != "theme@v10" { return }
 

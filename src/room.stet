@@ -1,25 +1,149 @@
-// Chooses how to make room for a shared layer in sites that were at the depth limit.
+// Chooses where it pays to make room for a shared layer in sites at the depth limit, and how.
 //
 // Their layers are split first, which takes them past the limit, and then others are joined. Unlike
 // a squash, that has to spare the shared layer, which often lies between two of a site's own.
-import ./catalogs { LayerId }
+import ./catalogs { LayerId, is_site }
+import ./layers { Layer }
+import ./sharing { Plan, Policy }
 import ./squashing { Depth }
 import ./workspaces { Workspace, look_the_same, records_moves }
 
+// Returns `start` with as much of the plans carried out as saves enough, after the copies that
+// making room costs. Returns none if nothing does. No site may be split by two of the plans.
+pub fn attempt(take plans: List<Plan>, start: Workspace, policy: Policy) -> Workspace? {
+  claim if result is some(end) { look_the_same(start, end) and records_moves(start, end) }
+
+  // Sites may bear the cost of a copy together, so when some drop out the rest are judged again.
+  while not plans.is_empty() {
+    end = carry_out(plans, start, policy.max_depth)
+    losers = Outcome.of(start, end).losers(plans, policy.min_saving)
+    if losers.is_empty() {
+      return if start.bytes_in_use() - end.bytes_in_use() >= policy.min_saving { end } else { none }
+    }
+
+    for edit plan in plans { plan.holders.retain(id => not losers.has(id)) }
+    plans.retain(plan => plan.saving() >= policy.min_saving)
+  }
+
+  none
+}
+
+fn carry_out(plans: [Plan], start: Workspace, max_depth: Depth) -> Workspace {
+  claim look_the_same(start, result) and records_moves(start, result)
+
+  sites = start.stacks.filter((name, ids) => is_site(name) and ids.size <= max_depth).keys()
+  var workspace = copy start
+  workspace.share(sharing.splits_for(plans))
+  spec split = workspace
+  make(edit workspace, sites, gains_of(plans, start), max_depth)
+  proof workspaces.moves_add_up(start, split, workspace)
+  workspace
+}
+
+// The shared layer that each site needs room for.
+type Gains = Map<Text, LayerId>
+
+fn gains_of(plans: [Plan], start: Workspace) -> Gains {
+  by_holder = Map.of_pairs(plans.flat_map(plan => plan.split_holders().map(id => (id, plan.id))))
+  var by_site = Gains()
+  for name, ids in start.stacks {
+    for id in ids { by_site[name] = by_holder.get(id) else continue }
+  }
+
+  by_site
+}
+
+// A layer that has gone out of use, or with a `sign` of -1, one that has come into it.
+data Freed { layer: Frozen<Layer>, bytes: Int, sign: Int }
+
+// What carrying out some plans did to the layers in use.
+data Outcome {
+  users: Map<LayerId, Int>,  // How many each old layer had.
+  freed: Map<LayerId, Freed>,
+  causes: Map<LayerId, Set<LayerId>>,  // For each old layer, which of those its users had or have.
+}
+
+fn Outcome.of(start: Workspace, end: Workspace) -> Outcome {
+  (before, after) = (start.users(), end.users())
+  var freed = Map<LayerId, Freed>(), causes = Map<LayerId, Set<LayerId>>()
+  for id, layer in end.layers {
+    if before.has(id) == after.has(id) { continue }
+    freed[id] = Freed {
+      layer,
+      bytes: layer.file_bytes(),
+      sign: if before.has(id) { 1 } else { -1 },
+    }
+  }
+
+  for name, ids in start.stacks {
+    changed = (ids + end.stacks[name]).filter(id => freed.has(id))
+    for id in ids { causes.get_or_insert(id, Set()).extend(changed) }
+  }
+
+  Outcome { users: before, freed, causes }
+}
+
+fn Outcome.caused_by(self, holders: [LayerId]) -> Set<LayerId> {
+  Set.of(holders.flat_map(id => @causes[id].keys()))
+}
+
+// Returns what each party of holders has saved. A layer that several of them caused to come or go
+// is divided among those.
+fn Outcome.savings(self, parties: [List<LayerId>], ignored: Set<LayerId> = Set()) -> List<Int> {
+  caused = parties.map(holders => @caused_by(holders).difference(ignored).keys())
+  var counts = Map<LayerId, Int>()
+  for ids in caused {
+    for id in ids { counts.increment(id) }
+  }
+
+  caused.map(ids => ids.sum(id => @freed[id].sign * @freed[id].bytes / counts[id]))
+}
+
+// Making room may have given up the shared layer for copies again, and freed only hidden files.
+fn Outcome.copies_removed(self, plan: Plan) -> Int {
+  @caused_by(plan.split_holders()).keys().sum(id => {
+    if @freed[id].layer.includes(plan.shared) { @freed[id].sign } else { 0 }
+  })
+}
+
+// Returns the holders that cost more than they save or, if there are none, those of the plans that
+// fall short.
+fn Outcome.losers(self, plans: [Plan], min_saving: Int) -> Set<LayerId> {
+  // The shared layer is needed however many holders there are, so none of them is charged for it.
+  holders = plans.flat_map(plan => plan.split_holders())
+  var losers = Set<LayerId>()
+  for at, saved in @savings(holders.map(id => [id]), ignored: Set.of(plans.map(plan => plan.id))) {
+    if saved < 0 { losers.add(holders[at]) }
+  }
+
+  if losers.is_empty() {
+    for at, saved in @savings(plans.map(plan => plan.split_holders())) {
+      plan = plans[at]
+      if min(saved, @copies_removed(plan) * plan.bytes) < min_saving {
+        losers.extend(plan.split_holders())
+      }
+    }
+  }
+
+  // A site's own layer may only be bearing the cost of one that many use, so those go first.
+  most = losers.map(id => @users[id]).max() else return losers
+  losers.filter(id => 2 * @users[id] > most)
+}
+
 // Brings each of these sites down to `max_depth` layers, with as few copies as it can find. A site
-// gets a copy of a `shared` layer to itself only if nothing else will do.
-pub fn make(edit workspace: Workspace, sites: [Text], shared: Set<LayerId>, max_depth: Depth) {
+// gets a copy of the layer that it `gains` to itself only if nothing else will do.
+fn make(edit workspace: Workspace, sites: [Text], gains: Gains, max_depth: Depth) {
   claim look_the_same(old workspace, workspace) and records_moves(old workspace, workspace)
   claim every site in sites { workspace.stacks[site].size <= max_depth }
 
-  gather_own_layers(edit workspace, too_deep(workspace, sites, max_depth), shared)
+  gather_own_layers(edit workspace, too_deep(workspace, sites, max_depth))
   loop {
     invariant look_the_same(old workspace, workspace) and records_moves(old workspace, workspace)
 
     deep = too_deep(workspace, sites, max_depth)
     if deep.is_empty() { return }
     spec before = workspace
-    shorten(edit workspace, deep, shared)
+    shorten(edit workspace, deep, gains)
     proof workspaces.moves_add_up(old workspace, before, workspace)
   }
 }
@@ -30,90 +154,107 @@ fn too_deep(workspace: Workspace, sites: [Text], max_depth: Depth) -> List<Text>
 
 // Replaces the layers that are a site's alone with one on top. That copies nothing, brings the rest
 // next to each other, and lets the site's later changes be squashed with it.
-fn gather_own_layers(edit workspace: Workspace, sites: [Text], shared: Set<LayerId>) {
+fn gather_own_layers(edit workspace: Workspace, sites: [Text]) {
   claim look_the_same(old workspace, workspace) and records_moves(old workspace, workspace)
 
-  usage = Usage.of(workspace, sites, shared)
+  users = count_users(workspace)
+  lasting = workspace.lasting_layers()
   for site in sites {
     invariant look_the_same(old workspace, workspace) and records_moves(old workspace, workspace)
 
     // If a stack has a layer twice, the lower one shows nothing.
-    kept = Set.of(workspace.stacks[site].reversed()).keys().filter(id => usage.is_kept(id, 1))
+    distinct = Set.of(workspace.stacks[site].reversed()).keys().reversed()
+    kept = distinct.filter(id => lasting.has(id) or users[id] > 1)
 
     // allow(slow-guard): a stack has only a few layers
-    workspace.rebase(site, kept.reversed())
+    workspace.rebase(site, kept)
   }
 }
 
-// Leaves each of these sites with fewer layers.
-fn shorten(edit workspace: Workspace, sites: [Text], shared: Set<LayerId>) {
+// Sites with just the same layers are treated alike, so they count as one user.
+fn count_users(workspace: Workspace) -> Map<LayerId, Int> {
+  var users = Map<LayerId, Int>()
+  for ids in Set.of(workspace.stacks.values()) {
+    for id in Set.of(ids) { users.increment(id) }
+  }
+
+  users
+}
+
+type Pair = (LayerId, LayerId)  // A layer, and the one right on top of it.
+
+fn pairs_in(ids: [LayerId]) -> List<Pair> {
+  List.filled_by(ids.size - 1, at => (ids[at], ids[at + 1]))
+}
+
+type Step =
+  | join(Pair)                // Squash these, as other sites may too.
+  | keep_only(List<LayerId>)  // Replace the other layers with one on top.
+
+// Leaves some of these sites with fewer layers. A site waits if it counted on others to bear the
+// cost of a join, and they have a better step. Nobody deserts the cheapest of all.
+fn shorten(edit workspace: Workspace, sites: [Text], gains: Gains) {
   claim look_the_same(old workspace, workspace) and records_moves(old workspace, workspace)
 
-  usage = Usage.of(workspace, sites, shared)
-  for site in sites {
+  usage = Usage.of(workspace, sites)
+  steps = sites.map(site => usage.cheapest_step(workspace.stacks[site], gains.get(site)))
+  var deserted = Set<Pair>()
+  for number, site in sites {
+    deserted.extend(pairs_in(workspace.stacks[site])
+      .filter(pair => { usage.joiners[pair] > 1 and steps[number] != :join(pair) }))
+  }
+
+  for number, site in sites {
     invariant look_the_same(old workspace, workspace) and records_moves(old workspace, workspace)
 
-    match usage.cheapest_step(workspace.stacks[site]) {
-      :join(at) => workspace.squash(site, at, at + 2)
+    match steps[number] {
+      :join(pair) => if not deserted.has(pair) {
+        at = pairs_in(workspace.stacks[site]).find(pair) else panic("the site has that pair")
+        workspace.squash(site, at, at + 2)
+      }
       // allow(slow-guard): a stack has only a few layers
       :keep_only(ids) => workspace.rebase(site, ids)
     }
   }
 }
 
-type Step =
-  | join(Size)                // Squash the layer at this position with the one above it.
-  | keep_only(List<LayerId>)  // Replace the other layers with one on top.
-
-// Sites with just the same layers are treated alike, so they count as one stack here.
 data Usage {
-  users: Map<LayerId, Int>,             // How many stacks have each layer.
-  pairs: Map<(LayerId, LayerId), Int>,  // How many deep ones have the second right on the first.
-  bytes: Map<LayerId, Int>,             // The size of the deep ones' layers.
+  users: Map<LayerId, Int>,
   lasting: Set<LayerId>,
-  shared: Set<LayerId>,
+  joiners: Map<Pair, Int>,   // How many different deep stacks have each pair.
+  bytes: Map<LayerId, Int>,  // The size of their layers.
 }
 
-fn Usage.of(workspace: Workspace, deep: [Text], shared: Set<LayerId>) -> Usage {
-  var users = Map<LayerId, Int>(), pairs = Map<(LayerId, LayerId), Int>()
-  for ids in Set.of(workspace.stacks.values()) {
-    for id in Set.of(ids) { users.increment(id) }
-  }
-
-  var bytes = Map<LayerId, Int>()
+fn Usage.of(workspace: Workspace, deep: [Text]) -> Usage {
+  var joiners = Map<Pair, Int>(), bytes = Map<LayerId, Int>()
   for ids in Set.of(deep.map(site => copy workspace.stacks[site])) {
-    for at, id in ids {
-      if at > 0 { pairs.increment((ids[at - 1], id)) }
+    for pair in pairs_in(ids) { joiners.increment(pair) }
+    for id in ids {
       if not bytes.has(id) { bytes[id] = workspace.layers[id].file_bytes() }
     }
   }
 
-  Usage { users, pairs, bytes, lasting: workspace.lasting_layers(), shared }
-}
-
-// Whether the layer stays in use if this many stacks give it up.
-fn Usage.is_kept(self, id: LayerId, leavers: Int) -> Bool {
-  @lasting.has(id) or @users[id] > leavers
+  users = count_users(workspace)
+  Usage { users, lasting: workspace.lasting_layers(), joiners, bytes }
 }
 
 // Whether a step undoes the sharing, and the new space that one stack is to blame for.
-type Cost = (Bool, Int)
+type Cost = (Bool, F64)
 
 // The cost of replacing `ids` with one layer, if this many stacks do so together.
-fn Usage.cost(self, ids: [LayerId], joiners: Int) -> Cost {
-  copied = ids.filter(id => @is_kept(id, joiners))
-  (joiners == 1 and copied.any(id => @shared.has(id)), copied.sum(id => @bytes[id]) / joiners)
+fn Usage.cost(self, ids: [LayerId], joiners: Int, shared: LayerId?) -> Cost {
+  copied = ids.filter(id => @lasting.has(id) or @users[id] > joiners)
+  (
+    joiners == 1 and copied.any(id => id == shared),
+    F64(copied.sum(id => @bytes[id])) / F64(joiners),
+  )
 }
 
-// Other stacks may share the result of a join. Failing that, a site can make any two layers its
-// own.
-fn Usage.cheapest_step(self, ids: [LayerId]) -> Step {
-  costs = List.filled_by(ids.size - 1, at => @cost(ids[at..at + 2], @pairs[(ids[at], ids[at + 1])]))
-  at = costs.find_min_by(cost => cost) else panic("a deep site has at least two layers")
-  taken = ids.sorted_by(id => @cost([id], 1))[..2]
-  if costs[at] <= @cost(taken, 1) {
-    :join(at)
-  } else {
-    :keep_only(ids.filter(id => not taken.has(id)))
-  }
+fn Usage.cheapest_step(self, ids: [LayerId], shared: LayerId?) -> Step {
+  // Ties go by the layers' ids, so that all sites agree.
+  joins = pairs_in(ids).map(pair => (@cost([pair.0, pair.1], @joiners[pair], shared), pair))
+  (cost, best) = joins.min() else panic("a deep site has at least two layers")
+  taken = ids.sorted_by(id => @cost([id], 1, shared))[..2]
+  if cost <= @cost(taken, 1, shared) { return :join(best) }
+  :keep_only(ids.filter(id => not taken.has(id)))
 }

@@ -2,11 +2,16 @@ import ./layer_files
 import ./samples { Sketch, followers_of, sketched_stack, stack, stacks_in, unpack, workspace_of }
 import ./stacks { Stack }
 
+fn make_for(edit workspace: Workspace, shared: Layer, max_depth: Depth) {
+  sites = workspace.stacks.keys().filter(is_site)
+  gains = Map.of(sites, site => (copy site, layer_files.id_of(shared)))
+  make(edit workspace, sites, gains, max_depth)
+}
+
 // Makes room for "lib=123" in sites that are built on `release`.
 fn with_room(release: Str, sites: [Str], max_depth: Depth, saved: [Text] = []) -> List<Stack> {
   var workspace = followers_of(stack(release), sites.map(own => stack("{release} | {own}")), saved)
-  shared = Set.of([layer_files.id_of(samples.layer("lib=123"))])
-  make(edit workspace, workspace.stacks.keys()[..sites.size], shared, max_depth)
+  make_for(edit workspace, samples.layer("lib=123"), max_depth)
   stacks_in(workspace)[..sites.size]
 }
 
@@ -38,6 +43,17 @@ test "a site that's alone copies its smallest layer, but not the shared one" {
     == stack("t=123456789 | lib=123 | a=1234 x=1")
 }
 
+test "a site doesn't count on another to join two layers, if that one has a cheaper step" {
+  sites: List<Str> = [
+    "d=123456 | a=1234 | lib=123 | x=1",
+    "b= | c= | a=1234 | lib=123",
+    "b= | c= | lib=123",
+    "d=123456",
+  ]
+  expect with_room("t=123456789", sites, 4)[0]
+    == stack("t=123456789 | d=123456 | lib=123 | a=1234 x=1")
+}
+
 test "a site doesn't copy a large file out of its restore point's layer" {
   sites: List<Str> = ["video=123456789 | lib=123 | x=1", "lib=123"]
   expect with_room("a=12", sites, 3, saved: ["site0"])[0]
@@ -52,8 +68,7 @@ test "every site ends up shallow enough and looks the same, and those with room 
   max_depth = each(2, 4)
   before = sites.map(((below, above)) => sketched_stack(template + below + [copy addition] + above))
   var workspace = workspace_of(before)
-  shared = Set.of([layer_files.id_of(samples.sketched_layer(addition))])
-  make(edit workspace, workspace.stacks.keys(), shared, max_depth)
+  make_for(edit workspace, samples.sketched_layer(addition), max_depth)
   for at, site in stacks_in(workspace) {
     expect site.size <= max_depth and unpack(site) == unpack(before[at])
     if before[at].size <= max_depth { expect site == before[at] }

@@ -3,8 +3,10 @@
 // Finding the files and the layers that would save the most is NP-hard, so this is greedy. It works
 // in rounds, and splits a layer at most once in each. Every round frees some space, so they end.
 import ./catalogs { LayerId, is_site }
+import ./layer_files
 import ./layers { Content, Entries, Layer }
 import ./rebasing { Trial }
+import ./room
 import ./squashing { Depth }
 import ./workspaces { Workspace, look_the_same, records_moves }
 
@@ -27,10 +29,12 @@ pub fn share_additions(edit workspace: Workspace, policy: Policy) -> Int {
   _ = share_releases(edit workspace, policy, may_deepen: false)
   loop {
     spec before = workspace
-    plans = Round.of(workspace, policy).plan(policy.min_saving)
+    round = Round.of(workspace, policy)
+    plans = round.plan(policy.min_saving)
     if not plans.is_empty() {
       workspace.share(splits_for(plans))
-    } else if not share_releases(edit workspace, policy, may_deepen: true) {
+    } else if not share_releases(edit workspace, policy, may_deepen: true)
+        and not share_with_new_room(edit workspace, round, policy) {
       return bytes_before - workspace.bytes_in_use()
     }
 
@@ -49,6 +53,30 @@ fn share_releases(edit workspace: Workspace, policy: Policy, may_deepen: Bool) -
   if workspace.bytes_in_use() - moved.bytes_in_use() < policy.min_saving { return false }
   workspace = moved
   true
+}
+
+// Plans the round as if the sites at the limit had room, and makes that where it pays. Returns
+// whether it did anywhere.
+fn share_with_new_room(edit workspace: Workspace, take round: Round, policy: Policy) -> Bool {
+  claim look_the_same(old workspace, workspace)
+  claim records_moves(old workspace, workspace)
+
+  // A single layer can't be both a site's own and shared.
+  if policy.max_depth == 1 { return false }
+  round.makes_room = true
+  loop {
+    plans = round.plan(policy.min_saving)
+    if plans.is_empty() { return false }
+    if room.attempt(plans, workspace, policy) is some(shared) {
+      workspace = shared
+      return true
+    }
+
+    // Those plans may have kept better ones from their sites. A group's anchors all propose much
+    // the same, so only the groups are tried again.
+    round.refused.extend(plans.map(plan => (copy plan.holders, plan.bytes)))
+    round.leads.retain(lead => lead is :group(_))
+  }
 }
 
 fn ids_in_use(workspace: Workspace) -> List<LayerId> {
@@ -82,9 +110,14 @@ fn Group.without_split(self, holders: [Holder]) -> Group {
 type Lead = anchor(Size) | group(Size)
 
 // A shared layer, and the layers that would give up their copies of its files.
-data Plan { shared: Frozen<Layer>, holders: List<LayerId> }
+pub data Plan { shared: Frozen<Layer>, id: LayerId, bytes: Int, holders: List<LayerId> }
 
-fn splits_for(plans: [Plan]) -> List<(LayerId, Frozen<Layer>)> {
+// One of the holders may be the shared layer already.
+pub fn Plan.split_holders(self) -> List<LayerId> { @holders.filter(holder => holder != @id) }
+
+pub fn Plan.saving(self) -> Int { saving(@holders.size, @bytes) }
+
+pub fn splits_for(plans: [Plan]) -> List<(LayerId, Frozen<Layer>)> {
   plans.flat_map(plan => plan.holders.map(id => (id, copy plan.shared)))
 }
 
@@ -94,21 +127,25 @@ data Round {
   holders: List<Holder>,
   groups: List<Group>,
   leads: List<Lead>,
-  room: List<Int>,  // How many more layers each site can take.
+  spare: List<Int>,  // How many more layers each site can take.
+
+  // Whether each site within the limit may take one shared layer, however deep that makes it.
+  makes_room: Bool = false,
+  refused: Set<(List<LayerId>, Int)> = Set(),  // The holders and bytes of plans that didn't pay.
 }
 
 fn Round.of(workspace: Workspace, policy: Policy) -> Round {
   ids = Set.of(ids_in_use(workspace))
   var holders =
     ids.map(id => Holder { layer: workspace.layers[id], is_pinned: workspace.pinned.has(id) })
-  var room = List<Int>()
+  var spare = List<Int>()
   for name, stack in workspace.stacks {
     if not is_site(name) { continue }
     for id in stack {
-      holders[ids.position(id) else panic("a layer in a stack is in use")].sites.push(room.size)
+      holders[ids.position(id) else panic("a layer in a stack is in use")].sites.push(spare.size)
     }
 
-    room.push(policy.max_depth - stack.size)
+    spare.push(policy.max_depth - stack.size)
   }
 
   groups = find_groups(holders)
@@ -127,15 +164,16 @@ fn Round.of(workspace: Workspace, policy: Policy) -> Round {
   leads = anchors.map(number => Lead.anchor(number))
     + List.filled_by(groups.size, number => Lead.group(number))
 
-  Round { ids, holders, groups, leads, room }
+  Round { ids, holders, groups, leads, spare }
 }
 
 fn Round.plan(self, min_saving: Saving) -> List<Plan> {
-  var holders = copy @holders, room = copy @room, plans = List<Plan>()
+  var holders = copy @holders, plans = List<Plan>()
+  var spare = @spare.map(count => if @makes_room and count >= 0 { Int.max_value() } else { count })
 
   // A pinned layer would be kept beside its pieces, so splitting it would save nothing.
   for edit holder in holders {
-    holder.has_room = not holder.is_pinned and holder.sites.all(site => room[site] > 0)
+    holder.has_room = not holder.is_pinned and holder.sites.all(site => spare[site] > 0)
   }
 
   for lead in @leads {
@@ -150,12 +188,18 @@ fn Round.plan(self, min_saving: Saving) -> List<Plan> {
     shared = Frozen.of(
       Layer.holding(Map.of(proposal.files, ((path, content)) => (copy path, :file(content))))
     )
-    (admitted, added_depth) = admit(proposal.holders, shared, holders, room)
-    if saving(admitted.size, proposal.bytes) < min_saving { continue }
+    (admitted, added_depth) = admit(proposal.holders, shared, holders, spare, @makes_room)
+    ids = admitted.map(number => copy @ids.key_at(number))
+    if saving(ids.size, proposal.bytes) < min_saving or @refused.has((ids, proposal.bytes)) {
+      continue
+    }
 
-    for site, added in added_depth { room[site] -= added }
+    for site, added in added_depth {
+      spare[site] = if @makes_room and added > 0 { 0 } else { spare[site] - added }
+    }
+
     for number in admitted { holders[number].is_split = true }
-    plans.push(Plan { shared, holders: admitted.map(number => @ids.key_at(number)) })
+    plans.push(Plan { shared, id: layer_files.id_of(shared), bytes: proposal.bytes, holders: ids })
   }
 
   plans
@@ -223,15 +267,19 @@ fn admit(
   candidates: [Size],
   shared: Layer,
   holders: [Holder],
-  room: [Int],
+  spare: [Int],
+  makes_room: Bool,
 ) -> (List<Size>, Map<Size, Int>) {
   var admitted = List<Size>(), added_depth = Map<Size, Int>()
   for number in candidates {
     holder = holders[number]
-    if holder.layer.entries != shared.entries {
+
+    // A site that makes room gives up its own layers, so it can't lend one whole in the same round.
+    is_lent = makes_room and holder.has_room and holder.sites.size == 1
+    if is_lent or holder.layer.entries != shared.entries {
       if not holder.has_room { continue }
       for site in holder.sites { added_depth.increment(site) }
-      if holder.sites.any(site => added_depth[site] > room[site]) {
+      if holder.sites.any(site => added_depth[site] > spare[site]) {
         for site in holder.sites { added_depth[site] -= 1 }
         continue
       }

@@ -27,13 +27,78 @@ test "files are gathered even if they don't have quite the same holders" {
   ) == (12, ["a=1 | x=123 y=123", "a=2 | x=123 y=123", "a=3 | x=123 y=123", "x=123 a=4"].map(stack))
 }
 
-test "a site with no room is left out" {
-  expect shared(["lib=123 a=1", "lib=123 a=2", "b=1 | lib=123 a=3"], max_depth: 2)
-    == (3, ["a=1 | lib=123", "a=2 | lib=123", "b=1 | lib=123 a=3"].map(stack))
+test "a site that's past the limit is left out" {
+  expect shared(["lib=123 a=1", "lib=123 a=2", "c=1 | b=1 | lib=123 a=3"], max_depth: 2)
+    == (3, ["a=1 | lib=123", "a=2 | lib=123", "c=1 | b=1 | lib=123 a=3"].map(stack))
 }
 
-test "a larger file in common with a full site doesn't keep others from sharing" {
-  full: List<Str> = ["c=1 | big=123456789 x=12 own=1", "d=1 | huge=123456789 y=12 own=2"]
+test "room is made in a site at the limit, if it has something to share" {
+  expect shared(
+    ["lib=123 a=1", "b=1 | lib=123 a=2", "lib=123 a=3 | b=2", "c=1 | c=2"],
+    max_depth: 2,
+  ) == (6, ["a=1 | lib=123", "lib=123 | a=2 b=1", "lib=123 | a=3 b=2", "c=1 | c=2"].map(stack))
+}
+
+test "a limit of one layer leaves no room to make" {
+  sites: List<Str> = ["lib=123 a=1", "lib=123 a=2"]
+  expect shared(sites, max_depth: 1) == (0, sites.map(stack))
+}
+
+// Each way to make room on this template copies 4 bytes at least.
+const theme = "t=123456789 | a=12 | b=12 | c=12345"
+
+// Returns the template, and a site on it with each of these layers.
+fn on_template(own: [Str]) -> List<Text> { [copy theme] + own.map(top => "{theme} | {top}") }
+
+fn shared_on_template(own: [Str], min_saving: Saving) -> (Int, List<Stack>) {
+  sites = on_template(own)
+  shared(sites.map(site => site[..]), min_saving, max_depth: 5)
+}
+
+test "the copies that room costs count against the saving" {
+  own: List<Str> = ["lib=123456 x=1", "lib=123456 x=2", "lib=123456 x=3"]
+  expect shared_on_template(own, min_saving: 8).0 == 8
+  expect shared_on_template(own, min_saving: 9) == (0, on_template(own).map(site => stack(site)))
+}
+
+test "plugins that couldn't each pay for a copy do so together" {
+  own: List<Str> = ["p=1234 x=1", "p=1234 x=2", "q=1234 x=3", "q=1234 x=4"]
+  expect shared_on_template(own[..2], min_saving: 1).0 == 0
+  expect shared_on_template(own, min_saving: 1).0 == 4
+}
+
+test "room isn't made just to free hidden files" {
+  sites: List<Str> = ["lib=123 x=0 | x=1", "big=12345 lib=123 | x=2", "big=12345 lib=123 | x=3"]
+  expect shared(sites, max_depth: 2) == (0, sites.map(stack))
+}
+
+test "a site's free room isn't lost to another's plan that doesn't pay" {
+  sites: List<Str> = [
+    "lib=123 x=1",
+    "lib=123 x=2 | mid=12345",
+    "big=123456789 | mid=12345 x=3",
+    "big=123456789",
+  ]
+  expect shared(sites, max_depth: 2).0 == 3
+}
+
+test "a site whose room costs too much stays, and doesn't hold back the others" {
+  costly: List<Str> = ["t=123456789", "t=123456789 | lib=123 x=1"]
+  expect shared(costly + ["y=1 | lib=123 x=2", "y=2 | lib=123 x=3"], min_saving: 3, max_depth: 2)
+    == (3, (costly + ["lib=123 | x=2 y=1", "lib=123 | x=3 y=2"]).map(stack))
+}
+
+test "a plan that doesn't pay gives way to a smaller one that does" {
+  costly: List<Str> = ["t=123456789", "t=123456789 | big=12345 x=1"]
+  expect shared(costly + ["big=12345 y=1 | lib=123 x=2", "lib=123 x=3"], max_depth: 2)
+    == (3, (costly + ["lib=123 | big=12345 x=2 y=1", "x=3 | lib=123"]).map(stack))
+}
+
+test "a larger file in common with a deep site doesn't keep others from sharing" {
+  full: List<Str> = [
+    "e=1 | c=1 | big=123456789 x=12 own=1",
+    "f=1 | d=1 | huge=123456789 y=12 own=2",
+  ]
   with_room: List<Str> = ["big=123456789 x=12 y=12", "huge=123456789 x=12 y=12"]
   after: List<Str> = ["big=123456789 | x=12 y=12", "huge=123456789 | x=12 y=12"]
   expect shared(with_room + full, min_saving: 4, max_depth: 2) == (4, (after + full).map(stack))
@@ -125,4 +190,47 @@ test "no file is left unshared that would save enough, where there's room" (
     copies = copies_with_room(stacks_in(workspace), plugin.name, policy.max_depth)
     expect (copies - 1) * plugin.size < policy.min_saving
   }
+}
+
+// Room is free to make in a site with two layers that are its alone.
+fn expect_free_room_used(sites: [List<List<Plugin>>; 5], policy: Policy) {
+  before = List.filled_by(5, at => with_plugins(at, sites[at].first_items(policy.max_depth)))
+  var workspace = workspace_of(before)
+  _ = share_additions(edit workspace, policy)
+  after = stacks_in(workspace)
+  for plugin in Plugin.all {
+    copies = after.count(site => {
+      own = site.filter(layer => after.count(other => other.has(layer)) == 1)
+      own.any(layer => layer.entries.has(plugin.name))
+        and (own.size > 1 or site.size < policy.max_depth)
+    })
+
+    expect (copies - 1) * plugin.size < policy.min_saving
+  }
+}
+
+test "no file is left unshared that would save enough, where room is free to make" (
+  sites: [List<List<Plugin>>; 5],
+) {
+  expect_free_room_used(sites, Policy { min_saving: each(1, 5), max_depth: each(2, 3, 4) })
+}
+
+test "free room is used even if another plan wants one of the site's layers whole" {
+  policy = Policy { min_saving: 1, max_depth: 2 }
+  expect_free_room_used(
+    [[[:small]], [], [[:huge, :large]], [[:small, :large]], [[], [:huge]]],
+    policy,
+  )
+  expect_free_room_used(
+    [[], [[:medium], [:medium, :small]], [[:medium], [:huge]], [[:small]], [[:medium, :huge]]],
+    policy,
+  )
+}
+
+test "free room is used even if a shared layer with the same file costs too much to split" {
+  twin: List<List<Plugin>> = [[:medium, :large], [:huge]]
+  expect_free_room_used(
+    [[], copy twin, [[:medium], [:large, :medium]], twin, [[:huge, :medium], []]],
+    Policy { min_saving: 1, max_depth: 3 },
+  )
 }
