@@ -3,9 +3,12 @@
 // Their layers are split first, which takes them past the limit, and then others are joined. Unlike
 // a squash, that has to spare the shared layer, which often lies between two of a site's own.
 import ./catalogs { LayerId, is_site }
+import ./layer_files
 import ./layers { Layer }
 import ./sharing { Plan, Policy }
 import ./squashing { Depth }
+import ./stacks
+import ./trimming
 import ./workspaces { Workspace, look_the_same, records_moves }
 
 // Returns `start` with as much of the plans carried out as saves enough, after the copies that
@@ -200,8 +203,9 @@ fn shorten(edit workspace: Workspace, sites: [Text], gains: Gains) {
   steps = sites.map(site => usage.cheapest_step(workspace.stacks[site], gains.get(site)))
   var deserted = Set<Pair>()
   for number, site in sites {
-    deserted.extend(pairs_in(workspace.stacks[site])
-      .filter(pair => { usage.joiners[pair] > 1 and steps[number] != :join(pair) }))
+    deserted.extend(pairs_in(workspace.stacks[site]).filter(pair => {
+      usage.joins[pair].joiners > 1 and steps[number] != :join(pair)
+    }))
   }
 
   for number, site in sites {
@@ -218,43 +222,81 @@ fn shorten(edit workspace: Workspace, sites: [Text], gains: Gains) {
   }
 }
 
+// The layer that a pair would be squashed to.
+data Join {
+  joiners: Int,    // How many different deep stacks have the pair.
+  new_bytes: Int,  // Its size, or 0 if it's in use already.
+}
+
 data Usage {
   users: Map<LayerId, Int>,
   lasting: Set<LayerId>,
-  joiners: Map<Pair, Int>,   // How many different deep stacks have each pair.
-  bytes: Map<LayerId, Int>,  // The size of their layers.
+  bytes: Map<LayerId, Int>,
+  joins: Map<Pair, Join>,
 }
 
 fn Usage.of(workspace: Workspace, deep: [Text]) -> Usage {
-  var joiners = Map<Pair, Int>(), bytes = Map<LayerId, Int>()
+  users = count_users(workspace)
+  bytes = Map.of(users.keys(), id => (id, workspace.layers[id].file_bytes()))
+  sizes = Set.of(bytes.values())
+  var joins = Map<Pair, Join>()
   for ids in Set.of(deep.map(site => copy workspace.stacks[site])) {
-    for pair in pairs_in(ids) { joiners.increment(pair) }
-    for id in ids {
-      if not bytes.has(id) { bytes[id] = workspace.layers[id].file_bytes() }
+    stack = ids.map(id => copy workspace.layers[id])
+    for at, pair in pairs_in(ids) {
+      if not joins.has(pair) {
+        // It's slow to build the layer, so that's done only if one in use has just its size.
+        size = bytes[pair.0] + bytes[pair.1] - hidden_bytes(stack[at], stack[at + 1])
+        is_in_use = sizes.has(size) and users.has(id_of_join(stack, at))
+        joins[pair] = Join { joiners: 0, new_bytes: if is_in_use { 0 } else { size } }
+      }
+
+      joins[pair].joiners += 1
     }
   }
 
-  users = count_users(workspace)
-  Usage { users, lasting: workspace.lasting_layers(), joiners, bytes }
+  Usage { users, lasting: workspace.lasting_layers(), bytes, joins }
+}
+
+// The size of the files in `lower` that `upper` replaces or deletes.
+fn hidden_bytes(lower: Frozen<Layer>, upper: Layer) -> Int {
+  var bytes = 0, folders = Set<Text>()
+  for path, entry in upper.entries {
+    match lower.entries.get(path) {
+      some(:file(content)) => bytes += content.size
+      some(:folder | :opaque_folder) if entry != :folder => folders.add(path)
+      else => {}
+    }
+  }
+
+  bytes + stacks.shown_beneath([copy lower], folders).keys().sum(path => {
+    if lower.entries[path] is :file(content) { content.size } else { 0 }
+  })
+}
+
+fn id_of_join(stack: [Frozen<Layer>], at: Size) -> LayerId {
+  layer_files.id_of(trimming.trim(stacks.flatten(stack[at..at + 2]), stack[..at]))
 }
 
 // Whether a step undoes the sharing, and the new space that one stack is to blame for.
 type Cost = (Bool, F64)
 
-// The cost of replacing `ids` with one layer, if this many stacks do so together.
-fn Usage.cost(self, ids: [LayerId], joiners: Int, shared: LayerId?) -> Cost {
-  copied = ids.filter(id => @lasting.has(id) or @users[id] > joiners)
-  (
-    joiners == 1 and copied.any(id => id == shared),
-    F64(copied.sum(id => @bytes[id])) / F64(joiners),
-  )
+// The cost of replacing `ids` with one layer.
+fn Usage.cost(self, ids: [LayerId], join: Join, shared: LayerId?) -> Cost {
+  freed = ids.filter(id => not @lasting.has(id) and @users[id] <= join.joiners)
+  added = join.new_bytes - freed.sum(id => @bytes[id])
+  is_undone = join.joiners == 1 and added > 0 and ids.any(id => id == shared)
+  (is_undone, F64(added) / F64(join.joiners))
+}
+
+fn Usage.cost_alone(self, ids: [LayerId], shared: LayerId?) -> Cost {
+  @cost(ids, Join { joiners: 1, new_bytes: ids.sum(id => @bytes[id]) }, shared)
 }
 
 fn Usage.cheapest_step(self, ids: [LayerId], shared: LayerId?) -> Step {
   // Ties go by the layers' ids, so that all sites agree.
-  joins = pairs_in(ids).map(pair => (@cost([pair.0, pair.1], @joiners[pair], shared), pair))
+  joins = pairs_in(ids).map(pair => (@cost([pair.0, pair.1], @joins[pair], shared), pair))
   (cost, best) = joins.min() else panic("a deep site has at least two layers")
-  taken = ids.sorted_by(id => @cost([id], 1, shared))[..2]
-  if cost <= @cost(taken, 1, shared) { return :join(best) }
+  taken = ids.sorted_by(id => @cost_alone([id], shared))[..2]
+  if cost <= @cost_alone(taken, shared) { return :join(best) }
   :keep_only(ids.filter(id => not taken.has(id)))
 }

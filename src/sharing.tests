@@ -67,6 +67,19 @@ test "plugins that couldn't each pay for a copy do so together" {
   expect shared_on_template(own, min_saving: 1).0 == 4
 }
 
+test "a latecomer makes room for nothing, with the copy that others have" {
+  early = "t=123456789 | a=12 b=12 | c=12345 | lib=123"
+  sites: List<Str> = [theme, "{early} | x=1", "{theme} | lib=123 x=2"]
+  expect shared(sites, min_saving: 3, max_depth: 5)
+    == (3, [stack(theme), stack("{early} | x=1"), stack("{early} | x=2")])
+}
+
+test "updates that replace the same files are joined for nothing" {
+  updated = "t=123456789 | a=12345 b=12345 | a=54321 b=54321 | c=1234"
+  sites: List<Str> = [updated, "{updated} | lib=123 x=1", "{updated} | lib=123 x=2"]
+  expect shared(sites, min_saving: 3, max_depth: 5).0 == 3
+}
+
 test "room isn't made just to free hidden files" {
   sites: List<Str> = ["lib=123 x=0 | x=1", "big=12345 lib=123 | x=2", "big=12345 lib=123 | x=3"]
   expect shared(sites, max_depth: 2) == (0, sites.map(stack))
