@@ -166,8 +166,10 @@ fn gather_own_layers(edit workspace: Workspace, sites: [Text]) {
     invariant look_the_same(old workspace, workspace) and records_moves(old workspace, workspace)
 
     // If a stack has a layer twice, the lower one shows nothing.
-    distinct = Set.of(workspace.stacks[site].reversed()).keys().reversed()
+    ids = copy workspace.stacks[site]
+    distinct = Set.of(ids.reversed()).keys().reversed()
     kept = distinct.filter(id => lasting.has(id) or users[id] > 1)
+    if kept == ids or kept == ids[..ids.size - 1] { continue }
 
     // allow(slow-guard): a stack has only a few layers
     workspace.rebase(site, kept)
@@ -208,17 +210,26 @@ fn shorten(edit workspace: Workspace, sites: [Text], gains: Gains) {
     }))
   }
 
+  // The sites that join each pair, by their layers up to it.
+  var joining = Map<List<LayerId>, List<Text>>()
   for number, site in sites {
     invariant look_the_same(old workspace, workspace) and records_moves(old workspace, workspace)
 
     match steps[number] {
       :join(pair) => if not deserted.has(pair) {
         at = pairs_in(workspace.stacks[site]).find(pair) else panic("the site has that pair")
-        workspace.squash(site, at, at + 2)
+        joining.get_or_insert(workspace.stacks[site][..at + 2], []).push(site)
       }
       // allow(slow-guard): a stack has only a few layers
       :keep_only(ids) => workspace.rebase(site, ids)
     }
+  }
+
+  for ids, alike in joining {
+    invariant look_the_same(old workspace, workspace) and records_moves(old workspace, workspace)
+
+    // allow(slow-guard): a stack has only a few layers
+    workspace.squash_all(alike, ids[..ids.size - 2], ids[ids.size - 2..])
   }
 }
 

@@ -120,6 +120,11 @@ pub fn Workspace.lasting_layers(self) -> Set<LayerId> {
 
 // Lets a layer be part of a base. Returns a stack of just that, or an empty one for an empty layer.
 pub fn Workspace.include(edit self, take layer: Layer) -> List<LayerId> {
+  claim has_all(@layers, result)
+  claim every path: Str {
+    answer(@layers, result, path) == layer_answer(old layer, path)
+  }
+
   spec was = self
   added = add(edit @layers, layer)
   proof more_layers_change_no_stack(was.layers, @layers, was.stacks)
@@ -131,39 +136,69 @@ pub fn Workspace.include(edit self, take layer: Layer) -> List<LayerId> {
 pub fn Workspace.squash(edit self, name: Str, start: Size, end: Size) {
   require @stacks.has(name), start <= end <= @stacks[name].size
 
-  spec was = self
   ids = copy @stacks[name]
-  below = stack_of(@layers, ids[..start])
-  flat = stacks.flatten(stack_of(@layers, ids[start..end]))
-  squashed = trimming.trim(flat, below)
-  rely(edit @relied_on, name, holders_of_trimmed_files(@layers, ids[..start], flat, squashed))
-  replacement = add(edit @layers, squashed)
-  rely(edit @relied_on, name, Set.of(replacement))
-  @stacks[name] = ids[..start] + replacement[..] + ids[end..]
+  @squash_all([copy name], ids[..start], ids[start..end])
+}
 
-  prove every path: Str {
-    answer(@layers, @stacks[name], path).node() == answer(was.layers, ids, path).node()
-      and if shows_file(was.layers, ids, path)
-          and decider(@layers, @stacks[name], path) is some(id) {
-            @relied_on.has((name, id)) or decider(was.layers, ids, path) == id
-          }
-  } by {
-    prove ids == ids[..start] + ids[start..end] + ids[end..]
-    joined(was.layers, ids[..start], ids[start..end], path)
-    joined(was.layers, ids[..start] + ids[start..end], ids[end..], path)
-    joined(@layers, ids[..start], replacement, path)
-    joined(@layers, ids[..start] + replacement, ids[end..], path)
-    more_layers_change_nothing(was.layers, @layers, ids[..start], path)
-    more_layers_change_nothing(was.layers, @layers, ids[end..], path)
+// Squashes `run` just once for several stacks, which all begin with `below` and then that.
+pub fn Workspace.squash_all(edit self, names: [Text], below: [LayerId], run: [LayerId]) {
+  require every id in below { @layers.has(id) }, every id in run { @layers.has(id) }
+
+  spec was = self
+  flat = stacks.flatten(stack_of(@layers, run))
+  squashed = trimming.trim(flat, stack_of(@layers, below))
+  var holders = holders_of_trimmed_files(@layers, below, flat, squashed)
+  replacement = @include(squashed)
+  holders.extend(replacement)
+
+  (bottom, new_bottom) = (below + run, below + replacement[..])
+  prove every path: Str { stands_for(@layers, bottom, new_bottom, holders, path) } by {
+    joined(@layers, below, run, path)
+    joined(@layers, below, replacement, path)
+    more_layers_change_nothing(was.layers, @layers, below, path)
+    more_layers_change_nothing(was.layers, @layers, run, path)
   }
 
-  prove every _, stack in was.stacks {
-    every path: Str {
-      answer(@layers, stack, path) == answer(was.layers, stack, path)
-        and decider(@layers, stack, path) == decider(was.layers, stack, path)
-    }
-  } by {
-    more_layers_change_no_path(was.layers, @layers, stack)
+  spec included = @layers
+  for name in names {
+    invariant look_the_same(was, self) and records_moves(was, self) and identical(@layers, included)
+
+    @replace_bottom(name, bottom, new_bottom, holders)
+  }
+}
+
+// Whether `now` shows what `was` does at `path`, from the same layer or else from one of `holders`.
+spec fn stands_for(
+  layers: Layers,
+  was: [LayerId],
+  now: [LayerId],
+  holders: Set<LayerId>,
+  path: Str,
+) -> Bool {
+  answer(layers, now, path).node() == answer(layers, was, path).node()
+    and differences.has_known_holder(layers, was, now, holders, path)
+}
+
+fn Workspace.replace_bottom(
+  edit self,
+  name: Str,
+  was: [LayerId],
+  now: [LayerId],
+  holders: Set<LayerId>,
+) {
+  require @stacks.has(name), was.size <= @stacks[name].size, @stacks[name][..was.size] == was
+  proved require has_all(@layers, now),
+    every path: Str { stands_for(@layers, was, now, holders, path) }
+  claim identical(@layers, old @layers)
+
+  ids = copy @stacks[name]
+  rely(edit @relied_on, name, holders)
+  @stacks[name] = now + ids[was.size..]
+
+  prove every path: Str { stands_for(@layers, ids, @stacks[name], holders, path) } by {
+    prove ids == was + ids[was.size..]
+    joined(@layers, was, ids[was.size..], path)
+    joined(@layers, now, ids[was.size..], path)
   }
 }
 

@@ -25,6 +25,14 @@ test "sites that squash the same layers share the result" {
   expect workspace.stacks["site0"][0] == workspace.stacks["site1"][0]
 }
 
+test "one squash can serve several sites that begin alike" {
+  sites: List<Str> = ["t=1 | a=1 | -t b=2 | c=3", "t=1 | a=1 | -t b=2", "t=1 | a=1 | -t b=2 | c=4"]
+  var workspace = workspace_of(sites.map(stack))
+  ids = copy workspace.stacks["site1"]
+  workspace.squash_all(["site0", "site1"], ids[..1], ids[1..])
+  expect stacks_in(workspace) == ["t=1 | a=1 -t b=2 | c=3", "t=1 | a=1 -t b=2", sites[2]].map(stack)
+}
+
 test "shared files go on top, so an opaque folder hides only what it did" {
   replaced_folder = stack("a/ a/old=1 | a! a/common=2 a/own=3")
   only_common = stack("a/ a/common=2")
