@@ -127,7 +127,8 @@ data Round {
   holders: List<Holder>,
   groups: List<Group>,
   leads: List<Lead>,
-  spare: List<Int>,  // How many more layers each site can take.
+  unsound: Set<Size>,  // The sites in which no room can be made, because of damage.
+  spare: List<Int>,    // How many more layers each site can take.
 
   // Whether each site within the limit may take one shared layer, however deep that makes it.
   makes_room: Bool = false,
@@ -138,13 +139,14 @@ fn Round.of(workspace: Workspace, policy: Policy) -> Round {
   ids = Set.of(ids_in_use(workspace))
   var holders =
     ids.map(id => Holder { layer: workspace.layers[id], is_pinned: workspace.pinned.has(id) })
-  var spare = List<Int>()
+  var spare = List<Int>(), unsound = Set<Size>()
   for name, stack in workspace.stacks {
     if not is_site(name) { continue }
     for id in stack {
       holders[ids.position(id) else panic("a layer in a stack is in use")].sites.push(spare.size)
     }
 
+    if workspace.unsound.has(name) { unsound.add(spare.size) }
     spare.push(policy.max_depth - stack.size)
   }
 
@@ -164,12 +166,15 @@ fn Round.of(workspace: Workspace, policy: Policy) -> Round {
   leads = anchors.map(number => Lead.anchor(number))
     + List.filled_by(groups.size, number => Lead.group(number))
 
-  Round { ids, holders, groups, leads, spare }
+  Round { ids, holders, groups, leads, unsound, spare }
 }
 
 fn Round.plan(self, min_saving: Saving) -> List<Plan> {
   var holders = copy @holders, plans = List<Plan>()
-  var spare = @spare.map(count => if @makes_room and count >= 0 { Int.max_value() } else { count })
+  var spare = List.filled_by(@spare.size, site => {
+    is_unlimited = @makes_room and @spare[site] >= 0 and not @unsound.has(site)
+    if is_unlimited { Int.max_value() } else { @spare[site] }
+  })
 
   // A pinned layer would be kept beside its pieces, so splitting it would save nothing.
   for edit holder in holders {

@@ -388,8 +388,8 @@ fn Store.save_layer<E>(
 
 // Lets `work` rearrange the stacks, and writes the new layers that they end up with. Damage to a
 // file's bytes only shows as they're copied, so `work` starts again without the stacks that it hit.
-// A follower may have been hit only by its release's damage, so it's tried again apart from that,
-// and counts as left out only if nothing can be done for it then.
+// But a site may have been hit only in making room, or by its release's damage. So it's tried again
+// without each of those, and counts as left out only if nothing can be done for it then.
 pub fn Store.rearrange<T: Owned>(edit self, work: fn(edit Workspace) -> T) -> (T, Damage) {
   claim before Store.adopt(_, _, ready) {
     every id in ready { is_vouched_for(id) }
@@ -401,16 +401,29 @@ pub fn Store.rearrange<T: Owned>(edit self, work: fn(edit Workspace) -> T) -> (T
   }
 
   var damage = @load_all(), ready = Set<LayerId>(), detached = Set<Text>()
+  var unsound = Set<Text>()
   loop {
     invariant identical(@catalog, old @catalog)
 
-    var workspace = Workspace.new(@catalog, @loaded, damage.left_out, detached)
+    var workspace = Workspace.new(@catalog, @loaded, damage.left_out, detached, unsound)
     outcome = work(edit workspace)
-    stuck = detached.filter(name => workspace.stacks.get(name) == @catalog.stacks.get(name))
+    stuck = workspace.stacks.filter((name, ids) => {
+      (detached.has(name) or unsound.has(name)) and @catalog.stacks.get(name) == ids
+    })
+
     if @adopt(workspace, edit ready, edit damage) {
-      damage.left_out.add_all(stuck)
+      damage.left_out.extend(stuck.keys())
       return (outcome, damage)
     }
+
+    hit = damage.left_out.filter(name => {
+      workspace.stacks.has(name)
+        and not unsound.has(name)
+        and @catalog.stacks[name].any(id => damage.layers.has(id))
+    })
+
+    damage.left_out.remove_all(hit)
+    unsound.add_all(hit)
 
     followers = damage.left_out.filter(name => workspace.follows.has(name))
     damage.left_out.remove_all(followers)

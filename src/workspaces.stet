@@ -24,6 +24,9 @@ pub type Workspace {
   // The layers that stay in use whatever is done here, since a stack that was left out has them.
   pub readonly pinned: Set<LayerId>,
 
+  // The sites in which sharing mustn't make room, since that might need a damaged layer.
+  pub readonly unsound: Set<Text>,
+
   // The layers that have taken over files from others in a stack, even if it had them already.
   pub readonly relied_on: Reliances = Set(),
 }
@@ -74,6 +77,7 @@ pub fn Workspace.new(
   take layers: Layers,
   left_out: Set<Text>,
   detached: Set<Text> = Set(),
+  unsound: Set<Text> = Set(),
 ) -> Workspace {
   require every name, ids in catalog.stacks {
     left_out.has(name) or every id in ids { layers.has(id) }
@@ -91,7 +95,7 @@ pub fn Workspace.new(
     not (left_out.has(name) or left_out.has(release) or detached.has(name))
   })
 
-  Workspace { stacks: catalog.stacks_except(left_out), layers, follows, pinned }
+  Workspace { stacks: catalog.stacks_except(left_out), layers, follows, pinned, unsound }
 }
 
 // Counts the stacks that use each layer. All that were left out count as one.
@@ -330,7 +334,14 @@ pub fn Workspace.share(edit self, splits: [(LayerId, Frozen<Layer>)]) {
   }
 
   relied_on = with_pieces(@relied_on, @stacks, replacements)
-  self = Workspace { stacks: rewritten, layers, follows: @follows, pinned: @pinned, relied_on }
+  self = Workspace {
+    stacks: rewritten,
+    layers,
+    follows: @follows,
+    pinned: @pinned,
+    unsound: @unsound,
+    relied_on,
+  }
 }
 
 type Replacements = Map<LayerId, List<LayerId>>
