@@ -15,6 +15,7 @@ import ./workspaces { Workspace, look_the_same, records_moves }
 // making room costs. Returns none if nothing does. No site may be split by two of the plans.
 pub fn attempt(take plans: List<Plan>, start: Workspace, policy: Policy) -> Workspace? {
   claim if result is some(end) { look_the_same(start, end) and records_moves(start, end) }
+  claim if result is some(end) { sharing.keeps_to(policy, start, end) }
 
   // Sites may bear the cost of a copy together, so when some drop out the rest are judged again.
   while not plans.is_empty() {
@@ -33,6 +34,7 @@ pub fn attempt(take plans: List<Plan>, start: Workspace, policy: Policy) -> Work
 
 fn carry_out(plans: [Plan], start: Workspace, max_depth: Depth) -> Workspace {
   claim look_the_same(start, result) and records_moves(start, result)
+  claim sharing.keeps_within(max_depth, start, result)
 
   sites = start.stacks.filter((name, ids) => is_site(name) and ids.size <= max_depth).keys()
   var workspace = copy start
@@ -215,6 +217,7 @@ fn shorten(edit workspace: Workspace, sites: [Text], gains: Gains) {
   for number, site in sites {
     invariant look_the_same(old workspace, workspace) and records_moves(old workspace, workspace)
 
+    spec before = workspace
     match steps[number] {
       :join(pair) => if not deserted.has(pair) {
         at = pairs_in(workspace.stacks[site]).find(pair) else panic("the site has that pair")
@@ -223,13 +226,18 @@ fn shorten(edit workspace: Workspace, sites: [Text], gains: Gains) {
       // allow(slow-guard): a stack has only a few layers
       :keep_only(ids) => workspace.rebase(site, ids)
     }
+
+    proof workspaces.moves_add_up(old workspace, before, workspace)
   }
 
   for ids, alike in joining {
     invariant look_the_same(old workspace, workspace) and records_moves(old workspace, workspace)
 
+    spec before = workspace
+
     // allow(slow-guard): a stack has only a few layers
     workspace.squash_all(alike, ids[..ids.size - 2], ids[ids.size - 2..])
+    proof workspaces.moves_add_up(old workspace, before, workspace)
   }
 }
 

@@ -17,10 +17,23 @@ pub data Policy {
   max_depth: Depth,    // No site is taken past this, since squashing would only undo the work.
 }
 
+pub spec fn keeps_within(max_depth: Int, was: Workspace, now: Workspace) -> Bool {
+  every name, ids in was.stacks {
+    if is_site(name) and ids.size <= max_depth { now.stacks[name].size <= max_depth }
+  }
+}
+
+// Enough is saved, after any copies, and no site is taken past the limit.
+pub spec fn keeps_to(policy: Policy, was: Workspace, now: Workspace) -> Bool {
+  was.bytes_in_use() - now.bytes_in_use() >= policy.min_saving
+    and keeps_within(policy.max_depth, was, now)
+}
+
 // Returns how many bytes of files the layers in use have lost.
 pub fn share_additions(edit workspace: Workspace, policy: Policy) -> Int {
   claim look_the_same(old workspace, workspace)
   claim records_moves(old workspace, workspace)
+  claim result == (old workspace).bytes_in_use() - workspace.bytes_in_use()
 
   bytes_before = workspace.bytes_in_use()
 
@@ -60,6 +73,11 @@ fn share_releases(edit workspace: Workspace, policy: Policy, may_deepen: Bool) -
 fn share_with_new_room(edit workspace: Workspace, take round: Round, policy: Policy) -> Bool {
   claim look_the_same(old workspace, workspace)
   claim records_moves(old workspace, workspace)
+  claim if result {
+    keeps_to(policy, old workspace, workspace)
+  } else {
+    identical(workspace, old workspace)
+  }
 
   // A single layer can't be both a site's own and shared.
   if policy.max_depth == 1 { return false }

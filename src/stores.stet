@@ -407,12 +407,10 @@ pub fn Store.rearrange<T: Owned>(edit self, work: fn(edit Workspace) -> T) -> (T
 
     var workspace = Workspace.new(@catalog, @loaded, damage.left_out, detached, unsound)
     outcome = work(edit workspace)
-    stuck = workspace.stacks.filter((name, ids) => {
-      (detached.has(name) or unsound.has(name)) and @catalog.stacks.get(name) == ids
-    })
-
+    retried = Set.of(detached.keys() + unsound.keys())
+    stuck = retried.filter(name => workspace.stacks.get(name) == @catalog.stacks.get(name))
     if @adopt(workspace, edit ready, edit damage) {
-      damage.left_out.extend(stuck.keys())
+      damage.left_out.add_all(stuck)
       return (outcome, damage)
     }
 
