@@ -1682,8 +1682,7 @@ fn with_full_sites(option: Str, scene: fn()) {
 
 const making_room = "maintain --max-depth 3 --min-saving 1"
 
-test "making room counts as sharing, and changes nothing that a site or restore point shows or follows"
-    with scenarios {
+test "making room counts as sharing, and changes nothing that's shown or followed" with scenarios {
   with_full_sites("--follow", () => {
     _ = ok("save ann@one")
     listing = ok("ls ann -R")

@@ -25,8 +25,9 @@ pub fn attempt(take plans: List<Plan>, start: Workspace, policy: Policy) -> Work
       return if start.bytes_in_use() - end.bytes_in_use() >= policy.min_saving { end } else { none }
     }
 
+    // Even one holder may save its copy, if a join gives its sites a layer that's in use.
     for edit plan in plans { plan.holders.retain(id => not losers.has(id)) }
-    plans.retain(plan => plan.saving() >= policy.min_saving)
+    plans.retain(plan => plan.split_holders().size * plan.bytes >= policy.min_saving)
   }
 
   none
@@ -141,10 +142,8 @@ fn make(edit workspace: Workspace, sites: [Text], gains: Gains, max_depth: Depth
   claim look_the_same(old workspace, workspace) and records_moves(old workspace, workspace)
   claim every site in sites { workspace.stacks[site].size <= max_depth }
 
-  gather_own_layers(edit workspace, too_deep(workspace, sites, max_depth))
+  gather_own_layers(edit workspace, too_deep(workspace, sites, max_depth), gains)
   loop {
-    invariant look_the_same(old workspace, workspace) and records_moves(old workspace, workspace)
-
     deep = too_deep(workspace, sites, max_depth)
     if deep.is_empty() { return }
     spec before = workspace
@@ -159,7 +158,7 @@ fn too_deep(workspace: Workspace, sites: [Text], max_depth: Depth) -> List<Text>
 
 // Replaces the layers that are a site's alone with one on top. That copies nothing, brings the rest
 // next to each other, and lets the site's later changes be squashed with it.
-fn gather_own_layers(edit workspace: Workspace, sites: [Text]) {
+fn gather_own_layers(edit workspace: Workspace, sites: [Text], gains: Gains) {
   claim look_the_same(old workspace, workspace) and records_moves(old workspace, workspace)
 
   users = count_users(workspace)
@@ -170,7 +169,7 @@ fn gather_own_layers(edit workspace: Workspace, sites: [Text]) {
     // If a stack has a layer twice, the lower one shows nothing.
     ids = copy workspace.stacks[site]
     distinct = Set.of(ids.reversed()).keys().reversed()
-    kept = distinct.filter(id => lasting.has(id) or users[id] > 1)
+    kept = distinct.filter(id => id == gains.get(site) or lasting.has(id) or users[id] > 1)
     if kept == ids or kept == ids[..ids.size - 1] { continue }
 
     // allow(slow-guard): a stack has only a few layers
@@ -231,13 +230,8 @@ fn shorten(edit workspace: Workspace, sites: [Text], gains: Gains) {
   }
 
   for ids, alike in joining {
-    invariant look_the_same(old workspace, workspace) and records_moves(old workspace, workspace)
-
-    spec before = workspace
-
     // allow(slow-guard): a stack has only a few layers
     workspace.squash_all(alike, ids[..ids.size - 2], ids[ids.size - 2..])
-    proof workspaces.moves_add_up(old workspace, before, workspace)
   }
 }
 

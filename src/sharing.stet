@@ -133,8 +133,6 @@ pub data Plan { shared: Frozen<Layer>, id: LayerId, bytes: Int, holders: List<La
 // One of the holders may be the shared layer already.
 pub fn Plan.split_holders(self) -> List<LayerId> { @holders.filter(holder => holder != @id) }
 
-pub fn Plan.saving(self) -> Int { saving(@holders.size, @bytes) }
-
 pub fn splits_for(plans: [Plan]) -> List<(LayerId, Frozen<Layer>)> {
   plans.flat_map(plan => plan.holders.map(id => (id, copy plan.shared)))
 }

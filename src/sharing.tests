@@ -74,6 +74,14 @@ test "a latecomer makes room for nothing, with the copy that others have" {
     == (3, [stack(theme), stack("{early} | x=1"), stack("{early} | x=2")])
 }
 
+test "a latecomer takes a joined layer with its plugin, even if a restore point keeps that" {
+  sites: List<Str> = ["t=123456789 | a=12 lib=123 | x=1", "t=123456789 | a=12 | lib=123 x=2"]
+  var workspace =
+    samples.followers_of(stack("t=123456789 | a=12"), sites.map(stack), saved: ["site0"])
+  expect share_additions(edit workspace, Policy { min_saving: 3, max_depth: 3 }) == 3
+  expect stacks_in(workspace)[1] == stack("t=123456789 | a=12 lib=123 | x=2")
+}
+
 test "updates that replace the same files are joined for nothing" {
   updated = "t=123456789 | a=12345 b=12345 | a=54321 b=54321 | c=1234"
   sites: List<Str> = [updated, "{updated} | lib=123 x=1", "{updated} | lib=123 x=2"]
