@@ -1,7 +1,8 @@
 # Notes
 
 ## Open questions
-None.
+1. Should `share` by itself also make room in a site that's past the limit? As built it leaves that
+   site for `squash`, so its plugins are shared only by `maintain`, or by `share` after `squash`.
 
 ## Rules that must always hold
 1. Squashing or sharing never changes the listings or the files of any site or restore point.
@@ -82,6 +83,11 @@ None.
 - A step that meets damage may have written layers that it then doesn't use. `gc` removes them.
 - `share` may add layers to a follower that it puts back on its release's, up to the limit, or squash
   it down to that. What that frees counts as saved by sharing, and no site as squashed.
+- Making room may reorder a site's layers, and join a shared layer with one of the template's. Hidden
+  files that it frees count as saved by sharing, but room is never made for those alone.
+- If a site has a damaged layer, and damage keeps it from its new layers, it's shared without making
+  room. The step names the layer and exits with 3, and names the site as left out only if that ends
+  with just the layers that it had.
 - `sites` shows what a restore point follows too, and a refused `drop` names the first follower that
   `sites` lists. A template can be dropped, and its releases can still be followed and rolled out.
 - A site that's named twice in a rollout is updated once. A restore point in place of a site, or a

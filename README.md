@@ -50,7 +50,7 @@ RELEASE is any restore point, and its site is the template.
 | `rollout RELEASE [SITE]... [--keep-own] [--dry-run]` | Updates the sites that follow another release of that template, older or newer, or just the named ones |
 | `sites`, `layers NAME` | Lists the names, their depths and what they follow, or one stack from the top down |
 | `squash [--max-depth 8]` | Squashes each site that has more layers than that, starting with those that only it uses. A follower goes back on its release's layers, if that takes less space |
-| `share [--max-depth 8] [--min-saving 1048576]` | Moves identical additions into shared layers that each save at least that many bytes, and puts followers back on their release's layers if that saves as much |
+| `share [--max-depth 8] [--min-saving 1048576]` | Moves identical additions into shared layers that each save at least that many bytes, making room in sites at the limit where that pays, and puts followers back on their release's layers if that saves as much |
 | `gc` | Removes the layers that no site or restore point uses. No other step frees space |
 | `maintain` | Runs `squash`, `share` and `gc`, and takes their options |
 | `check` | Reads every layer in use, and says which are damaged or unreadable, and who uses them |
@@ -114,9 +114,34 @@ Copies of a release's files remain in these cases:
   A site also stays as it is if moving would cost it more than it saves, as when that would copy
   large files of its own out of a restore point's layer.
 - **A layer that the move needs is damaged,** and there's no good copy to mend it from.
-- **A site follows nothing.** Its additions are then shared only where there's room for a layer.
+- **Making room for a shared layer** copied some of the release, to save more than that. See below.
+- **A site follows nothing.** Its files are then shared only as identical additions are.
 
 A file that a site has kept, and that its release no longer has, counts as the site's own.
+
+## Identical additions
+`share` stores a file once if several layers add it with the same path and bytes, as when sites
+install the same plugin. That takes a layer, so in a site at the depth limit it makes room. It gathers
+the site's own layers into one, which is free. If that isn't enough it joins two more, such as the
+template's smallest, into a copy that sites with those layers share. What it reports is the saving
+after those copies, and no site counts as squashed.
+
+With 200 sites that had a 2 MB plugin on a template of seven layers, `maintain` took the store from
+429 MB to 29 MB in 0.1 s, and kept it under 70 MB through ten more releases. With 1,000 such sites
+that each had up to five of 30 plugins, it went from 955 MB to 66 MB in 5 s, and later runs took 2 s.
+
+Copies of identical additions remain in these cases:
+- **Sharing would save less than `--min-saving`,** after any copies that making room costs. A site
+  whose room would cost more than it saves keeps its copy, and the others still share.
+- **The depth limit comes first.** With `--max-depth 1` there's no room to make. Sites with more
+  plugins than they have layers for keep some as their own, or share a copy of each combination.
+- **A site is past the limit.** `share` splits none of its layers until `squash` has run, as it does
+  first in `maintain`.
+- **A restore point uses the layer.** Sharing splits such a layer where it can, but one that a site
+  has given up in a squash or in making room may stay until the point is dropped.
+- **A layer that sharing or making room needs is damaged,** and there's no good copy to mend it from.
+- **Sharing is greedy.** It tries the way of making room that looks cheapest, and not every way, so it
+  can miss a saving that's about as small as the copies that it would cost.
 
 ## What's proved
 The proofs are about layer indexes in memory, where a file is its size and SHA-256 digest, and about
@@ -166,6 +191,10 @@ the order of the calls that reach the disk. They don't rule out a panic.
   out keep exactly the layers that they had, and all follow what they did.
 - Each file is then read from the same layer as before, or from one that was just written or checked
   for damage. Each layer in the new catalog was in the old one, or was just written or checked.
+- The saving that sharing works out is just the drop in the bytes of files in use. That this is never
+  negative is only tested.
+- Making room leaves within the depth limit each site that was within it. That it saves at least
+  `--min-saving` after its copies is checked each time, before it's kept.
 - `gc` removes a layer only if the catalog that it read doesn't use it, and only after it has saved
   that again or, if the disk was too full for that, synced its folder.
 
@@ -190,7 +219,10 @@ the order of the calls that reach the disk. They don't rule out a panic.
   the locks are held for long enough to keep commands apart, both simulated and real.
 - Which layers maintenance picks: that sites end up within the depth limit and go on sharing their
   template, that sharing saves what it says, and that it leaves no file that would save enough by
-  itself in sites with room. Sharing is greedy, so it may not find the best saving.
+  itself in sites with room, or where room is free to make. Sharing is greedy, so it may not find the
+  best saving.
+- Where room is made: that a large plugin is stored once on generated histories, and that 200 real
+  sites with one stay under 100 MB.
 - That followers go on sharing their release's files, on generated histories and with 500 real sites,
   that a swollen store shrinks, and that following never makes a squash take more space.
 - That `check` and the reads find damage, which is tried at each byte of a layer and at each moment
@@ -211,6 +243,6 @@ exits with 3.
 
 ## The code
 In src/, layers, stacks, indexes, differences, trimming, changes, upgrades and catalogs are the
-rules, and use no files. workspaces makes the rearrangements that squashing, sharing and rebasing
-choose. stores and layer_files keep the data on disk, uploads and sites move a site's files in and
-out, rollouts takes an upgrade to each site, and main is the command.
+rules, and use no files. workspaces makes the rearrangements that squashing, sharing, room and
+rebasing choose. stores and layer_files keep the data on disk, uploads and sites move a site's files
+in and out, rollouts takes an upgrade to each site, and main is the command.
