@@ -141,7 +141,7 @@ Copies of identical additions remain in these cases:
   has given up in a squash or in making room may stay until the point is dropped.
 - **A layer that sharing or making room needs is damaged,** and there's no good copy to mend it from.
 - **Sharing is greedy.** It tries the way of making room that looks cheapest, and not every way, so it
-  can miss a saving that's about as small as the copies that it would cost.
+  can miss a saving, mostly one that's about as small as the copies that it would cost.
 
 ## What's proved
 The proofs are about layer indexes in memory, where a file is its size and SHA-256 digest, and about
