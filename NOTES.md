@@ -1,8 +1,7 @@
 # Notes
 
 ## Open questions
-1. Should `share` by itself also make room in a site that's past the limit? As built it leaves that
-   site for `squash`, so its plugins are shared only by `maintain`, or by `share` after `squash`.
+None.
 
 ## Rules that must always hold
 1. Squashing or sharing never changes the listings or the files of any site or restore point.
@@ -22,7 +21,8 @@
     release that I follow, stays as I had it.
 12. In a rollout my site takes every change that doesn't conflict and follows the new release, or
     stays exactly as it was. No restore point changes.
-13. A release stays for as long as any site or restore point follows it.
+13. A release stays for as long as any site or restore point follows it. If its template is
+    renamed, they all follow that same release under its new name.
 14. Maintenance never changes what a site or restore point follows, and never brings back anything
     that I deleted.
 15. Sites that follow a release go on sharing its files, however many releases and changes of their
@@ -30,6 +30,9 @@
 16. A site at the depth limit shares identical additions too, if that saves enough after the copies
     that making room costs. Making room never takes a site past the limit.
 17. `share` never increases the bytes of files in use, and saves just what it says.
+18. After a rename, my site and each of its restore points show just what they did under the old
+    name. A site that's later given the old name inherits nothing, not even followers.
+19. A rename moves the site and all of its restore points, or none of them.
 
 ## Other rules that a user would notice
 - A site is too deep with more than 8 layers, and a shared layer has to save 1 MiB. Both are options
@@ -61,7 +64,9 @@
   lead to them. What a replaced folder loses is counted only if that folder keeps a file.
 - A restore point can't be overwritten. Restoring one discards the site's later changes, unless
   another point has them.
-- A dropped site's name can't be given to a new site while it has restore points.
+- A dropped site's name can't be given to another site, by `create` or `rename`, while it has restore
+  points. To rename a dropped site, restore it first.
+- If both names in a `rename` are at fault, the refusal gives SITE.
 - A seal is never refused because the site has too many layers. It keeps them until the next `squash`.
 - Restore points aren't squashed, so the layers that they use stay. Sharing does split their layers,
   and may take them past the depth limit, though never a site.
