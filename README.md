@@ -46,6 +46,7 @@ RELEASE is any restore point, and its site is the template.
 | `export NAME FOLDER` | Writes the whole site to a new folder |
 | `save SITE@POINT`, `restore SITE@POINT` | Saves a restore point, or puts the site back as it was then, along with what it followed |
 | `drop NAME` | Forgets a site or a restore point, unless it's a release that something follows |
+| `rename SITE NEW` | Calls the site NEW, and each SITE@POINT NEW@POINT, without reading or writing a layer. Whatever followed one of those follows it under its new name. NEW has to be free, as for `create`, and the old name is free at once |
 | `follow SITE RELEASE`, `unfollow SITE` | Records which release a site is built on, or forgets it. No file changes |
 | `rollout RELEASE [SITE]... [--keep-own] [--dry-run]` | Updates the sites that follow another release of that template, older or newer, or just the named ones |
 | `sites`, `layers NAME` | Lists the names, their depths and what they follow, or one stack from the top down |

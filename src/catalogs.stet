@@ -36,8 +36,8 @@ pub type Catalog {
   // A release stays for as long as any site or restore point follows it.
   claim every follower, release in @follows { @stacks.has(follower) and @stacks.has(release) }
 
-  // A restore point stays as it was saved, until it's dropped.
-  claim every method except [drop] {
+  // A restore point stays as it was saved, until it's dropped. A rename changes only names.
+  claim every method except [drop, rename] {
     every name, stack in old @stacks {
       if name.has('@') {
         @stacks.get(name) == stack and @follows.get(name) == (old @follows).get(name)
@@ -127,16 +127,21 @@ pub fn Catalog.create(edit self, site: Site, template: Name?) {
     }
   }
 
-  if @stacks.has(site) { fail NameError.taken(site) }
-
-  // Otherwise a new customer would inherit the restore points of one who had left.
-  if @stacks.any((name, _) => site_of(name) == site) { fail NameError.has_points(site) }
+  @check_free(site)
   if template is some(name) {
     @stacks[site] = copy @stack(name)
     follow_alike(edit @follows, site, name)
   } else {
     @stacks[site] = []
   }
+}
+
+// Fails unless a site may be given this name.
+fn Catalog.check_free(self, site: Site) {
+  if @stacks.has(site) { fail NameError.taken(site) }
+
+  // Otherwise a new customer would inherit the restore points of one who had left.
+  if @stacks.any((name, _) => site_of(name) == site) { fail NameError.has_points(site) }
 }
 
 // Has `name` follow what `model` does, which may be nothing.
@@ -195,6 +200,27 @@ pub fn Catalog.drop(edit self, name: Name) {
   if followers.min() is some(follower) { fail NameError.followed(name, follower) }
   if @stacks.swap_remove(name) is none { fail NameError.unknown(name) }
   _ = @follows.swap_remove(name)
+}
+
+// What a site or a restore point is called once `site` has been renamed to `new`.
+fn renamed(name: Str, site: Site, new: Site) -> Text {
+  if site_of(name) != site { return name }
+  if name.cut('@').1 is some(label) { "{new}@{label}" } else { new }
+}
+
+// Renames a site and its restore points. Whoever follows one of those goes on following it.
+pub fn Catalog.rename(edit self, site: Site, new: Site) {
+  if not @stacks.has(site) { fail NameError.unknown(site) }
+  @check_free(new)
+
+  var stacks = Stacks(), follows = Map<Text, Text>()
+  for name, stack in @stacks { stacks[renamed(name, site, new)] = stack }
+  for name, release in @follows {
+    follows[renamed(name, site, new)] = renamed(release, site, new)
+  }
+
+  @stacks = stacks
+  @follows = follows
 }
 
 pub fn Catalog.follow(edit self, site: Site, release: Point) {

@@ -59,6 +59,7 @@ type Command =
   | save(point: Point)  // save a restore point, named SITE@POINT
   | restore(point: Point)  // put a site back as it was at SITE@POINT
   | drop(name: Name)  // forget a site or a restore point
+  | rename(site: Site, new: Site)  // give a site and its restore points a new name
   | follow(site: Site, release: Point)  // record that a site is built on another's restore point
   | unfollow(site: Site)  // forget which release a site is built on
   | rollout(release: Point, site: List<Site>, Rollout)  // update a template's sites to a release
@@ -138,6 +139,7 @@ fn run(path: Path, command: Command) -> u8 {
     :save(point) => stores.change(path, (edit store) => store.catalog.save_point(point))
     :restore(point) => stores.change(path, (edit store) => store.catalog.restore(point))
     :drop(name) => stores.change(path, (edit store) => store.catalog.drop(name))
+    :rename(site, new) => rename(path, site, new)
     :follow(site, release) =>
       stores.change(path, (edit store) => store.catalog.follow(site, release))
     :unfollow(site) => stores.change(path, (edit store) => store.catalog.unfollow(site))
@@ -167,6 +169,10 @@ fn seal(path: Path, site: Site, deletions: [Deletion], folder: Path?) {
   })
 
   print(if sealed is some(layer) { "sealed {summary(layer)}" } else { "nothing changed" })
+}
+
+fn rename(path: Path, site: Site, new: Site) {
+  stores.change(path, (edit store) => store.catalog.rename(site, new))
 }
 
 fn roll_out(path: Path, request: Request, is_dry_run: Bool) -> Report {

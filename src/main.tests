@@ -1795,6 +1795,98 @@ test "a plugin on a deep template leaves a store within twice its distinct bytes
   })
 }
 
+test "a renamed site takes its restore points, and leaves nothing to its old name" with scenarios {
+  with_store("create shop; save shop@empty", () => {
+    write_file("upload/index.html", "welcome\n")
+    expect ok("seal shop upload") == "sealed 1 entry, 8 bytes\n"
+    expect ok("rename shop boutique") == "" and ok("create shop") == ""
+    expect run_command("s rename boutique shop") == failure(1, "the name shop is taken")
+    expect ok("sites") == "boutique 1\nboutique@empty 0\nshop 0\n"
+    expect ok("cat boutique index.html") == "welcome\n"
+
+    expect run_command("s restore shop@empty")
+      == failure(1, `no such site or restore point: "shop@empty"`)
+    expect ok("restore boutique@empty") == "" and ok("ls boutique") == ""
+  })
+}
+
+test "a rename leaves alone the names that merely look alike" with scenarios {
+  others = "create sho; create shop2; save shop2@monday; save shop2@shop; create myshop"
+  with_store("create shop; save shop@shop; {others}; rename shop sh", () => {
+    expect ok("sites")
+      == "myshop 0\nsh 0\nsh@shop 0\nsho 0\nshop2 0\nshop2@monday 0\nshop2@shop 0\n"
+  })
+}
+
+test "a refused rename gives the name at fault, and changes nothing" with scenarios {
+  dropped = "create gone; save gone@one; drop gone"
+  with_store("create shop; save shop@one; create blog; {dropped}", () => {
+    before = all_files()
+    for (names, message) in [
+      ("nowhere free", "no such site or restore point: nowhere"),
+      ("nowhere blog", "no such site or restore point: nowhere"),
+      ("gone free", "no such site or restore point: gone"),
+      ("shop blog", "the name blog is taken"),
+      ("shop shop", "the name shop is taken"),
+      ("shop gone", "a dropped site named gone still has restore points"),
+    ] {
+      expect run_command("s rename {names}") == failure(1, message)
+    }
+
+    for names in ["shop@one free", "shop free@one", "shop@one shop@two", "@ free", "shop @"] {
+      expect run_command("s rename {names}").exit_code == 2
+    }
+
+    expect all_files() == before
+  })
+}
+
+test "a renamed site and its restore points each follow what they did" with scenarios {
+  with_store("{released}; save shop@one; rollout theme@v2 shop; rename shop mart", () => {
+    expect ok("sites").contains("\nmart 2 follows theme@v2\nmart@one 1 follows theme@v1\n")
+    _ = ok("restore mart@one")
+    expect ok("rollout theme@v2 mart") == "mart updated\n1 updated, 0 held back\n"
+  })
+}
+
+test "a renamed template keeps its followers, and a new one of its old name has none"
+    with scenarios {
+  with_store("{released}; save shop@one; drop shop; rename theme skin", () => {
+    expect ok("sites")
+      == "blog 1 follows skin@v1\nshop@one 1 follows skin@v1\nskin 3\nskin@v1 1\nskin@v2 3\n"
+    expect run_command("s drop skin@v1") == failure(1, `"blog" still follows "skin@v1"`)
+
+    for command in ["restore shop@one", "create theme", "save theme@v2"] { _ = ok(command) }
+    expect ok("rollout theme@v2") == "0 updated, 0 held back\n"
+    expect ok("rollout skin@v2") == both_updated
+  })
+}
+
+fn all_but_catalog() -> Map<Text, List<u8>> {
+  all_files().filter((path, _) => not path.ends_with("s/catalog"))
+}
+
+test "a rename needs no layer, and changes none" with scenarios {
+  with_store("{shop}; seal shop edit; save shop@one", () => {
+    befall(top_layer("shop"), each(Fate.all))
+    before = all_but_catalog()
+    expect ok("rename shop mart") == "" and ok("sites") == "mart 2\nmart@one 2\ntheme 1\n"
+    expect all_but_catalog() == before
+  })
+}
+
+test "whatever fails, a rename moves the site and all its restore points, or none" with scenarios {
+  with_store(released, () => check_all_or_nothing("s rename theme skin", reads: ["s sites"]))
+}
+
+test "a rename and another command at once act as if one ran after the other" with scenarios {
+  set_time_limit(120s)
+  with_store(released, () => {
+    other = each("save theme@v3", "seal theme copy", "rename shop skin", "rollout theme@v2")
+    check_concurrent("s rename theme skin", "s {other}", reads: ["s sites"])
+  })
+}
+
 // The model keeps a full copy of each site and restore point, with none for a folder.
 type Tree = Map<Text, Text?>
 

@@ -20,11 +20,16 @@ expect_text() {
 
 expect_exit 0 "$PROGRAM" --help
 expect_text out usage
+expect_text out 'rename SITE NEW'
 
 expect_exit 0 "$PROGRAM" store init
 expect_exit 0 "$PROGRAM" store create shop
 expect_exit 1 "$PROGRAM" store drop blog
 expect_text err 'no such site'
+for name in '' 'two words'; do
+  expect_exit 2 "$PROGRAM" store rename shop "$name"
+  expect_exit 2 "$PROGRAM" store rename "$name" blog
+done
 
 # Whatever a customer can upload comes back the same.
 deep=$(printf 'd/%.0s' $(seq 200))
