@@ -1902,7 +1902,18 @@ type Step =
   | copy_other(Customer)
   | save(Customer)
   | restore(Customer)
+  | trade_names
   | maintain(is_shallow: Bool)
+
+// Gives each customer's site the other's name, by three renames.
+fn trade_names<T>(edit model: Map<Text, T>) {
+  for (site, new) in [("ann", "anna"), ("bob", "ann"), ("anna", "bob")] {
+    expect ok("rename {site} {new}") == ""
+    for ending in ["", "@point"] {
+      if model.swap_remove("{site}{ending}") is some(moved) { model["{new}{ending}"] = moved }
+    }
+  }
+}
 
 // Returns none if the change should be refused.
 fn changed(tree: Tree, deletion: Place?, upload: (Place, Str)?) -> Tree? {
@@ -2011,6 +2022,7 @@ test "any run of commands agrees with keeping full copies" (steps: List<Step>) w
           _ = ok("restore {customer.site}@point")
           model[customer.site] = copy saved
         }
+        :trade_names => trade_names(edit model)
         :maintain(is_shallow) => {
           _ = ok("maintain --min-saving 1 --max-depth {if is_shallow { 2 } else { 4 }}")
           for name, tree in model { expect_same(name, tree) }
@@ -2051,11 +2063,14 @@ type FollowerStep =
   | follow(Customer, Release?)
   | save(Customer)
   | restore(Customer)
+  | trade_names
+  | rename_template
   | maintain
   | rollout(Release, keeps_own: Bool)
 
 fn expect_rollout(
   edit model: Map<Text, Follower>,
+  template: Str,
   releases: Map<Release, Tree>,
   release: Release,
   keeps_own: Bool,
@@ -2080,7 +2095,7 @@ fn expect_rollout(
   }
 
   before = saved_stacks()
-  expect rehearsed("theme@{release.name} {if keeps_own { "--keep-own" } else { "" }}")
+  expect rehearsed("{template}@{release.name} {if keeps_own { "--keep-own" } else { "" }}")
     == CommandResult {
       exit_code: if held_back > 0 { 1 } else { 0 },
       stdout: "{stdout}{updated} updated, {held_back} held back\n",
@@ -2112,13 +2127,14 @@ test "any run of rollouts agrees with keeping full copies" (
       seal_edits(edit model[customer.site].tree, customer.site, own[at])
     }
 
+    var template = "theme"
     for step in steps.first_items(8) + [FollowerStep.rollout(:v3, keeps_own_at_last)] {
       match step {
         :seal(customer, edits) => seal_edits(edit model[customer.site].tree, customer.site, edits)
         :follow(customer, choice) => {
           _ = ok(
             if choice is some(release) {
-              "follow {customer.site} theme@{release.name}"
+              "follow {customer.site} {template}@{release.name}"
             } else {
               "unfollow {customer.site}"
             }
@@ -2135,8 +2151,14 @@ test "any run of rollouts agrees with keeping full copies" (
           _ = ok("restore {customer.site}@point")
           model[customer.site] = copy saved
         }
+        :trade_names => trade_names(edit model)
+        :rename_template => {
+          expect ok("rename {template} {template}2") == ""
+          template += "2"
+        }
         :maintain => _ = ok("maintain --min-saving 1 --max-depth 3")
-        :rollout(release, keeps_own) => expect_rollout(edit model, releases, release, keeps_own)
+        :rollout(release, keeps_own) =>
+          expect_rollout(edit model, template, releases, release, keeps_own)
       }
     }
 
@@ -2144,7 +2166,8 @@ test "any run of rollouts agrees with keeping full copies" (
       name = line.cut(' ').0
       expected = model.get(name) else continue
       expect_same(name, expected.tree)
-      expect line.cut_text(" follows theme@").1 == expected.release.map(release => release.name)
+      expect line.cut_text(" follows {template}@").1
+        == expected.release.map(release => release.name)
     }
   })
 }
