@@ -173,6 +173,11 @@ the order of the calls that reach the disk. They don't rule out a panic.
 - The catalog refuses those only if a name is missing or taken, a new site's name still has restore
   points, a site would follow its own point, or a release to drop is followed.
 - Whatever a site or a restore point follows is still in the catalog.
+- A rename changes the names of the site and of all its restore points, and no others. Every site
+  and restore point keeps its layers, and follows the release that it did, whatever that's now
+  called. None is added, and nothing is left under the old name or following it.
+- The catalog refuses a rename just if the site is missing, or a site or its restore points have the
+  new name, and is then unchanged. The compiler checks that a rename opens no layer's file.
 
 **Rolling out**
 - The layer and the conflicts that are worked out for a site are just those of the four rules.

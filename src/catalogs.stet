@@ -36,7 +36,8 @@ pub type Catalog {
   // A release stays for as long as any site or restore point follows it.
   claim every follower, release in @follows { @stacks.has(follower) and @stacks.has(release) }
 
-  // A restore point stays as it was saved, until it's dropped. A rename changes only names.
+  // A restore point stays as it was saved, until it's dropped. `rename` claims as much of it under
+  // the new names.
   claim every method except [drop, rename] {
     every name, stack in old @stacks {
       if name.has('@') {
@@ -203,19 +204,100 @@ pub fn Catalog.drop(edit self, name: Name) {
 }
 
 // What a site or a restore point is called once `site` has been renamed to `new`.
+spec fn name_after(name: Str, site: Str, new: Str) -> Str {
+  if name == site { return new }
+  if name.strip_prefix("{site}@") is some(label) { "{new}@{label}" } else { name }
+}
+
 fn renamed(name: Str, site: Site, new: Site) -> Text {
+  claim result == name_after(name, site, new)
+
   if site_of(name) != site { return name }
   if name.cut('@').1 is some(label) { "{new}@{label}" } else { new }
 }
 
+proof fn only_its_site_changes(name: Str, site: Site, new: Site) {
+  about name_after(name, site, new)
+  claim name_after(name, site, new).cut('@').0
+    == if site_of(name) == site { new } else { site_of(name) }
+  claim name_after(name, site, new).cut('@').1 == name.cut('@').1
+
+  prove not site.has('@') and not new.has('@')
+  label = name.strip_prefix("{site}@") else ""
+  cut_is(name, '@')
+  cut_join(site, '@', label)
+  cut_join(new, '@', label)
+}
+
+// Two names never become one, as long as the new name was free.
+proof fn names_stay_apart(one: Str, other: Str, site: Site, new: Site) {
+  about name_after(one, site, new), name_after(other, site, new)
+  claim if one != other and site_of(one) != new and site_of(other) != new {
+    name_after(one, site, new) != name_after(other, site, new)
+  }
+
+  cut_is(one, '@')
+  cut_is(other, '@')
+}
+
 // Renames a site and its restore points. Whoever follows one of those goes on following it.
 pub fn Catalog.rename(edit self, site: Site, new: Site) {
+  claim succeeds
+    == ((old @stacks).has(site) and every name, _ in old @stacks { site_of(name) != new })
+  claim if fails { identical(self, old self) }
+
+  // Every site and restore point has the layers that it had, and follows the release that it did.
+  claim if succeeds {
+    every name, stack in old @stacks { @stacks.get(name_after(name, site, new)) == stack }
+  }
+
+  claim if succeeds {
+    every name, _ in old @stacks {
+      if (old @follows).get(name) is some(release) {
+        @follows.get(name_after(name, site, new)) == name_after(release, site, new)
+      } else {
+        not @follows.has(name_after(name, site, new))
+      }
+    }
+  }
+
+  // There are no others, and nothing is left for a later site of the old name to inherit.
+  claim if succeeds {
+    every now, _ in @stacks {
+      any name, _ in old @stacks { now == name_after(name, site, new) }
+    }
+  }
+
+  claim if succeeds {
+    every name, _ in @stacks { site_of(name) != site }
+  }
+
+  claim if succeeds {
+    every _, release in @follows { site_of(release) != site }
+  }
+
   if not @stacks.has(site) { fail NameError.unknown(site) }
   @check_free(new)
 
   var stacks = Stacks(), follows = Map<Text, Text>()
-  for name, stack in @stacks { stacks[renamed(name, site, new)] = stack }
+  for name, stack in @stacks {
+    invariant every other, ids in @stacks {
+      _rest.has(other) or stacks.get(name_after(other, site, new)) == ids
+    }
+
+    stacks[renamed(name, site, new)] = stack
+  }
+
   for name, release in @follows {
+    invariant every follower, followed in follows { stacks.has(follower) and stacks.has(followed) }
+    invariant every other, _ in @stacks {
+      if @follows.get(other) is some(followed) and not _rest.has(other) {
+        follows.get(name_after(other, site, new)) == name_after(followed, site, new)
+      } else {
+        not follows.has(name_after(other, site, new))
+      }
+    }
+
     follows[renamed(name, site, new)] = renamed(release, site, new)
   }
 

@@ -172,6 +172,15 @@ fn seal(path: Path, site: Site, deletions: [Deletion], folder: Path?) {
 }
 
 fn rename(path: Path, site: Site, new: Site) {
+  // It reads and writes only the catalog.
+  claim never uses files except [
+    stores.load_catalog,
+    stores.save_catalog,
+    io.Folder.open_to_edit,
+    io.Folder.lock,
+    io.Folder.sync_all,
+  ]
+
   stores.change(path, (edit store) => store.catalog.rename(site, new))
 }
 
