@@ -224,7 +224,6 @@ proof fn only_its_site_changes(name: Str, site: Site, new: Site) {
 
   prove not site.has('@') and not new.has('@')
   label = name.strip_prefix("{site}@") else ""
-  cut_is(name, '@')
   cut_join(site, '@', label)
   cut_join(new, '@', label)
 }
@@ -235,9 +234,6 @@ proof fn names_stay_apart(one: Str, other: Str, site: Site, new: Site) {
   claim if one != other and site_of(one) != new and site_of(other) != new {
     name_after(one, site, new) != name_after(other, site, new)
   }
-
-  cut_is(one, '@')
-  cut_is(other, '@')
 }
 
 // Renames a site and its restore points. Whoever follows one of those goes on following it.
