@@ -45,6 +45,8 @@ echo 'site 8' > expected/core/7.php
 store export site8 site8
 diff -r expected site8
 
-store rollout theme@v1 --keep-own > log
+# They all go on following the template under a new name.
+store rename theme skin
+store rollout skin@v1 --keep-own > log
 [ "$(tail -n 1 log)" = '1,200 updated, 0 held back' ]
 store check
