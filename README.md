@@ -146,7 +146,9 @@ Copies of identical additions remain in these cases:
 
 ## What's proved
 The proofs are about layer indexes in memory, where a file is its size and SHA-256 digest, and about
-the order of the calls that reach the disk. They don't rule out a panic.
+the order of the calls that reach the disk. They don't rule out a panic, or a command that's slow or
+never ends. That each command saves the catalog that these rules give, and saves nothing if it's
+refused, is only tested.
 
 **Reading**
 - A lookup or a listing gives just what the topmost layer that has or hides each path says, and a
@@ -156,62 +158,64 @@ the order of the calls that reach the disk. They don't rule out a panic.
 **Sealing**
 - A seal adds and deletes what was asked, `--delete /` included, and leaves the rest alone. Reading
   the upload is only tested.
-- Its changes conflict just when a path to delete isn't there, or when a file and a folder would
-  replace each other without a deletion. The other refusals, such as of a link, are only tested.
+- A seal is refused for a conflict just when a path to delete isn't there, or a file and a folder
+  would replace each other without a deletion. Its other refusals, as of a link, are only tested.
 - Its layer has no file that the site showed already with the same path and bytes, and no layer is
   added if the site would look the same.
-- An upload that's read without a refusal has no path of more than 256 names.
+- An upload that's accepted has no path of more than 256 names.
 - The layer is written before the site gets it, and no other site or restore point changes.
-- Only a path with nothing but slashes in it means the top folder.
+- A path means the whole site only if it's empty or all slashes. That an empty `--delete` is refused
+  is only tested.
 
 **Names**
-- A new site has just its template's layers, or none. A restore point has its site's, and a restored
-  site has its point's. What's followed is copied in the same way. That `create --follow` then
-  follows the release is only tested.
-- Creating, saving, restoring or dropping one name changes no other, and none of those changes a
-  restore point, except by dropping it. `follow` and `unfollow` change just what that site follows.
-- The catalog refuses those only if a name is missing or taken, a new site's name still has restore
+- A new site has just the layers that it was created from, or none. A restore point gets its site's
+  layers, and a restored site gets its point's. The release that's followed is copied along with
+  them. That `create --follow` then follows its RELEASE is only tested.
+- `create`, `save`, `restore` and `drop` each change one name and no other, and never alter a restore
+  point except to drop it. `follow` and `unfollow` change just what that site follows.
+- Those six are refused only if a name is missing or taken, a new site's name still has restore
   points, a site would follow its own point, or a release to drop is followed.
 - Whatever a site or a restore point follows is still in the catalog.
 - A rename changes the names of the site and of all its restore points, and no others. Every site
   and restore point keeps its layers, and follows the release that it did, whatever that's now
-  called. None is added, and nothing is left under the old name or following it.
-- The catalog refuses a rename just if the site is missing, or a site or its restore points have the
-  new name, and is then unchanged. The compiler checks that a rename opens no layer's file.
+  called. No name is added, and nothing is left under the old name or following it.
+- A rename is refused just if the site is missing, or the new name belongs to a site or still has
+  restore points. The compiler checks that a rename opens no layer's file.
 
 **Rolling out**
-- The layer and the conflicts that are worked out for a site are just those of the four rules.
+- The layer and the conflicts that are worked out for a site are just those of the four rules above.
 - That layer leaves whatever the customer added, edited or deleted, compared with OLD, as they had
   it. It gives the site all that the release changed, except at or beneath a conflict.
 - It has no file that the site showed already, and isn't added if the site would look the same.
-- Each site that's due is updated, held back or left out. It's held back only for a conflict, without
-  `--keep-own`, and is never updated then. Who is left out is only tested.
+- Each site that the rollout is for is updated, held back or left out. Which are left out, for
+  damage, is only tested. Any other is held back just if it has a conflict and there's no
+  `--keep-own`.
 - An updated site gains its layer, which was just written or checked for damage, and follows the
   release. Every other site and restore point keeps its layers and what it follows.
 - A dry run writes no layer and no catalog.
 
 **Maintenance**
-- From the catalog that it read to the one that it hands back to be saved, a squash or a share leaves
-  every site and restore point showing the same thing at every path, so nothing that was deleted
-  comes back, even in a follower that's put on its release's layers. Those that it reports as left
-  out keep exactly the layers that they had, and all follow what they did.
+- A squash or a share leaves every site and restore point showing the same thing at every path, and
+  following the same release. So nothing that was deleted comes back, even in a follower that's put
+  on its release's layers. Those that it reports as left out keep exactly the layers that they had.
 - Each file is then read from the same layer as before, or from one that was just written or checked
   for damage. Each layer in the new catalog was in the old one, or was just written or checked.
-- The saving that sharing works out is just the drop in the bytes of files in use. That this is never
-  negative is only tested.
-- Making room leaves within the depth limit each site that was within it. That it saves at least
-  `--min-saving` after its copies is checked each time, before it's kept.
-- `gc` removes a layer only if the catalog that it read doesn't use it, and only after it has saved
-  that again or, if the disk was too full for that, synced its folder.
+- The saving that `share` works out is its count of the bytes of files in use before, less its count
+  after. That it counts them rightly, and that the saving is never negative, are only tested.
+- Making room takes no site past the depth limit. That the rest of `squash` and `share` keeps to the
+  limit is only tested. That making room saves at least `--min-saving`, by that same count, is
+  checked each time before it's kept.
+- `gc` removes a layer only if the catalog that it read doesn't use it. It first saves the catalog
+  again or, if the disk is too full for that, syncs the store's folder.
 
 **Saving**
-- A change takes the lock before it reads the catalog. It replaces that once, after a sync, and
-  succeeds only if it has. That the sync covers its new layers is only tested.
-- A layer's file is replaced without an immediate sync only if it was just found not to exist. That
-  a lost layer in use is synced at once too is only tested.
+- A change takes the lock before it reads the catalog. It replaces the catalog once, after a sync,
+  and succeeds only if it has. That the sync covers its new layers is only tested.
+- A layer that's written over an existing file is synced at once. The same for a layer in use whose
+  file was lost is only tested.
 - `init` writes a catalog only if it has just found none.
-- The compiler checks that no other code writes or removes a file, apart from `export`, making
-  folders, and `gc` clearing away unfinished files.
+- The compiler checks that files are written or removed only in those ways, apart from `export`,
+  making folders, and `gc` clearing away unfinished files.
 
 ## What's only tested
 - The bytes of layers and the catalog on disk: that they read back as they were written, and that a
