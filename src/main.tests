@@ -272,6 +272,23 @@ test "an upload that changes during a seal is sealed as it was read, or refused"
   })
 }
 
+test "a folder that's renamed during a seal isn't lost" with scenarios {
+  with_store("create shop", () => {
+    write_file("up/albums/1.jpg", "photo")
+    _ = ok("seal shop up")
+    operation = each(1..=80)
+    (_, renamed) = sim.pause_at_file_operation(
+      operation,
+      1m,
+      () => run_command("s seal shop up --delete /"),
+      _ => io.rename("up/albums", "up/photos"),
+    )
+
+    if operation == 80 { expect renamed is none }  // So no operation was left out.
+    expect ok("ls shop -R").contains("/1.jpg")
+  })
+}
+
 test "two seals at once are both kept" with scenarios {
   with_store(shop, () => {
     check_concurrent("s seal shop edit", "s seal shop restyle", reads: ["s ls shop -R", "s sites"])
