@@ -1,5 +1,6 @@
 // These tests run the real main on a simulated machine.
 import bytes
+import file_details
 import random
 import sim
 import tasks
@@ -286,6 +287,94 @@ test "a folder that's renamed during a seal isn't lost" with scenarios {
 
     if operation == 80 { expect renamed is none }  // So no operation was left out.
     expect ok("ls shop -R").contains("/1.jpg")
+  })
+}
+
+// What a customer may do to an upload that's in use.
+type Meddling = move(Path, Path) | remove(Path) | link(Path)
+
+const upload_files: List<Str> = ["a/one", "m/n/two", "three", "z/four"]
+
+// Each file holds its first path, so it can be told wherever it ends up.
+fn with_busy_upload(scene: fn()) {
+  with_store("create shop", () => {
+    for path in upload_files { write_file("up/{path}", path) }
+    if each(false, true) { _ = ok("seal shop up") }
+    scene()
+  })
+}
+
+fn meddle(steps: [Meddling]) {
+  for step in steps {
+    match step {
+      :move(from, to) => io.rename(from, to, durable: false)
+      :remove(path) => io.remove_tree(path, durable: false)
+      :link(path) => file_details.make_symlink("a", path)
+    }
+  }
+}
+
+// Judges a seal of "up", given the store's files as they were before it.
+fn expect_kept_or_refused(outcome: CommandResult, before: Map<Text, List<u8>>, kept: [Str]) {
+  if outcome.exit_code == 0 {
+    rows = ok("ls shop -R").lines().filter(row => not row.starts_with("- ")).map(row => copy row)
+    contents = rows.map(row => ok("cat shop {row.cut(' ').1 else ""}"))
+    for text in kept { expect contents.has(text) }
+  } else {
+    expect outcome.exit_code == 1 and outcome.stderr.contains("changed") and outcome.stdout == ""
+    expect store_files() == before
+  }
+}
+
+fn store_files() -> Map<Text, List<u8>> { all_files().filter((path, _) => path.starts_with("s/")) }
+
+test "whenever an upload's names change, a seal keeps each file that stayed, or is refused"
+    with scenarios {
+  set_time_limit(240s)
+  (steps, removed): (List<Meddling>, Str) = match each(0..9) {
+    0 => ([:move("up/m", "up/b")], "")
+    1 => ([:move("up/m/n", "up/a/n")], "")
+    2 => ([:move("up/m/n", "up/z/n")], "")
+    3 => ([:move("up/z/four", "up/a/four")], "")
+    4 => ([:move("up/a/one", "up/x"), :move("up/three", "up/a/one"), :move("up/x", "up/three")], "")
+    5 => ([:move("up/m", "up/x"), :move("up/three", "up/m"), :move("up/x", "up/three")], "")
+    6 => ([:remove("up/three")], "three")
+    7 => ([:remove("up/m")], "m/n/two")
+    else => ([:move("up/z", "up/b"), :link("up/z")], "")
+  }
+
+  with_busy_upload(() => {
+    before = store_files()
+    operation = each(1..=130)
+    (outcome, meddled) = sim.pause_at_file_operation(
+      operation,
+      1m,
+      () => run_command("s seal shop up --delete /"),
+      _ => meddle(steps),
+    )
+
+    if operation == 130 { expect meddled is none }  // So no operation was left out.
+    if meddled is none { expect outcome.exit_code == 0 }
+    has_link = steps.any(step => step is :link(_))
+    if has_link and outcome == failure(1, "not a regular file or a folder: z") { return }
+    expect_kept_or_refused(outcome, before, upload_files.filter(path => path != removed))
+  })
+}
+
+test "a folder that goes back and forth during a seal is kept, or the seal is refused" (
+  pauses: [u8; 8],
+) with scenarios {
+  with_busy_upload(() => {
+    before = store_files()
+    seal = scenarios.start_command("s seal shop up --delete /")
+    for turn, pause in pauses {
+      _ = tasks.sleep(1ms * (pause % 16))
+      meddle([if turn % 2 == 0 { :move("up/m/n", "up/a/n") } else { :move("up/a/n", "up/m/n") }])
+    }
+
+    exit_code = seal.wait_for_exit(1m) else panic("the seal didn't end")
+    outcome = CommandResult { exit_code, stdout: seal.stdout(), stderr: seal.stderr() }
+    expect_kept_or_refused(outcome, before, upload_files)
   })
 }
 
