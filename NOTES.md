@@ -33,6 +33,8 @@ None.
 18. After a rename, my site and each of its restore points show just what they did under the old
     name. A site that's later given the old name inherits nothing, not even followers.
 19. A rename moves the site and all of its restore points, or none of them.
+20. A seal that succeeds hasn't lost a file that was in my upload all along, within the limit that
+    README.md gives.
 
 ## Other rules that a user would notice
 - A site is too deep with more than 8 layers, and a shared layer has to save 1 MiB. Both are options

@@ -70,6 +70,19 @@ On a 4-core machine, with 4,000 sites in 9,600 layers that list 1.6 million file
 With 1,000 sites that had each installed a few plugins, maintenance took 4 s and 150 MB of memory,
 and shrank the store from 743 MB to 247 MB.
 
+## An upload that's in use
+A seal lists its upload, reads the files, and lists it again. If a name has come, gone or moved in
+between, it says that the upload `changed`, exits with 1 and changes nothing. Run it again. It does
+the same if a file that it has to store is gone, or has other bytes, when it comes to copy that. So
+a seal that succeeds has each file that was in the upload throughout, under its old or new path.
+
+A change that's undone again is seen by the folder's change time (ctime), so a `chmod` or a `touch`
+of a folder counts too. **The limit is that clock.** If names change more than once, and the
+folders' times don't show it, a file that both listings miss can be lost. That takes changes within
+one tick, which is a few milliseconds on most disks and 2 s on FAT, or a network disk that caches
+times. If that's a risk, seal a snapshot. The upload is the folder that FOLDER named as the command
+began, even if another takes its name.
+
 ## Rolling out
 A rollout compares what the site shows with RELEASE and with OLD, the release that it follows. Two
 are the same at a path if both have nothing, the same bytes, or folders that are the same throughout.
@@ -224,6 +237,7 @@ refused, is only tested.
   Generated runs of commands are compared with a model that keeps a full copy of each site.
 - That a dry run prints and exits as the rollout does, that sites which take the same changes share a
   layer, and that a rollout leaves out only the sites that damage hits.
+- That a seal keeps each file or is refused, whenever its upload's names change.
 - That a seal refuses a folder that overlaps the store, by each kind of spelling and through links.
 - That changes are atomic and durable, under simulated kills, power cuts and disk failures, and that
   the locks are held for long enough to keep commands apart, both simulated and real.

@@ -355,7 +355,10 @@ fn main() -> u8 {
       UploadError(:too_deep(path)) =>
         report(refused, "too deep, with more than {uploads.max_names} names: {path}")
       UploadError(:overlaps_store) => report(refused, "that folder overlaps the store")
-      UploadError(:changed(path)) => report(refused, "changed while it was being read: {path}")
+      UploadError(:changed(path)) => report(
+        refused,
+        "the upload changed while it was being read: {if path.is_empty() { "." } else { path }}",
+      )
       StoreError(:not_a_store) => report(refused, "that folder isn't a store")
       StoreError(:not_empty) => report(refused, "a new store needs an empty folder")
       StoreError(:damaged_catalog) => report(disk_trouble, "the catalog is damaged")

@@ -267,7 +267,7 @@ test "an upload that changes during a seal is sealed as it was read, or refused"
     if outcome.exit_code == 0 {
       expect ok("cat shop index.html") is "my shop" | "my blog"
     } else {
-      expect outcome == failure(1, "changed while it was being read: index.html")
+      expect outcome == failure(1, "the upload changed while it was being read: index.html")
       expect ok("sites") == "shop 1\ntheme 1\n"
     }
   })
@@ -326,6 +326,11 @@ fn expect_kept_or_refused(outcome: CommandResult, before: Map<Text, List<u8>>, k
   }
 }
 
+fn outcome_of(process: scenarios.HostProcess) -> CommandResult {
+  exit_code = process.wait_for_exit(1m) else panic("the command didn't end")
+  CommandResult { exit_code, stdout: process.stdout(), stderr: process.stderr() }
+}
+
 fn store_files() -> Map<Text, List<u8>> { all_files().filter((path, _) => path.starts_with("s/")) }
 
 test "whenever an upload's names change, a seal keeps each file that stayed, or is refused"
@@ -372,9 +377,25 @@ test "a folder that goes back and forth during a seal is kept, or the seal is re
       meddle([if turn % 2 == 0 { :move("up/m/n", "up/a/n") } else { :move("up/a/n", "up/m/n") }])
     }
 
-    exit_code = seal.wait_for_exit(1m) else panic("the seal didn't end")
-    outcome = CommandResult { exit_code, stdout: seal.stdout(), stderr: seal.stderr() }
-    expect_kept_or_refused(outcome, before, upload_files)
+    expect_kept_or_refused(outcome_of(seal), before, upload_files)
+  })
+}
+
+// At the right pace, both of a seal's listings miss the folder.
+test "a folder that never stops moving is kept, or the seal is refused" with scenarios {
+  (start, pace) = (each(0..12), each(1..=12))
+  with_busy_upload(() => {
+    before = store_files()
+    seal = scenarios.start_command("s seal shop up --delete /")
+    _ = tasks.sleep(1ms * start)
+    while seal.exit_code() is none {
+      for step in [Meddling.move("up/m/n", "up/a/n"), :move("up/a/n", "up/m/n")] {
+        meddle([step])
+        _ = tasks.sleep(1ms * pace)
+      }
+    }
+
+    expect_kept_or_refused(outcome_of(seal), before, upload_files)
   })
 }
 
