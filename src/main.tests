@@ -697,6 +697,38 @@ test "gc spares what a reader is reading, even if its site is dropped meanwhile"
   })
 }
 
+// Pauses `slow` before each of its file operations in turn, and starts `waiting` behind it. Then
+// `quick` has to succeed at once, and the others once the pause is over.
+fn expect_no_wait(slow: Str, waiting: Str, quick: [Str]) {
+  operation = each(1..=100)
+  (outcome, second) = sim.pause_at_file_operation(
+    operation,
+    1m,
+    () => run_command("s {slow}"),
+    _ => {
+      process = scenarios.start_command("s {waiting}")
+      _ = tasks.sleep(1s)
+      for command in quick {
+        expect scenarios.start_command("s {command}").wait_for_exit(1s) == 0
+      }
+
+      process
+    },
+  )
+
+  expect outcome.exit_code == 0
+  if second is some(process) {
+    expect operation < 100  // So no operation was left out.
+    expect outcome_of(process).exit_code == 0
+  }
+}
+
+test "a gc that's waiting for a seal doesn't hold up a cat" with scenarios {
+  with_store("{shop}; create blog", () => {
+    expect_no_wait("seal blog edit", waiting: "gc", quick: ["cat shop index.html"])
+  })
+}
+
 test "an export has what the site shows, and never replaces a folder" with scenarios {
   with_store("{shop}; seal shop edit --delete css/print.css; export shop site", () => {
     expect read_file("site/index.html") == "my shop" and read_file("site/css/main.css") == "body"
