@@ -35,6 +35,7 @@ None.
 19. A rename moves the site and all of its restore points, or none of them.
 20. A seal that succeeds hasn't lost a file that was in my upload all along, within the limit that
     README.md gives.
+21. Reading my site never waits for somebody else's seal, rollout, squash or share.
 
 ## Other rules that a user would notice
 - A site is too deep with more than 8 layers, and a shared layer has to save 1 MiB. Both are options
@@ -111,8 +112,8 @@ None.
 - A rollout that can't write a new layer or the catalog, as on a full disk, changes no site and says
   only that. It's never refused because a site has too many layers.
 - Sites that take different parts of a release each get a copy of their part, until `share`.
-- Writers take turns, and readers don't wait for them. `gc` waits until nobody is reading, and then
-  keeps readers out until it has had its turn.
+- Writers take turns, and readers don't wait for them. `gc` waits for a moment when nobody is
+  reading or writing, and keeps nobody out until then. So a stream of both can delay it.
 - `gc` works on a full disk. Every other change, even `drop`, needs room for a copy of the catalog.
 - A version from before `follow` takes a catalog that this one has saved for a damaged one.
 - `init` does nothing to a store, and refuses any other folder that isn't empty.

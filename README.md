@@ -58,7 +58,11 @@ RELEASE is any restore point, and its site is the template.
 
 It exits with 1 if it refuses a request or holds a site back, 2 for a wrong command line, and 3 if a
 file is damaged or can't be read or written. That includes its own output, though a change is made
-before that's printed. A closed pipe ends it with 141. Commands may run at the same time.
+before that's printed. A closed pipe ends it with 141.
+
+Commands may run at the same time. Changes take turns. Reads don't wait for them, or hold them up,
+except that they wait while `gc` does its own work, alone or in `maintain`. They go on while it waits
+for its turn. `gc` needs a moment when nobody is reading, so busy readers can delay it without limit.
 
 If `squash` or `share` meets a layer that's missing, unreadable or damaged, it leaves out the sites
 and restore points that it can't safely rearrange, and does and saves the rest. It names those layers
@@ -241,6 +245,7 @@ refused, is only tested.
 - That a seal refuses a folder that overlaps the store, by each kind of spelling and through links.
 - That changes are atomic and durable, under simulated kills, power cuts and disk failures, and that
   the locks are held for long enough to keep commands apart, both simulated and real.
+- That no read waits for a change, and no change for a read, even with `gc` waiting behind it.
 - Which layers maintenance picks: that sites end up within the depth limit and go on sharing their
   template, that sharing saves what it says, and that it leaves no file that would save enough by
   itself in sites with room, or where room is free to make. Sharing is greedy, so it may not find the

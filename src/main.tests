@@ -700,7 +700,7 @@ test "gc spares what a reader is reading, even if its site is dropped meanwhile"
 // Pauses `slow` before each of its file operations in turn, and starts `waiting` behind it. Then
 // `quick` has to succeed at once, and the others once the pause is over.
 fn expect_no_wait(slow: Str, waiting: Str, quick: [Str]) {
-  operation = each(1..=120)
+  operation = each(1..=160)
   (outcome, second) = sim.pause_at_file_operation(
     operation,
     1m,
@@ -718,7 +718,7 @@ fn expect_no_wait(slow: Str, waiting: Str, quick: [Str]) {
 
   expect outcome.exit_code == 0
   if second is some(process) {
-    expect operation < 120  // So no operation was left out.
+    expect operation < 160  // So no operation was left out.
     expect outcome_of(process).exit_code == 0
   }
 }

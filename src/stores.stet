@@ -108,12 +108,10 @@ pub fn collect_garbage(path: Path) -> Removed {
   }
 
   // No reader or writer is at work, so that catalog is the only one in use.
-  claim before load_catalog { io.Folder.lock(shared: false).calls.size == 2 }
+  claim before load_catalog { lock_out_all returned _ }
 
-  // In this order, a slow reader holds up only this run, and not the writers behind it.
   folder = io.Folder.open_to_edit(path)
-  _readers = layers_folder(folder).lock()
-  _writers = folder.lock()
+  _locks = lock_out_all(folder, layers_folder(folder))
 
   // A writer that was killed may have left a catalog that isn't durable. A power cut would then
   // bring back the one before it, without its layers. With no room to save it again, a sync has to
@@ -136,6 +134,26 @@ pub fn collect_garbage(path: Path) -> Removed {
   _ = file_changes.remove_temps("{path}/layers")
   folder.sync("layers")
   removed
+}
+
+// Returns the writers' lock and the readers'. It never holds one while it waits for the other, or
+// readers would wait for a slow writer, or writers for a slow reader.
+fn lock_out_all(folder: io.Folder, layers: io.Folder) -> (io.Lock, io.Lock) {
+  claim if succeeds {
+    io.Folder.lock(folder, shared: false) returned _
+      and io.Folder.lock(layers, shared: false) returned _
+  }
+
+  loop {
+    writers = folder.lock()
+    readers = layers.lock(wait: 0s) catch io.Error { reason: :busy, .. } {
+      _ = take writers
+      _turn = layers.lock()  // This only waits for the readers, and lets go at once.
+      continue
+    }
+
+    return (writers, readers)
+  }
 }
 
 fn remove_layer(folder: io.Folder, id: LayerId) {
