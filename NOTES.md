@@ -116,4 +116,6 @@ None.
   reading or writing, and keeps nobody out until then. So a stream of both can delay it.
 - `gc` works on a full disk. Every other change, even `drop`, needs room for a copy of the catalog.
 - A version from before `follow` takes a catalog that this one has saved for a damaged one.
+- A store's path that names a file is refused as a missing one is, and so is any path that's too long
+  or goes round a loop of links. For `init` those still exit with 3.
 - `init` does nothing to a store, and refuses any other folder that isn't empty.

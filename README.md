@@ -58,7 +58,8 @@ RELEASE is any restore point, and its site is the template.
 
 It exits with 1 if it refuses a request or holds a site back, 2 for a wrong command line, and 3 if a
 file is damaged or can't be read or written. That includes its own output, though a change is made
-before that's printed. A closed pipe ends it with 141.
+before that's printed. A closed pipe ends it with 141. A mistyped path is refused with 1, and named:
+a store or an upload that isn't a folder, or an export's FOLDER that exists or whose parent doesn't.
 
 Commands may run at the same time. Changes take turns. Reads don't wait for them, or hold them up,
 except that they wait while `gc` does its own work, alone or in `maintain`. They go on while it waits
@@ -274,4 +275,5 @@ exits with 3.
 In src/, layers, stacks, indexes, differences, trimming, changes, upgrades and catalogs are the
 rules, and use no files. workspaces makes the rearrangements that squashing, sharing, room and
 rebasing choose. stores and layer_files keep the data on disk, uploads and sites move a site's files
-in and out, rollouts takes an upgrade to each site, and main is the command.
+in and out, rollouts takes an upgrade to each site, operands refuses mistyped folders, and
+main is the command.

@@ -9,6 +9,7 @@ import system
 import ./catalogs { LayerId, Name, NameError, Point, Site }
 import ./changes { Conflict }
 import ./layers { Layer }
+import ./operands { OperandError }
 import ./rollouts { Report, Request }
 import ./sharing { Policy, Saving }
 import ./site_paths
@@ -116,6 +117,7 @@ fn canonical(path: SitePath) -> Text {
 
 // Returns the exit code of a command that ran to its end.
 fn run(path: Path, command: Command) -> u8 {
+  if command is not :init { _store = operands.open_folder(path) }
   var exit_code: u8 = 0
   match command {
     :init => stores.init(path)
@@ -344,6 +346,9 @@ fn main() -> u8 {
         report(refused, "{follower} still follows {release}")
       NameError(:not_following(site, template)) =>
         report(refused, "{site} doesn't follow a release of {template}")
+      OperandError(:no_folder(path)) => report(refused, "no such folder: {path}")
+      OperandError(:not_new(path)) =>
+        report(refused, "an export needs a new name, in a folder that exists: {path}")
       PathError(:missing(path)) => report(refused, "no such file or folder: {path}")
       PathError(:is_folder(path)) => report(refused, "not a file, but a folder: {path}")
       Conflict(:nothing_to_delete(path)) => report(refused, "nothing to delete at {path}")

@@ -1,4 +1,5 @@
 // What can be done with one site's files.
+import error
 import file_trees
 import io
 import system
@@ -6,6 +7,7 @@ import ./catalogs { Site, only_sets }
 import ./changes { Changes, carries_out, has_conflict, only_adds }
 import ./layer_files
 import ./layers { Layer, Node }
+import ./operands { OperandError }
 import ./stacks
 import ./stores { Store }
 import ./trimming { changes_nothing, repeats_no_file }
@@ -102,14 +104,27 @@ const export_options = system.TreeOptions {
 // Writes all that a site shows to a new folder, which appears whole or not at all.
 pub fn export(edit store: Store, name: Str, to: Path) {
   nodes = stacks.view(store.stack(name))
+  var has_begun = false
   file_trees.save_tree_with(to, export_options, (edit tree) => {
+    has_begun = true
     for path in nodes.keys().sorted() {
       match nodes[path] {
         :folder => tree.add_folder(path)
         :file(_) => tree.add_file(path, fill: add => store.pass_on(name, path, add))
       }
     }
-  })
+  }) catch error.Error(failure) {
+    // Once it has begun, a failure may be about a name in the site. But `to` may also have been
+    // taken.
+    is_refused = if has_begun {
+      failure.code == "exists" and io.exists(to)
+    } else {
+      failure.code is "exists" | "missing" | "not_folder" | "invalid"
+    }
+
+    if is_refused { fail OperandError.not_new("{to}") }
+    fail failure
+  }
 }
 
 fn node_at(stack: [Frozen<Layer>], path: Str) -> Node {

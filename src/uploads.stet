@@ -5,6 +5,7 @@ import system
 import ./changes { only_adds }
 import ./layer_files
 import ./layers { Content, Entries, Layer }
+import ./operands
 
 pub type UploadError =
   | special_file(Text)  // A link could lead anywhere on the host, so none is followed.
@@ -17,8 +18,9 @@ pub type UploadError =
 pub const max_names = 256
 
 pub fn open(folder: Path, store: Path) -> io.Folder {
+  upload = operands.open_folder(folder)
   if io.is_within(folder, store) or io.is_within(store, folder) { fail UploadError.overlaps_store }
-  io.Folder.open_to_read(folder)
+  upload
 }
 
 // Reads all the files, to learn their digests, and fails if the upload's names change meanwhile. It
