@@ -125,3 +125,11 @@ pub fn stored_bytes(sites: [Stack]) -> Int {
 
   distinct.sum(layer => layer.file_bytes())
 }
+
+// A layer with these of a folder's files, which are numbered. A file's bytes go by its `version`.
+pub fn numbered_files(folder: Str, numbers: [Int], version: Str, size: Size) -> Frozen<Layer> {
+  file = Entry.file(Content { ..content(version), size })
+  Frozen.of(Layer.holding(Map.of(numbers, number => ("{folder}/{number}", file))))
+}
+
+pub fn up_to(count: Size) -> List<Int> { List.filled_by(count, number => number) }

@@ -1,4 +1,10 @@
-import ./samples { Sketch, sketched_stack, stack, stacks_in, stored_bytes, unpack, workspace_of }
+import ./indexes
+import ./layer_files
+import ./layers
+import ./samples {
+  Sketch, numbered_files, sketched_stack, stack, stacks_in, stored_bytes, unpack, up_to,
+  workspace_of,
+}
 import ./stacks
 
 test "a site's own layers are squashed, and its template stays shared" {
@@ -74,4 +80,51 @@ test "a squash's cost goes by a template's versions, and not by how many sites h
   // Each version may need a squashed copy, and its sites may copy as much again between them.
   allowance = 2 * template.size * stored_bytes([template])
   expect stored_bytes(stacks_in(workspace)) <= stored_bytes(before) + allowance
+}
+
+// Building the template's layers for each site, or comparing each with it, would take minutes.
+test "night after night, a squash's time doesn't go by the sites times their template's size" {
+  set_time_limit(20s)
+  (is_followed, depth, max_depth) = (each(true, false), each(10, 40), each(3, 8))
+  var catalog = catalogs.Catalog.of(Map()), known = indexes.Layers()
+  catalog.create("theme", none)
+  for number in 0..depth {
+    push(
+      edit catalog,
+      edit known,
+      "theme",
+      numbered_files("{number}", up_to(20_000 / depth), "v1", 10),
+    )
+  }
+
+  catalog.save_point("theme@v1")
+  sites = up_to(2000).map(number => "site{number}")
+  for site in sites {
+    catalog.create(site, "theme@v1")
+    if is_followed { catalog.follow(site, "theme@v1") }
+  }
+
+  for night in 0..3 {
+    for site in sites {
+      push(edit catalog, edit known, site, numbered_files("own", [night], site, 10))
+    }
+
+    var workspace = Workspace.new(catalog, known, Set())
+    expect squash_deep_sites(edit workspace, max_depth) >= sites.size
+    expect sites.all(site => workspace.stacks[site].size <= max_depth)
+    expect workspace.bytes_in_use() <= 3 * 200_000 + 30 * sites.size
+    catalog = catalog.with_stacks(workspace.stacks)
+    known = workspace.layers
+  }
+}
+
+fn push(
+  edit catalog: catalogs.Catalog,
+  edit known: indexes.Layers,
+  site: catalogs.Site,
+  layer: Frozen<layers.Layer>,
+) {
+  id = layer_files.id_of(layer)
+  known[id] = layer
+  catalog.push(site, id)
 }
