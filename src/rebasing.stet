@@ -115,10 +115,10 @@ data Own {
   files: Map<LayerId, Entries>,  // By the layer that has them.
 }
 
-fn Own.of(workspace: Workspace, site: Str, base: [LayerId]) -> Own {
-  ids = workspace.stacks[site]
+// `ids` has the layers that the site began with, which show the same as those that it has now.
+fn Own.of(workspace: Workspace, site: Str, ids: [LayerId], base: [LayerId]) -> Own {
   stack = ids.map(id => copy workspace.layers[id])
-  paths = differences.between(workspace.layers, base, ids).changed
+  paths = differences.between(workspace.layers, base, workspace.stacks[site]).changed
   var files = Map<LayerId, Entries>()
   for path in paths {
     :file(content) = stacks.resolve(stack, path) else continue
@@ -134,7 +134,9 @@ fn Own.of(workspace: Workspace, site: Str, base: [LayerId]) -> Own {
 fn rebase(edit workspace: Workspace, sites: [Text], base: [LayerId], shares: Shares) {
   claim look_the_same(old workspace, workspace) and records_moves(old workspace, workspace)
 
-  owns = sites.map(site => Own.of(workspace, site, base))
+  stacks_before = sites.map(site => copy workspace.stacks[site])
+  rebase_common_copies(edit workspace, sites, base)
+  owns = List.filled_by(sites.size, at => Own.of(workspace, sites[at], stacks_before[at], base))
   var offers = Map<LayerId, List<Offer>>()
   for id, wishes in wishes_by_layer(owns) {
     invariant look_the_same(old workspace, workspace) and records_moves(old workspace, workspace)
@@ -151,12 +153,37 @@ fn rebase(edit workspace: Workspace, sites: [Text], base: [LayerId], shares: Sha
   for at, site in sites {
     invariant look_the_same(old workspace, workspace) and records_moves(old workspace, workspace)
 
-    kept = workspace.stacks[site].filter_map(id => {
+    kept = stacks_before[at].filter_map(id => {
       best_offer(workspace, try offers.get(id), try owns[at].files.get(id), owns[at].paths)
     })
 
     // allow(slow-guard): a stack has only a few layers
     workspace.rebase(site, base + Set.of(kept).keys())
+  }
+}
+
+// The followers of a deep release begin with the same copy of it, which is slow to compare with the
+// release. So that's rebased once for them all.
+fn rebase_common_copies(edit workspace: Workspace, sites: [Text], base: [LayerId]) {
+  claim look_the_same(old workspace, workspace) and records_moves(old workspace, workspace)
+
+  var users = Map<LayerId, Int>()
+  for site in sites {
+    for id in workspace.stacks[site] { users.increment(id) }
+  }
+
+  common = users.filter((id, count) => count > 1 and has_a_file_of(workspace, id, base))
+  by_bottom = sites.group_by(site => {
+    ids = workspace.stacks[site]
+    copy ids[..ids.find_where(id => not common.has(id) and not base.has(id)) else ids.size]
+  })
+
+  for bottom, alike in by_bottom {
+    invariant look_the_same(old workspace, workspace) and records_moves(old workspace, workspace)
+
+    if alike.size > 1 and bottom.any(id => not base.has(id)) {
+      workspace.rebase_all(alike, bottom, base)
+    }
   }
 }
 

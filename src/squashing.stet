@@ -44,18 +44,26 @@ pub fn squash_sites(edit workspace: Workspace, sites: [Text], max_depth: Depth) 
   chosen = Set.of(sites)
   deep = workspace.stacks.filter((name, ids) => chosen.has(name) and ids.size > max_depth)
   pairs = count_pairs(deep)
+
+  // The sites that squash each run, by the layers below it and its own.
+  var squashers = Map<(List<LayerId>, List<LayerId>), List<Text>>()
   for site, ids in deep {
+    var start = 0
+    for run in plan_runs(single_runs(ids, usage, pairs), max_depth) {
+      end = start + run.depth
+      if run.depth > 1 {
+        squashers.get_or_insert((copy ids[..start], copy ids[start..end]), []).push(site)
+      }
+
+      start = end
+    }
+  }
+
+  // From the top down, so that the runs that are left keep their positions.
+  for (below, run) in squashers.keys().sorted_by(((below, _)) => -below.size) {
     invariant look_the_same(old workspace, workspace) and records_moves(old workspace, workspace)
 
-    // From the top down, so that the runs that are left keep their positions.
-    var end = ids.size
-    for run in reverse plan_runs(single_runs(ids, usage, pairs), max_depth) {
-      invariant look_the_same(old workspace, workspace) and records_moves(old workspace, workspace)
-
-      start = end - run.depth
-      if run.depth > 1 { workspace.squash(site, start, end) }
-      end = start
-    }
+    workspace.squash_all(squashers[(below, run)], below, run)
   }
 }
 

@@ -135,16 +135,8 @@ pub fn Workspace.include(edit self, take layer: Layer) -> List<LayerId> {
   added
 }
 
-// Replaces the layers from `start` up to `end` in one stack with a single layer, or with none if
-// they cancel out.
-pub fn Workspace.squash(edit self, name: Str, start: Size, end: Size) {
-  require @stacks.has(name), start <= end <= @stacks[name].size
-
-  ids = copy @stacks[name]
-  @squash_all([copy name], ids[..start], ids[start..end])
-}
-
-// Squashes `run` just once for several stacks, which all begin with `below` and then that.
+// Replaces `run` with a single layer, or with none if its layers cancel out. That's built just once
+// for all these stacks, which have to begin with `below` and then `run`.
 pub fn Workspace.squash_all(edit self, names: [Text], below: [LayerId], run: [LayerId]) {
   require every id in below { @layers.has(id) }, every id in run { @layers.has(id) }
 
@@ -211,35 +203,34 @@ fn Workspace.replace_bottom(
 pub fn Workspace.rebase(edit self, name: Str, base: [LayerId]) {
   require @stacks.has(name), every id in base { @layers.has(id) }
 
-  spec was = self
-  ids = copy @stacks[name]
-  difference = differences.between(@layers, ids, base)
-  correction =
-    upgrades.correction(stack_of(@layers, base), stack_of(@layers, ids), difference.changed)
-  rely(edit @relied_on, name, difference.holders)
-  on_top = add(edit @layers, correction)
-  rely(edit @relied_on, name, Set.of(on_top))
-  @stacks[name] = base + on_top[..]
+  @rebase_all([copy name], copy @stacks[name], base)
+}
 
-  prove every path: Str {
-    answer(@layers, @stacks[name], path).node() == answer(was.layers, ids, path).node()
-      and decider(@layers, @stacks[name], path)
-        == (decider(@layers, on_top, path) else decider(was.layers, base, path))
-      and (decider(@layers, on_top, path) is not none or not difference.changed.has(path))
-  } by {
+// Does that just once for several stacks, to the `bottom` layers that they all begin with.
+pub fn Workspace.rebase_all(edit self, names: [Text], bottom: [LayerId], base: [LayerId]) {
+  require every id in bottom { @layers.has(id) }, every id in base { @layers.has(id) }
+
+  spec was = self
+  difference = differences.between(@layers, bottom, base)
+  correction =
+    upgrades.correction(stack_of(@layers, base), stack_of(@layers, bottom), difference.changed)
+  on_top = @include(correction)
+  holders = difference.holders.union(Set.of(on_top))
+
+  new_bottom = base + on_top[..]
+  prove every path: Str { stands_for(@layers, bottom, new_bottom, holders, path) } by {
     joined(@layers, base, on_top, path)
     more_layers_change_nothing(was.layers, @layers, base, path)
-  }
-
-  prove every path: Str {
-    if shows_file(was.layers, ids, path) and decider(@layers, @stacks[name], path) is some(id) {
-      @relied_on.has((name, id)) or decider(was.layers, ids, path) == id
-    }
-  } by {
+    more_layers_change_nothing(was.layers, @layers, bottom, path)
     cases decider(@layers, on_top, path) is none
   }
 
-  proof more_layers_change_no_stack(was.layers, @layers, was.stacks)
+  spec included = @layers
+  for name in names {
+    invariant look_the_same(was, self) and records_moves(was, self) and identical(@layers, included)
+
+    @replace_bottom(name, bottom, new_bottom, holders)
+  }
 }
 
 proof fn more_layers_change_no_stack(was: Layers, now: Layers, stacks: Stacks) {

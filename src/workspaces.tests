@@ -1,27 +1,32 @@
 import ./samples { Sketch, sketched_stack, stack, stacks_in, unpack, workspace_of }
 
+fn squash(edit workspace: Workspace, name: Str, start: Size, end: Size) {
+  ids = copy workspace.stacks[name]
+  workspace.squash_all([copy name], ids[..start], ids[start..end])
+}
+
 test "squashing replaces a run of one site's layers" {
   deep = stack("a/ a/old=1 | -a | a/ a/new=2 tmp=3 | -tmp | b=4")
   var workspace = workspace_of([deep, deep])
-  workspace.squash("site0", 1, 4)
+  squash(edit workspace, "site0", 1, 4)
   expect stacks_in(workspace) == [stack("a/ a/old=1 | a! a/new=2 | b=4"), deep]
 }
 
 test "a squash doesn't copy the files that a folder got back" {
   var workspace = workspace_of([stack("a/ a/kept=1 a/old=2 | -a | a/ a/kept=1 a/new=3")])
-  workspace.squash("site0", 1, 3)
+  squash(edit workspace, "site0", 1, 3)
   expect stacks_in(workspace) == [stack("a/ a/kept=1 a/old=2 | a/ -a/old a/new=3")]
 }
 
 test "layers that cancel out leave nothing" {
   var workspace = workspace_of([stack("a=1 | b=2 | -b")])
-  workspace.squash("site0", 1, 3)
+  squash(edit workspace, "site0", 1, 3)
   expect stacks_in(workspace) == [stack("a=1")]
 }
 
 test "sites that squash the same layers share the result" {
   var workspace = workspace_of([stack("a=1 | b=2 | c=3"), stack("a=1 | b=2 | c=4")])
-  for name in ["site0", "site1"] { workspace.squash(name, 0, 2) }
+  for name in ["site0", "site1"] { squash(edit workspace, name, 0, 2) }
   expect workspace.stacks["site0"][0] == workspace.stacks["site1"][0]
 }
 
