@@ -1,3 +1,4 @@
+import random
 import ./samples { Sketch, sketched_stack, stack, stacks_in, stored_bytes, unpack, workspace_of }
 import ./stacks { Stack }
 
@@ -254,4 +255,32 @@ test "free room is used even if a shared layer with the same file costs too much
     [[], copy twin, [[:medium], [:large, :medium]], twin, [[:huge, :medium], []]],
     Policy { min_saving: 1, max_depth: 3 },
   )
+}
+
+// Sites that each have some of a pool of plugins, all in one layer, on a template of `depth`
+// layers.
+fn crowd(sites: Size, installed: Size, pool: Size, depth: Size) -> List<Stack> {
+  var rng = random.new(1), plugins = samples.up_to(pool)
+  template = List.filled_by(depth, at => samples.numbered_files("theme", [at], "v1", 50))
+  List.filled_by(sites, site => {
+    rng.shuffle(edit plugins)
+    var files = samples.entries("config={site}")
+    for plugin in plugins[..installed] {
+      files["{plugin}"] = :file(Content { ..samples.content("plugin"), size: 20 << (plugin % 4) })
+    }
+
+    template + [Frozen.of(Layer.holding(files))]
+  })
+}
+
+// Building real layers for every try, or trying every plan, would take minutes.
+test "sharing is quick, however much more the sites have in common than they have room for" {
+  set_time_limit(120s)
+  (installed, pool, depth) = each((15, 60, 0), (15, 60, 7), (30, 40, 1), (295, 300, 0))
+  policy = Policy { min_saving: 1000, max_depth: 8 }
+  var workspace = workspace_of(crowd(500, installed, pool, depth))
+  before = workspace.bytes_in_use()
+  expect share_additions(edit workspace, policy) > before / 2
+  expect workspace.stacks.all((_, ids) => ids.size <= 8)
+  expect share_additions(edit workspace, policy) == 0
 }
