@@ -92,7 +92,8 @@ None.
 - `share` may add layers to a follower that it puts back on its release's, up to the limit, or squash
   it down to that. What that frees counts as saved by sharing, and no site as squashed.
 - Making room may reorder a site's layers, and join a shared layer with one of the template's. Hidden
-  files that it frees count as saved by sharing, but room is never made for those alone.
+  files that it frees count as saved by sharing, but room is never made for those alone. It's tried for
+  the additions in sites' own layers before those in layers that several use.
 - If a site has a damaged layer, and damage keeps it from its new layers, it's shared without making
   room. The step names the layer and exits with 3, and names the site as left out only if that ends
   with just the layers that it had.

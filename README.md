@@ -122,6 +122,8 @@ on top. So a file that sites have just as their release does isn't stored for ea
 sites that had taken ten releases and made ten uploads each, 35 MB of distinct bytes took 43 MB, and
 `maintain` took under a second. It brought a store that had swollen to 2,771 MB down to 44 MB in 2 s.
 
+Squashing 4,000 followers of a template with 20,000 files in 40 layers took under a second.
+
 Copies of a release's files remain in these cases:
 - **The depth limit comes first.** With `--max-depth 1`, each site that differs from its release has
   a full copy, until `maintain` runs with a higher limit.
@@ -149,6 +151,10 @@ With 200 sites that had a 2 MB plugin on a template of seven layers, `maintain` 
 429 MB to 29 MB in 0.1 s, and kept it under 70 MB through ten more releases. With 1,000 such sites
 that each had up to five of 30 plugins, it went from 955 MB to 66 MB in 5 s, and later runs took 2 s.
 
+With 1,000 sites that each had 15 of 60 plugins, it went from 1,145 MB to 190 MB in 8 s. With 1,000
+whole copies of a template, each with five files edited, it went from 4,057 MB to 690 MB in 12 s and
+860 MB of memory. Later runs took under a second, and 2,000 such sites took 22 s and 35 s.
+
 Copies of identical additions remain in these cases:
 - **Sharing would save less than `--min-saving`,** after any copies that making room costs. A site
   whose room would cost more than it saves keeps its copy, and the others still share.
@@ -160,7 +166,10 @@ Copies of identical additions remain in these cases:
   has given up in a squash or in making room may stay until the point is dropped.
 - **A layer that sharing or making room needs is damaged,** and there's no good copy to mend it from.
 - **Sharing is greedy.** It tries the way of making room that looks cheapest, and not every way, so it
-  can miss a saving, mostly one that's about as small as the copies that it would cost.
+  can miss a saving, mostly one that's about as small as the copies that it would cost. It judges that
+  without building the layers, and may overrate a copy of one whose files are mostly hidden.
+- **Many plans have failed.** The largest are tried first. After 64 tries in a row that don't pay, it
+  makes room only where that's free. That takes sites with far more in common than they have room for.
 
 ## What's proved
 The proofs are about layer indexes in memory, where a file is its size and SHA-256 digest, and about
@@ -253,6 +262,7 @@ refused, is only tested.
   best saving.
 - Where room is made: that a large plugin is stored once on generated histories, and that 200 real
   sites with one stay under 100 MB.
+- That maintenance is quick with hundreds of sites, and in slow/full_size.sh with thousands.
 - That followers go on sharing their release's files, on generated histories and with 500 real sites,
   that a swollen store shrinks, and that following never makes a squash take more space.
 - That `check` and the reads find damage, which is tried at each byte of a layer and at each moment
@@ -274,6 +284,6 @@ exits with 3.
 ## The code
 In src/, layers, stacks, indexes, differences, trimming, changes, upgrades and catalogs are the
 rules, and use no files. workspaces makes the rearrangements that squashing, sharing, room and
-rebasing choose. stores and layer_files keep the data on disk, uploads and sites move a site's files
-in and out, rollouts takes an upgrade to each site, operands refuses mistyped folders, and
-main is the command.
+rebasing choose. room tries its plans on outlines of the layers, and drafts picks each site's steps.
+stores and layer_files keep the data on disk, uploads and sites move a site's files in and out,
+rollouts takes an upgrade to each site, operands refuses mistyped folders, and main is the command.

@@ -1,11 +1,19 @@
-import ./layer_files
+import ./layers { Layer }
 import ./samples { Sketch, followers_of, sketched_stack, stack, stacks_in, unpack, workspace_of }
 import ./stacks { Stack }
 
+// Makes room in sites that have their shared layer already.
 fn make_for(edit workspace: Workspace, shared: Layer, max_depth: Depth) {
-  sites = workspace.stacks.keys().filter(is_site)
-  gains = Map.of(sites, site => (copy site, layer_files.id_of(shared)))
-  make(edit workspace, sites, gains, max_depth)
+  var known = Outlines.new()
+  survey = Survey.of(workspace, edit known)
+  var forecast = Forecast { uses: survey.uses }
+  for stack, layers in survey.stacks {
+    forecast.stacks.add(stack)
+    forecast.drafts.push(Draft { layers, shared: Outline.of(shared) })
+  }
+
+  drafts.make_room(edit forecast.drafts, max_depth, edit forecast.uses, edit known)
+  make(edit workspace, workspace.stacks.keys().filter(is_site), forecast.steps(survey), max_depth)
 }
 
 // Makes room for "lib=123" in sites that are built on `release`.
@@ -58,6 +66,12 @@ test "a site doesn't copy a large file out of its restore point's layer" {
   sites: List<Str> = ["video=123456789 | lib=123 | x=1", "lib=123"]
   expect with_room("a=12", sites, 3, saved: ["site0"])[0]
     == stack("video=123456789 | lib=123 | a=12 x=1")
+}
+
+test "a site whose own layers cancel out still comes within the limit" {
+  sites: List<Str> = ["x=1 | a=1 | -x | b=1 | lib=123", "a=1 | b=1 | lib=123"]
+  site = with_room("t=123456789", sites, 3)[0]
+  expect site.size <= 3 and unpack(site) == unpack(stack("t=123456789 a=1 b=1 lib=123"))
 }
 
 test "every site ends up shallow enough and looks the same, and those with room stay as they are" (

@@ -5,8 +5,9 @@
 import ./catalogs { LayerId, is_site }
 import ./layer_files
 import ./layers { Content, Entries, Layer }
+import ./outlines { Outlines }
 import ./rebasing { Trial }
-import ./room
+import ./room { Survey }
 import ./squashing { Depth }
 import ./workspaces { Workspace, look_the_same, records_moves }
 
@@ -40,19 +41,28 @@ pub fn share_additions(edit workspace: Workspace, policy: Policy) -> Int {
   // Followers go back to their release's layers first, so that those aren't split to match their
   // copies. But any that would then have less room wait until the other additions have had theirs.
   _ = share_releases(edit workspace, policy, may_deepen: false)
+  var known = Outlines.new(), is_making_room = false
   loop {
     spec before = workspace
     round = Round.of(workspace, policy)
     plans = round.plan(policy.min_saving)
     if not plans.is_empty() {
       workspace.share(splits_for(plans))
-    } else if not share_releases(edit workspace, policy, may_deepen: true)
-        and not share_with_new_room(edit workspace, round, policy) {
-      return bytes_before - workspace.bytes_in_use()
+    } else if is_making_room {
+      // Followers are slow to try, so they wait until there's no more room to make.
+      is_making_room = share_with_new_room(edit workspace, round, policy, edit known)
+      if not is_making_room and not share_releases(edit workspace, policy, may_deepen: true) {
+        break
+      }
+    } else if not share_releases(edit workspace, policy, may_deepen: true) {
+      is_making_room = share_with_new_room(edit workspace, round, policy, edit known)
+      if not is_making_room { break }
     }
 
     proof workspaces.moves_add_up(old workspace, before, workspace)
   }
+
+  bytes_before - workspace.bytes_in_use()
 }
 
 // Has followers give up their copies of their release's files. Returns whether that saved enough.
@@ -68,9 +78,22 @@ fn share_releases(edit workspace: Workspace, policy: Policy, may_deepen: Bool) -
   true
 }
 
+// Where room is made, in the order in which that's tried. A layer that several sites use seldom
+// pays for room in them all, and a plan to split it would keep them from better ones.
+type Scope = own_layers | any_layers | where_free
+
+// Among many overlapping additions there's no end of plans that don't pay. The most promising come
+// first, so a scope is given up once this many tries in a row have failed.
+const max_tries = 32
+
 // Plans the round as if the sites at the limit had room, and makes that where it pays. Returns
 // whether it did anywhere.
-fn share_with_new_room(edit workspace: Workspace, take round: Round, policy: Policy) -> Bool {
+fn share_with_new_room(
+  edit workspace: Workspace,
+  take round: Round,
+  policy: Policy,
+  edit known: Outlines,
+) -> Bool {
   claim look_the_same(old workspace, workspace)
   claim records_moves(old workspace, workspace)
   claim if result {
@@ -81,20 +104,30 @@ fn share_with_new_room(edit workspace: Workspace, take round: Round, policy: Pol
 
   // A single layer can't be both a site's own and shared.
   if policy.max_depth == 1 { return false }
-  round.makes_room = true
-  loop {
-    plans = round.plan(policy.min_saving)
-    if plans.is_empty() { return false }
-    if room.attempt(plans, workspace, policy) is some(shared) {
-      workspace = shared
-      return true
-    }
 
-    // Those plans may have kept better ones from their sites. A group's anchors all propose much
-    // the same, so only the groups are tried again.
-    round.refused.extend(plans.map(plan => (copy plan.holders, plan.bytes)))
-    round.leads.retain(lead => lead is :group(_))
+  // With no anchor, no layer has enough to share.
+  if not round.leads.any(lead => lead is :anchor(_)) { return false }
+  survey = Survey.of(workspace, edit known)
+  leads = copy round.leads
+  for scope in Scope.all {
+    round.leads = leads
+    if scope == :where_free { round.closed.add_all(survey.sites_without_free_room()) }
+    for _ in 0..max_tries {
+      plans = round.plan(policy.min_saving, scope)
+      if plans.is_empty() { break }
+      if room.attempt(plans, workspace, survey, policy, edit known) is some(shared) {
+        workspace = shared
+        return true
+      }
+
+      // Those plans may have kept better ones from their sites. A group's anchors all propose much
+      // the same, so only the groups are tried again.
+      round.refused.extend(plans.map(plan => (copy plan.holders, plan.bytes)))
+      round.leads.retain(lead => lead is :group(_))
+    }
   }
+
+  false
 }
 
 fn ids_in_use(workspace: Workspace) -> List<LayerId> {
@@ -107,7 +140,7 @@ data Holder {
   sites: List<Size> = [],   // The sites that use it, once for each time that they do.
   groups: List<Size> = [],  // The groups that it has, with the one that saves most first.
   is_pinned: Bool,
-  // Whether each of its sites could take another layer, and it isn't pinned.
+  // Whether each of its sites could take another layer, and it may be split.
   has_room: Bool = true,
   is_split: Bool = false,
 }
@@ -143,11 +176,8 @@ data Round {
   holders: List<Holder>,
   groups: List<Group>,
   leads: List<Lead>,
-  unsound: Set<Size>,  // The sites in which no room can be made, because of damage.
-  spare: List<Int>,    // How many more layers each site can take.
-
-  // Whether each site within the limit may take one shared layer, however deep that makes it.
-  makes_room: Bool = false,
+  spare: Map<Text, Int>,  // How many more layers each site can take. Holders know it by position.
+  closed: Set<Text>,  // The sites in which no room is to be made.
   refused: Set<(List<LayerId>, Int)> = Set(),  // The holders and bytes of plans that didn't pay.
 }
 
@@ -155,15 +185,14 @@ fn Round.of(workspace: Workspace, policy: Policy) -> Round {
   ids = Set.of(ids_in_use(workspace))
   var holders =
     ids.map(id => Holder { layer: workspace.layers[id], is_pinned: workspace.pinned.has(id) })
-  var spare = List<Int>(), unsound = Set<Size>()
+  var spare = Map<Text, Int>()
   for name, stack in workspace.stacks {
     if not is_site(name) { continue }
     for id in stack {
       holders[ids.position(id) else panic("a layer in a stack is in use")].sites.push(spare.size)
     }
 
-    if workspace.unsound.has(name) { unsound.add(spare.size) }
-    spare.push(policy.max_depth - stack.size)
+    spare[name] = policy.max_depth - stack.size
   }
 
   groups = find_groups(holders)
@@ -182,19 +211,23 @@ fn Round.of(workspace: Workspace, policy: Policy) -> Round {
   leads = anchors.map(number => Lead.anchor(number))
     + List.filled_by(groups.size, number => Lead.group(number))
 
-  Round { ids, holders, groups, leads, unsound, spare }
+  Round { ids, holders, groups, leads, spare, closed: workspace.unsound }
 }
 
-fn Round.plan(self, min_saving: Saving) -> List<Plan> {
+// With a `scope`, each site within the limit may take one shared layer, however deep that makes it.
+fn Round.plan(self, min_saving: Saving, scope: Scope? = none) -> List<Plan> {
+  makes_room = scope is not none
   var holders = copy @holders, plans = List<Plan>()
-  var spare = List.filled_by(@spare.size, site => {
-    is_unlimited = @makes_room and @spare[site] >= 0 and not @unsound.has(site)
-    if is_unlimited { Int.max_value() } else { @spare[site] }
+  var spare = @spare.map((site, layers) => {
+    is_unlimited = makes_room and layers >= 0 and not @closed.has(site)
+    if is_unlimited { Int.max_value() } else { layers }
   })
 
   // A pinned layer would be kept beside its pieces, so splitting it would save nothing.
   for edit holder in holders {
-    holder.has_room = not holder.is_pinned and holder.sites.all(site => spare[site] > 0)
+    holder.has_room = not holder.is_pinned
+      and (scope != :own_layers or holder.sites.size <= 1)
+      and holder.sites.all(site => spare[site] > 0)
   }
 
   for lead in @leads {
@@ -209,14 +242,14 @@ fn Round.plan(self, min_saving: Saving) -> List<Plan> {
     shared = Frozen.of(
       Layer.holding(Map.of(proposal.files, ((path, content)) => (copy path, :file(content))))
     )
-    (admitted, added_depth) = admit(proposal.holders, shared, holders, spare, @makes_room)
+    (admitted, added_depth) = admit(proposal.holders, shared, holders, spare, makes_room)
     ids = admitted.map(number => copy @ids.key_at(number))
     if saving(ids.size, proposal.bytes) < min_saving or @refused.has((ids, proposal.bytes)) {
       continue
     }
 
     for site, added in added_depth {
-      spare[site] = if @makes_room and added > 0 { 0 } else { spare[site] - added }
+      spare[site] = if makes_room and added > 0 { 0 } else { spare[site] - added }
     }
 
     for number in admitted { holders[number].is_split = true }
@@ -245,7 +278,11 @@ fn find_groups(holders: [Holder]) -> List<Group> {
     group.bytes += content.size
   }
 
-  groups.values().sorted_by(group => -group.saving())
+  // Ties don't go by the order of a layer's entries, which changes once it's saved. So a second run
+  // tries just what the first ended with.
+  groups.values().sorted_by(group => {
+    (-group.saving(), group.holders[0], group.files.map(file => copy file.0).min() else "")
+  })
 }
 
 // Gathers the anchor's groups, leaving out each that no other layer can share, or that would cost

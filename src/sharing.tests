@@ -116,6 +116,13 @@ test "a plan that doesn't pay gives way to a smaller one that does" {
     == (3, (costly + ["lib=123 | big=12345 x=2 y=1", "x=3 | lib=123"]).map(stack))
 }
 
+test "free room is used, however many better-looking plans don't pay" {
+  big = List.filled_by(3 * max_tries, at => "big{at}=12345")
+  costly = big.map(file => "t=123456789 | {file} own={file}")
+  sites = ["y=1 | lib=123 {big.join(" ")}", "y=2 | lib=123 x=2"] + costly
+  expect shared(sites.map(site => site[..]), max_depth: 2).0 == 3
+}
+
 test "a larger file in common with a deep site doesn't keep others from sharing" {
   full: List<Str> = [
     "e=1 | c=1 | big=123456789 x=12 own=1",
