@@ -181,9 +181,10 @@ fn rebase_common_copies(edit workspace: Workspace, sites: [Text], base: [LayerId
   for bottom, alike in by_bottom {
     invariant look_the_same(old workspace, workspace) and records_moves(old workspace, workspace)
 
-    if alike.size > 1 and bottom.any(id => not base.has(id)) {
-      workspace.rebase_all(alike, bottom, base)
-    }
+    if alike.size == 1 or bottom.all(id => base.has(id)) { continue }
+    spec before = workspace
+    workspace.rebase_all(alike, bottom, base)
+    proof workspaces.moves_add_up(old workspace, before, workspace)
   }
 }
 
