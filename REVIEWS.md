@@ -1,4 +1,6 @@
 # Reviews
+The four bugs below have since been fixed, and so has the first review's point 2, on `gc`. The owner
+has let the other points stand.
 
 ## 2027-01-08, at ac8fdc0
 I found one bug, which costs time. I saw no lost data, wrong bytes or panic.

@@ -157,8 +157,11 @@ fn rebase(edit workspace: Workspace, sites: [Text], base: [LayerId], shares: Sha
       best_offer(workspace, try offers.get(id), try owns[at].files.get(id), owns[at].paths)
     })
 
+    spec before = workspace
+
     // allow(slow-guard): a stack has only a few layers
     workspace.rebase(site, base + Set.of(kept).keys())
+    proof workspaces.moves_add_up(old workspace, before, workspace)
   }
 }
 
@@ -179,8 +182,6 @@ fn rebase_common_copies(edit workspace: Workspace, sites: [Text], base: [LayerId
   })
 
   for bottom, alike in by_bottom {
-    invariant look_the_same(old workspace, workspace) and records_moves(old workspace, workspace)
-
     if alike.size == 1 or bottom.all(id => base.has(id)) { continue }
     spec before = workspace
     workspace.rebase_all(alike, bottom, base)

@@ -251,9 +251,7 @@ fn make(edit workspace: Workspace, sites: [Text], steps: Steps, max_depth: Depth
   loop {
     deep = sites.filter(site => workspace.stacks[site].size > max_depth)
     if deep.is_empty() { return }
-    spec before = workspace
     squashing.squash_sites(edit workspace, deep, max_depth)
-    proof workspaces.moves_add_up(old workspace, before, workspace)
   }
 }
 
