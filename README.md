@@ -168,8 +168,9 @@ Copies of identical additions remain in these cases:
 - **Sharing is greedy.** It tries the way of making room that looks cheapest, and not every way, so it
   can miss a saving, mostly one that's about as small as the copies that it would cost. It judges that
   without building the layers, and may overrate a copy of one whose files are mostly hidden.
-- **Many plans have failed.** The largest are tried first. After 64 tries in a row that don't pay, it
-  makes room only where that's free. That takes sites with far more in common than they have room for.
+- **Many plans have failed.** The largest are tried first. It allows 32 tries in a row that don't pay
+  for sites' own layers, and 32 for any, and then makes room only where that's free. That takes sites
+  with far more in common than they have room for.
 
 ## What's proved
 The proofs are about layer indexes in memory, where a file is its size and SHA-256 digest, and about

@@ -1,6 +1,6 @@
 #!/bin/sh
-# Maintenance at full size, with the times and sizes that the owner asks for. This takes a quarter
-# of an hour and 10 GB. Run it in an empty folder, with the built program's path in PROGRAM.
+# Maintenance at full size, with the times and sizes that the owner asks for. This takes several
+# minutes and 10 GB. Run it in an empty folder, with the built program's path in PROGRAM.
 set -eu
 
 tests=$(cd "$(dirname "$0")/../test" && pwd)
