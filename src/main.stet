@@ -6,8 +6,10 @@ import file_changes
 import io
 import printf
 import system
+import ./catalog_files
 import ./catalogs { LayerId, Name, NameError, Point, Site }
 import ./changes { Conflict }
+import ./garbage
 import ./layers { Layer }
 import ./operands { OperandError }
 import ./rollouts { Report, Request }
@@ -21,9 +23,9 @@ import ./uploads { UploadError }
 // These are the only ways in which a command writes, replaces or removes a file.
 claim never uses files except [
   files.read,
-  stores.save_catalog,
+  catalog_files.save_catalog,
   Store.save_layer,
-  stores.remove_layer,
+  garbage.remove_layer,
   file_changes.remove_temps,
   sites.export,
   io.Folder.open_or_create,
@@ -35,13 +37,13 @@ claim never uses files except [
 ]
 
 // Each of these callers has a claim that says when it may.
-claim never uses stores.save_catalog except [stores.init, stores.change, stores.collect_garbage]
+claim never uses catalog_files.save_catalog except [stores.init, stores.change, garbage.collect]
 claim never uses Store.save_layer except [Store.write_layer, Store.adopt, Store.supply]
-claim never uses io.Folder.remove except [stores.remove_layer]
-claim never uses stores.remove_layer except [stores.collect_garbage]
+claim never uses io.Folder.remove except [garbage.remove_layer]
+claim never uses garbage.remove_layer except [garbage.collect]
 
 // Only gc clears away unfinished files.
-claim never uses file_changes.remove_temps except [stores.collect_garbage]
+claim never uses file_changes.remove_temps except [garbage.collect]
 
 // A catalog is changed only by its own methods, or by adopting a workspace that looks the same.
 claim never uses catalogs.Catalog.of except [stores.init, sharing.ids_in_use]
@@ -176,8 +178,8 @@ fn seal(path: Path, site: Site, deletions: [Deletion], folder: Path?) {
 fn rename(path: Path, site: Site, new: Site) {
   // It reads and writes only the catalog.
   claim never uses files except [
-    stores.load_catalog,
-    stores.save_catalog,
+    catalog_files.load_catalog,
+    catalog_files.save_catalog,
     io.Folder.open_to_edit,
     io.Folder.lock,
     io.Folder.sync_all,
@@ -188,7 +190,7 @@ fn rename(path: Path, site: Site, new: Site) {
 
 fn roll_out(path: Path, request: Request, is_dry_run: Bool) -> Report {
   claim if is_dry_run {
-    Store.save_layer never called and stores.save_catalog never called
+    Store.save_layer never called and catalog_files.save_catalog never called
   }
 
   if not is_dry_run {
@@ -267,7 +269,7 @@ fn report_layer(id: LayerId, trouble: Trouble) -> u8 {
 }
 
 fn collect_garbage(path: Path) {
-  removed = stores.collect_garbage(path)
+  removed = garbage.collect(path)
   print("removed {removed.layers.with_noun("layer", "layers")}, {byte_count(removed.bytes)}")
 }
 

@@ -6,12 +6,10 @@
 // A change writes its new layers first, and takes effect when the catalog is replaced, which is
 // atomic. Writers take turns by a lock on the folder. Readers don't wait for them, but share a lock
 // on layers/, which keeps the layers that they're reading from being removed.
-import bytes
 import codec
-import file_changes
 import file_trees
 import io
-import sha256
+import ./catalog_files { load_catalog, save_catalog }
 import ./catalogs { Catalog, LayerId, is_in_use }
 import ./indexes { Layers, answer, decider, has_all, keeps_layers, shows_file }
 import ./layer_files
@@ -92,53 +90,9 @@ pub fn change<T: Owned, E>(path: Path, make: fn(edit Store) -> T fails E) -> T {
   outcome
 }
 
-pub data Removed { layers: Int = 0, bytes: Int = 0 }
-
-// Removes the layers that no site or restore point uses, and whatever a crash left behind.
-pub fn collect_garbage(path: Path) -> Removed {
-  // A layer is removed only if the store's catalog doesn't use it, and that's safely on disk.
-  claim before remove_layer(_, id) {
-    last load_catalog returned catalog and not is_in_use(catalog, id)
-  }
-
-  // A sync stands in for saving it again only if the disk is full.
-  claim before remove_layer(_, id) {
-    (last save_catalog(_, catalog) returned _ and not is_in_use(catalog, id))
-      or (save_catalog failed io.Error { reason: :full, .. } and io.Folder.sync(_, "") returned _)
-  }
-
-  // No reader or writer is at work, so that catalog is the only one in use.
-  claim before load_catalog { lock_out_all returned _ }
-
-  folder = io.Folder.open_to_edit(path)
-  _locks = lock_out_all(folder, layers_folder(folder))
-
-  // A writer that was killed may have left a catalog that isn't durable. A power cut would then
-  // bring back the one before it, without its layers. With no room to save it again, a sync has to
-  // do, since nothing else can make room.
-  catalog = load_catalog(folder)
-  save_catalog(folder, catalog) catch io.Error { reason: :full, .. } { folder.sync("") }
-
-  // A layer in use isn't even looked up, so its damage can't get in the way.
-  in_use = catalog.layers_in_use()
-  var removed = Removed {}
-  for name in folder.list_names("layers") {
-    if parse_id(name) is some(id) and not in_use.has(id) {
-      found = folder.stat(layer_path(id)) else continue
-      remove_layer(folder, id)
-      removed.layers += 1
-      removed.bytes += found.size
-    }
-  }
-
-  _ = file_changes.remove_temps("{path}/layers")
-  folder.sync("layers")
-  removed
-}
-
 // Returns the writers' lock and the readers'. It never holds one while it waits for the other, or
 // readers would wait for a slow writer, or writers for a slow reader.
-fn lock_out_all(folder: io.Folder, layers: io.Folder) -> (io.Lock, io.Lock) {
+pub fn lock_out_all(folder: io.Folder, layers: io.Folder) -> (io.Lock, io.Lock) {
   claim if succeeds {
     io.Folder.lock(folder, shared: false) returned _
       and io.Folder.lock(layers, shared: false) returned _
@@ -156,26 +110,11 @@ fn lock_out_all(folder: io.Folder, layers: io.Folder) -> (io.Lock, io.Lock) {
   }
 }
 
-fn remove_layer(folder: io.Folder, id: LayerId) {
-  claim before io.Folder.remove(_, path) { path == layer_path(id) }
-
-  folder.remove(layer_path(id), durable: false)
-}
-
-fn layers_folder(folder: io.Folder) -> io.Folder {
+pub fn layers_folder(folder: io.Folder) -> io.Folder {
   folder.subfolder("layers") catch io.Error { reason: :missing, .. } { fail StoreError.not_a_store }
 }
 
-// Returns none for a file that isn't named like a layer.
-fn parse_id(name: Str) -> LayerId? {
-  digest = try codec.from_hex(name)
-  if digest.size != 32 or codec.hex(digest) != name { return none }
-  var id: LayerId = [0; 32]
-  for at, byte in digest { id[at] = byte }
-  id
-}
-
-fn layer_path(id: LayerId) -> Text { "layers/{codec.hex(id)}" }
+pub fn layer_path(id: LayerId) -> Text { "layers/{codec.hex(id)}" }
 
 // Identifies the folders that the store's files are in.
 pub fn Store.folders(self) -> List<io.Stat> {
@@ -670,23 +609,4 @@ fn gained_layers(catalog: Catalog, workspace: Workspace) -> Map<LayerId, List<Te
   }
 
   gained
-}
-
-const checksum_size = 32
-
-fn load_catalog(folder: io.Folder) -> Catalog {
-  saved = folder.read("catalog") catch io.Error { reason: :missing, .. } {
-    fail StoreError.not_a_store
-  }
-
-  body = saved.slice(checksum_size, saved.size) else fail StoreError.damaged_catalog
-  if not saved.starts_with(sha256.sha256(body)) { fail StoreError.damaged_catalog }
-  bytes.try_decode<Catalog>(body) else fail StoreError.damaged_catalog
-}
-
-fn save_catalog(folder: io.Folder, catalog: Catalog) {
-  claim if succeeds { io.Folder.save(_, "catalog", durable: true) returned _ }
-
-  body = bytes.encode(catalog)
-  folder.save("catalog", concat([sha256.sha256(body), body]))
 }
