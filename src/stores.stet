@@ -6,6 +6,8 @@
 // A change writes its new layers first, and takes effect when the catalog is replaced, which is
 // atomic. Writers take turns by a lock on the folder. Readers don't wait for them, but share a lock
 // on layers/, which keeps the layers that they're reading from being removed.
+part stores/loading, stores/reading
+
 import codec
 import file_trees
 import io
@@ -25,8 +27,6 @@ pub type Troubles = Map<LayerId, Trouble>
 
 // The bad layers that a command met, and the sites and restore points that it left as they were.
 pub data Damage { layers: Troubles = Map(), left_out: Set<Text> = Set() }
-
-data Location { layer: LayerId, offset: Size }
 
 pub type Store {
   folder: io.Folder,
@@ -121,123 +121,6 @@ pub fn Store.folders(self) -> List<io.Stat> {
   ["", "layers"].filter_map(path => @folder.stat(path))
 }
 
-pub fn Store.layer(edit self, id: LayerId) -> Frozen<Layer> {
-  claim identical(@catalog, old @catalog) and keeps_layers(old @loaded, @loaded)
-  claim if succeeds { @loaded.has(id) and identical(result, @loaded[id]) }
-
-  if @loaded.get(id) is some(layer) { return layer }
-  found = layer_files.read_index(@open_layer(id), id) else fail StoreError.damaged_layer(id)
-  @offsets[id] = take found.offsets
-  @loaded[id] = Frozen.of(take found.layer)
-  @loaded[id]
-}
-
-fn Store.load(edit self, ids: [LayerId]) {
-  claim identical(@catalog, old @catalog)
-  claim if succeeds { has_all(@loaded, ids) }
-
-  for id in ids { _ = @layer(id) }
-}
-
-// Returns whether all the indexes could be loaded, and notes what's wrong with those that couldn't.
-pub fn Store.try_to_load(edit self, ids: [LayerId], edit troubles: Troubles) -> Bool {
-  claim identical(@catalog, old @catalog) and keeps_layers(old @loaded, @loaded)
-
-  for id in ids {
-    if troubles.has(id) { continue }
-    _ = @layer(id) catch e {
-      troubles[id] = match e {
-        StoreError(_) => :damaged
-        io.Error(failure) => :unreadable(failure)
-      }
-    }
-  }
-
-  ids.all(id => @loaded.has(id))
-}
-
-// Returns the layers of a site or a restore point.
-pub fn Store.stack(edit self, name: Str) -> Stack {
-  claim identical(@catalog, old @catalog)
-  claim if succeeds {
-    every path: Str {
-      stack_answer(result, path) == answer(@loaded, @catalog.stacks[name], path)
-    }
-  }
-
-  ids = copy @catalog.stack(name)
-  @load(ids)
-  indexes.stack_of(@loaded, ids)
-}
-
-fn Store.open_layer(self, id: LayerId) -> io.File {
-  @folder.open(layer_path(id)) catch io.Error { reason: :missing, .. } {
-    fail StoreError.damaged_layer(id)
-  }
-}
-
-// Passes on the bytes of a file that a loaded stack shows, and then fails if they were wrong.
-pub fn Store.pass_on<E>(self, name: Str, path: Str, add: fn([u8]) fails E | io.Error) {
-  claim before Store.pass_on_from(_, location, content) {
-    is_source(self, name, path, location.layer, content)
-  }
-
-  (location, content) = @locate(name, path)
-  @pass_on_from(location, content, add)
-}
-
-// This is for bytes that can't be taken back. It reads twice, and fails before it passes on any
-// that are wrong.
-pub fn Store.pass_on_checked(self, name: Str, path: Str, add: fn([u8]) fails io.Error) {
-  claim before layer_files.pass_on_checked(_, _, content) {
-    last Store.open_layer(_, id) returned _ and is_source(self, name, path, id, content)
-  }
-
-  claim if succeeds { layer_files.pass_on_checked returned true }
-
-  (location, content) = @locate(name, path)
-  if not layer_files.pass_on_checked(@open_layer(location.layer), location.offset, content, add) {
-    fail StoreError.damaged_layer(location.layer)
-  }
-}
-
-// A file is read from the layer that has it at that path, and never from a copy that a squash could
-// drop.
-spec fn is_source(store: Store, name: Str, path: Str, id: LayerId, content: Content) -> Bool {
-  ids = store.catalog.stacks[name]
-  if answer(store.loaded, ids, path) is :found(:file(shown)) {
-    content == shown and decider(store.loaded, ids, path) == id
-  } else {
-    true
-  }
-}
-
-fn Store.locate(self, name: Str, path: Str) -> (Location, Content) {
-  claim if succeeds { is_source(self, name, path, result.0.layer, result.1) }
-
-  id = indexes.holder(@loaded, @catalog.stack(name), path) else panic("a layer has the file")
-  entries = @loaded[id].entries
-  at = entries.position(path) else panic("the holder has that path")
-  :file(content) = entries.value_at(at) else panic("the stack shows a file there")
-  (Location { layer: id, offset: @offsets[id][at] }, content)
-}
-
-fn Store.pass_on_from<E>(
-  self,
-  location: Location,
-  content: Content,
-  add: fn([u8]) fails E | io.Error,
-) {
-  claim if succeeds {
-    last layer_files.pass_on returned passed and passed == content
-  }
-
-  file = @open_layer(location.layer)
-  if layer_files.pass_on(file, location.offset, content.size, add) != content {
-    fail StoreError.damaged_layer(location.layer)
-  }
-}
-
 // The places in the loaded layers that have each file's bytes, whatever its path is there.
 type Sources = Map<Content, List<Location>>
 
@@ -289,15 +172,6 @@ fn Store.trouble_copying(
   }
 
   none
-}
-
-// Reads all of a layer's file, and returns whether it's there and undamaged.
-pub fn Store.is_intact(self, id: LayerId) -> Bool {
-  file = @open_layer(id) catch StoreError(_) { return false }
-  found = layer_files.read_index(file, id) else return false
-  layer_files.files(found.layer, found.offsets).all(((content, offset)) => {
-    layer_files.pass_on(file, offset, content.size, _ => {}) == content
-  })
 }
 
 fn Store.trouble_with(self, id: LayerId) -> Trouble? {
@@ -384,19 +258,6 @@ pub fn Store.rearrange<T: Owned>(edit self, work: fn(edit Workspace) -> T) -> (T
     damage.left_out.remove_all(followers)
     detached.add_all(followers)
   }
-}
-
-// Loads the index of each layer in use, and leaves out the users of those that it can't.
-fn Store.load_all(edit self) -> Damage {
-  claim identical(@catalog, old @catalog) and keeps_layers(old @loaded, @loaded)
-
-  var damage = Damage {}
-  _ = @try_to_load(@catalog.layers_in_use().keys(), edit damage.layers)
-  for name, ids in @catalog.stacks {
-    if ids.any(id => damage.layers.has(id)) { damage.left_out.add(name) }
-  }
-
-  damage
 }
 
 // Makes the workspace's stacks the catalog's. Each caller has to prove that every site and restore
