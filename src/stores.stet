@@ -6,7 +6,7 @@
 // A change writes its new layers first, and takes effect when the catalog is replaced, which is
 // atomic. Writers take turns by a lock on the folder. Readers don't wait for them, but share a lock
 // on layers/, which keeps the layers that they're reading from being removed.
-part stores/loading, stores/reading
+part stores/loading, stores/reading, stores/supplying
 
 import codec
 import file_trees
@@ -119,64 +119,6 @@ pub fn layer_path(id: LayerId) -> Text { "layers/{codec.hex(id)}" }
 // Identifies the folders that the store's files are in.
 pub fn Store.folders(self) -> List<io.Stat> {
   ["", "layers"].filter_map(path => @folder.stat(path))
-}
-
-// The places in the loaded layers that have each file's bytes, whatever its path is there.
-type Sources = Map<Content, List<Location>>
-
-fn Store.sources(self) -> Sources {
-  var sources = Sources()
-  for id, layer in @loaded {
-    for (content, offset) in layer_files.files(layer, @offsets[id]) {
-      sources.get_or_insert(content, []).push(Location { layer: id, offset })
-    }
-  }
-
-  sources
-}
-
-type NoGoodCopy { troubles: Troubles }
-type WriteFailure { cause: io.Error }
-
-// Passes on the first good copy. The last isn't tried first, since copying it shows what's wrong.
-fn Store.pass_on_any(self, copies: [Location], content: Content, add: fn([u8]) fails io.Error) {
-  var troubles = Troubles(), chosen = copies[copies.size - 1]
-  for location in copies[..copies.size - 1] {
-    if @trouble_copying(location, content, _ => {}) is some(trouble) {
-      troubles[location.layer] = trouble
-    } else {
-      chosen = location
-      break
-    }
-  }
-
-  troubles[chosen.layer] = @trouble_copying(chosen, content, add) else return
-  fail NoGoodCopy { troubles }
-}
-
-// Returns what's wrong with the copy, if anything. It fails only if `add` does.
-fn Store.trouble_copying(
-  self,
-  location: Location,
-  content: Content,
-  add: fn([u8]) fails io.Error,
-) -> Trouble? {
-  @pass_on_from(location, content, chunk => add(chunk) catch cause {
-    fail WriteFailure { cause }
-  }) catch e {
-    return match e {
-      StoreError(_) => :damaged
-      io.Error(failure) => :unreadable(failure)
-      WriteFailure(failure) => fail failure.cause
-    }
-  }
-
-  none
-}
-
-fn Store.trouble_with(self, id: LayerId) -> Trouble? {
-  is_intact = @is_intact(id) catch failure { return :unreadable(failure) }
-  if is_intact { none } else { :damaged }
 }
 
 // Writes a layer's file, so that the catalog may use it. `source` passes on each file's bytes.
@@ -328,112 +270,6 @@ fn Store.adopt(
   true
 }
 
-pub spec fn has_true_ids(layers: Layers) -> Bool {
-  every id, layer in layers { id == layer_files.id_of(layer) }
-}
-
-// Makes layers ready for the catalog to use, and returns those that are. Each of their files has to
-// be in a loaded layer.
-pub fn Store.supply(edit self, layers: Layers, edit troubles: Troubles) -> Set<LayerId> {
-  proved require has_true_ids(layers)
-  claim identical(@catalog, old @catalog) and keeps_layers(old @loaded, @loaded)
-  claim if succeeds {
-    every id in result { is_vouched_for(id) }
-  }
-
-  claim before Store.save_layer(_, id, layer) { identical(layer, layers[id].value) }
-
-  // A layer in use is synced as it's written, and any other before the catalog is saved.
-  claim if succeeds {
-    every Store.save_layer(_, id, _, is_used) returned _ {
-      is_used or @unsynced.has(layer_path(id))
-    }
-  }
-
-  in_use = @catalog.layers_in_use()
-  var ready = Set<LayerId>(), sources = @sources(), has_loaded_all = false
-  for id, layer in layers {
-    var met = Troubles()
-    var is_ready = @make_ready(id, layer, in_use.has(id), sources, edit met)
-
-    // Any site may have a good copy, but it takes long to load them all.
-    if not is_ready and not has_loaded_all {
-      _ = @load_all()
-      has_loaded_all = true
-      sources = @sources()
-      met.clear()
-      is_ready = @make_ready(id, layer, in_use.has(id), sources, edit met)
-    }
-
-    for bad, trouble in met { troubles[bad] = trouble }
-    if not is_ready { continue }
-    ready.add(id)
-    if not in_use.has(id) { @unsynced.push(layer_path(id)) }
-  }
-
-  ready
-}
-
-// Returns what `supply` would, as far as the indexes tell. A layer in use can be mended if it's
-// damaged, but would stay unreadable.
-pub fn Store.foresee_supply(edit self, layers: Layers, edit troubles: Troubles) -> Set<LayerId> {
-  ids = Set.of(layers.keys())
-  _ = @try_to_load(ids.intersection(@catalog.layers_in_use()).keys(), edit troubles)
-  ids.filter(id => troubles.get(id) is not some(:unreadable(_)))
-}
-
-// Writes a new layer, or checks one that's in use. Returns whether a site may read from it.
-fn Store.make_ready(
-  self,
-  id: LayerId,
-  layer: Layer,
-  is_used: Bool,
-  sources: Sources,
-  edit troubles: Troubles,
-) -> Bool {
-  if is_used { return @mend(id, layer, sources, edit troubles) }
-  @copy_layer(id, layer, false, sources, edit troubles)
-}
-
-// Writes a layer from the loaded ones. Returns false if one of its files has no good copy.
-fn Store.copy_layer(
-  self,
-  id: LayerId,
-  layer: Layer,
-  is_used: Bool,
-  sources: Sources,
-  edit troubles: Troubles,
-) -> Bool {
-  @save_layer(
-    id,
-    layer,
-    is_used,
-    (_, content, add) => @pass_on_any(sources[content], content, add),
-  ) catch NoGoodCopy(lost) {
-    for source, trouble in lost.troubles { troubles[source] = trouble }
-    return false
-  }
-
-  true
-}
-
-// Checks a layer in use, and writes it again if it's bad, since a sound site may squash or split to
-// just the layer that another has lost. Returns whether it's good now.
-fn Store.mend(self, id: LayerId, layer: Layer, sources: Sources, edit troubles: Troubles) -> Bool {
-  troubles[id] = @trouble_with(id) else return true
-  is_copied = @copy_layer(id, layer, true, sources, edit troubles) catch failure {
-    if failure.reason is :full { fail failure }
-    troubles[id] = :unwritable(failure)
-    false
-  }
-
-  if not is_copied { return false }
-
-  // A file that's replaced keeps its permissions, so it may be no more readable than it was.
-  troubles[id] = @trouble_with(id) else :mended
-  troubles[id] is :mended
-}
-
 // Whoever is left out keeps exactly the layers that they had, and the rest have the workspace's.
 // Everyone follows what they did.
 spec fn is_adopted(was: Catalog, now: Catalog, workspace: Workspace, left_out: Set<Text>) -> Bool {
@@ -441,11 +277,6 @@ spec fn is_adopted(was: Catalog, now: Catalog, workspace: Workspace, left_out: S
     now.stacks.get(name)
       == if left_out.has(name) { was.stacks.get(name) } else { workspace.stacks.get(name) }
   }
-}
-
-// Whether the layer has just been written, or read and found undamaged.
-pub spec fn is_vouched_for(id: LayerId) -> Bool {
-  Store.save_layer(_, id) returned _ or Store.is_intact(_, id) returned true
 }
 
 // Returns the layers that a stack may now read a file from, and didn't before, with those stacks.
