@@ -87,7 +87,7 @@ pub fn list(edit store: Store, name: Str, path: Str, is_recursive: Bool) -> Map<
 // Passes a file's bytes to `add`.
 pub fn read_file(edit store: Store, name: Str, path: Str, add: fn([u8]) fails io.Error) {
   if node_at(store.stack(name), path) is :folder { fail PathError.is_folder(path) }
-  store.pass_on_checked(name, path, add)
+  store.read_site_file_twice(name, path, add)
 }
 
 // Whatever a site can hold may be exported, so the limits that are meant for archives are lifted.
@@ -110,7 +110,7 @@ pub fn export(edit store: Store, name: Str, to: Path) {
     for path in nodes.keys().sorted() {
       match nodes[path] {
         :folder => tree.add_folder(path)
-        :file(_) => tree.add_file(path, fill: add => store.pass_on(name, path, add))
+        :file(_) => tree.add_file(path, fill: add => store.read_site_file(name, path, add))
       }
     }
   }) catch error.Error(failure) {

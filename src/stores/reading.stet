@@ -10,18 +10,18 @@ fn Store.open_layer(self, id: LayerId) -> io.File {
 }
 
 // Passes on the bytes of a file that a loaded stack shows, and then fails if they were wrong.
-pub fn Store.pass_on<E>(self, name: Str, path: Str, add: fn([u8]) fails E | io.Error) {
-  claim before Store.pass_on_from(_, location, content) {
+pub fn Store.read_site_file<E>(self, name: Str, path: Str, add: fn([u8]) fails E | io.Error) {
+  claim before Store.read_from_layer(_, location, content) {
     is_source(self, name, path, location.layer, content)
   }
 
   (location, content) = @locate(name, path)
-  @pass_on_from(location, content, add)
+  @read_from_layer(location, content, add)
 }
 
 // This is for bytes that can't be taken back. It reads twice, and fails before it passes on any
 // that are wrong.
-pub fn Store.pass_on_checked(self, name: Str, path: Str, add: fn([u8]) fails io.Error) {
+pub fn Store.read_site_file_twice(self, name: Str, path: Str, add: fn([u8]) fails io.Error) {
   claim before layer_files.pass_on_checked(_, _, content) {
     last Store.open_layer(_, id) returned _ and is_source(self, name, path, id, content)
   }
@@ -55,7 +55,8 @@ fn Store.locate(self, name: Str, path: Str) -> (Location, Content) {
   (Location { layer: id, offset: @offsets[id][at] }, content)
 }
 
-fn Store.pass_on_from<E>(
+// Passes on the bytes that lie at one place in a layer, and then fails if they aren't `content`'s.
+fn Store.read_from_layer<E>(
   self,
   location: Location,
   content: Content,

@@ -87,7 +87,7 @@ fn Store.copy_layer(
     id,
     layer,
     is_used,
-    (_, content, add) => @pass_on_any(sources[content], content, add),
+    (_, content, add) => @copy_from_any_layer(sources[content], content, add),
   ) catch NoGoodCopy(lost) {
     for source, trouble in lost.troubles { troubles[source] = trouble }
     return false
@@ -136,7 +136,12 @@ type NoGoodCopy { troubles: Troubles }
 type WriteFailure { cause: io.Error }
 
 // Passes on the first good copy. The last isn't tried first, since copying it shows what's wrong.
-fn Store.pass_on_any(self, copies: [Location], content: Content, add: fn([u8]) fails io.Error) {
+fn Store.copy_from_any_layer(
+  self,
+  copies: [Location],
+  content: Content,
+  add: fn([u8]) fails io.Error,
+) {
   var troubles = Troubles(), chosen = copies[copies.size - 1]
   for location in copies[..copies.size - 1] {
     if @trouble_copying(location, content, _ => {}) is some(trouble) {
@@ -158,7 +163,7 @@ fn Store.trouble_copying(
   content: Content,
   add: fn([u8]) fails io.Error,
 ) -> Trouble? {
-  @pass_on_from(location, content, chunk => add(chunk) catch cause {
+  @read_from_layer(location, content, chunk => add(chunk) catch cause {
     fail WriteFailure { cause }
   }) catch e {
     return match e {
