@@ -85,13 +85,7 @@ fn Store.adopt(
   }
 
   claim before Store.save_layer(_, id, layer) { identical(layer, workspace.layers[id].value) }
-
-  // A layer in use is synced as it's written, and any other before the catalog is saved.
-  claim if succeeds {
-    every Store.save_layer(_, id, _, is_used) returned _ {
-      is_used or @unsynced.has(layer_path(id))
-    }
-  }
+  claim if succeeds { are_synced_in_time(@unsynced) }
 
   in_use = @catalog.layers_in_use()
   sources = @sources()
@@ -100,7 +94,6 @@ fn Store.adopt(
     if ready.has(id) { continue }
     if @make_ready(id, workspace.layers[id], in_use.has(id), sources, edit damage.layers) {
       ready.add(id)
-      if not in_use.has(id) { @unsynced.push(layer_path(id)) }
     } else {
       damage.left_out.extend(names)
       is_complete = false

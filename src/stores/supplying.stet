@@ -7,6 +7,11 @@ pub spec fn is_vouched_for(id: LayerId) -> Bool {
   Store.save_layer(_, id) returned _ or Store.is_intact(_, id) returned true
 }
 
+// A layer in use is synced as it's written, and any other before the catalog is saved.
+spec fn are_synced_in_time(unsynced: [Text]) -> Bool {
+  every Store.save_layer(_, id, _, is_used) returned _ { is_used or unsynced.has(layer_path(id)) }
+}
+
 pub spec fn has_true_ids(layers: Layers) -> Bool {
   every id, layer in layers { id == layer_files.id_of(layer) }
 }
@@ -21,13 +26,7 @@ pub fn Store.supply(edit self, layers: Layers, edit troubles: Troubles) -> Set<L
   }
 
   claim before Store.save_layer(_, id, layer) { identical(layer, layers[id].value) }
-
-  // A layer in use is synced as it's written, and any other before the catalog is saved.
-  claim if succeeds {
-    every Store.save_layer(_, id, _, is_used) returned _ {
-      is_used or @unsynced.has(layer_path(id))
-    }
-  }
+  claim if succeeds { are_synced_in_time(@unsynced) }
 
   in_use = @catalog.layers_in_use()
   var ready = Set<LayerId>(), sources = @sources(), has_loaded_all = false
@@ -45,9 +44,7 @@ pub fn Store.supply(edit self, layers: Layers, edit troubles: Troubles) -> Set<L
     }
 
     for bad, trouble in met { troubles[bad] = trouble }
-    if not is_ready { continue }
-    ready.add(id)
-    if not in_use.has(id) { @unsynced.push(layer_path(id)) }
+    if is_ready { ready.add(id) }
   }
 
   ready
@@ -61,9 +58,10 @@ pub fn Store.foresee_supply(edit self, layers: Layers, edit troubles: Troubles) 
   ids.filter(id => troubles.get(id) is not some(:unreadable(_)))
 }
 
-// Writes a new layer, or checks one that's in use. Returns whether a site may read from it.
+// Checks a layer that's in use, or writes a new one and notes it for the sync. Returns whether a
+// site may read from it.
 fn Store.make_ready(
-  self,
+  edit self,
   id: LayerId,
   layer: Layer,
   is_used: Bool,
@@ -71,7 +69,9 @@ fn Store.make_ready(
   edit troubles: Troubles,
 ) -> Bool {
   if is_used { return @mend(id, layer, sources, edit troubles) }
-  @copy_layer(id, layer, false, sources, edit troubles)
+  if not @copy_layer(id, layer, false, sources, edit troubles) { return false }
+  @unsynced.push(layer_path(id))
+  true
 }
 
 // Writes a layer from the loaded ones. Returns false if one of its files has no good copy.
