@@ -211,7 +211,7 @@ fn Round.of(workspace: Workspace, policy: Policy) -> Round {
   leads = anchors.map(number => Lead.anchor(number))
     + List.filled_by(groups.size, number => Lead.group(number))
 
-  Round { ids, holders, groups, leads, spare, closed: workspace.unsound }
+  Round { ids, holders, groups, leads, spare, closed: workspace.without_room }
 }
 
 // With a `scope`, each site within the limit may take one shared layer, however deep that makes it.

@@ -19,7 +19,7 @@ import ./indexes { Layers, answer, decider, has_all, keeps_layers, shows_file }
 import ./layer_files
 import ./layers { Content, Layer }
 import ./stacks { Stack, stack_answer }
-import ./workspaces { Workspace, looks_like, moves_are_known }
+import ./workspaces { Fallbacks, Workspace, looks_like, moves_are_known }
 
 pub type StoreError = not_a_store | not_empty | damaged_catalog | damaged_layer(LayerId)
 

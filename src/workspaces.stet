@@ -25,7 +25,7 @@ pub type Workspace {
   pub readonly pinned: Set<LayerId>,
 
   // The sites in which sharing mustn't make room, since that might need a damaged layer.
-  pub readonly unsound: Set<Text>,
+  pub readonly without_room: Set<Text>,
 
   // The layers that have taken over files from others in a stack, even if it had them already.
   pub readonly relied_on: Reliances = Set(),
@@ -70,14 +70,20 @@ pub proof fn moves_add_up(first: Workspace, second: Workspace, third: Workspace)
   claim records_moves(first, third)
 }
 
-// The sites and restore points that are `left_out` needn't have their layers among `layers`. Those
-// that are `detached` are treated as if they followed nothing.
+// What maintenance does without for some sites, since it might need a damaged layer.
+pub data Fallbacks {
+  without_room: Set<Text> = Set(),     // Sharing makes no room in these.
+  without_release: Set<Text> = Set(),  // These are treated as if they followed nothing.
+}
+
+pub fn Fallbacks.names(self) -> Set<Text> { @without_room.union(@without_release) }
+
+// The sites and restore points that are `left_out` needn't have their layers among `layers`.
 pub fn Workspace.new(
   catalog: Catalog,
   take layers: Layers,
   left_out: Set<Text>,
-  detached: Set<Text> = Set(),
-  unsound: Set<Text> = Set(),
+  fallbacks: Fallbacks = Fallbacks {},
 ) -> Workspace {
   require every name, ids in catalog.stacks {
     left_out.has(name) or every id in ids { layers.has(id) }
@@ -92,10 +98,16 @@ pub fn Workspace.new(
   }
 
   follows = catalog.follows.filter((name, release) => {
-    not (left_out.has(name) or left_out.has(release) or detached.has(name))
+    not (left_out.has(name) or left_out.has(release) or fallbacks.without_release.has(name))
   })
 
-  Workspace { stacks: catalog.stacks_except(left_out), layers, follows, pinned, unsound }
+  Workspace {
+    stacks: catalog.stacks_except(left_out),
+    layers,
+    follows,
+    pinned,
+    without_room: fallbacks.without_room,
+  }
 }
 
 // Counts the stacks that use each layer. All that were left out count as one.
@@ -330,7 +342,7 @@ pub fn Workspace.share(edit self, splits: [(LayerId, Frozen<Layer>)]) {
     layers,
     follows: @follows,
     pinned: @pinned,
-    unsound: @unsound,
+    without_room: @without_room,
     relied_on,
   }
 }

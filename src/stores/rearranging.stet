@@ -2,78 +2,81 @@
 part of stores
 
 // Lets `work` rearrange the stacks, and writes the new layers that they end up with. Damage to a
-// file's bytes only shows as they're copied, so `work` starts again without the stacks that it hit.
-// But a site may have been hit only in making room, or by its release's damage. So it's tried again
-// without each of those, and counts as left out only if nothing can be done for it then.
+// file's bytes only shows as they're copied. So if that blocks some stacks, `work` starts again and
+// asks less of those, until none is blocked.
 pub fn Store.rearrange<T: Owned>(edit self, work: fn(edit Workspace) -> T) -> (T, Damage) {
-  claim before Store.adopt(_, _, ready) {
+  claim before Store.adopt(_, _, _, ready) {
     every id in ready { is_vouched_for(id) }
   }
 
   claim if succeeds {
-    last Store.adopt(_, workspace) returned true
+    last Store.adopt(_, workspace) returned blocked
+      and blocked.is_empty()
       and is_adopted(old @catalog, @catalog, workspace, result.1.left_out)
   }
 
-  var damage = @load_all(), ready = Set<LayerId>(), detached = Set<Text>()
-  var unsound = Set<Text>()
+  var damage = @load_all(), fallbacks = Fallbacks {}, ready = Set<LayerId>()
   loop {
     invariant identical(@catalog, old @catalog)
 
-    var workspace = Workspace.new(@catalog, @loaded, damage.left_out, detached, unsound)
+    var workspace = Workspace.new(@catalog, @loaded, damage.left_out, fallbacks)
     outcome = work(edit workspace)
-    retried = Set.of(detached.keys() + unsound.keys())
-    stuck = retried.filter(name => workspace.stacks.get(name) == @catalog.stacks.get(name))
-    if @adopt(workspace, edit ready, edit damage) {
-      damage.left_out.add_all(stuck)
+
+    // A site that gains nothing by its fallback is reported as left out.
+    unchanged =
+      fallbacks.names().filter(name => { workspace.stacks.get(name) == @catalog.stacks.get(name) })
+
+    blocked = @adopt(workspace, damage.left_out, edit ready, edit damage.layers)
+    if blocked.is_empty() {
+      damage.left_out.add_all(unchanged)
       return (outcome, damage)
     }
 
-    hit = damage.left_out.filter(name => {
-      workspace.stacks.has(name)
-        and not unsound.has(name)
-        and @catalog.stacks[name].any(id => damage.layers.has(id))
-    })
+    for name in blocked {
+      has_bad_layer = @catalog.stacks[name].any(id => damage.layers.has(id))
 
-    damage.left_out.remove_all(hit)
-    unsound.add_all(hit)
-
-    followers = damage.left_out.filter(name => workspace.follows.has(name))
-    damage.left_out.remove_all(followers)
-    detached.add_all(followers)
+      // It may have needed the damaged file only to make room, or to go back on its release.
+      if has_bad_layer and not fallbacks.without_room.has(name) {
+        fallbacks.without_room.add(name)
+      } else if workspace.follows.has(name) {
+        fallbacks.without_release.add(name)
+      } else {
+        damage.left_out.add(name)
+      }
+    }
   }
 }
 
 // Makes the workspace's stacks the catalog's. Each caller has to prove that every site and restore
-// point will show what it does now. If damage keeps some stacks from having their new layers, it
-// leaves those out, and returns false with the catalog as it was. `ready` has the layers that have
-// been written or checked, so that a later call needn't do that again.
+// point will show what it does now. Returns those that damage blocks from having their new layers,
+// and if there are any, leaves the catalog as it was. `ready` has the layers that have been written
+// or checked, so that a later call needn't do that again.
 fn Store.adopt(
   edit self,
   workspace: Workspace,
+  left_out: Set<Text>,
   edit ready: Set<LayerId>,
-  edit damage: Damage,
-) -> Bool {
-  proved require looks_like(workspace, @catalog.stacks_except(damage.left_out), @loaded)
-  proved require moves_are_known(workspace, @catalog.stacks_except(damage.left_out), @loaded)
+  edit troubles: Troubles,
+) -> Set<Text> {
+  proved require looks_like(workspace, @catalog.stacks_except(left_out), @loaded)
+  proved require moves_are_known(workspace, @catalog.stacks_except(left_out), @loaded)
   claim identical(@loaded, old @loaded)
-  claim if succeeds and not result { identical(@catalog, old @catalog) }
-  claim if succeeds and result {
-    identical(damage.left_out, old damage.left_out)
-      and is_adopted(old @catalog, @catalog, workspace, damage.left_out)
+  claim if succeeds and not result.is_empty() { identical(@catalog, old @catalog) }
+  claim if succeeds and result.is_empty() {
+    is_adopted(old @catalog, @catalog, workspace, left_out)
   }
 
   claim every id in ready { (old ready).has(id) or is_vouched_for(id) }
 
   // The new catalog names no layer that isn't on disk.
-  claim if succeeds and result {
+  claim if succeeds and result.is_empty() {
     every _, ids in workspace.stacks {
       every id in ids { is_in_use(old @catalog, id) or ready.has(id) }
     }
   }
 
   // Nor does a site trade its own good copy of a file for a damaged one.
-  claim if succeeds and result {
+  claim if succeeds and result.is_empty() {
     every name, ids in workspace.stacks {
       every path: Str {
         if shows_file(workspace.layers, ids, path)
@@ -89,20 +92,23 @@ fn Store.adopt(
 
   in_use = @catalog.layers_in_use()
   sources = @sources()
-  var is_complete = true
-  for id, names in gained_layers(@catalog, workspace) {
+  var blocked = Set<Text>()
+  gained = gained_layers(@catalog, workspace)
+  for id, names in gained {
+    invariant if blocked.is_empty() {
+      every other, _ in gained { _rest.has(other) or ready.has(other) }
+    }
+
     if ready.has(id) { continue }
-    if @make_ready(id, workspace.layers[id], in_use.has(id), sources, edit damage.layers) {
+    if @make_ready(id, workspace.layers[id], in_use.has(id), sources, edit troubles) {
       ready.add(id)
     } else {
-      damage.left_out.extend(names)
-      is_complete = false
+      blocked.extend(names)
     }
   }
 
-  if not is_complete { return false }
-  @catalog = @catalog.with_stacks(workspace.stacks)
-  true
+  if blocked.is_empty() { @catalog = @catalog.with_stacks(workspace.stacks) }
+  blocked
 }
 
 // Whoever is left out keeps exactly the layers that they had, and the rest have the workspace's.
@@ -116,6 +122,7 @@ spec fn is_adopted(was: Catalog, now: Catalog, workspace: Workspace, left_out: S
 
 // Returns the layers that a stack may now read a file from, and didn't before, with those stacks.
 fn gained_layers(catalog: Catalog, workspace: Workspace) -> Map<LayerId, List<Text>> {
+  claim every _, names in result { not names.is_empty() }
   claim every name, ids in workspace.stacks {
     every id in ids {
       result.has(id)
