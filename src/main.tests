@@ -40,6 +40,20 @@ fn with_store(commands: Str, scene: fn()) {
   })
 }
 
+// Runs `first`, and pauses it to run `second`, before each of its file operations in turn. It has
+// to have fewer than `limit` of those. The second result is none if `first` ended without a pause.
+fn pause_at_each_operation<A, B>(
+  limit: Int,
+  first: concurrent fn() -> A,
+  second: concurrent fn() -> B,
+  max_pause: Duration = 1m,
+) -> (A, B?) {
+  operation = each(1..=limit)
+  results = sim.pause_at_file_operation(operation, max_pause, first, _ => second())
+  if operation == limit { expect results.1 is none }  // So no operation was left out.
+  results
+}
+
 test "sites and restore points are kept between runs" with scenarios {
   with_store("create shop; save shop@one; create blog --from shop@one; drop shop; init", () => {
     expect ok("sites") == "blog 0\nshop@one 0\n"
@@ -123,16 +137,14 @@ test "two commands at once act as if one ran after the other" with scenarios {
 
 test "an init can't wipe a store that another has just made" with scenarios {
   scenarios.run(main, autostart: false, files: [("in", "")], () => {
-    operation = each(1..=40)
-    (_, second) = sim.pause_at_file_operation(
-      operation,
-      500ms,
+    (_, second) = pause_at_each_operation(
+      40,
       () => ok("init"),
-      _ => { ok("init") + ok("create shop") },
+      () => { ok("init") + ok("create shop") },
+      max_pause: 500ms,
     )
 
     if second is none { return }
-    expect operation < 40  // So no operation was left out.
     expect ok("sites") == "shop 0\n"
   })
 }
@@ -255,15 +267,12 @@ test "writing a layer that's in use again can't harm it" with scenarios {
 
 test "an upload that changes during a seal is sealed as it was read, or refused" with scenarios {
   with_store(shop, () => {
-    operation = each(1..=80)
-    (outcome, rewrite) = sim.pause_at_file_operation(
-      operation,
-      1m,
+    (outcome, _) = pause_at_each_operation(
+      80,
       () => run_command("s seal shop edit"),
-      _ => write_file("edit/index.html", "my blog"),
+      () => write_file("edit/index.html", "my blog"),
     )
 
-    if operation == 80 { expect rewrite is none }  // So no operation was left out.
     if outcome.exit_code == 0 {
       expect ok("cat shop index.html") is "my shop" | "my blog"
     } else {
@@ -277,15 +286,12 @@ test "a folder that's renamed during a seal isn't lost" with scenarios {
   with_store("create shop", () => {
     write_file("up/albums/1.jpg", "photo")
     _ = ok("seal shop up")
-    operation = each(1..=80)
-    (_, renamed) = sim.pause_at_file_operation(
-      operation,
-      1m,
+    _ = pause_at_each_operation(
+      80,
       () => run_command("s seal shop up --delete /"),
-      _ => io.rename("up/albums", "up/photos"),
+      () => io.rename("up/albums", "up/photos"),
     )
 
-    if operation == 80 { expect renamed is none }  // So no operation was left out.
     expect ok("ls shop -R").contains("/1.jpg")
   })
 }
@@ -350,15 +356,12 @@ test "whenever an upload's names change, a seal keeps each file that stayed, or 
 
   with_busy_upload(() => {
     before = store_files()
-    operation = each(1..=130)
-    (outcome, meddled) = sim.pause_at_file_operation(
-      operation,
-      1m,
+    (outcome, meddled) = pause_at_each_operation(
+      130,
       () => run_command("s seal shop up --delete /"),
-      _ => meddle(steps),
+      () => meddle(steps),
     )
 
-    if operation == 130 { expect meddled is none }  // So no operation was left out.
     if meddled is none { expect outcome.exit_code == 0 }
     has_link = steps.any(step => step is :link(_))
     if has_link and outcome == failure(1, "not a regular file or a folder: z") { return }
@@ -700,12 +703,10 @@ test "gc spares what a reader is reading, even if its site is dropped meanwhile"
 // Pauses `slow` before each of its file operations in turn, and starts `waiting` behind it. Then
 // `quick` has to succeed at once, and the others once the pause is over.
 fn expect_no_wait(slow: Str, waiting: Str, quick: [Str]) {
-  operation = each(1..=160)
-  (outcome, second) = sim.pause_at_file_operation(
-    operation,
-    1m,
+  (outcome, second) = pause_at_each_operation(
+    160,
     () => run_command("s {slow}"),
-    _ => {
+    () => {
       process = scenarios.start_command("s {waiting}")
       _ = tasks.sleep(1s)
       for command in quick {
@@ -717,10 +718,7 @@ fn expect_no_wait(slow: Str, waiting: Str, quick: [Str]) {
   )
 
   expect outcome.exit_code == 0
-  if second is some(process) {
-    expect operation < 160  // So no operation was left out.
-    expect outcome_of(process).exit_code == 0
-  }
+  if second is some(process) { expect outcome_of(process).exit_code == 0 }
 }
 
 test "a gc that's waiting for a seal doesn't hold up a cat" with scenarios {
@@ -821,19 +819,16 @@ test "an export is refused by name if its folder is there, or its parent isn't" 
 
 test "an export is refused if its folder is made meanwhile" with scenarios {
   with_store(shop, () => {
-    operation = each(1..=160)
-    (outcome, was_free) = sim.pause_at_file_operation(
-      operation,
-      1m,
+    (outcome, was_free) = pause_at_each_operation(
+      160,
       () => run_command("s export shop site"),
-      _ => {
+      () => {
         is_free = not io.exists("site")
         write_file("site/mine", "mine")
         is_free
       },
     )
 
-    if operation == 160 { expect was_free is none }  // So no operation was left out.
     expect outcome == if was_free == true { not_new("site") } else { CommandResult {} }
   })
 }
@@ -949,15 +944,12 @@ test "a damaged site isn't exported, even in part" with scenarios {
 test "a file that's damaged while cat is reading it isn't printed" with scenarios {
   with_store("{shop}; seal shop edit", () => {
     id = top_layer("shop")
-    operation = each(1..=60)
-    (outcome, damaged) = sim.pause_at_file_operation(
-      operation,
-      1m,
+    (outcome, damaged) = pause_at_each_operation(
+      60,
       () => run_command("s cat shop index.html"),
-      _ => damage_last_byte(id),
+      () => damage_last_byte(id),
     )
 
-    if operation == 60 { expect damaged is none }  // So no operation was left out.
     expect outcome == CommandResult { stdout: "my shop" }
       or (damaged is not none and outcome == failure(3, "layer {id} is damaged or missing"))
   })
@@ -971,15 +963,13 @@ test "wherever and whenever a large file is damaged, all that cat prints is righ
     _ = ok("seal shop large")
     layer = "s/layers/{top_layer("shop")}"
     size = read_file_bytes(layer)?.size else panic("there's no {layer}")
-    (operation, from_end, is_cut) = (each(1..=40), each(1, 75_000, 150_000), each(false, true))
-    (outcome, damaged) = sim.pause_at_file_operation(
-      operation,
-      1m,
+    (from_end, is_cut) = (each(1, 75_000, 150_000), each(false, true))
+    (outcome, damaged) = pause_at_each_operation(
+      40,
       () => run_command("s cat shop video"),
-      _ => damage(layer, size - from_end, is_cut),
+      () => damage(layer, size - from_end, is_cut),
     )
 
-    if operation == 40 { expect damaged is none }  // So no operation was left out.
     expect text.starts_with(outcome.stdout)
     expect outcome.exit_code == if outcome.stdout == text { 0 } else { 3 }
     expect outcome.exit_code == 0 or damaged is not none
