@@ -2187,6 +2187,20 @@ type Step =
   | trade_names
   | maintain(is_shallow: Bool)
 
+// Replaces the site's one restore point.
+fn save_point<T: Copy + Owned>(edit model: Map<Text, T>, site: Str) {
+  point = "{site}@point"
+  if model.has(point) { _ = ok("drop {point}") }
+  _ = ok("save {point}")
+  model[point] = copy model[site]
+}
+
+fn restore_point<T: Copy + Owned>(edit model: Map<Text, T>, site: Str) {
+  saved = model.get("{site}@point") else return
+  _ = ok("restore {site}@point")
+  model[site] = copy saved
+}
+
 // Gives each customer's site the other's name, by three renames.
 fn trade_names<T>(edit model: Map<Text, T>) {
   for (site, new) in [("ann", "anna"), ("bob", "ann"), ("anna", "bob")] {
@@ -2294,16 +2308,8 @@ test "any run of commands agrees with keeping full copies" (steps: List<Step>) w
           _ = ok("create {customer.site} --from {other}")
           model[customer.site] = copy model[other]
         }
-        :save(customer) => {
-          point = "{customer.site}@point"
-          if model.has(point) { _ = ok("drop {point}") }
-          _ = ok("save {point}")
-          model[point] = copy model[customer.site]
-        }
-        :restore(customer) => if model.get("{customer.site}@point") is some(saved) {
-          _ = ok("restore {customer.site}@point")
-          model[customer.site] = copy saved
-        }
+        :save(customer) => save_point(edit model, customer.site)
+        :restore(customer) => restore_point(edit model, customer.site)
         :trade_names => trade_names(edit model)
         :maintain(is_shallow) => {
           _ = ok("maintain --min-saving 1 --max-depth {if is_shallow { 2 } else { 4 }}")
@@ -2423,16 +2429,8 @@ test "any run of rollouts agrees with keeping full copies" (
           )
           model[customer.site].release = choice
         }
-        :save(customer) => {
-          point = "{customer.site}@point"
-          if model.has(point) { _ = ok("drop {point}") }
-          _ = ok("save {point}")
-          model[point] = copy model[customer.site]
-        }
-        :restore(customer) => if model.get("{customer.site}@point") is some(saved) {
-          _ = ok("restore {customer.site}@point")
-          model[customer.site] = copy saved
-        }
+        :save(customer) => save_point(edit model, customer.site)
+        :restore(customer) => restore_point(edit model, customer.site)
         :trade_names => trade_names(edit model)
         :rename_template => {
           expect ok("rename {template} {template}2") == ""
