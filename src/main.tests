@@ -282,20 +282,6 @@ test "an upload that changes during a seal is sealed as it was read, or refused"
   })
 }
 
-test "a folder that's renamed during a seal isn't lost" with scenarios {
-  with_store("create shop", () => {
-    write_file("up/albums/1.jpg", "photo")
-    _ = ok("seal shop up")
-    _ = pause_at_each_operation(
-      80,
-      () => run_command("s seal shop up --delete /"),
-      () => io.rename("up/albums", "up/photos"),
-    )
-
-    expect ok("ls shop -R").contains("/1.jpg")
-  })
-}
-
 // What a customer may do to an upload that's in use.
 type Meddling = move(Path, Path) | remove(Path) | link(Path)
 
@@ -342,7 +328,7 @@ fn store_files() -> Map<Text, List<u8>> { all_files().filter((path, _) => path.s
 test "whenever an upload's names change, a seal keeps each file that stayed, or is refused"
     with scenarios {
   set_time_limit(240s)
-  (steps, removed): (List<Meddling>, Str) = match each(0..9) {
+  (steps, removed): (List<Meddling>, Str) = match each(0..10) {
     0 => ([:move("up/m", "up/b")], "")
     1 => ([:move("up/m/n", "up/a/n")], "")
     2 => ([:move("up/m/n", "up/z/n")], "")
@@ -351,6 +337,7 @@ test "whenever an upload's names change, a seal keeps each file that stayed, or 
     5 => ([:move("up/m", "up/x"), :move("up/three", "up/m"), :move("up/x", "up/three")], "")
     6 => ([:remove("up/three")], "three")
     7 => ([:remove("up/m")], "m/n/two")
+    8 => ([:move("up/a", "up/p")], "")
     else => ([:move("up/z", "up/b"), :link("up/z")], "")
   }
 
