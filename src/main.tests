@@ -1,8 +1,6 @@
 // These tests run the real main on a simulated machine.
-import bytes
 import file_details
 import random
-import sim
 import tasks
 import server/scenarios {
   CommandResult, check_all_or_nothing, check_concurrent, main_host, read_file, read_file_bytes,
@@ -10,48 +8,13 @@ import server/scenarios {
 }
 import ./plain_merge
 import ./samples { Place }
-
-// Runs a command that has to succeed, on the store "s", and returns what it prints.
-fn ok(command: Str) -> Text {
-  outcome = run_command("s {command}")
-  expect outcome.exit_code == 0 and outcome.stderr == ""
-  outcome.stdout
+import ./command_tests/accidents {
+  Fate, befall, damage, damage_last_byte, damage_report, deny, leave_free, mend_report,
 }
-
-fn failure(exit_code: u8, message: Str) -> CommandResult {
-  CommandResult { exit_code, stderr: "sitestore: {message}\n" }
-}
-
-const sample_files: List<(Str, Str)> = [
-  ("theme/index.html", "welcome"),
-  ("theme/css/main.css", "body"),
-  ("theme/css/print.css", "page"),
-  ("edit/index.html", "my shop"),
-  ("restyle/css/dark.css", "black"),
-  ("copy/copy.html", "welcome"),
-]
-
-// Runs `scene` on a store that has been through `commands`, which have semicolons between them.
-fn with_store(commands: Str, scene: fn()) {
-  scenarios.run(main, autostart: false, () => {
-    for (path, text) in sample_files { write_file(path, text) }
-    for command in "init; {commands}".split(';') { _ = ok(command) }
-    scene()
-  })
-}
-
-// Runs `first`, and pauses it to run `second`, before each of its file operations in turn. It has
-// to have fewer than `limit` of those. The second result is none if `first` ended without a pause.
-fn pause_at_each_operation<A, B>(
-  limit: Int,
-  first: concurrent fn() -> A,
-  second: concurrent fn() -> B,
-  max_pause: Duration = 1m,
-) -> (A, B?) {
-  operation = each(1..=limit)
-  results = sim.pause_at_file_operation(operation, max_pause, first, _ => second())
-  if operation == limit { expect results.1 is none }  // So no operation was left out.
-  results
+import ./command_tests/harness {
+  all_files, both_updated, bundled_sites, copied_page, failure, follower, layer_file_count, nested,
+  not_new, ok, outcome_of, pause_at_each_operation, rehearsed, released, sample_files, saved_stacks,
+  seal_distinct, shop, store_bytes, top_layer, twins, with_store,
 }
 
 test "sites and restore points are kept between runs" with scenarios {
@@ -92,14 +55,6 @@ test "init refuses whatever has a store's names, but not its shape" with scenari
     expect run_command("other init") == failure(1, "a new store needs an empty folder")
     for path in paths { expect read_file("other/{path}") == "mine" }
   })
-}
-
-// Flips a bit of the file, or cuts the file short there.
-fn damage(path: Str, position: Int, is_cut: Bool) {
-  var contents = read_file_bytes(path) else panic("there's no {path}")
-  at = position % contents.size
-  if is_cut { contents.truncate(at) } else { contents[at] ^= 1 }
-  write_file(path, contents)
 }
 
 test "a damaged catalog is never used" (position: u16, is_cut: Bool) with scenarios {
@@ -148,8 +103,6 @@ test "an init can't wipe a store that another has just made" with scenarios {
     expect ok("sites") == "shop 0\n"
   })
 }
-
-const shop = "create theme; seal theme theme; create shop --from theme"
 
 test "a site shows its own changes over its template, which stays as it was" with scenarios {
   with_store(shop, () => {
@@ -318,11 +271,6 @@ fn expect_kept_or_refused(outcome: CommandResult, before: Map<Text, List<u8>>, k
   }
 }
 
-fn outcome_of(process: scenarios.HostProcess) -> CommandResult {
-  exit_code = process.wait_for_exit(1m) else panic("the command didn't end")
-  CommandResult { exit_code, stdout: process.stdout(), stderr: process.stderr() }
-}
-
 fn store_files() -> Map<Text, List<u8>> { all_files().filter((path, _) => path.starts_with("s/")) }
 
 test "whenever an upload's names change, a seal keeps each file that stayed, or is refused"
@@ -395,8 +343,6 @@ test "two seals at once are both kept" with scenarios {
   })
 }
 
-fn top_layer(name: Str) -> Text { ok("layers {name}").cut(' ').0 }
-
 test "damage anywhere in a layer is reported, and never served" (position: u16, is_cut: Bool)
     with scenarios {
   with_store("{shop}; seal shop edit; save shop@one", () => {
@@ -442,6 +388,7 @@ test "whichever byte of a layer is damaged, check finds it and no read is wrong"
 // An earlier version made this store, with an entry of each kind, by the commands below. Owners
 // have stores like it, so don't make it again to suit a change.
 const saved_store = embed "saved_store/"
+
 const saved_commands = "create shop; seal shop theme; save shop@one; seal shop restyle --delete /"
 
 test "a store from an earlier version reads the same, and its layers have the same ids"
@@ -469,10 +416,6 @@ test "a lost layer is reported, and sealing the same files again mends it" with 
   })
 }
 
-fn deny(id: Str) {
-  main_host().edit_disk((edit disk) => disk.denied.push("s/layers/{id}"))
-}
-
 test "check goes on past a layer that can't be read" with scenarios {
   with_store("{shop}; seal shop edit", () => {
     (lower, upper) = (top_layer("theme"), top_layer("shop"))
@@ -486,18 +429,6 @@ test "check goes on past a layer that can't be read" with scenarios {
         + "sitestore: the store is damaged\n",
     }
   })
-}
-
-type Fate = intact | flipped | overwritten | lost | unreadable
-
-fn befall(id: Str, fate: Fate) {
-  match fate {
-    :intact => {}
-    :flipped => damage_last_byte(id)
-    :overwritten => write_file("s/layers/{id}", "junk\n")
-    :lost => remove_file("s/layers/{id}")
-    :unreadable => deny(id)
-  }
 }
 
 test "whatever happens to each layer, check lists just the bad ones" with scenarios {
@@ -571,10 +502,6 @@ test "whatever fails, gc spares the layers in use" with scenarios {
   })
 }
 
-fn leave_free(bytes: Int) {
-  main_host().edit_disk((edit disk) => { disk.free_bytes = bytes })
-}
-
 test "gc frees space on a full disk" with scenarios {
   with_store("{shop}; seal shop edit; drop shop", () => {
     leave_free(0)
@@ -591,10 +518,6 @@ test "maintain reaches gc on a full disk" with scenarios {
       stderr: "sitestore: \"s/catalog\": the disk is full\n".repeat(2),
     }
   })
-}
-
-fn layer_file_count() -> Int {
-  main_host().edit_disk((edit disk) => disk.files.count((path, _) => path.starts_with("s/layers/")))
 }
 
 test "wherever a change runs out of room, gc clears up after it" with scenarios {
@@ -792,10 +715,6 @@ test "an upload that isn't a folder is refused by name" with scenarios {
   })
 }
 
-fn not_new(path: Str) -> CommandResult {
-  failure(1, "an export needs a new name, in a folder that exists: {path}")
-}
-
 test "an export is refused by name if its folder is there, or its parent isn't" with scenarios {
   to = each("edit", "edit/", "theme/css", ".", "edit/index.html", "no/where", "edit/index.html/x")
   with_store(shop, () => {
@@ -884,9 +803,6 @@ test "a seal can't publish the store" with scenarios {
   })
 }
 
-// Returns a path with this many names.
-fn nested(names: Int) -> Text { "d/".repeat(names - 1) + "f" }
-
 test "an upload may have 256 names in a path, and no more" with scenarios {
   with_store("create shop", () => {
     write_file("deep/{nested(256)}", "deep\n")
@@ -912,12 +828,6 @@ test "depth is counted from the upload's folder, for a file or an empty folder" 
     expect (outcome.exit_code, outcome.stderr.contains("too deep"), ok("sites"))
       == if names <= 256 { (0, false, "shop 1\n") } else { (1, true, "shop 0\n") }
   })
-}
-
-// This leaves the layer's index intact.
-fn damage_last_byte(id: Str) {
-  contents = read_file_bytes("s/layers/{id}") else panic("there's no layer {id}")
-  damage("s/layers/{id}", contents.size - 1, false)
 }
 
 test "a damaged site isn't exported, even in part" with scenarios {
@@ -991,16 +901,6 @@ test "a squashed site reads the same, and so does its restore point" with scenar
   })
 }
 
-// What a step says on standard error when it has met a damaged layer.
-fn damage_report(id: Str, left_out: [Str]) -> Text {
-  "sitestore: layer {id} is damaged or missing\n"
-    + left_out.map(name => "sitestore: left out {name}\n").join("")
-}
-
-fn mend_report(id: Str) -> Text {
-  "sitestore: layer {id} was damaged or missing, and has been mended\n"
-}
-
 test "a squash doesn't trade a mended file for the damaged copy beneath it" with scenarios {
   with_store(shop, () => {
     id = top_layer("shop")
@@ -1016,9 +916,6 @@ test "a squash doesn't trade a mended file for the damaged copy beneath it" with
     }
   })
 }
-
-// The theme's index.html is the last file in its layer, and copy.html has the same bytes.
-const copied_page = "{shop}; seal shop copy"
 
 test "a squash changes no read of a damaged file that has a deleted copy" with scenarios {
   with_store("{copied_page}; seal shop --delete copy.html", () => {
@@ -1114,10 +1011,6 @@ test "a seal isn't lost to a squash at the same time" with scenarios {
     check_concurrent("s squash --max-depth 2", "s seal shop theme", reads)
   })
 }
-
-// Both sites add css/dark.css, one of them in place of the theme's folder.
-const twins = "{shop}; seal shop restyle --delete css; create blog --from theme; "
-  + "seal blog restyle --delete index.html"
 
 test "sites and restore points read the same after sharing" with scenarios {
   with_store("{twins}; save shop@one", () => {
@@ -1230,15 +1123,6 @@ table Bundle | files: Str {
   a_c        | "a c"
   a_b_c      | "a b c"
 }
-
-// Returns each name's layers, from the catalog, since a damaged site can't list its own.
-fn saved_stacks() -> Map<Text, List<Text>> {
-  saved = read_file_bytes("s/catalog") else panic("there's no catalog")
-  catalog = bytes.try_decode<catalogs.Catalog>(saved[32..]) else panic("the catalog is damaged")
-  Map.of(catalog.stacks.keys(), name => (copy name, catalog.stacks[name].map(id => codec.hex(id))))
-}
-
-const bundled_sites = ["ann", "bob", "cy"]
 
 // Runs `scene` on a store in which each of those sites has sealed its own history of bundles.
 fn with_bundles(histories: [List<Bundle>], scene: fn()) {
@@ -1381,8 +1265,6 @@ test "a layer that was being mended when a run failed can't take a file from a s
   })
 }
 
-const follower = "create theme; seal theme theme; save theme@v1; create shop --follow theme@v1"
-
 test "a site follows one release at most, and that changes none of its files" with scenarios {
   with_store("{follower}; create blog; save blog@one", () => {
     listing = ok("ls theme@v1 -R")
@@ -1501,12 +1383,6 @@ test "a site with conflicts is held back, or keeps its own and takes the rest" w
   })
 }
 
-// The second release edits index.html, deletes css/print.css and adds css/dark.css.
-const released = "{follower}; create blog --from shop; seal theme edit --delete css/print.css; "
-  + "seal theme restyle; save theme@v2"
-
-const both_updated = "blog updated\nshop updated\n2 updated, 0 held back\n"
-
 test "sites that take the same changes share one layer, and can go back again" with scenarios {
   with_store("{released}; seal shop copy; save shop@one", () => {
     listing = ok("ls shop -R")
@@ -1609,17 +1485,6 @@ test "a rollout and another command at once act as if one ran after the other" w
     other = each("s seal shop --delete index.html", "s drop theme@v2", "s gc", "s rollout theme@v2")
     check_concurrent("s rollout theme@v2", other, reads: ["s sites", "s ls shop -R", "s check"])
   })
-}
-
-fn all_files() -> Map<Text, List<u8>> { main_host().edit_disk((edit disk) => copy disk.files) }
-
-// Runs a rollout, after a dry run that has to say the same and write nothing.
-fn rehearsed(arguments: Str) -> CommandResult {
-  before = all_files()
-  foreseen = run_command("s rollout {arguments} --dry-run")
-  expect all_files() == before
-  expect run_command("s rollout {arguments}") == foreseen
-  foreseen
 }
 
 test "a dry run works on a full disk, where a rollout changes nothing" with scenarios {
@@ -1832,21 +1697,6 @@ test "on a failing disk, maintenance leaves a follower reading the same" with sc
     expect shop_reads.map(read_command => run_command(read_command)) == before
     _ = ok("check")
   })
-}
-
-// Seals files whose bytes are like no other's, and adds their size to `distinct`.
-fn seal_distinct(site: Str, paths: [Text], size: Size, edit distinct: Int) {
-  folder = "upload{distinct}"
-  for path in paths {
-    write_file("{folder}/{path}", "{distinct}".pad_end(size))
-    distinct += size
-  }
-
-  _ = ok("seal {site} {folder}")
-}
-
-fn store_bytes() -> Int {
-  all_files().filter((path, _) => path.starts_with("s/")).values().sum(contents => contents.size)
 }
 
 // Takes 16 sites through ten releases and ten uploads, once each has edited `edits` of the
