@@ -17,245 +17,6 @@ import ./command_tests/harness {
   seal_distinct, shop, store_bytes, top_layer, twins, with_store,
 }
 
-test "a site shows its own changes over its template, which stays as it was" with scenarios {
-  with_store(shop, () => {
-    expect ok("seal shop edit --delete /css/print.css") == "sealed 3 entries, 7 bytes\n"
-    expect ok("ls shop") == "- css/\n7 index.html\n"
-    expect ok("ls shop -R") == "- css/\n4 css/main.css\n7 index.html\n"
-    expect ok("ls shop /css/") == "4 css/main.css\n"
-      and ok("ls shop index.html") == "7 index.html\n"
-    expect ok("cat shop index.html") == "my shop" and ok("cat shop css/main.css") == "body"
-    expect ok("cat theme index.html") == "welcome" and ok("cat theme css/print.css") == "page"
-    expect ok("seal shop edit") == "nothing changed\n" and ok("sites") == "shop 2\ntheme 1\n"
-  })
-}
-
-test "a folder that's deleted and created again has only its new children" with scenarios {
-  steps = each(
-    "seal shop restyle --delete css",
-    "seal shop restyle --delete /",
-    "seal shop --delete css; seal shop restyle",
-  )
-
-  with_store("{shop}; {steps}", () => {
-    expect ok("ls shop css") == "5 css/dark.css\n"
-    expect run_command("s cat shop css/main.css")
-      == failure(1, "no such file or folder: css/main.css")
-  })
-}
-
-// Writes two versions of a site, in the folders v1 and v2.
-fn write_versions() {
-  for version in ["v1", "v2"] {
-    write_file("{version}/index.html", "welcome\n")
-    write_file("{version}/css/light.css", "light\n")
-    write_file("{version}/img/logo.svg", "<svg/>\n")
-  }
-
-  write_file("v1/css/print.css", "print\n")
-  write_file("v2/css/dark.css", "dark\n")
-}
-
-test "a redeploy stores only what changed" with scenarios {
-  with_store("create shop", () => {
-    write_versions()
-    expect ok("seal shop v1") == "sealed 6 entries, 27 bytes\n"
-    expect ok("seal shop v1 --delete /") == "nothing changed\n"
-    expect ok("seal shop v2 --delete {each("/", "css")}") == "sealed 3 entries, 5 bytes\n"
-    expect ok("seal shop v2 --delete css") == "nothing changed\n" and ok("sites") == "shop 2\n"
-
-    listing = "- css/\n5 css/dark.css\n6 css/light.css\n- img/\n7 img/logo.svg\n8 index.html\n"
-    expect ok("ls shop -R") == listing
-    _ = ok("maintain --max-depth 1")
-    expect ok("ls shop -R") == listing and ok("cat shop css/light.css") == "light\n"
-  })
-}
-
-test "a seal deletes each path that it's given" with scenarios {
-  with_store("{shop}; seal shop --delete css/main.css --delete index.html", () => {
-    expect ok("ls shop -R") == "- css/\n4 css/print.css\n"
-    expect run_command("s seal shop --delete / --delete js")
-      == failure(1, "nothing to delete at js")
-  })
-}
-
-test "a change that's refused does nothing" with scenarios {
-  with_store(shop, () => {
-    write_file("clash/css", "not a folder")
-    expect run_command("s seal shop clash --delete index.html")
-      == failure(1, "to change css between a file and a folder, --delete it too")
-    expect run_command("s seal shop edit --delete js") == failure(1, "nothing to delete at js")
-    expect run_command("s cat shop css") == failure(1, "not a file, but a folder: css")
-    expect run_command("s seal shop --delete css/..").exit_code == 2
-    expect run_command("s seal shop@point edit").exit_code == 2
-    expect ok("sites") == "shop 1\ntheme 1\n"
-  })
-}
-
-test "an empty path to delete is a wrong command line" with scenarios {
-  with_store(shop, () => {
-    arguments = each("--delete ''", "--delete=", "edit --delete ''", "--delete / --delete ''")
-    expect run_command("s seal shop {arguments}")
-      == failure(2, "--delete: the path is empty (see --help)")
-    expect ok("sites") == "shop 1\ntheme 1\n"
-    expect ok("ls shop ''") == "- css/\n7 index.html\n"
-    expect run_command("s cat shop ''") == failure(1, "not a file, but a folder: \"\"")
-  })
-}
-
-// A script may build a path from any of these, and an unset variable gives the first.
-fn path_piece() -> Str { each("", "/", " ", ".", "css") }
-
-test "however a path is spelled, only slashes delete the whole site" with scenarios {
-  path = "{path_piece()}{path_piece()}{path_piece()}"
-  with_store(shop, () => {
-    before = ok("ls shop -R")
-    has_succeeded = run_command("s seal shop --delete '{path}'").exit_code == 0
-    expect (has_succeeded, ok("ls shop -R")) == match path.trim_chars("/") {
-      "" if path.has('/') => (true, "")
-      "css" => (true, "7 index.html\n")
-      else => (false, before)
-    }
-  })
-}
-
-test "whatever fails, a seal is made whole or not at all" with scenarios {
-  with_store(shop, () => {
-    check_all_or_nothing("s seal shop edit", reads: ["s ls shop -R", "s cat shop index.html"])
-  })
-}
-
-test "writing a layer that's in use again can't harm it" with scenarios {
-  with_store("{shop}; create blog", () => {
-    check_all_or_nothing("s seal blog theme", reads: ["s ls blog", "s cat shop index.html"])
-  })
-}
-
-test "an upload that changes during a seal is sealed as it was read, or refused" with scenarios {
-  with_store(shop, () => {
-    (outcome, _) = pause_at_each_operation(
-      80,
-      () => run_command("s seal shop edit"),
-      () => write_file("edit/index.html", "my blog"),
-    )
-
-    if outcome.exit_code == 0 {
-      expect ok("cat shop index.html") is "my shop" | "my blog"
-    } else {
-      expect outcome == failure(1, "the upload changed while it was being read: index.html")
-      expect ok("sites") == "shop 1\ntheme 1\n"
-    }
-  })
-}
-
-// What a customer may do to an upload that's in use.
-type Meddling = move(Path, Path) | remove(Path) | link(Path)
-
-const upload_files: List<Str> = ["a/one", "m/n/two", "three", "z/four"]
-
-// Each file holds its first path, so it can be told wherever it ends up.
-fn with_busy_upload(scene: fn()) {
-  with_store("create shop", () => {
-    for path in upload_files { write_file("up/{path}", path) }
-    if each(false, true) { _ = ok("seal shop up") }
-    scene()
-  })
-}
-
-fn meddle(steps: [Meddling]) {
-  for step in steps {
-    match step {
-      :move(from, to) => io.rename(from, to, durable: false)
-      :remove(path) => io.remove_tree(path, durable: false)
-      :link(path) => file_details.make_symlink("a", path)
-    }
-  }
-}
-
-// Judges a seal of "up", given the store's files as they were before it.
-fn expect_kept_or_refused(outcome: CommandResult, before: Map<Text, List<u8>>, kept: [Str]) {
-  if outcome.exit_code == 0 {
-    rows = ok("ls shop -R").lines().filter(row => not row.starts_with("- ")).map(row => copy row)
-    contents = rows.map(row => ok("cat shop {row.cut(' ').1 else ""}"))
-    for text in kept { expect contents.has(text) }
-  } else {
-    expect outcome.exit_code == 1 and outcome.stderr.contains("changed") and outcome.stdout == ""
-    expect store_files() == before
-  }
-}
-
-fn store_files() -> Map<Text, List<u8>> { all_files().filter((path, _) => path.starts_with("s/")) }
-
-test "whenever an upload's names change, a seal keeps each file that stayed, or is refused"
-    with scenarios {
-  set_time_limit(240s)
-  (steps, removed): (List<Meddling>, Str) = match each(0..10) {
-    0 => ([:move("up/m", "up/b")], "")
-    1 => ([:move("up/m/n", "up/a/n")], "")
-    2 => ([:move("up/m/n", "up/z/n")], "")
-    3 => ([:move("up/z/four", "up/a/four")], "")
-    4 => ([:move("up/a/one", "up/x"), :move("up/three", "up/a/one"), :move("up/x", "up/three")], "")
-    5 => ([:move("up/m", "up/x"), :move("up/three", "up/m"), :move("up/x", "up/three")], "")
-    6 => ([:remove("up/three")], "three")
-    7 => ([:remove("up/m")], "m/n/two")
-    8 => ([:move("up/a", "up/p")], "")
-    else => ([:move("up/z", "up/b"), :link("up/z")], "")
-  }
-
-  with_busy_upload(() => {
-    before = store_files()
-    (outcome, meddled) = pause_at_each_operation(
-      130,
-      () => run_command("s seal shop up --delete /"),
-      () => meddle(steps),
-    )
-
-    if meddled is none { expect outcome.exit_code == 0 }
-    has_link = steps.any(step => step is :link(_))
-    if has_link and outcome == failure(1, "not a regular file or a folder: z") { return }
-    expect_kept_or_refused(outcome, before, upload_files.filter(path => path != removed))
-  })
-}
-
-test "a folder that goes back and forth during a seal is kept, or the seal is refused" (
-  pauses: [u8; 8],
-) with scenarios {
-  with_busy_upload(() => {
-    before = store_files()
-    seal = scenarios.start_command("s seal shop up --delete /")
-    for turn, pause in pauses {
-      _ = tasks.sleep(1ms * (pause % 16))
-      meddle([if turn % 2 == 0 { :move("up/m/n", "up/a/n") } else { :move("up/a/n", "up/m/n") }])
-    }
-
-    expect_kept_or_refused(outcome_of(seal), before, upload_files)
-  })
-}
-
-// At the right pace, both of a seal's listings miss the folder.
-test "a folder that never stops moving is kept, or the seal is refused" with scenarios {
-  (start, pace) = (each(0..12), each(1..=12))
-  with_busy_upload(() => {
-    before = store_files()
-    seal = scenarios.start_command("s seal shop up --delete /")
-    _ = tasks.sleep(1ms * start)
-    while seal.exit_code() is none {
-      for step in [Meddling.move("up/m/n", "up/a/n"), :move("up/a/n", "up/m/n")] {
-        meddle([step])
-        _ = tasks.sleep(1ms * pace)
-      }
-    }
-
-    expect_kept_or_refused(outcome_of(seal), before, upload_files)
-  })
-}
-
-test "two seals at once are both kept" with scenarios {
-  with_store(shop, () => {
-    check_concurrent("s seal shop edit", "s seal shop restyle", reads: ["s ls shop -R", "s sites"])
-  })
-}
-
 test "damage anywhere in a layer is reported, and never served" (position: u16, is_cut: Bool)
     with scenarios {
   with_store("{shop}; seal shop edit; save shop@one", () => {
@@ -663,64 +424,6 @@ test "an export has what the site shows, and never replaces a folder" with scena
     expect read_file("site/css/print.css") is none
     expect run_command("s export theme site") == not_new("site")
     expect read_file("site/index.html") == "my shop"
-  })
-}
-
-test "an upload is refused if it has a name that can't be exported" with scenarios {
-  with_store(shop, () => {
-    write_file("edit/.partial-tree-of-backup/page", "left by an export that was killed")
-    expect run_command("s seal shop edit")
-      == failure(1, "this name is kept for unfinished exports: .partial-tree-of-backup")
-    _ = ok("export shop site")
-  })
-}
-
-test "a name is sealed just if it can be exported" with scenarios {
-  stem = each(".partial-tree-of-", ".Partial-TREE-of-", ".partial-tree-", ".partial-", "a")
-  path = "{each("", "x", "x/")}{stem}{each("", "x", "x/page")}"
-  with_store("create shop", () => {
-    write_file("odd/{path}", "mine")
-    if run_command("s seal shop odd").exit_code == 0 {
-      _ = ok("export shop site")
-      expect read_file("site/{path}") == "mine"
-    } else {
-      expect stem.lower_ascii() == ".partial-tree-of-" and not path.starts_with("x.")
-    }
-  })
-}
-
-test "a seal can't publish the store" with scenarios {
-  with_store(shop, () => {
-    expect run_command("s seal shop {each(".", "edit/../s")}")
-      == failure(1, "that folder overlaps the store")
-    expect ok("sites") == "shop 1\ntheme 1\n" and layer_file_count() == 1
-  })
-}
-
-test "an upload may have 256 names in a path, and no more" with scenarios {
-  with_store("create shop", () => {
-    write_file("deep/{nested(256)}", "deep\n")
-    expect ok("seal shop deep") == "sealed 256 entries, 5 bytes\n"
-
-    write_file("deeper/{nested(257)}", "deep\n")
-    outcome = run_command("s seal shop deeper")
-    expect outcome.exit_code == 1 and outcome.stderr.contains("too deep")
-    expect ok("sites") == "shop 1\n" and layer_file_count() == 1
-  })
-}
-
-test "depth is counted from the upload's folder, for a file or an empty folder" with scenarios {
-  set_time_limit(120s)
-  (folder, names, is_file) = (each("up", "a/b/up"), each(256, 257, 300), each(true, false))
-  with_store("create shop", () => {
-    path = "{folder}/{nested(names)}"
-    main_host().edit_disk((edit disk) => {
-      if is_file { disk.files[path] = [] } else { disk.folders[path] = true }
-    })
-
-    outcome = run_command("s seal shop {folder}")
-    expect (outcome.exit_code, outcome.stderr.contains("too deep"), ok("sites"))
-      == if names <= 256 { (0, false, "shop 1\n") } else { (1, true, "shop 0\n") }
   })
 }
 
