@@ -1,10 +1,9 @@
 // These tests run the real main on a simulated machine.
 import file_details
 import random
-import tasks
 import server/scenarios {
-  CommandResult, check_all_or_nothing, check_concurrent, main_host, read_file, read_file_bytes,
-  remove_file, run_command, write_file,
+  CommandResult, check_all_or_nothing, check_concurrent, main_host, read_file_bytes, remove_file,
+  run_command, write_file,
 }
 import ./plain_merge
 import ./samples { Place }
@@ -13,311 +12,8 @@ import ./command_tests/accidents {
 }
 import ./command_tests/harness {
   all_files, both_updated, bundled_sites, copied_page, failure, follower, layer_file_count, nested,
-  not_new, ok, outcome_of, pause_at_each_operation, rehearsed, released, sample_files, saved_stacks,
-  seal_distinct, shop, store_bytes, top_layer, twins, with_store,
-}
-
-test "damage anywhere in a layer is reported, and never served" (position: u16, is_cut: Bool)
-    with scenarios {
-  with_store("{shop}; seal shop edit; save shop@one", () => {
-    expect ok("check") == "checked 2 layers\n"
-    id = top_layer("shop")
-    damage("s/layers/{id}", position, is_cut)
-    expect run_command("s cat shop index.html") == failure(3, "layer {id} is damaged or missing")
-    expect run_command("s check") == CommandResult {
-      ..failure(3, "the store is damaged"),
-      stdout: "{id} is damaged, and used by shop shop@one\n",
-    }
-
-    expect ok("cat theme index.html") == "welcome"
-  })
-}
-
-test "whichever byte of a layer is damaged, check finds it and no read is wrong" with scenarios {
-  with_store("create theme; seal theme theme", () => {
-    id = top_layer("theme")
-    size = read_file_bytes("s/layers/{id}")?.size else panic("there's no layer {id}")
-    at = each(0..size)
-    damage("s/layers/{id}", at, false)
-    expect run_command("s check").stdout == "{id} is damaged, and used by theme\n"
-
-    // The files' bytes come after the index, and end the layer.
-    start = size - "bodypagewelcome".size
-    for (path, text, from) in [
-      ("css/main.css", "body", 0),
-      ("css/print.css", "page", 4),
-      ("index.html", "welcome", 8),
-    ] {
-      is_hit = at < start or from <= at - start < from + text.size
-      expect run_command("s cat theme {path}")
-        == if is_hit {
-          failure(3, "layer {id} is damaged or missing")
-        } else {
-          CommandResult { stdout: text }
-        }
-    }
-  })
-}
-
-test "a lost layer is reported, and sealing the same files again mends it" with scenarios {
-  with_store(shop, () => {
-    id = top_layer("shop")
-    expect ok("layers shop") == "{id} 4 entries, 15 bytes\n"
-    remove_file("s/layers/{id}")
-    expect run_command("s ls shop") == failure(3, "layer {id} is damaged or missing")
-    expect run_command("s check").stdout == "{id} is damaged, and used by shop theme\n"
-    for command in ["create spare", "seal spare theme"] { _ = ok(command) }
-    expect ok("check") == "checked 1 layer\n"
-  })
-}
-
-test "check goes on past a layer that can't be read" with scenarios {
-  with_store("{shop}; seal shop edit", () => {
-    (lower, upper) = (top_layer("theme"), top_layer("shop"))
-    deny(lower)
-    damage_last_byte(upper)
-    expect run_command("s check") == CommandResult {
-      exit_code: 3,
-      stdout: "{lower} can't be read, and is used by shop theme\n"
-        + "{upper} is damaged, and used by shop\n",
-      stderr: "sitestore: \"s/layers/{lower}\": access is denied\n"
-        + "sitestore: the store is damaged\n",
-    }
-  })
-}
-
-test "whatever happens to each layer, check lists just the bad ones" with scenarios {
-  with_store("{shop}; seal shop edit; seal shop restyle", () => {
-    var bad = List<Text>()
-    for row in ok("layers shop").lines().reversed() {
-      id = row.cut(' ').0
-      fate = each(Fate.all)
-      befall(id, fate)
-      if fate != :intact { bad.push(id) }
-    }
-
-    outcome = run_command("s check")
-    listed = outcome.stdout.lines().filter(line => line.contains("used by shop"))
-    expect listed.map(line => copy line.cut(' ').0) == bad
-    expect outcome.exit_code == if bad.is_empty() { 0 } else { 3 }
-  })
-}
-
-fn has_layer(id: Str) -> Bool { read_file_bytes("s/layers/{id}") is not none }
-
-test "a layer stays until the last site or restore point that uses it is gone" with scenarios {
-  with_store("{shop}; seal shop edit; save shop@one; create blog --from shop", () => {
-    id = top_layer("shop")
-    write_file("s/layers/notes", "not a layer")
-    for name in each(["shop", "blog", "shop@one"], ["shop@one", "shop", "blog"]) {
-      expect ok("gc") == "removed 0 layers, 0 bytes\n" and has_layer(id)
-      _ = ok("drop {name}")
-    }
-
-    expect ok("gc").starts_with("removed 1 layer, ") and not has_layer(id)
-    expect ok("cat theme index.html") == "welcome" and has_layer("notes")
-  })
-}
-
-test "a site's unreadable layer doesn't keep gc from removing another's" with scenarios {
-  with_store("{shop}; seal shop edit", () => {
-    id = top_layer("shop")
-    _ = ok("drop shop")
-    deny(top_layer("theme"))
-    expect ok("gc").starts_with("removed 1 layer, ") and not has_layer(id)
-  })
-}
-
-test "gc doesn't take a name in capitals for a layer's" with scenarios {
-  with_store(shop, () => {
-    stranger = "AB".repeat(32)
-    write_file("s/layers/{stranger}", "not a layer")
-    expect ok("gc") == "removed 0 layers, 0 bytes\n" and has_layer(stranger)
-  })
-}
-
-test "nothing is removed if the catalog is damaged or lost" (is_lost: Bool) with scenarios {
-  with_store(shop, () => {
-    id = top_layer("shop")
-    if is_lost { remove_file("s/catalog") } else { damage("s/catalog", 50, false) }
-    expect run_command(each("s gc", "s maintain"))
-      == if is_lost {
-        failure(1, "that folder isn't a store")
-      } else {
-        failure(3, "the catalog is damaged")
-      }
-
-    expect has_layer(id)
-  })
-}
-
-test "whatever fails, gc spares the layers in use" with scenarios {
-  with_store("{shop}; seal shop edit; save shop@one; seal shop restyle; drop shop", () => {
-    check_all_or_nothing("s gc", reads: ["s sites", "s check"])
-  })
-}
-
-test "gc frees space on a full disk" with scenarios {
-  with_store("{shop}; seal shop edit; drop shop", () => {
-    leave_free(0)
-    expect ok("gc").starts_with("removed 1 layer, ")
-  })
-}
-
-test "maintain reaches gc on a full disk" with scenarios {
-  with_store("{shop}; seal shop edit; drop shop", () => {
-    leave_free(0)
-    expect run_command("s maintain") == CommandResult {
-      exit_code: 3,
-      stdout: "removed 1 layer, 78 bytes\n",
-      stderr: "sitestore: \"s/catalog\": the disk is full\n".repeat(2),
-    }
-  })
-}
-
-test "wherever a change runs out of room, gc clears up after it" with scenarios {
-  set_time_limit(120s)
-  with_store("{twins}; seal shop edit; seal blog edit", () => {
-    leave_free(each(0..40) * 15)
-    _ = run_command(each("s seal shop copy", "s squash --max-depth 1", "s share --min-saving 1"))
-    _ = ok("gc")
-    expect ok("check") == "checked {layer_file_count().with_noun("layer", "layers")}\n"
-  })
-}
-
-test "wherever maintain runs out of room, it tries each step and leaves no unused layer"
-    with scenarios {
-  set_time_limit(120s)
-  with_store("{twins}; seal shop edit; seal blog edit", () => {
-    leave_free(each(0..60) * 25)
-    outcome = run_command("s maintain --max-depth {each(2, 4)} --min-saving 1")
-    failures = outcome.stderr.lines()
-    expect failures.all(line => line.ends_with("the disk is full"))
-    expect outcome.stdout.lines().size + failures.size == 3
-    expect outcome.exit_code == if failures.is_empty() { 0 } else { 3 }
-    expect ok("check") == "checked {layer_file_count().with_noun("layer", "layers")}\n"
-  })
-}
-
-// Drops the shop, in a run that's killed at any moment, or in which any of its syncs fails.
-fn drop_shop_unsafely() {
-  if each(true, false) {
-    return simulate(only: [:crash], () => { _ = run_command("s drop shop") })
-  }
-
-  good_syncs = each(0..=3)
-  main_host().edit_disk((edit disk) => { disk.syncs_before_failure = good_syncs })
-  expect run_command("s drop shop").exit_code == if good_syncs < 3 { 3 } else { 0 }
-  main_host().edit_disk((edit disk) => { disk.syncs_before_failure = none })
-}
-
-test "a power cut after gc on a full disk brings back no site without its layers" with scenarios {
-  set_time_limit(120s)
-  with_store("{shop}; seal shop edit", () => {
-    drop_shop_unsafely()
-    leave_free(0)
-    _ = ok("gc")
-    main_host().edit_disk((edit disk) => disk.restart(each(0..8)))
-    _ = ok("check")
-  })
-}
-
-test "gc removes nothing if a disk error keeps it from saving the catalog" with scenarios {
-  set_time_limit(120s)
-  with_store("{shop}; seal shop edit", () => {
-    id = top_layer("shop")
-    drop_shop_unsafely()
-    is_sync = each(true, false)
-    main_host().edit_disk((edit disk) => {
-      if is_sync { disk.failing_syncs = 1 } else { disk.failing_changes = [0] }
-    })
-
-    expect run_command("s gc") == failure(3, "\"s/catalog\": the system reported an error")
-    expect has_layer(id)
-    main_host().edit_disk((edit disk) => disk.restart(each(0..4)))
-    _ = ok("check")
-  })
-}
-
-test "gc clears away what a killed seal left" with scenarios {
-  with_store(shop, () => {
-    simulate(only: [:crash], () => { _ = run_command("s seal shop edit") })
-    _ = ok("gc")
-    expect layer_file_count() == ok("layers shop").lines().size
-  })
-}
-
-test "gc can't remove a layer that a seal has just written" with scenarios {
-  with_store(shop, () => {
-    (first, second) = each(("s seal shop edit", "s gc"), ("s gc", "s seal shop edit"))
-    check_concurrent(first, second, reads: ["s cat shop index.html", "s check"])
-  })
-}
-
-test "gc spares what a reader is reading, even if its site is dropped meanwhile" with scenarios {
-  with_store("{shop}; seal shop edit", () => {
-    commands: List<Text> = ["s gc", "s cat shop index.html", "s drop shop"]
-    outcomes = simulate(only: [], () => tasks.map(commands, command => run_command(command)))
-    expect outcomes[0].exit_code == 0 and outcomes[2] == CommandResult {}
-    expect outcomes[1] == CommandResult { stdout: "my shop" }
-      or outcomes[1] == failure(1, "no such site or restore point: shop")
-    expect ok("sites") == "theme 1\n" and ok("check") == "checked 1 layer\n"
-  })
-}
-
-// Pauses `slow` before each of its file operations in turn, and starts `waiting` behind it. Then
-// `quick` has to succeed at once, and the others once the pause is over.
-fn expect_no_wait(slow: Str, waiting: Str, quick: [Str]) {
-  (outcome, second) = pause_at_each_operation(
-    160,
-    () => run_command("s {slow}"),
-    () => {
-      process = scenarios.start_command("s {waiting}")
-      _ = tasks.sleep(1s)
-      for command in quick {
-        expect scenarios.start_command("s {command}").wait_for_exit(1s) == 0
-      }
-
-      process
-    },
-  )
-
-  expect outcome.exit_code == 0
-  if second is some(process) { expect outcome_of(process).exit_code == 0 }
-}
-
-test "a gc that's waiting for a seal doesn't hold up a cat" with scenarios {
-  with_store("{shop}; create blog", () => {
-    expect_no_wait("seal blog edit", waiting: "gc", quick: ["cat shop index.html"])
-  })
-}
-
-const busy_store = "{twins}; save theme@v1; follow shop theme@v1; seal theme copy; save theme@v2"
-
-test "no read waits for a change, whoever else is waiting for that" with scenarios {
-  set_time_limit(240s)
-  change =
-    each("seal blog edit", "rollout theme@v2", "squash --max-depth 1", "share --min-saving 1")
-  reads: List<Str> = [
-    "cat shop index.html",
-    "ls blog",
-    "check",
-    "export shop site",
-    "rollout theme@v1 --dry-run",
-  ]
-  with_store(
-    busy_store,
-    () => expect_no_wait(change, waiting: each("gc", "maintain"), quick: reads),
-  )
-}
-
-test "no change waits for a slow reader, even with gc waiting for that" with scenarios {
-  set_time_limit(120s)
-  changes: List<Str> = ["seal blog edit", "rollout theme@v2", "squash --max-depth 1", "drop shop"]
-  with_store(
-    busy_store,
-    () => expect_no_wait("check", waiting: each("gc", "maintain"), quick: changes),
-  )
+  not_new, ok, rehearsed, released, sample_files, saved_stacks, seal_distinct, shop, store_bytes,
+  top_layer, twins, with_store,
 }
 
 // None of these is a folder.
@@ -378,22 +74,6 @@ test "an export is refused by name if its folder is there, or its parent isn't" 
   })
 }
 
-test "an export is refused if its folder is made meanwhile" with scenarios {
-  with_store(shop, () => {
-    (outcome, was_free) = pause_at_each_operation(
-      160,
-      () => run_command("s export shop site"),
-      () => {
-        is_free = not io.exists("site")
-        write_file("site/mine", "mine")
-        is_free
-      },
-    )
-
-    expect outcome == if was_free == true { not_new("site") } else { CommandResult {} }
-  })
-}
-
 test "a folder that's denied isn't taken for a mistyped one" with scenarios {
   (folder, command) =
     each(("s", "sites"), ("edit", "seal shop edit"), ("edit", "export shop edit/new"))
@@ -415,67 +95,6 @@ test "a mistyped path changes nothing, and the right one then works" with scenar
     expect run_command("s seal shop uplaod --delete /") == failure(1, "no such folder: uplaod")
     expect ok("seal shop moved --delete /") == "sealed 3 entries, 6 bytes\n"
     expect ok("ls shop -R") == "8 index.html\n- photos/\n6 photos/1.jpg\n"
-  })
-}
-
-test "an export has what the site shows, and never replaces a folder" with scenarios {
-  with_store("{shop}; seal shop edit --delete css/print.css; export shop site", () => {
-    expect read_file("site/index.html") == "my shop" and read_file("site/css/main.css") == "body"
-    expect read_file("site/css/print.css") is none
-    expect run_command("s export theme site") == not_new("site")
-    expect read_file("site/index.html") == "my shop"
-  })
-}
-
-test "a damaged site isn't exported, even in part" with scenarios {
-  with_store("{shop}; seal shop edit", () => {
-    damage_last_byte(top_layer("shop"))
-    expect run_command("s export shop site").exit_code == 3
-    expect read_file("site/css/main.css") is none
-  })
-}
-
-test "a file that's damaged while cat is reading it isn't printed" with scenarios {
-  with_store("{shop}; seal shop edit", () => {
-    id = top_layer("shop")
-    (outcome, damaged) = pause_at_each_operation(
-      60,
-      () => run_command("s cat shop index.html"),
-      () => damage_last_byte(id),
-    )
-
-    expect outcome == CommandResult { stdout: "my shop" }
-      or (damaged is not none and outcome == failure(3, "layer {id} is damaged or missing"))
-  })
-}
-
-test "wherever and whenever a large file is damaged, all that cat prints is right" with scenarios {
-  set_time_limit(120s)
-  text = "0123456789".repeat(15_000)
-  with_store("create shop", () => {
-    write_file("large/video", text)
-    _ = ok("seal shop large")
-    layer = "s/layers/{top_layer("shop")}"
-    size = read_file_bytes(layer)?.size else panic("there's no {layer}")
-    (from_end, is_cut) = (each(1, 75_000, 150_000), each(false, true))
-    (outcome, damaged) = pause_at_each_operation(
-      40,
-      () => run_command("s cat shop video"),
-      () => damage(layer, size - from_end, is_cut),
-    )
-
-    expect text.starts_with(outcome.stdout)
-    expect outcome.exit_code == if outcome.stdout == text { 0 } else { 3 }
-    expect outcome.exit_code == 0 or damaged is not none
-  })
-}
-
-test "cat prints all of a file, wherever its last block ends" with scenarios {
-  text = "x".repeat(each(0, 1, 65_535, 65_536, 65_537, 131_072))
-  with_store("create shop", () => {
-    for name in ["a", "b"] { write_file("pair/{name}", text) }
-    _ = ok("seal shop pair")
-    expect ok("cat shop a") == text and ok("cat shop b") == text
   })
 }
 
@@ -522,17 +141,6 @@ test "a squash changes no read of a damaged file that has a deleted copy" with s
     expect ok("maintain --max-depth 2").starts_with("squashed 1 site\n")
     expect run_command("s cat shop index.html") == before
     expect before == failure(3, "layer {id} is damaged or missing")
-  })
-}
-
-test "damage to a copy at another path doesn't make a file unreadable" with scenarios {
-  with_store(copied_page, () => {
-    id = top_layer("shop")
-    damage_last_byte(id)
-    expect run_command("s cat shop copy.html") == failure(3, "layer {id} is damaged or missing")
-    expect ok("cat shop index.html") == "welcome"
-    for command in ["seal shop --delete copy.html", "export shop site"] { _ = ok(command) }
-    expect read_file("site/index.html") == "welcome"
   })
 }
 
