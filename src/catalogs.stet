@@ -81,8 +81,12 @@ pub spec fn is_in_use(catalog: Catalog, id: LayerId) -> Bool {
 pub fn Catalog.layers_in_use(self) -> Set<LayerId> {
   claim every id: LayerId { result.has(id) == is_in_use(self, id) }
 
+  layers_in(@stacks)
+}
+
+pub fn layers_in(stacks: Stacks) -> Set<LayerId> {
   var ids = Set<LayerId>()
-  for _, stack in @stacks { ids.extend(stack) }
+  for _, stack in stacks { ids.extend(stack) }
   ids
 }
 

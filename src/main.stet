@@ -46,7 +46,7 @@ claim never uses garbage.remove_layer except [garbage.collect]
 claim never uses file_changes.remove_temps except [garbage.collect]
 
 // A catalog is changed only by its own methods, or by adopting a workspace that looks the same.
-claim never uses catalogs.Catalog.of except [stores.init, sharing.ids_in_use]
+claim never uses catalogs.Catalog.of except [stores.init]
 claim never uses catalogs.Catalog.with_stacks except [Store.adopt]
 
 // Keeps hosted sites as stacks of immutable layers. A NAME is a SITE or a SITE@POINT.

@@ -130,10 +130,6 @@ fn share_with_new_room(
   false
 }
 
-fn ids_in_use(workspace: Workspace) -> List<LayerId> {
-  catalogs.Catalog.of(workspace.stacks).layers_in_use().keys()
-}
-
 // A layer in use, while a round is planned. Elsewhere it's known by its position among them.
 data Holder {
   layer: Frozen<Layer>,
@@ -182,7 +178,7 @@ data Round {
 }
 
 fn Round.of(workspace: Workspace, policy: Policy) -> Round {
-  ids = Set.of(ids_in_use(workspace))
+  ids = catalogs.layers_in(workspace.stacks)
   var holders =
     ids.map(id => Holder { layer: workspace.layers[id], is_pinned: workspace.pinned.has(id) })
   var spare = Map<Text, Int>()
