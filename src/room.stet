@@ -6,7 +6,8 @@
 import ./catalogs { LayerId, is_site }
 import ./drafts { Draft, Step, Use, Uses, is_in_use }
 import ./outlines { Outline, Outlines }
-import ./sharing { Plan, Policy }
+import ./rounds { Plan, splits_for }
+import ./sharing { Policy }
 import ./squashing { Depth }
 import ./workspaces { Workspace, look_the_same, records_moves }
 
@@ -206,21 +207,21 @@ fn Forecast.losers(self, plans: [Plan], survey: Survey, min_saving: Int) -> Set<
   losers.filter(id => 2 * survey.users[id] > most)
 }
 
-// The steps that each site takes, in rounds, each with the depth that the site should have by then.
+// The steps that each site takes, in waves, each with the depth that the site should have by then.
 type Steps = List<List<(Text, Size, Step)>>
 
 fn Forecast.steps(self, survey: Survey) -> Steps {
-  var rounds = Steps()
+  var waves = Steps()
   for number, draft in @drafts {
-    if draft.steps.size > rounds.size { rounds.grow_to(draft.steps.size, []) }
-    for round, (depth, step) in draft.steps {
+    if draft.steps.size > waves.size { waves.grow_to(draft.steps.size, []) }
+    for wave, (depth, step) in draft.steps {
       for site in survey.sites[@stacks.key_at(number)] {
-        rounds[round].push((copy site, depth, copy step))
+        waves[wave].push((copy site, depth, copy step))
       }
     }
   }
 
-  rounds
+  waves
 }
 
 fn carry_out(plans: [Plan], steps: Steps, start: Workspace, max_depth: Depth) -> Workspace {
@@ -229,7 +230,7 @@ fn carry_out(plans: [Plan], steps: Steps, start: Workspace, max_depth: Depth) ->
 
   sites = start.stacks.filter((name, ids) => is_site(name) and ids.size <= max_depth).keys()
   var workspace = copy start
-  workspace.share(sharing.splits_for(plans))
+  workspace.share(splits_for(plans))
   spec split = workspace
   make(edit workspace, sites, steps, max_depth)
   proof workspaces.moves_add_up(start, split, workspace)
@@ -241,9 +242,9 @@ fn make(edit workspace: Workspace, sites: [Text], steps: Steps, max_depth: Depth
   claim look_the_same(old workspace, workspace) and records_moves(old workspace, workspace)
   claim every site in sites { workspace.stacks[site].size <= max_depth }
 
-  for round in steps {
+  for wave in steps {
     spec before = workspace
-    take_steps(edit workspace, round)
+    take_steps(edit workspace, wave)
     proof workspaces.moves_add_up(old workspace, before, workspace)
   }
 

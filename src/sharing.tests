@@ -1,4 +1,5 @@
 import random
+import ./layers { Content, Layer }
 import ./samples { Sketch, sketched_stack, stack, stacks_in, stored_bytes, unpack, workspace_of }
 import ./stacks { Stack }
 
