@@ -13,6 +13,7 @@ data Holder {
   is_pinned: Bool,
   // Whether each of its sites could take another layer, and it may be split.
   has_room: Bool = true,
+  may_be_lent: Bool = true,  // Whether it may serve as the shared layer, just as it is.
   is_split: Bool = false,
 }
 
@@ -29,7 +30,7 @@ fn Group.without_split(self, holders: [Holder]) -> Group {
 }
 
 // What a shared layer is built around.
-pub type Lead = anchor(Size) | group(Size)
+type Lead = anchor(Size) | group(Size)
 
 // A shared layer, and the layers that would give up their copies of its files.
 pub data Plan { shared: Frozen<Layer>, id: LayerId, bytes: Int, holders: List<LayerId> }
@@ -42,14 +43,12 @@ pub fn splits_for(plans: [Plan]) -> List<(LayerId, Frozen<Layer>)> {
 }
 
 // What there is to share as a round begins.
-pub data Round {
+pub type Round {
   ids: Set<LayerId>,  // The holders' ids.
   holders: List<Holder>,
   groups: List<Group>,
   leads: List<Lead>,
   spare: Map<Text, Int>,  // How many more layers each site can take. Holders know it by position.
-  closed: Set<Text>,  // The sites in which no room is to be made.
-  refused: Set<(List<LayerId>, Int)> = Set(),  // The holders and bytes of plans that didn't pay.
 }
 
 pub fn Round.of(workspace: Workspace, policy: Policy) -> Round {
@@ -82,56 +81,140 @@ pub fn Round.of(workspace: Workspace, policy: Policy) -> Round {
   leads = anchors.map(number => Lead.anchor(number))
     + List.filled_by(groups.size, number => Lead.group(number))
 
-  Round { ids, holders, groups, leads, spare, closed: workspace.without_room }
+  Round { ids, holders, groups, leads, spare }
+}
+
+// With no anchor, no layer has enough to share.
+pub fn Round.has_anchor(self) -> Bool { @leads.any(lead => lead is :anchor(_)) }
+
+// Plans the shared layers that fit in the room that the sites have.
+pub fn Round.plan_in_spare_room(self, min_saving: Saving) -> List<Plan> {
+  var planner = Planner.new(self, @spare.map((_, spare) => Allowance { spare }), min_saving)
+  for lead in @leads {
+    candidate = planner.candidate(lead, self) else continue
+    for site, added in candidate.added_depth { planner.allowances[site].spare -= added }
+    planner.accept(candidate)
+  }
+
+  take planner.plans
 }
 
 // Where room is made, in the order in which that's tried. A layer that several sites use seldom
 // pays for room in them all, and a plan to split it would keep them from better ones.
 pub type Scope = own_layers | any_layers | where_free
 
-// With a `scope`, each site within the limit may take one shared layer, however deep that makes it.
-pub fn Round.plan(self, min_saving: Saving, scope: Scope? = none) -> List<Plan> {
-  makes_room = scope is not none
-  var holders = copy @holders, plans = List<Plan>()
-  var spare = @spare.map((site, layers) => {
-    is_unlimited = makes_room and layers >= 0 and not @closed.has(site)
-    if is_unlimited { Int.max_value() } else { layers }
+// What the next try at making room has to keep to.
+pub data RoomSearch {
+  scope: Scope = :own_layers,
+  tries_anchors: Bool = true,
+  closed: Set<Text>,                           // The sites in which no room is to be made.
+  refused: Set<(List<LayerId>, Int)> = Set(),  // The holders and bytes of plans that didn't pay.
+}
+
+// Plans one shared layer at most for each site within the limit, however deep that makes it.
+pub fn Round.plan_with_new_room(self, min_saving: Saving, search: RoomSearch) -> List<Plan> {
+  allowances = @spare.map((site, spare) => {
+    Allowance { spare, may_make_room: spare >= 0 and not search.closed.has(site) }
   })
 
-  // A pinned layer would be kept beside its pieces, so splitting it would save nothing.
-  for edit holder in holders {
-    holder.has_room = not holder.is_pinned
-      and (scope != :own_layers or holder.sites.size <= 1)
-      and holder.sites.all(site => spare[site] > 0)
+  var planner = Planner.new(self, allowances, min_saving)
+  for edit holder in planner.holders {
+    if search.scope == :own_layers and holder.sites.size > 1 { holder.has_room = false }
+
+    // A site that makes room gives up its own layers, so it can't lend one whole in the same round.
+    if holder.has_room and holder.sites.size == 1 { holder.may_be_lent = false }
   }
 
   for lead in @leads {
-    proposal = match lead {
-      :anchor(number) if holders[number].is_split => continue
-      :anchor(number) => propose(number, holders, @groups)
-      :group(number) => @groups[number].without_split(holders)
+    if lead is :anchor(_) and not search.tries_anchors { continue }
+    candidate = planner.candidate(lead, self) else continue
+    if search.refused.has((candidate.ids, candidate.bytes)) { continue }
+    for site, added in candidate.added_depth {
+      if added > 0 { planner.allowances[site] = Allowance { spare: 0 } }
     }
 
-    if proposal.saving() < min_saving { continue }
-
-    shared = Frozen.of(
-      Layer.holding(Map.of(proposal.files, ((path, content)) => (copy path, :file(content))))
-    )
-    (admitted, added_depth) = admit(proposal.holders, shared, holders, spare, makes_room)
-    ids = admitted.map(number => copy @ids.key_at(number))
-    if saving(ids.size, proposal.bytes) < min_saving or @refused.has((ids, proposal.bytes)) {
-      continue
-    }
-
-    for site, added in added_depth {
-      spare[site] = if makes_room and added > 0 { 0 } else { spare[site] - added }
-    }
-
-    for number in admitted { holders[number].is_split = true }
-    plans.push(Plan { shared, id: layer_files.id_of(shared), bytes: proposal.bytes, holders: ids })
+    planner.accept(candidate)
   }
 
-  plans
+  take planner.plans
+}
+
+// How many more layers a site may take in a round.
+data Allowance { spare: Int, may_make_room: Bool = false }
+
+fn Allowance.covers(self, added: Int) -> Bool { @may_make_room or added <= @spare }
+
+// The plans so far, and what they have left for the rest of the round.
+data Planner {
+  holders: List<Holder>,
+  allowances: List<Allowance>,  // One for each site.
+  min_saving: Saving,
+  plans: List<Plan> = [],
+}
+
+fn Planner.new(round: Round, take allowances: List<Allowance>, min_saving: Saving) -> Planner {
+  var holders = copy round.holders
+
+  // A pinned layer would be kept beside its pieces, so splitting it would save nothing.
+  for edit holder in holders {
+    holder.has_room = not holder.is_pinned and holder.sites.all(site => allowances[site].covers(1))
+  }
+
+  Planner { holders, allowances, min_saving }
+}
+
+// A shared layer that would save enough, in sites whose allowances cover it.
+data Candidate {
+  shared: Frozen<Layer>,
+  bytes: Int,
+  holders: List<Size>,
+  ids: List<LayerId>,           // Those holders' ids.
+  added_depth: Map<Size, Int>,  // How much deeper it makes each of their sites.
+}
+
+fn Planner.candidate(self, lead: Lead, round: Round) -> Candidate? {
+  proposal = match lead {
+    :anchor(number) if @holders[number].is_split => return none
+    :anchor(number) => propose(number, @holders, round.groups)
+    :group(number) => round.groups[number].without_split(@holders)
+  }
+
+  if proposal.saving() < @min_saving { return none }
+
+  shared = Frozen.of(
+    Layer.holding(Map.of(proposal.files, ((path, content)) => (copy path, :file(content))))
+  )
+  (holders, added_depth) = @admit(proposal.holders, shared)
+  if saving(holders.size, proposal.bytes) < @min_saving { return none }
+  ids = holders.map(number => copy round.ids.key_at(number))
+  Candidate { shared, bytes: proposal.bytes, holders, ids, added_depth }
+}
+
+// Returns those of the `proposed` holders whose sites all have room for the shared layer, and how
+// much deeper that makes each of those sites. One site may use several of the holders.
+fn Planner.admit(self, proposed: [Size], shared: Layer) -> (List<Size>, Map<Size, Int>) {
+  var admitted = List<Size>(), added_depth = Map<Size, Int>()
+  for number in proposed {
+    holder = @holders[number]
+    if not holder.may_be_lent or holder.layer.entries != shared.entries {
+      if not holder.has_room { continue }
+      for site in holder.sites { added_depth.increment(site) }
+      if holder.sites.any(site => not @allowances[site].covers(added_depth[site])) {
+        for site in holder.sites { added_depth[site] -= 1 }
+        continue
+      }
+    }
+
+    admitted.push(number)
+  }
+
+  (admitted, added_depth)
+}
+
+fn Planner.accept(edit self, take candidate: Candidate) {
+  Candidate { shared, bytes, holders, ids, .. } = take candidate
+  for number in holders { @holders[number].is_split = true }
+  @plans.push(Plan { id: layer_files.id_of(shared), shared, bytes, holders: ids })
 }
 
 // Groups the files that several layers add by exactly which layers those are. The groups that would
@@ -192,34 +275,4 @@ fn propose(anchor: Size, holders: [Holder], groups: [Group]) -> Group {
 // Both lists are sorted.
 fn intersection(few: [Size], many: [Size]) -> List<Size> {
   few.filter(number => many.get(many.partition_point(other => other < number)) == number)
-}
-
-// Returns the candidates whose sites all have room for the shared layer, and how much deeper that
-// makes each of those sites. One site may use several of the candidates.
-fn admit(
-  candidates: [Size],
-  shared: Layer,
-  holders: [Holder],
-  spare: [Int],
-  makes_room: Bool,
-) -> (List<Size>, Map<Size, Int>) {
-  var admitted = List<Size>(), added_depth = Map<Size, Int>()
-  for number in candidates {
-    holder = holders[number]
-
-    // A site that makes room gives up its own layers, so it can't lend one whole in the same round.
-    is_lent = makes_room and holder.has_room and holder.sites.size == 1
-    if is_lent or holder.layer.entries != shared.entries {
-      if not holder.has_room { continue }
-      for site in holder.sites { added_depth.increment(site) }
-      if holder.sites.any(site => added_depth[site] > spare[site]) {
-        for site in holder.sites { added_depth[site] -= 1 }
-        continue
-      }
-    }
-
-    admitted.push(number)
-  }
-
-  (admitted, added_depth)
 }

@@ -6,7 +6,7 @@ import ./catalogs { is_site }
 import ./outlines { Outlines }
 import ./rebasing { Trial }
 import ./room { Survey }
-import ./rounds { Round, Scope, splits_for }
+import ./rounds { RoomSearch, Round, Scope, splits_for }
 import ./squashing { Depth }
 import ./workspaces { Workspace, look_the_same, records_moves }
 
@@ -44,7 +44,7 @@ pub fn share_additions(edit workspace: Workspace, policy: Policy) -> Int {
   loop {
     spec before = workspace
     round = Round.of(workspace, policy)
-    plans = round.plan(policy.min_saving)
+    plans = round.plan_in_spare_room(policy.min_saving)
     if not plans.is_empty() {
       workspace.share(splits_for(plans))
     } else if is_making_room {
@@ -85,7 +85,7 @@ const max_tries = 32
 // whether it did anywhere.
 fn share_with_new_room(
   edit workspace: Workspace,
-  take round: Round,
+  round: Round,
   policy: Policy,
   edit known: Outlines,
 ) -> Bool {
@@ -100,15 +100,15 @@ fn share_with_new_room(
   // A single layer can't be both a site's own and shared.
   if policy.max_depth == 1 { return false }
 
-  // With no anchor, no layer has enough to share.
-  if not round.leads.any(lead => lead is :anchor(_)) { return false }
+  if not round.has_anchor() { return false }
   survey = Survey.of(workspace, edit known)
-  leads = copy round.leads
+  var search = RoomSearch { closed: workspace.without_room }
   for scope in Scope.all {
-    round.leads = leads
-    if scope == :where_free { round.closed.add_all(survey.sites_without_free_room()) }
+    search.scope = scope
+    search.tries_anchors = true
+    if scope == :where_free { search.closed.add_all(survey.sites_without_free_room()) }
     for _ in 0..max_tries {
-      plans = round.plan(policy.min_saving, scope)
+      plans = round.plan_with_new_room(policy.min_saving, search)
       if plans.is_empty() { break }
       if room.attempt(plans, workspace, survey, policy, edit known) is some(shared) {
         workspace = shared
@@ -117,8 +117,8 @@ fn share_with_new_room(
 
       // Those plans may have kept better ones from their sites. A group's anchors all propose much
       // the same, so only the groups are tried again.
-      round.refused.extend(plans.map(plan => (copy plan.holders, plan.bytes)))
-      round.leads.retain(lead => lead is :group(_))
+      search.refused.extend(plans.map(plan => (copy plan.holders, plan.bytes)))
+      search.tries_anchors = false
     }
   }
 
