@@ -40,28 +40,71 @@ pub fn share_additions(edit workspace: Workspace, policy: Policy) -> Int {
   // Followers go back to their release's layers first, so that those aren't split to match their
   // copies. But any that would then have less room wait until the other additions have had theirs.
   _ = share_releases(edit workspace, policy, may_deepen: false)
-  var known = Outlines.new(), is_making_room = false
+  spec followed = workspace
+  var round = share_in_spare_room(edit workspace, policy), known = Outlines.new()
+  proof workspaces.moves_add_up(old workspace, followed, workspace)
+  spec filled = workspace
+  _ = exhaust(:moving_followers, edit workspace, edit round, policy, edit known)
+  proof workspaces.moves_add_up(old workspace, filled, workspace)
+
+  // Either of these may give the other more to do. Followers are slow to try, so they wait until
+  // there's no more room to make.
   loop {
     spec before = workspace
-    round = Round.of(workspace, policy)
-    plans = round.plan_in_spare_room(policy.min_saving)
-    if not plans.is_empty() {
-      workspace.share(splits_for(plans))
-    } else if is_making_room {
-      // Followers are slow to try, so they wait until there's no more room to make.
-      is_making_room = share_with_new_room(edit workspace, round, policy, edit known)
-      if not is_making_room and not share_releases(edit workspace, policy, may_deepen: true) {
-        break
-      }
-    } else if not share_releases(edit workspace, policy, may_deepen: true) {
-      is_making_room = share_with_new_room(edit workspace, round, policy, edit known)
-      if not is_making_room { break }
-    }
-
+    has_saved = exhaust(:making_room, edit workspace, edit round, policy, edit known)
+      and exhaust(:moving_followers, edit workspace, edit round, policy, edit known)
     proof workspaces.moves_add_up(old workspace, before, workspace)
+    if not has_saved { break }
   }
 
   bytes_before - workspace.bytes_in_use()
+}
+
+// Shares all that fits in the room that the sites have. Returns the round that found nothing more.
+fn share_in_spare_room(edit workspace: Workspace, policy: Policy) -> Round {
+  claim look_the_same(old workspace, workspace)
+  claim records_moves(old workspace, workspace)
+
+  loop {
+    round = Round.of(workspace, policy)
+    plans = round.plan_in_spare_room(policy.min_saving)
+    if plans.is_empty() { return round }
+    spec before = workspace
+    workspace.share(splits_for(plans))
+    proof workspaces.moves_add_up(old workspace, before, workspace)
+  }
+}
+
+// The ways to save more, once the spare room has been used.
+type Means = moving_followers | making_room
+
+// Uses `means` for as long as that saves enough, and after each time, any spare room that it has
+// left. Returns whether it saved anything. `round` is the workspace's, and is kept up to date.
+fn exhaust(
+  means: Means,
+  edit workspace: Workspace,
+  edit round: Round,
+  policy: Policy,
+  edit known: Outlines,
+) -> Bool {
+  claim look_the_same(old workspace, workspace)
+  claim records_moves(old workspace, workspace)
+
+  var has_saved = false
+  loop {
+    spec before = workspace
+    saves = match means {
+      :moving_followers => share_releases(edit workspace, policy, may_deepen: true)
+      :making_room => share_with_new_room(edit workspace, round, policy, edit known)
+    }
+
+    proof workspaces.moves_add_up(old workspace, before, workspace)
+    if not saves { return has_saved }
+    has_saved = true
+    spec between = workspace
+    round = share_in_spare_room(edit workspace, policy)
+    proof workspaces.moves_add_up(old workspace, between, workspace)
+  }
 }
 
 // Has followers give up their copies of their release's files. Returns whether that saved enough.
