@@ -8,17 +8,18 @@ pub type Step =
   | join(Size)             // Squash this and the next, as other sites may too.
   | keep_only(List<Size>)  // Replace the other layers with one on top.
 
-pub data Use {
-  users: Int = 0,            // Sites with just the same layers are treated alike, and count as one.
+// What keeps a layer in use.
+pub data Demand {
+  stack_count: Int = 0,      // Sites with just the same layers are treated alike, as one stack.
   is_lasting: Bool = false,  // Whether it would stay in use if every site gave it up.
 }
 
-pub type Uses = Map<Outline, Use>
+pub type Demands = Map<Outline, Demand>
 
-// Has one user give up some layers, and take others.
-pub fn trade(edit uses: Uses, given_up: [Outline], taken: [Outline]) {
-  for layer in given_up { uses[layer].users -= 1 }
-  for layer in taken { uses.get_or_insert(layer, Use {}).users += 1 }
+// Has one stack give up some layers, and take others.
+pub fn trade(edit demands: Demands, given_up: [Outline], taken: [Outline]) {
+  for layer in given_up { demands[layer].stack_count -= 1 }
+  for layer in taken { demands.get_or_insert(layer, Demand {}).stack_count += 1 }
 }
 
 // A stack in which room is being made.
@@ -30,28 +31,35 @@ pub data Draft {
 
 // Brings each draft down to `max_depth` layers, with as few copies as it can find. One gets a copy
 // of its shared layer to itself only if nothing else will do.
-pub fn make_room(edit drafts: [Draft], max_depth: Depth, edit uses: Uses, edit known: Outlines) {
+pub fn make_room(
+  edit drafts: [Draft],
+  max_depth: Depth,
+  edit demands: Demands,
+  edit known: Outlines,
+) {
   for edit draft in drafts {
-    if draft.layers.size > max_depth { draft.gather_own_layers(edit uses) }
+    if draft.layers.size > max_depth { draft.gather_own_layers(edit demands) }
   }
 
   var deep: List<Size> = List.filled_by(drafts.size, number => number)
   loop {
     deep.retain(number => drafts[number].layers.size > max_depth)
     if deep.is_empty() { return }
-    shorten(edit drafts, deep, edit uses, edit known)
+    shorten(edit drafts, deep, edit demands, edit known)
   }
 }
 
 // Replaces the layers that are a site's alone with one on top. That copies nothing, brings the rest
 // next to each other, and lets the site's later changes be squashed with it.
-fn Draft.gather_own_layers(edit self, edit uses: Uses) {
+fn Draft.gather_own_layers(edit self, edit demands: Demands) {
   var kept = List<Size>(), own = List<Outline>()
   for at, layer in @layers {
     // If a stack has a layer twice, the lower one shows nothing.
     if @layers[at + 1..].has(layer) { continue }
-    use = uses[layer]
-    if layer == @shared or use.is_lasting or use.users > @layers.count(other => other == layer) {
+    demand = demands[layer]
+    if layer == @shared
+        or demand.is_lasting
+        or demand.stack_count > @layers.count(other => other == layer) {
       kept.push(at)
     } else {
       own.push(layer)
@@ -60,21 +68,21 @@ fn Draft.gather_own_layers(edit self, edit uses: Uses) {
 
   is_gathered =
     kept.size + own.size == @layers.size and own == @layers[kept.size..] and own.size < 2
-  if not is_gathered { @keep_only(kept, own, edit uses) }
+  if not is_gathered { @keep_only(kept, own, edit demands) }
 }
 
-fn Draft.keep_only(edit self, take kept: List<Size>, others: [Outline], edit uses: Uses) {
+fn Draft.keep_only(edit self, take kept: List<Size>, others: [Outline], edit demands: Demands) {
   var layers = kept.map(at => @layers[at])
   if not others.is_empty() { layers.push(outlines.sum(others)) }
   if others.has(@shared) { @shared = outlines.sum(others) }
-  trade(edit uses, @layers, layers)
+  trade(edit demands, @layers, layers)
   @steps.push((@layers.size, :keep_only(kept)))
   @layers = layers
 }
 
-fn Draft.join(edit self, at: Size, joined: Outline, edit uses: Uses) {
+fn Draft.join(edit self, at: Size, joined: Outline, edit demands: Demands) {
   if @layers[at..at + 2].has(@shared) { @shared = joined }
-  trade(edit uses, @layers[at..at + 2], [joined])
+  trade(edit demands, @layers[at..at + 2], [joined])
   @steps.push((@layers.size, :join(at)))
   @layers[at] = joined
   _ = @layers.remove(at + 1)
@@ -91,7 +99,7 @@ data Join {
 
 // Leaves some of the `deep` drafts with fewer layers. One waits if it counted on others to bear the
 // cost of a join, and they have a better step. Nobody deserts the cheapest of all.
-fn shorten(edit drafts: [Draft], deep: [Size], edit uses: Uses, edit known: Outlines) {
+fn shorten(edit drafts: [Draft], deep: [Size], edit demands: Demands, edit known: Outlines) {
   var pairs = Set<Pair>()
   options: List<List<Size>> = deep.map(number => {
     layers = drafts[number].layers
@@ -110,11 +118,12 @@ fn shorten(edit drafts: [Draft], deep: [Size], edit uses: Uses, edit known: Outl
   }
 
   for edit join in joins {
-    new_bytes = if is_in_use(uses, join.joined) { 0 } else { join.joined.bytes }
-    join.added_bytes = new_bytes - freed_bytes(uses, [join.pair.0, join.pair.1], join.joiners)
+    new_bytes = if is_in_use(demands, join.joined) { 0 } else { join.joined.bytes }
+    join.added_bytes = new_bytes - freed_bytes(demands, [join.pair.0, join.pair.1], join.joiners)
   }
 
-  steps = List.filled_by(deep.size, at => drafts[deep[at]].cheapest_step(options[at], joins, uses))
+  steps =
+    List.filled_by(deep.size, at => drafts[deep[at]].cheapest_step(options[at], joins, demands))
   for at, numbers in options {
     chosen = if steps[at] is :join(position) { numbers[position] } else { none }
     for number in numbers {
@@ -127,11 +136,11 @@ fn shorten(edit drafts: [Draft], deep: [Size], edit uses: Uses, edit known: Outl
     match step {
       :join(position) => {
         join = joins[options[at][position]]
-        if not join.is_deserted { draft.join(position, join.joined, edit uses) }
+        if not join.is_deserted { draft.join(position, join.joined, edit demands) }
       }
       :keep_only(kept) => {
         others = positions(draft.layers).filter(other => not kept.has(other))
-        draft.keep_only(kept, others.map(other => draft.layers[other]), edit uses)
+        draft.keep_only(kept, others.map(other => draft.layers[other]), edit demands)
       }
     }
   }
@@ -139,15 +148,15 @@ fn shorten(edit drafts: [Draft], deep: [Size], edit uses: Uses, edit known: Outl
 
 fn positions(layers: [Outline]) -> List<Size> { List.filled_by(layers.size, at => at) }
 
-pub fn is_in_use(uses: Uses, layer: Outline) -> Bool {
-  uses.get(layer) is some(use) and (use.users > 0 or use.is_lasting)
+pub fn is_in_use(demands: Demands, layer: Outline) -> Bool {
+  demands.get(layer) is some(demand) and (demand.stack_count > 0 or demand.is_lasting)
 }
 
-// What goes out of use if this many users give up `layers`.
-fn freed_bytes(uses: Uses, layers: [Outline], leavers: Int) -> Int {
+// What goes out of use if this many stacks give up `layers`.
+fn freed_bytes(demands: Demands, layers: [Outline], leavers: Int) -> Int {
   layers.sum(layer => {
-    use = uses[layer]
-    if use.is_lasting or use.users > leavers { 0 } else { layer.bytes }
+    demand = demands[layer]
+    if demand.is_lasting or demand.stack_count > leavers { 0 } else { layer.bytes }
   })
 }
 
@@ -158,12 +167,12 @@ fn Draft.cost(self, replaced: [Outline], added_bytes: Int, joiners: Int) -> Cost
   (joiners == 1 and added_bytes > 0 and replaced.has(@shared), F64(added_bytes) / F64(joiners))
 }
 
-fn Draft.cost_alone(self, replaced: [Outline], uses: Uses) -> Cost {
-  @cost(replaced, outlines.sum(replaced).bytes - freed_bytes(uses, replaced, 1), 1)
+fn Draft.cost_alone(self, replaced: [Outline], demands: Demands) -> Cost {
+  @cost(replaced, outlines.sum(replaced).bytes - freed_bytes(demands, replaced, 1), 1)
 }
 
 // `options` has the number of each of its pairs among `joins`.
-fn Draft.cheapest_step(self, options: [Size], joins: [Join], uses: Uses) -> Step {
+fn Draft.cheapest_step(self, options: [Size], joins: [Join], demands: Demands) -> Step {
   // Ties go by the layers' outlines, so that all sites agree.
   costs = options.map(number => {
     join = joins[number]
@@ -171,9 +180,9 @@ fn Draft.cheapest_step(self, options: [Size], joins: [Join], uses: Uses) -> Step
   })
 
   best = costs.find_min_by(cost => cost) else panic("a deep site has at least two layers")
-  alone = @layers.map(layer => @cost_alone([layer], uses))
+  alone = @layers.map(layer => @cost_alone([layer], demands))
   by_cost = positions(@layers).sorted_by(at => alone[at])
-  if costs[best].0 <= @cost_alone([@layers[by_cost[0]], @layers[by_cost[1]]], uses) {
+  if costs[best].0 <= @cost_alone([@layers[by_cost[0]], @layers[by_cost[1]]], demands) {
     return :join(best)
   }
 

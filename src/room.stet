@@ -4,7 +4,7 @@
 // takes many tries to find who gains by that, so they're made on outlines of the layers, and only
 // the last is carried out.
 import ./catalogs { LayerId, is_site }
-import ./drafts { Draft, Step, Use, Uses, is_in_use }
+import ./drafts { Demand, Demands, Draft, Step, is_in_use }
 import ./outlines { Outline, Outlines }
 import ./rounds { Plan, splits_for }
 import ./sharing { Policy }
@@ -45,14 +45,14 @@ pub type Survey {
   stacks: List<List<Outline>> = [],
   sites: List<List<Text>> = [],                   // Those that have each stack.
   stacks_with: Map<LayerId, List<Size>> = Map(),  // Those that have each layer.
-  uses: Uses = Map(),
-  users: Map<LayerId, Int>,  // With each site and restore point counted.
+  demands: Demands = Map(),
+  name_counts: Map<LayerId, Int>,  // How many sites and restore points have each layer.
 }
 
 pub fn Survey.of(workspace: Workspace, edit known: Outlines) -> Survey {
-  var survey = Survey { users: workspace.users() }
+  var survey = Survey { name_counts: workspace.users() }
   for id in workspace.lasting_layers() {
-    survey.uses[known.of(id, workspace.layers[id])] = Use { is_lasting: true }
+    survey.demands[known.of(id, workspace.layers[id])] = Demand { is_lasting: true }
   }
 
   sites = workspace.stacks.keys().filter(is_site)
@@ -62,7 +62,7 @@ pub fn Survey.of(workspace: Workspace, edit known: Outlines) -> Survey {
     }
 
     layers = ids.map(id => known.of(id, workspace.layers[id]))
-    drafts.trade(edit survey.uses, [], layers)
+    drafts.trade(edit survey.demands, [], layers)
     survey.stacks.push(layers)
     survey.sites.push(alike)
   }
@@ -74,7 +74,9 @@ pub fn Survey.of(workspace: Workspace, edit known: Outlines) -> Survey {
 pub fn Survey.sites_without_free_room(self) -> Set<Text> {
   var sites = Set<Text>()
   for stack, layers in @stacks {
-    if layers.count(layer => @uses[layer] == Use { users: 1 }) < 2 { sites.extend(@sites[stack]) }
+    if layers.count(layer => @demands[layer] == Demand { stack_count: 1 }) < 2 {
+      sites.extend(@sites[stack])
+    }
   }
 
   sites
@@ -89,11 +91,11 @@ data Forecast {
   splits: Map<LayerId, Split> = Map(),
   stacks: Set<Size> = Set(),  // Those of the survey that would change.
   drafts: List<Draft> = [],   // One for each of those.
-  uses: Uses,
+  demands: Demands,
 }
 
 fn Forecast.of(plans: [Plan], survey: Survey, max_depth: Depth, edit known: Outlines) -> Forecast {
-  var forecast = Forecast { uses: survey.uses }
+  var forecast = Forecast { demands: survey.demands }
   for plan in plans {
     shared = known.of(plan.id, plan.shared)
     for id in plan.split_holders() {
@@ -102,15 +104,15 @@ fn Forecast.of(plans: [Plan], survey: Survey, max_depth: Depth, edit known: Outl
     }
   }
 
-  drafts.make_room(edit forecast.drafts, max_depth, edit forecast.uses, edit known)
+  drafts.make_room(edit forecast.drafts, max_depth, edit forecast.demands, edit known)
   forecast
 }
 
 fn Forecast.split(edit self, id: LayerId, split: Split, survey: Survey) {
   @splits[id] = split
   pieces = [split.remainder, split.shared]
-  if replace(edit @uses[split.whole].is_lasting, false) {
-    for piece in pieces { @uses.get_or_insert(piece, Use {}).is_lasting = true }
+  if replace(edit @demands[split.whole].is_lasting, false) {
+    for piece in pieces { @demands.get_or_insert(piece, Demand {}).is_lasting = true }
   }
 
   for stack in survey.stacks_of(id) {
@@ -124,7 +126,7 @@ fn Forecast.split(edit self, id: LayerId, split: Split, survey: Survey) {
       if layers[at] != split.whole { continue }
       layers[at] = split.remainder
       layers.insert(at + 1, split.shared)
-      drafts.trade(edit @uses, [split.whole], pieces)
+      drafts.trade(edit @demands, [split.whole], pieces)
     }
   }
 }
@@ -135,7 +137,7 @@ fn Forecast.position(self, stack: Size) -> Size {
 
 // Returns 1 for a layer that would go out of use, -1 for one that would come into it, or else 0.
 fn Forecast.sign(self, layer: Outline, survey: Survey) -> Int {
-  Int(is_in_use(survey.uses, layer)) - Int(is_in_use(@uses, layer))
+  Int(is_in_use(survey.demands, layer)) - Int(is_in_use(@demands, layer))
 }
 
 // The layers that would come or go, of those that these holders' users had or would have.
@@ -173,12 +175,12 @@ fn Forecast.copies_removed(self, holders: [LayerId], survey: Survey) -> Int {
   var copies = Set<Outline>()
   for id in holders {
     split = @splits[id]
-    copies.extend([split.whole, split.shared].filter(layer => is_in_use(@uses, layer)))
+    copies.extend([split.whole, split.shared].filter(layer => is_in_use(@demands, layer)))
     copies.extend(survey.stacks_of(id).map(stack => @drafts[@position(stack)].shared))
   }
 
   wholes = Set.of(holders.map(id => @splits[id].whole))
-  holders.size - copies.count(layer => wholes.has(layer) or not is_in_use(survey.uses, layer))
+  holders.size - copies.count(layer => wholes.has(layer) or not is_in_use(survey.demands, layer))
 }
 
 // Returns the holders that cost more than they save or, if there are none, those of the plans that
@@ -203,8 +205,8 @@ fn Forecast.losers(self, plans: [Plan], survey: Survey, min_saving: Int) -> Set<
   }
 
   // A site's own layer may only be bearing the cost of one that many use, so those go first.
-  most = losers.map(id => survey.users[id]).max() else return losers
-  losers.filter(id => 2 * survey.users[id] > most)
+  most = losers.map(id => survey.name_counts[id]).max() else return losers
+  losers.filter(id => 2 * survey.name_counts[id] > most)
 }
 
 // The steps that each site takes, in waves, each with the depth that the site should have by then.

@@ -6,13 +6,13 @@ import ./stacks { Stack }
 fn make_for(edit workspace: Workspace, shared: Layer, max_depth: Depth) {
   var known = Outlines.new()
   survey = Survey.of(workspace, edit known)
-  var forecast = Forecast { uses: survey.uses }
+  var forecast = Forecast { demands: survey.demands }
   for stack, layers in survey.stacks {
     forecast.stacks.add(stack)
     forecast.drafts.push(Draft { layers, shared: Outline.of(shared) })
   }
 
-  drafts.make_room(edit forecast.drafts, max_depth, edit forecast.uses, edit known)
+  drafts.make_room(edit forecast.drafts, max_depth, edit forecast.demands, edit known)
   make(edit workspace, workspace.stacks.keys().filter(is_site), forecast.steps(survey), max_depth)
 }
 
