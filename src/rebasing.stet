@@ -67,42 +67,42 @@ pub data Trial {
 
 // Returns `start` with those of the followers rebased that then take less space than in `rival`.
 // Returns none if there are none.
-pub fn attempt(trial: Trial, start: Workspace, rival: Workspace) -> Workspace? {
+pub fn rebase_those_who_gain(trial: Trial, start: Workspace, rival: Workspace) -> Workspace? {
   claim if result is some(moved) { look_the_same(start, moved) and records_moves(start, moved) }
 
   if trial.followers.is_empty() { return none }
-  moved = carry_out(trial, start)
-  (shares, rival_shares) = (shares_of_layers(moved), shares_of_layers(rival))
+  moved = rebase_and_squash(trial, start)
+  (charges, rival_charges) = (charges_of_layers(moved), charges_of_layers(rival))
   gainers = trial.followers.filter(site => {
     (ids, rival_ids) = (moved.stacks[site], rival.stacks[site])
     (trial.may_deepen or ids.size <= rival_ids.size)
-      and ids.sum(id => shares[id]) < rival_ids.sum(id => rival_shares[id])
+      and ids.sum(id => charges[id]) < rival_ids.sum(id => rival_charges[id])
   })
 
   if gainers.size == trial.followers.size { return moved }
   if gainers.is_empty() { return none }
-  carry_out(Trial { ..trial, followers: gainers }, start)
+  rebase_and_squash(Trial { ..trial, followers: gainers }, start)
 }
 
 // The space that each user of a layer is to blame for. That's none if the layer stays in any case.
-type Shares = Map<LayerId, Int>
+type Charges = Map<LayerId, Int>
 
-fn shares_of_layers(workspace: Workspace) -> Shares {
+fn charges_of_layers(workspace: Workspace) -> Charges {
   lasting = workspace.lasting_layers()
   Map.of(workspace.users().into_list(), ((id, users)) => {
     (id, if lasting.has(id) { 0 } else { workspace.layers[id].file_bytes() / users })
   })
 }
 
-fn carry_out(trial: Trial, start: Workspace) -> Workspace {
+fn rebase_and_squash(trial: Trial, start: Workspace) -> Workspace {
   claim look_the_same(start, result) and records_moves(start, result)
 
   var workspace = copy start
-  shares = shares_of_layers(start)
+  charges = charges_of_layers(start)
   for release, sites in trial.followers.group_by(site => copy start.follows[site]) {
     invariant look_the_same(start, workspace) and records_moves(start, workspace)
 
-    rebase(edit workspace, sites, start.stacks[release], shares)
+    rebase(edit workspace, sites, start.stacks[release], charges)
   }
 
   squashing.squash_sites(edit workspace, trial.followers + trial.also_squashed, trial.max_depth)
@@ -131,7 +131,7 @@ fn Own.of(workspace: Workspace, site: Str, ids: [LayerId], base: [LayerId]) -> O
 
 // A site's own files are gathered in one new layer, except for those that are cheaper to go on
 // reading from a layer that others have too, such as a plugin's or a restore point's.
-fn rebase(edit workspace: Workspace, sites: [Text], base: [LayerId], shares: Shares) {
+fn rebase(edit workspace: Workspace, sites: [Text], base: [LayerId], charges: Charges) {
   claim look_the_same(old workspace, workspace) and records_moves(old workspace, workspace)
 
   stacks_before = sites.map(site => copy workspace.stacks[site])
@@ -141,11 +141,11 @@ fn rebase(edit workspace: Workspace, sites: [Text], base: [LayerId], shares: Sha
   for id, wishes in wishes_by_layer(owns) {
     invariant look_the_same(old workspace, workspace) and records_moves(old workspace, workspace)
 
-    if shares[id] == workspace.layers[id].file_bytes() { continue }
+    if charges[id] == workspace.layers[id].file_bytes() { continue }
 
     // The layer may also have an old release's files, and then its users can share just the rest.
     part = workspace.include(common_part(wishes))
-    offers[id] = [Offer.of(workspace, base, id, shares[id])] + part.map(
+    offers[id] = [Offer.of(workspace, base, id, charges[id])] + part.map(
       new => Offer.of(workspace, base, new, workspace.layers[new].file_bytes() / wishes.size)
     )
   }
@@ -214,11 +214,11 @@ fn common_part(wishes: [Entries]) -> Layer {
 // A layer that a site could have on top of its release.
 data Offer {
   id: LayerId,
-  share: Int,
+  charge: Int,                 // The part of its size that the site would be to blame for.
   hidden: List<(Text, Size)>,  // The release's files that it would hide, with their sizes.
 }
 
-fn Offer.of(workspace: Workspace, base: [LayerId], id: LayerId, share: Int) -> Offer {
+fn Offer.of(workspace: Workspace, base: [LayerId], id: LayerId, charge: Int) -> Offer {
   release = base.map(lower => copy workspace.layers[lower])
   changed = differences.between(workspace.layers, base, base + [id]).changed
   hidden = changed.filter_map(path => {
@@ -229,7 +229,7 @@ fn Offer.of(workspace: Workspace, base: [LayerId], id: LayerId, share: Int) -> O
     }
   })
 
-  Offer { id, share, hidden }
+  Offer { id, charge, hidden }
 }
 
 // Returns none if the site does best to have its own copy of `files`. With an offer, it still needs
@@ -242,7 +242,7 @@ fn best_offer(workspace: Workspace, offers: [Offer], files: Entries, own: Set<Te
     })
 
     spared.sum()
-      - offer.share
+      - offer.charge
       - offer.hidden.sum(((path, size)) => if own.has(path) { 0 } else { size })
   })
 

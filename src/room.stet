@@ -13,7 +13,7 @@ import ./workspaces { Workspace, look_the_same, records_moves }
 
 // Returns `start` with as much of the plans carried out as saves enough, after the copies that
 // making room costs. Returns none if nothing does. No site may be split by two of the plans.
-pub fn attempt(
+pub fn share_where_it_pays(
   take plans: List<Plan>,
   start: Workspace,
   survey: Survey,
@@ -28,7 +28,7 @@ pub fn attempt(
     forecast = Forecast.of(plans, survey, policy.max_depth, edit known)
     losers = forecast.losers(plans, survey, policy.min_saving)
     if losers.is_empty() {
-      end = carry_out(plans, forecast.steps(survey), start, policy.max_depth)
+      end = split_and_make_room(plans, forecast.steps(survey), start, policy.max_depth)
       return if start.bytes_in_use() - end.bytes_in_use() >= policy.min_saving { end } else { none }
     }
 
@@ -226,7 +226,12 @@ fn Forecast.steps(self, survey: Survey) -> Steps {
   waves
 }
 
-fn carry_out(plans: [Plan], steps: Steps, start: Workspace, max_depth: Depth) -> Workspace {
+fn split_and_make_room(
+  plans: [Plan],
+  steps: Steps,
+  start: Workspace,
+  max_depth: Depth,
+) -> Workspace {
   claim look_the_same(start, result) and records_moves(start, result)
   claim sharing.keeps_within(max_depth, start, result)
 
@@ -234,13 +239,13 @@ fn carry_out(plans: [Plan], steps: Steps, start: Workspace, max_depth: Depth) ->
   var workspace = copy start
   workspace.share(splits_for(plans))
   spec split = workspace
-  make(edit workspace, sites, steps, max_depth)
+  bring_within_limit(edit workspace, sites, steps, max_depth)
   proof workspaces.moves_add_up(start, split, workspace)
   workspace
 }
 
 // Brings each of these sites down to `max_depth` layers.
-fn make(edit workspace: Workspace, sites: [Text], steps: Steps, max_depth: Depth) {
+fn bring_within_limit(edit workspace: Workspace, sites: [Text], steps: Steps, max_depth: Depth) {
   claim look_the_same(old workspace, workspace) and records_moves(old workspace, workspace)
   claim every site in sites { workspace.stacks[site].size <= max_depth }
 

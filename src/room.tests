@@ -3,7 +3,7 @@ import ./samples { Sketch, followers_of, sketched_stack, stack, stacks_in, unpac
 import ./stacks { Stack }
 
 // Makes room in sites that have their shared layer already.
-fn make_for(edit workspace: Workspace, shared: Layer, max_depth: Depth) {
+fn make_room_for(edit workspace: Workspace, shared: Layer, max_depth: Depth) {
   var known = Outlines.new()
   survey = Survey.of(workspace, edit known)
   var forecast = Forecast { demands: survey.demands }
@@ -13,13 +13,18 @@ fn make_for(edit workspace: Workspace, shared: Layer, max_depth: Depth) {
   }
 
   drafts.make_room(edit forecast.drafts, max_depth, edit forecast.demands, edit known)
-  make(edit workspace, workspace.stacks.keys().filter(is_site), forecast.steps(survey), max_depth)
+  bring_within_limit(
+    edit workspace,
+    workspace.stacks.keys().filter(is_site),
+    forecast.steps(survey),
+    max_depth,
+  )
 }
 
 // Makes room for "lib=123" in sites that are built on `release`.
 fn with_room(release: Str, sites: [Str], max_depth: Depth, saved: [Text] = []) -> List<Stack> {
   var workspace = followers_of(stack(release), sites.map(own => stack("{release} | {own}")), saved)
-  make_for(edit workspace, samples.layer("lib=123"), max_depth)
+  make_room_for(edit workspace, samples.layer("lib=123"), max_depth)
   stacks_in(workspace)[..sites.size]
 }
 
@@ -82,7 +87,7 @@ test "every site ends up shallow enough and looks the same, and those with room 
   max_depth = each(2, 4)
   before = sites.map(((below, above)) => sketched_stack(template + below + [copy addition] + above))
   var workspace = workspace_of(before)
-  make_for(edit workspace, samples.sketched_layer(addition), max_depth)
+  make_room_for(edit workspace, samples.sketched_layer(addition), max_depth)
   for at, site in stacks_in(workspace) {
     expect site.size <= max_depth and unpack(site) == unpack(before[at])
     if before[at].size <= max_depth { expect site == before[at] }

@@ -114,7 +114,7 @@ fn share_releases(edit workspace: Workspace, policy: Policy, may_deepen: Bool) -
 
   followers = rebasing.followers_with_copies(workspace)
   trial = Trial { followers, max_depth: policy.max_depth, may_deepen }
-  moved = rebasing.attempt(trial, workspace, rival: workspace) else return false
+  moved = rebasing.rebase_those_who_gain(trial, workspace, rival: workspace) else return false
   if workspace.bytes_in_use() - moved.bytes_in_use() < policy.min_saving { return false }
   workspace = moved
   true
@@ -153,7 +153,7 @@ fn share_with_new_room(
     for _ in 0..max_tries {
       plans = round.plan_with_new_room(policy.min_saving, search)
       if plans.is_empty() { break }
-      if room.attempt(plans, workspace, survey, policy, edit known) is some(shared) {
+      if room.share_where_it_pays(plans, workspace, survey, policy, edit known) is some(shared) {
         workspace = shared
         return true
       }

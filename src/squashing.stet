@@ -27,7 +27,7 @@ pub fn squash_deep_sites(edit workspace: Workspace, max_depth: Depth) -> Int {
     also_squashed: deep,
   }
 
-  if rebasing.attempt(trial, start, rival: workspace) is some(moved)
+  if rebasing.rebase_those_who_gain(trial, start, rival: workspace) is some(moved)
       and moved.bytes_in_use() < workspace.bytes_in_use() {
     workspace = moved
   }
