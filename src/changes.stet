@@ -12,12 +12,12 @@ pub type Conflict =
   | nothing_to_delete(Text)
   | wrong_kind(Text)  // A file would replace a folder that wasn't deleted, or the other way around.
 
-spec fn is_within(path: Str, targets: Set<Text>) -> Bool {
+spec fn is_within_any(path: Str, targets: Set<Text>) -> Bool {
   any target in targets { path == target or is_beneath(path, target) }
 }
 
 pub spec fn is_deleted(deletions: Set<Text>, path: Str) -> Bool {
-  deletions.has("") or is_within(path, deletions)
+  deletions.has("") or is_within_any(path, deletions)
 }
 
 // What the site shows after the deletions.
@@ -116,7 +116,7 @@ pub proof fn a_seal_does_no_harm(
 fn deletion_targets(stack: [Frozen<Layer>], deletions: Set<Text>) -> Set<Text> {
   claim (any target in result { shown(stack, target) is none }) == deletes_missing(deletions, stack)
   claim every path: Str {
-    if shown(stack, path) is not none { is_within(path, result) == is_deleted(deletions, path) }
+    if shown(stack, path) is not none { is_within_any(path, result) == is_deleted(deletions, path) }
   }
 
   if not deletions.has("") { return deletions }
@@ -125,7 +125,7 @@ fn deletion_targets(stack: [Frozen<Layer>], deletions: Set<Text>) -> Set<Text> {
   targets.extend(stacks.list(stack, "", false).keys())
 
   prove every path: Str {
-    if shown(stack, path) is not none { is_within(path, targets) }
+    if shown(stack, path) is not none { is_within_any(path, targets) }
   } by {
     children_hold_everything(stack, targets, path)
   }
@@ -141,13 +141,13 @@ proof fn children_hold_everything(stack: [Frozen<Layer>], children: Set<Text>, p
   }
 
   require shown(stack, path) is not none
-  claim is_within(path, children)
+  claim is_within_any(path, children)
   decreases path.size
 
   // A path that isn't a child is in a shown folder, and so within whichever child that one is.
   site_paths.beneath_is_transitive()
   prove every folder: Str {
-    if is_beneath(path, folder) { is_within(path, children) }
+    if is_beneath(path, folder) { is_within_any(path, children) }
   } by {
     stacks.shows_a_tree(stack, path, folder)
     children_hold_everything(stack, children, folder)
@@ -159,7 +159,7 @@ fn deletion_markers(stack: [Frozen<Layer>], targets: Set<Text>) -> Layer {
   claim if succeeds {
     every path: Str {
       shown_with(stack, result, path)
-        == if is_within(path, targets) { none } else { shown(stack, path) }
+        == if is_within_any(path, targets) { none } else { shown(stack, path) }
     }
   }
 
@@ -180,7 +180,7 @@ fn deletion_markers(stack: [Frozen<Layer>], targets: Set<Text>) -> Layer {
   layer = Layer.holding(markers)
   prove every path: Str {
     shown_with(stack, layer, path)
-      == if is_within(path, targets) { none } else { shown(stack, path) }
+      == if is_within_any(path, targets) { none } else { shown(stack, path) }
   } by {
     site_paths.beneath_is_transitive()
     prove every target in targets {

@@ -307,8 +307,8 @@ fn check_layers(store: Store) {
   ids = store.catalog.layers_in_use().keys()
   var is_sound = true
   for id in ids {
-    trouble = trouble_with(store, id) else continue
-    print("{codec.hex(id)} {trouble} used by {store.catalog.users(id).join(" ")}")
+    damage = describe_damage(store, id) else continue
+    print("{codec.hex(id)} {damage} used by {store.catalog.users(id).join(" ")}")
     is_sound = false
   }
 
@@ -316,7 +316,7 @@ fn check_layers(store: Store) {
   print("checked {ids.size.with_noun("layer", "layers")}")
 }
 
-fn trouble_with(store: Store, id: LayerId) -> Text? {
+fn describe_damage(store: Store, id: LayerId) -> Text? {
   is_intact = store.is_intact(id) catch failure {
     _ = report(disk_trouble, "{failure}")
     return "can't be read, and is"

@@ -75,15 +75,15 @@ data Run {
   joiners: Int = 1,   // How many deep sites have its bottom layer on the same one as this site.
 }
 
-fn usage_of_layers(workspace: Workspace) -> Map<LayerId, Run> {
-  Map.of(workspace.users().into_list(), ((id, count)) => {
-    (
-      id,
-      Run {
-        users: count,
-        shared_bytes: if count > 1 { workspace.layers[id].file_bytes() } else { 0 },
-      },
-    )
+data Usage {
+  users: Int,         // How many stacks have the layer.
+  shared_bytes: Int,  // Its size, if more than one does.
+}
+
+fn usage_of_layers(workspace: Workspace) -> Map<LayerId, Usage> {
+  Map.of(workspace.users().into_list(), ((id, users)) => {
+    shared_bytes = if users > 1 { workspace.layers[id].file_bytes() } else { 0 }
+    (id, Usage { users, shared_bytes })
   })
 }
 
@@ -101,8 +101,12 @@ fn count_pairs(deep: Stacks) -> Pairs {
 }
 
 // Returns a run for each layer of a deep site.
-fn single_runs(ids: [LayerId], usage: Map<LayerId, Run>, pairs: Pairs) -> List<Run> {
-  var runs = ids.map(id => usage[id])
+fn single_runs(ids: [LayerId], usage: Map<LayerId, Usage>, pairs: Pairs) -> List<Run> {
+  var runs = ids.map(id => {
+    used = usage[id]
+    Run { users: used.users, shared_bytes: used.shared_bytes }
+  })
+
   for at in 1..ids.size { runs[at].joiners = pairs[(ids[at - 1], ids[at])] }
   runs
 }

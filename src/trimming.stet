@@ -53,9 +53,9 @@ pub fn trim(layer: Layer, below: [Frozen<Layer>]) -> Layer {
     trimming_changes_nothing(opened, trimmed, below, path)
   }
 
-  // A kept file isn't in an opaque folder, so it's redundant. And an opaque folder loses something,
-  // so if the site looks the same there's none, and every entry is redundant.
-  prove every path in needed { not is_kept(opened, below, path) }
+  // An unchanged file isn't in an opaque folder, so it's redundant. And an opaque folder loses
+  // something, so if the site looks the same there's none, and every entry is redundant.
+  prove every path in needed { not is_unchanged_file(opened, below, path) }
   prove if changes_nothing(opened, below) {
     every _, entry in opened.entries { entry != :opaque_folder }
   }
@@ -113,30 +113,32 @@ fn lost_paths(layer: Layer, below: [Frozen<Layer>]) -> Set<Text> {
 }
 
 // Whether `path` is a file that `layer` has just as the site does.
-spec fn is_kept(layer: Layer, below: [Frozen<Layer>], path: Str) -> Bool {
+spec fn is_unchanged_file(layer: Layer, below: [Frozen<Layer>], path: Str) -> Bool {
   layer.entries.get(path) is some(:file(content)) and shown(below, path) == :file(content)
 }
 
 // Whether `folder` loses something, and keeps none of its files.
 spec fn is_replaced(layer: Layer, below: [Frozen<Layer>], folder: Str) -> Bool {
   (any path: Str { is_beneath(path, folder) and is_lost(layer, below, path) })
-    and not any path: Str { is_beneath(path, folder) and is_kept(layer, below, path) }
+    and not any path: Str {
+      is_beneath(path, folder) and is_unchanged_file(layer, below, path)
+    }
 }
 
 fn replaced_folders(layer: Layer, below: [Frozen<Layer>], lost: Set<Text>) -> Set<Text> {
   proved require every path: Str { lost.has(path) == is_lost(layer, below, path) }
   claim every folder: Str { result.has(folder) == is_replaced(layer, below, folder) }
 
-  var kept = Set<Text>()
+  var unchanged = Set<Text>()
   for path, entry in layer.entries {
     invariant every other: Str {
-      kept.has(other) == (not _rest.has(other) and is_kept(layer, below, other))
+      unchanged.has(other) == (not _rest.has(other) and is_unchanged_file(layer, below, other))
     }
 
-    if entry is :file(content) and resolve(below, path) == :file(content) { kept.add(path) }
+    if entry is :file(content) and resolve(below, path) == :file(content) { unchanged.add(path) }
   }
 
-  site_paths.folders_of(lost).difference(site_paths.folders_of(kept))
+  site_paths.folders_of(lost).difference(site_paths.folders_of(unchanged))
 }
 
 // An opaque folder has to hold its own copy of each file that it keeps. So unless it's replaced
