@@ -2,7 +2,6 @@
 import ./catalogs { Catalog, Point, Site }
 import ./changes { Changes }
 import ./indexes { Layers }
-import ./layer_files
 import ./layers { Layer }
 import ./samples { stored_bytes }
 import ./sharing { Policy }
@@ -23,9 +22,7 @@ fn Host.stack(self, name: Str) -> Stack { @catalog.stacks[name].map(id => copy @
 
 fn Host.push(edit self, site: Site, take layer: Layer) {
   if layer.entries.is_empty() { return }
-  id = layer_files.id_of(layer)
-  @layers[id] = Frozen.of(layer)
-  @catalog.push(site, id)
+  samples.push_layer(edit @catalog, edit @layers, site, Frozen.of(layer))
 }
 
 // Deletes `deletions` if they're there, and adds a file like no other at each of `paths`.

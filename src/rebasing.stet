@@ -52,7 +52,7 @@ fn followers(workspace: Workspace) -> Map<Text, List<Text>> {
 }
 
 fn has_a_file_of(workspace: Workspace, id: LayerId, base: [LayerId]) -> Bool {
-  release = base.map(lower => copy workspace.layers[lower])
+  release = workspace.stack_of(base)
   workspace.layers[id].entries.any((path, entry) => {
     entry is :file(_) and release.any(layer => layer.entries.get(path) == entry)
   })
@@ -117,7 +117,7 @@ data Own {
 
 // `ids` has the layers that the site began with, which show the same as those that it has now.
 fn Own.of(workspace: Workspace, site: Str, ids: [LayerId], base: [LayerId]) -> Own {
-  stack = ids.map(id => copy workspace.layers[id])
+  stack = workspace.stack_of(ids)
   paths = differences.between(workspace.layers, base, workspace.stacks[site]).changed
   var files = Map<LayerId, Entries>()
   for path in paths {
@@ -219,7 +219,7 @@ data Offer {
 }
 
 fn Offer.of(workspace: Workspace, base: [LayerId], id: LayerId, charge: Int) -> Offer {
-  release = base.map(lower => copy workspace.layers[lower])
+  release = workspace.stack_of(base)
   changed = differences.between(workspace.layers, base, base + [id]).changed
   hidden = changed.filter_map(path => {
     if stacks.resolve(release, path) is some(:file(content)) {

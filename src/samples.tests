@@ -1,6 +1,7 @@
 // Layers for the tests, written by hand or generated, and a plain model of what a stack shows.
 import sha256
-import ./catalogs { Catalog, LayerId }
+import ./catalogs { Catalog, LayerId, Site }
+import ./indexes { Layers }
 import ./layer_files
 import ./layers { Content, Entries, Entry, Layer, Node }
 import ./stacks { Stack }
@@ -112,8 +113,15 @@ pub fn followers_of(release: Stack, sites: [Stack], saved: [Text] = []) -> Works
   Workspace.new(catalog, plain.layers, Set())
 }
 
+// Adds a layer to a site, in a store that's only in memory.
+pub fn push_layer(edit catalog: Catalog, edit known: Layers, site: Site, layer: Frozen<Layer>) {
+  id = layer_files.id_of(layer)
+  known[id] = layer
+  catalog.push(site, id)
+}
+
 pub fn stacks_in(workspace: Workspace) -> List<Stack> {
-  workspace.stacks.map((_, ids) => ids.map(id => copy workspace.layers[id]))
+  workspace.stacks.map((_, ids) => workspace.stack_of(ids))
 }
 
 // The size of the files in all the layers, with each layer counted once.

@@ -1,8 +1,6 @@
 import ./indexes
-import ./layer_files
-import ./layers
 import ./samples {
-  Sketch, numbered_files, sketched_stack, stack, stacks_in, stored_bytes, unpack, up_to,
+  Sketch, numbered_files, push_layer, sketched_stack, stack, stacks_in, stored_bytes, unpack, up_to,
   workspace_of,
 }
 import ./stacks
@@ -89,12 +87,8 @@ test "night after night, a squash's time doesn't go by the sites times their tem
   var catalog = catalogs.Catalog.of(Map()), known = indexes.Layers()
   catalog.create("theme", none)
   for number in 0..depth {
-    push(
-      edit catalog,
-      edit known,
-      "theme",
-      numbered_files("{number}", up_to(20_000 / depth), "v1", 10),
-    )
+    layer = numbered_files("{number}", up_to(20_000 / depth), "v1", 10)
+    push_layer(edit catalog, edit known, "theme", layer)
   }
 
   catalog.save_point("theme@v1")
@@ -106,7 +100,7 @@ test "night after night, a squash's time doesn't go by the sites times their tem
 
   for night in 0..3 {
     for site in sites {
-      push(edit catalog, edit known, site, numbered_files("own", [night], site, 10))
+      push_layer(edit catalog, edit known, site, numbered_files("own", [night], site, 10))
     }
 
     var workspace = Workspace.new(catalog, known, Set())
@@ -116,15 +110,4 @@ test "night after night, a squash's time doesn't go by the sites times their tem
     catalog = catalog.with_stacks(workspace.stacks)
     known = workspace.layers
   }
-}
-
-fn push(
-  edit catalog: catalogs.Catalog,
-  edit known: indexes.Layers,
-  site: catalogs.Site,
-  layer: Frozen<layers.Layer>,
-) {
-  id = layer_files.id_of(layer)
-  known[id] = layer
-  catalog.push(site, id)
 }

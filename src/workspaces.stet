@@ -110,6 +110,13 @@ pub fn Workspace.new(
   }
 }
 
+// Unlike `indexes.stack_of`, this checks that the layers are here, so callers needn't prove it.
+pub fn Workspace.stack_of(self, ids: [LayerId]) -> stacks.Stack {
+  require every id in ids { @layers.has(id) }
+
+  stack_of(@layers, ids)
+}
+
 // Counts the stacks that use each layer. All that were left out count as one.
 pub fn Workspace.users(self) -> Map<LayerId, Int> {
   var users = Map<LayerId, Int>()
