@@ -119,7 +119,9 @@ fn canonical(path: SitePath) -> Text {
 
 // Returns the exit code of a command that ran to its end.
 fn run(path: Path, command: Command) -> u8 {
-  if command is not :init { _store = operands.open_folder(path) }
+  // A mistyped store is refused by name here, before a command can take it for a disk's failure.
+  if command is not :init { operands.require_folder(path) }
+
   var exit_code: u8 = 0
   match command {
     :init => stores.init(path)

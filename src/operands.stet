@@ -9,3 +9,6 @@ pub fn open_folder(path: Path) -> io.Folder {
     fail OperandError.no_folder("{path}")
   }
 }
+
+// Refuses just the paths that `open_folder` does, for a caller that opens the folder its own way.
+pub fn require_folder(path: Path) { _folder = open_folder(path) }

@@ -41,9 +41,16 @@ pub fn followers_with_copies(workspace: Workspace) -> List<Text> {
   followers(workspace).values().flat_map(sites => {
     sites.filter(site => {
       displaced.get(site) is some(ids)
-        and ids.any(id => not lasting.has(id) and 2 * (users[id] - 1) < sites.size)
+        and ids.any(id => not lasting.has(id) and is_used_by_few(users[id], sites.size))
     })
   })
+}
+
+// The site that asks is one of the layer's users, and only the others count. Otherwise a site's own
+// copy would pass for the common one whenever its release has just one or two followers.
+fn is_used_by_few(user_count: Int, follower_count: Int) -> Bool {
+  others = user_count - 1
+  2 * others < follower_count
 }
 
 // The sites that follow each release.

@@ -118,6 +118,9 @@ pub fn correction(below: Stack, wanted: Stack, differing: Set<Text>) -> Layer {
 
   claim every path: Str { shown_with(below, result, path) == shown(wanted, path) }
 
+  // This is a rollout from `below` to `wanted`, for a site that's just `below`. Such a site has no
+  // changes of its own, so nothing conflicts and it takes every difference. Maintenance thus needs
+  // no second way to build a layer from differences, and no second proof of that.
   Upgrade.at(differing, below, wanted).merge(below).layer
 }
 
