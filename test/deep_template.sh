@@ -5,7 +5,7 @@ set -eu
 
 sites=${SITES:-500}
 
-store() { "$PROGRAM" store "$@"; }
+. "$(dirname "$0")/helpers.sh"
 
 store init
 store create theme
@@ -28,7 +28,7 @@ store ls site7 -R > before
 
 # The limit is on the processor's time, so that a busy machine doesn't fail it.
 (ulimit -t 5 && store squash) > log
-[ -z "$(store sites | awk '$1 !~ /@/ && $2 > 8')" ]
+expect_within_depth
 [ "$(ls store/layers | wc -l)" -eq $((sites + 49)) ]
 store ls site7 -R | diff before -
 store check

@@ -3,18 +3,7 @@
 # Maintenance has to keep the store under 100 MB, where a copy for each site would take 400.
 set -eu
 
-store() { "$PROGRAM" store "$@"; }
-
-# Seals COUNT of the template's files, picked at random and with new bytes.
-replace() {
-  rm -rf new
-  for n in $(shuf -i 0-1999 -n "$1"); do
-    mkdir -p "new/part$((n % 40))"
-    head -c 10000 /dev/urandom > "new/part$((n % 40))/$n"
-  done
-
-  store seal theme new > log
-}
+. "$(dirname "$0")/helpers.sh"
 
 # Creates the sites with OPTION, and has PACE more of them install the plugin in each round.
 spread() {
@@ -23,7 +12,7 @@ spread() {
   for site in $(seq 0 199); do store create "site$site" "$1" theme@v0; done
   for round in $(seq 0 10); do
     if [ "$round" -gt 0 ]; then
-      replace 100
+      replace theme 100
       store save "theme@v$round"
       store rollout "theme@v$round" > log
       rm -rf new
@@ -45,8 +34,8 @@ spread() {
     store maintain
     store export "site$((round * 20 % 200))" after
     diff -r before after
-    [ "$(cat store/catalog store/layers/* | wc -c)" -lt 100000000 ]
-    [ -z "$(store sites | awk '$1 !~ /@/ && $2 > 8')" ]
+    [ "$(store_bytes)" -lt 100000000 ]
+    expect_within_depth
   done
 
   store check
@@ -57,7 +46,7 @@ for n in $(seq 200); do head -c 10000 /dev/urandom > "plugin/cart/$n"; done
 
 store init
 store create theme
-for count in 2000 100 100 100 100 100 100; do replace "$count"; done
+for count in 2000 100 100 100 100 100 100; do replace theme "$count"; done
 store save theme@v0
 mv store start
 

@@ -3,21 +3,9 @@
 # add an upload after each. Maintenance has to keep the store within twice its distinct bytes.
 set -eu
 
-store() { "$PROGRAM" store "$@"; }
+. "$(dirname "$0")/helpers.sh"
 
-# Seals COUNT of the template's files, picked at random and with new bytes, into SITE.
-replace() {
-  rm -rf new
-  for n in $(shuf -i 0-1999 -n "$2"); do
-    mkdir -p "new/part$((n % 40))"
-    head -c 10000 /dev/urandom > "new/part$((n % 40))/$n"
-  done
-
-  store seal "$1" new > log
-  distinct=$((distinct + $2 * 10000))
-}
-
-distinct=0
+uploaded_bytes=0
 store init
 store create theme
 replace theme 2000
@@ -36,15 +24,15 @@ for version in $(seq 10); do
   for site in $(seq 500); do
     printf '%1000s' "$site $version" > "new/upload$version"
     store seal "site$site" new > log
-    distinct=$((distinct + 1000))
+    uploaded_bytes=$((uploaded_bytes + 1000))
   done
 
   store export "site$version" before
   store maintain
   store export "site$version" after
   diff -r before after
-  [ "$(cat store/catalog store/layers/* | wc -c)" -le $((2 * distinct)) ]
-  [ -z "$(store sites | awk '$1 !~ /@/ && $2 > 8')" ]
+  [ "$(store_bytes)" -le $((2 * (replaced_bytes + uploaded_bytes))) ]
+  expect_within_depth
 done
 
 store check

@@ -3,8 +3,7 @@
 # edited one of those files, and mustn't lose that.
 set -eu
 
-store() { "$PROGRAM" store "$@"; }
-kilobytes() { echo $(($(cat store/layers/* | wc -c) / 1024)); }
+. "$(dirname "$0")/helpers.sh"
 
 mkdir -p v1/core v1/legacy fix/core own/core
 for n in $(seq 2000); do echo "core $n" > "v1/core/$n.php"; done
@@ -25,7 +24,7 @@ done
 
 store seal theme fix --delete legacy > log
 store save theme@v2
-before=$(kilobytes)
+before=$(layer_kilobytes)
 
 code=0
 store rollout theme@v2 > log || code=$?
@@ -36,7 +35,7 @@ store rollout theme@v2 --keep-own > log
 [ "$(tail -n 1 log)" = '150 updated, 0 held back' ]
 
 # The first lot use the release's own layer, and the others share one copy of the other 99 files.
-[ $(($(kilobytes) - before)) -lt 1024 ]
+[ $(($(layer_kilobytes) - before)) -lt 1024 ]
 
 store export theme@v2 expected
 store export site1 site1

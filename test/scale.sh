@@ -3,8 +3,7 @@
 # reclaim the copies, keep the depth down and leave the sites as they were.
 set -eu
 
-store() { "$PROGRAM" store "$@"; }
-kilobytes() { echo $(($(cat store/layers/* | wc -c) / 1024)); }
+. "$(dirname "$0")/helpers.sh"
 
 mkdir -p template/core plugin/gallery post/blog
 for n in $(seq 200); do echo "core $n" > "template/core/$n.php"; done
@@ -38,11 +37,11 @@ names='site1 site1@halfway site2 site1000'
 mkdir before after
 for name in $names; do store export "$name" "before/$name"; done
 [ "$(ls before/site1/blog | wc -l)" -eq 51 ]
-[ "$(kilobytes)" -gt 97000 ]
+[ "$(layer_kilobytes)" -gt 97000 ]
 
 store maintain
-[ "$(kilobytes)" -lt 1000 ]
-[ -z "$(store sites | awk '$1 !~ /@/ && $2 > 8')" ]
+[ "$(layer_kilobytes)" -lt 1000 ]
+expect_within_depth
 store check
 for name in $names; do store export "$name" "after/$name"; done
 diff -r before after

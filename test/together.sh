@@ -3,7 +3,7 @@
 # may be lost, and no read may fail or be wrong.
 set -eu
 
-store() { "$PROGRAM" store "$@"; }
+. "$(dirname "$0")/helpers.sh"
 
 seal_pages() {
   for n in $(seq 25); do
