@@ -28,6 +28,7 @@ pub fn Store.rearrange<T: Owned>(edit self, work: fn(edit Workspace) -> T) -> (T
 
     blocked = @adopt(workspace, damage.left_out, edit ready, edit damage.layers)
     if blocked.is_empty() {
+      prove every name in unchanged { @catalog.stacks.get(name) == (old @catalog).stacks.get(name) }
       damage.left_out.add_all(unchanged)
       return (outcome, damage)
     }
