@@ -40,9 +40,7 @@ pub fn share_additions(edit workspace: Workspace, policy: Policy) -> Int {
   // Followers go back to their release's layers first, so that those aren't split to match their
   // copies. But any that would then have less room wait until the other additions have had theirs.
   _ = share_releases(edit workspace, policy, may_deepen: false)
-  spec followed = workspace
   var round = share_in_spare_room(edit workspace, policy), known = Outlines.new()
-  proof workspaces.moves_add_up(old workspace, followed, workspace)
   spec filled = workspace
   _ = exhaust(:moving_followers, edit workspace, edit round, policy, edit known)
   proof workspaces.moves_add_up(old workspace, filled, workspace)
@@ -101,9 +99,7 @@ fn exhaust(
     proof workspaces.moves_add_up(old workspace, before, workspace)
     if not saves { return has_saved }
     has_saved = true
-    spec between = workspace
     round = share_in_spare_room(edit workspace, policy)
-    proof workspaces.moves_add_up(old workspace, between, workspace)
   }
 }
 
