@@ -1,37 +1,112 @@
 # sitestore
 
-A store for hosted sites. Each site is a stack of immutable layers, which hold added files, deletion
-markers and opaque folders that hide everything beneath them. Sites made from one template share its
-layers, and each change is sealed as a new layer. Maintenance squashes deep stacks, moves identical
-additions into shared layers, and removes the layers that nothing uses. A rollout brings a template's
-new release to the sites that follow it, and keeps their own changes.
+sitestore keeps the files of a hosting company's sites, when thousands of them began from the same
+few templates. It stores a template once for all its sites, and records each customer's changes on
+top of that.
 
-## Running it
-`stet build` writes the program to tmp/main. With that on your PATH as `sitestore`:
+Each site is a stack of layers, and a layer never changes once it's sealed. It holds added files,
+deletion markers, and folders that hide everything beneath them. Maintenance squashes the stacks
+that have grown too deep, moves files that many sites have added into shared layers, and removes the
+layers that nothing uses. None of that changes what any site shows.
+
+## Getting started
+Run `stet build`, which writes the program to tmp/main, and put that on your PATH as `sitestore`.
+Then run this in an empty folder. It starts two sites from one template, gives each the same plugin
+with its own settings, and has maintenance store that plugin once.
 
 ```sh
-mkdir -p theme/css restyle/css
+mkdir -p theme upload/cart
 echo welcome > theme/index.html
-echo light > theme/css/light.css
-echo dark > restyle/css/dark.css
+head -c 2000000 /dev/zero > upload/cart/code
 
-sitestore store init
+sitestore store init                      # Makes a store, in the folder "store".
 sitestore store create theme
-sitestore store seal theme theme                 # adds the folder's files, as one layer
-sitestore store save theme@v1                    # a release
-sitestore store create shop --follow theme@v1    # copies no files
-sitestore store save shop@launch                 # a restore point
-sitestore store seal shop restyle --delete css   # deletes css/, and creates it again
-sitestore store ls shop -R                       # css/, css/dark.css and index.html
-sitestore store cat shop@launch css/light.css    # light
+sitestore store seal theme theme          # Adds the folder's files to the site, as one layer.
+sitestore store save theme@v1             # Saves a restore point, which serves as a release.
+
+for site in blog shop; do
+  sitestore store create $site --follow theme@v1    # This copies no files.
+  echo $site > upload/cart/settings
+  sitestore store seal $site upload
+done
+
 sitestore store maintain
-sitestore store restore shop@launch
-sitestore store seal theme restyle
-sitestore store save theme@v2
-sitestore store rollout theme@v2                 # the shop gains css/dark.css
-sitestore store export shop public
+sitestore store ls shop -R
+sitestore store cat shop cart/settings
+sitestore store export shop public        # Writes the whole site to a new folder.
 ```
 
+It prints this:
+
+```text
+sealed 1 entry, 8 bytes
+sealed 3 entries, 2,000,005 bytes
+sealed 3 entries, 2,000,005 bytes
+squashed 0 sites
+saved 2,000,000 bytes by sharing
+removed 2 layers, 4,000,286 bytes
+- cart/
+2000000 cart/code
+5 cart/settings
+8 index.html
+shop
+```
+
+Run `maintain` regularly, such as each night. When the template changes, save a new release and roll
+it out. The sites that follow the template take the release's changes, and keep their own.
+
+```sh
+echo 'welcome back' > theme/index.html
+sitestore store seal theme theme
+sitestore store save theme@v2
+sitestore store rollout theme@v2
+sitestore store cat shop index.html
+```
+
+```text
+sealed 1 entry, 13 bytes
+blog updated
+shop updated
+2 updated, 0 held back
+welcome back
+```
+
+## Bringing in existing sites
+Seal each site as it is, save the template that they were made from as a release, have them `follow`
+it, and run `maintain`. This brings in each folder of sites/, with its template in template/:
+
+```sh
+mkdir -p template sites/ann sites/bob     # These first lines only make some sites to bring in.
+head -c 2000000 /dev/zero | tee template/core sites/ann/core > sites/bob/core
+for site in ann bob; do echo $site > sites/$site/config; done
+
+sitestore hosted init
+for site in $(ls sites); do
+  sitestore hosted create $site
+  sitestore hosted seal $site sites/$site
+done
+
+sitestore hosted create template
+sitestore hosted seal template template
+sitestore hosted save template@v1
+for site in $(ls sites); do sitestore hosted follow $site template@v1; done
+sitestore hosted maintain
+```
+
+```text
+sealed 2 entries, 2,000,004 bytes
+sealed 2 entries, 2,000,004 bytes
+sealed 1 entry, 2,000,000 bytes
+squashed 0 sites
+saved 4,000,000 bytes by sharing
+removed 2 layers, 4,000,244 bytes
+```
+
+Don't skip `follow`. For 1,000 sites that were uploaded whole, `maintain` alone left a store of
+688 MB. Having them follow their template, and running it again, took that to 24 MB. Name the release
+that each site was really made from, since the store can't check that.
+
+## Commands
 Each command begins with the store's folder. A NAME is a SITE, or a restore point, SITE@POINT. A
 RELEASE is any restore point, and its site is the template.
 
@@ -63,17 +138,8 @@ a store or an upload that isn't a folder, or an export's FOLDER that exists or w
 
 Commands may run at the same time. Changes take turns. Reads don't wait for them, or hold them up,
 except that they wait while `gc` does its own work, alone or in `maintain`. They go on while it waits
-for its turn. `gc` needs a moment when nobody is reading, so busy readers can delay it without limit.
-
-If `squash` or `share` meets a layer that's missing, unreadable or damaged, it leaves out the sites
-and restore points that it can't safely rearrange, and does and saves the rest. It names those layers
-and who was left out on standard error, and exits with 3. `maintain` goes on to its later steps after
-that, and after a step that fails on a full disk, and then exits with 3. A damaged catalog stops
-everything.
-
-On a 4-core machine, with 4,000 sites in 9,600 layers that list 1.6 million files, `cat` took 10 ms.
-With 1,000 sites that had each installed a few plugins, maintenance took 4 s and 150 MB of memory,
-and shrank the store from 743 MB to 247 MB.
+for its turn. `gc` needs a moment when nobody is reading, so busy readers can delay it without limit,
+and it hangs in a loop that's still reading a long list from `sites` through a pipe.
 
 ## An upload that's in use
 A seal lists its upload, reads the files, and lists it again. If a name has come, gone or moved in
@@ -113,66 +179,53 @@ A site that needs a missing, unreadable or damaged layer is left out, and isn't 
 It's named on standard error with the layer, and the exit code is 3. `--dry-run` reports the same and
 writes nothing, but it doesn't see damage to a file's bytes.
 
-With 2,000 sites on a template of 20,000 files, a 100-file fix took 0.5 s and 30 MB, and a release
-that changed 10,000 files took 14 to 19 s and 250 MB.
+## Maintenance
+`squash` brings each site down to `--max-depth` layers. It joins a site's own layers first, so that
+its template stays shared.
 
-## Followers' space
-Maintenance puts a follower back on the layers of the release that it follows, with its own changes
-on top. So a file that sites have just as their release does isn't stored for each of them. With 500
-sites that had taken ten releases and made ten uploads each, 35 MB of distinct bytes took 43 MB, and
-`maintain` took under a second. It brought a store that had swollen to 2,771 MB down to 44 MB in 2 s.
-
-Squashing 4,000 followers of a template with 20,000 files in 40 layers took under a second.
-
-Copies of a release's files remain in these cases:
-- **The depth limit comes first.** With `--max-depth 1`, each site that differs from its release has
-  a full copy, until `maintain` runs with a higher limit.
-- **A release is too deep** to fit beneath a site's own layers. Some of its layers are then squashed
-  into a copy that its followers share. There may be a few such copies, for sites with more or fewer
-  layers of their own. `share` doesn't move sites off a copy that most of a release's followers use.
-- **A restore point uses the layer,** whether it's a site's or a release. Drop it to free the space.
-- **Giving them up would save less than `--min-saving`,** counted over all the sites that would move.
-  A site also stays as it is if moving would cost it more than it saves, as when that would copy
-  large files of its own out of a restore point's layer.
-- **A layer that the move needs is damaged,** and there's no good copy to mend it from.
-- **Making room for a shared layer** copied some of the release, to save more than that. See below.
-- **A site follows nothing.** Its files are then shared only as identical additions are.
-
-A file that a site has kept, and that its release no longer has, counts as the site's own.
-
-## Identical additions
 `share` stores a file once if several layers add it with the same path and bytes, as when sites
-install the same plugin. That takes a layer, so in a site at the depth limit it makes room. It gathers
-the site's own layers into one, which is free. If that isn't enough it joins two more, such as the
-template's smallest, into a copy that sites with those layers share. What it reports is the saving
-after those copies, and no site counts as squashed.
+install the same plugin. That takes a layer, so in a site at the depth limit it makes room by joining
+others. What it reports is the saving after any copies that those cost.
 
-With 200 sites that had a 2 MB plugin on a template of seven layers, `maintain` took the store from
-429 MB to 29 MB in 0.1 s, and kept it under 70 MB through ten more releases. With 1,000 such sites
-that each had up to five of 30 plugins, it went from 955 MB to 66 MB in 5 s, and later runs took 2 s.
+Both put a follower back on the layers of its release, with its own changes on top, where that saves
+space. So sites go on sharing their template's files, however many releases they've taken.
 
-With 1,000 sites that each had 15 of 60 plugins, it went from 1,145 MB to 190 MB in 8 s. With 1,000
-whole copies of a template, each with five files edited, it went from 4,057 MB to 690 MB in 12 s and
-860 MB of memory. Later runs took under a second, and 2,000 such sites took 22 s and 35 s.
+Some copies remain, mostly because the depth limit comes first, a restore point still uses them, or
+removing them would save less than `--min-saving`. NOTES.md lists all the cases.
 
-Copies of identical additions remain in these cases:
-- **Sharing would save less than `--min-saving`,** after any copies that making room costs. A site
-  whose room would cost more than it saves keeps its copy, and the others still share.
-- **The depth limit comes first.** With `--max-depth 1` there's no room to make. Sites with more
-  plugins than they have layers for keep some as their own, or share a copy of each combination.
-- **A site is past the limit.** `share` splits none of its layers until `squash` has run, as it does
-  first in `maintain`.
-- **A restore point uses the layer.** Sharing splits such a layer where it can, but one that a site
-  has given up in a squash or in making room may stay until the point is dropped.
-- **A layer that sharing or making room needs is damaged,** and there's no good copy to mend it from.
-- **Sharing is greedy.** It tries the way of making room that looks cheapest, and not every way, so it
-  can miss a saving, mostly one that's about as small as the copies that it would cost. It judges that
-  without building the layers, and may overrate a copy of one whose files are mostly hidden.
-- **Many plans have failed.** The largest are tried first. It allows 32 tries in a row that don't pay
-  for sites' own layers, and 32 for any, and then makes room only where that's free. That takes sites
-  with far more in common than they have room for.
+If `squash` or `share` meets a layer that's missing, unreadable or damaged, it leaves out the sites
+and restore points that it can't safely rearrange, and does and saves the rest. It names those layers
+and who was left out on standard error, and exits with 3. `maintain` goes on to its later steps after
+that, and after a step that fails on a full disk, and then exits with 3. A damaged catalog stops
+everything.
+
+## Known limits
+- The catalog, which is the file that lists each site's layers, has no second copy. If it's damaged,
+  no site can be read and no command can recover it.
+- Every change but `gc` needs room on the disk for a copy of the catalog, so even `drop` fails on a
+  full one.
+- One damaged byte stops a site's whole export, which names the layer and not the file. A redeploy
+  doesn't mend it, since the seal sees no change. Delete the file in one seal, and add it in the next.
+- Modes, owners and times aren't kept, so a private file or a script is exported as an ordinary file.
+  With the usual umask, any local user can read the layers.
+- A deleted file's bytes stay in the store until a squash has dropped them and `gc` has run.
+- `follow` takes any release on trust. With the wrong one, a rollout mistakes the differences for the
+  customer's own changes.
+- Rolling a release back and forward again can undo a customer's change, with no conflict. A file
+  that they deleted from v2, and that v1 lacks, is back after rollouts of v1 and v2.
+- `--keep-own` can keep a whole folder that the release removed, if the site has one file of its own
+  there. It can also swell the store until the next `maintain`.
+- Nightly restore points, and sites that follow nothing, can take several times their distinct bytes
+  or more.
+- `maintain` on 1,000 whole sites takes about a minute at `--max-depth 2`, and 2,000 need 1.9 GB of
+  memory at the default.
 
 ## What's proved
+The program is written in Stet, whose compiler proves claims about code for every input. In short,
+it's proved that squashing and sharing never change what a site shows, that a folder which is
+deleted and created again doesn't show its old children, and that `gc` removes only unused layers.
+The bytes on disk, surviving a crash, the command line and how much space is saved are only tested.
+
 The proofs are about layer indexes in memory, where a file is its size and SHA-256 digest, and about
 the order of the calls that reach the disk. They don't rule out a panic, or a command that's slow or
 never ends. That each command saves the catalog that these rules give, and saves nothing if it's
@@ -282,9 +335,39 @@ a file twice, and prints nothing unless the first reading is right. It checks ea
 second before it prints that, so if the disk goes wrong in between, the output stops early and it
 exits with 3.
 
+## Measurements
+These are from a 4-core machine, with the default options. A whole site is a full copy of a 4 MB
+template of 1,000 files, with five of them edited.
+
+| Sites | `maintain` took | Store before | Store after |
+|-|-|-|-|
+| 200 with the same 2 MB plugin, on a template of seven layers | 0.1 s | 429 MB | 29 MB |
+| 1,000 with up to five of 30 plugins each, on that template | 5 s | 955 MB | 66 MB |
+| 1,000 with 15 of 60 plugins each | 8 s | 1,145 MB | 190 MB |
+| 1,000 whole sites that follow nothing | 13 s, and 860 MB of memory | 4,057 MB | 688 MB |
+| The same store, once they follow their template | 2 s | 688 MB | 24 MB |
+
+- A second `maintain`, with nothing left to save, took 2 s at most in the stores of 1,000 sites.
+- After ten releases and ten uploads each, 500 followers with 35 MB of distinct bytes took 43 MB.
+- Squashing 4,000 followers of a template with 20,000 files in 40 layers took under a second.
+- Rolling out to 2,000 sites, on a template of 20,000 files, took 0.5 s for a release that changed
+  100 files, and 14 to 19 s for one that changed 10,000.
+- With 4,000 sites in 9,600 layers that list 1.6 million files, `cat` took 10 ms.
+
 ## The code
-In src/, layers, stacks, indexes, differences, trimming, changes, upgrades and catalogs are the
-rules, and use no files. workspaces makes the rearrangements that squashing, sharing, room and
-rebasing choose. room tries its plans on outlines of the layers, and drafts picks each site's steps.
-stores and layer_files keep the data on disk, uploads and sites move a site's files in and out,
-rollouts takes an upgrade to each site, operands refuses mistyped folders, and main is the command.
+| In src/ | What it does |
+|-|-|
+| layers, stacks, indexes, differences, trimming, changes, upgrades, catalogs, site_paths | These are the rules, and use no files. |
+| workspaces | It makes maintenance's rearrangements, and can't change what a site shows. |
+| squashing, rebasing | They choose which layers to squash, and which followers to put back on their release. |
+| sharing, rounds | sharing has the order of its work, and rounds plans each batch of shared layers. |
+| room, drafts, outlines | room tries plans on outlines of the layers, and drafts picks each site's steps. |
+| stores, and its parts in stores/ | They take the locks, read and write layers, mend them, and save maintenance's work. |
+| catalog_files, layer_files, garbage | The first two are the formats on disk, and garbage is `gc`. |
+| uploads, sites, rollouts | They move a site's files in and out, and take a release to each site. |
+| main, operands | main is the command, and operands refuses mistyped folders. |
+
+A module's tests are beside it. Those that run whole commands on a simulated machine are in
+src/command_tests/, by subject, and the scripts in test/ and slow/ run the built program. To check a
+change, run `stet prove --thorough` and `stet test --thorough --scripts`. NOTES.md has the rules that
+it must keep.
