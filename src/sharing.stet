@@ -45,8 +45,8 @@ pub fn share_additions(edit workspace: Workspace, policy: Policy) -> Int {
   _ = exhaust(:moving_followers, edit workspace, edit round, policy, edit known)
   proof workspaces.moves_add_up(old workspace, filled, workspace)
 
-  // Either of these may give the other more to do. Followers are slow to try, so they wait until
-  // there's no more room to make.
+  // Either of these may give the other more to do. Followers are slow to try, so they're only tried
+  // again once there's no more room to make.
   loop {
     spec before = workspace
     has_saved = exhaust(:making_room, edit workspace, edit round, policy, edit known)
@@ -138,8 +138,8 @@ fn share_with_new_room(
 
   // A single layer can't be both a site's own and shared.
   if policy.max_depth == 1 { return false }
-
   if not round.has_anchor() { return false }
+
   survey = Survey.of(workspace, edit known)
   var search = RoomSearch { closed: workspace.without_room }
   for scope in Scope.all {

@@ -24,7 +24,7 @@ pub fn Store.rearrange<T: Owned>(edit self, work: fn(edit Workspace) -> T) -> (T
 
     // A site that gains nothing by its fallback is reported as left out.
     unchanged =
-      fallbacks.names().filter(name => { workspace.stacks.get(name) == @catalog.stacks.get(name) })
+      fallbacks.names().filter(name => workspace.stacks.get(name) == @catalog.stacks.get(name))
 
     blocked = @adopt(workspace, damage.left_out, edit ready, edit damage.layers)
     if blocked.is_empty() {
